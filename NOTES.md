@@ -1,0 +1,16 @@
+# Notes
+
+## Open questions
+- Does an edge that's given twice count twice? The spec doesn't say. It counts once, as a citation
+  does.
+- What should a question do if its bounds can't be made narrow in the memory at hand? It returns
+  wider bounds, which are still right, and says why it stopped. It doesn't fail.
+
+## Rules that must always hold
+1. The true SimRank score is never outside the bounds that I'm given.
+2. A node scores exactly one against itself.
+3. Swapping a pair never changes its score.
+4. Two different nodes score exactly zero if either has no incoming edges.
+5. One match is declared ahead of another only when their bounds don't overlap.
+6. A node that's left out of the closest matches never scores more than I'm told it could.
+7. An explanation names only real neighbor pairs, and never credits one with more than it gave.
