@@ -1,0 +1,59 @@
+// Scores, and the bounds that enclose them.
+//
+// All arithmetic is on whole billionths. Lower bounds are rounded down and upper bounds up, so
+// rounding can widen the bounds but never move them off the true score.
+
+pub type Fraction = Decimal(9)
+pub type Score = Fraction where 0 <= it <= 1
+
+// The share of evidence that survives each edge. At 1 a cycle would have no single score, and at 0
+// no two nodes would be alike.
+pub type Decay = Fraction where 0 < it < 1
+
+// The number of units in a score of 1.
+pub const scale = 1_000_000_000
+
+// The true score is at least `lower` and at most `upper`.
+pub data Bounds { lower: Score, upper: Score } where lower <= upper
+
+pub Bounds is Shown {
+  fn text(self) -> Text {
+    lower = @lower.text().without_trailing_zeros()
+    if @lower == @upper { lower } else { "{lower} to {@upper.text().without_trailing_zeros()}" }
+  }
+}
+
+pub fn Bounds.exactly(score: Score) -> Bounds { Bounds { lower: score, upper: score } }
+
+pub fn Bounds.width(self) -> Score { @upper - @lower }
+
+// Whether this score is certainly the higher one. Bounds that only touch could hide a tie.
+pub fn Bounds.is_ahead_of(self, other: Bounds) -> Bool { @lower > other.upper }
+
+// Combines two bounds on the same score.
+pub fn intersection(first: Bounds, second: Bounds) -> Bounds {
+  Bounds { lower: max(first.lower, second.lower), upper: min(first.upper, second.upper) }
+}
+
+// Bounds on a sum of scores, in units.
+pub data Total { lower: Int = 0, upper: Int = 0 }
+
+pub fn Total.of(bounds: Bounds) -> Total {
+  Total { lower: bounds.lower.units, upper: bounds.upper.units }
+}
+
+pub fn Total.plus(self, other: Total) -> Total {
+  Total { lower: @lower + other.lower, upper: @upper + other.upper }
+}
+
+// The most scores that a Total has room for.
+pub type PairCount = Int where 0 <= it <= 9_000_000_000
+
+// SimRank's step: decay * total / count.
+pub fn decayed_mean(total: Total, count: PairCount, decay: Decay) -> Bounds {
+  require count > 0
+
+  lower = total.lower.mul_div(decay.units, count * scale, :floor) else panic("decay is below 1")
+  upper = total.upper.mul_div(decay.units, count * scale, :ceiling) else panic("decay is below 1")
+  Bounds { lower: Fraction.units(lower), upper: Fraction.units(upper) }
+}
