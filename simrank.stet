@@ -7,8 +7,12 @@
 pub module
 
 import ./src/bounds
+import ./src/digraph
 
 pub type Fraction = bounds.Fraction
 pub type Score = bounds.Score
 pub type Decay = bounds.Decay
 pub type Bounds = bounds.Bounds
+pub type Graph = digraph.Graph
+pub type NodeCount = digraph.NodeCount
+pub type UnknownNode = digraph.UnknownNode
