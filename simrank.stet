@@ -7,7 +7,8 @@
 pub module
 
 import ./src/bounds
-import ./src/digraph
+import ./src/digraph { checked_node }
+import ./src/matrix
 
 pub type Fraction = bounds.Fraction
 pub type Score = bounds.Score
@@ -16,3 +17,39 @@ pub type Bounds = bounds.Bounds
 pub type Graph = digraph.Graph
 pub type NodeCount = digraph.NodeCount
 pub type UnknownNode = digraph.UnknownNode
+
+// How far apart a score's bounds may be, unless the caller says otherwise.
+pub const default_tolerance: Score = 0.0001
+
+// The scores of every pair in a graph.
+pub type AllPairs { graph: Graph, decay: Decay, rows: List<List<Bounds>> }
+
+pub data TooManyNodes { node_count: Int, max_nodes: Int }
+
+pub TooManyNodes is Shown {
+  fn text(self) -> Text {
+    "can't score all pairs of {@node_count} nodes, since max_nodes is {@max_nodes}"
+  }
+}
+
+// Scores every pair of a small graph. That takes 16 * nodes^2 bytes, or 1.6 GB at the default
+// `max_nodes`, which is there so that a large graph gets a failure before memory runs out.
+pub fn all_pairs(
+  take graph: Graph,
+  decay: Decay,
+  tolerance: Score = default_tolerance,
+  max_nodes: Size = 10_000,
+) -> AllPairs fails TooManyNodes {
+  node_count = graph.node_count()
+  if node_count > max_nodes { fail TooManyNodes { node_count, max_nodes } }
+  rows = matrix.solve(graph, decay, tolerance)
+  AllPairs { graph, decay, rows }
+}
+
+pub fn AllPairs.score(self, a: Int, b: Int) -> Bounds fails UnknownNode {
+  @rows[checked_node(a, @graph.node_count())][checked_node(b, @graph.node_count())]
+}
+
+// The width of the widest bounds. It's over the tolerance only if that was too fine for rounding
+// to nine places, which takes one below 0.000000002 / (1 - decay).
+pub fn AllPairs.max_width(self) -> Score { matrix.max_width(@rows) }

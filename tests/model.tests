@@ -1,0 +1,61 @@
+// SimRank as its definition reads, in floats, and the graphs that the tests try it on. The model
+// calls none of the package's code.
+
+import random
+import ../simrank { Bounds, Decay, Graph }
+
+// The model is closer than this to the true scores, and this is far below one unit of a Score.
+pub const slack = 1e-12
+
+pub data Case { size: Size, edges: List<(Int, Int)>, decay: Decay }
+
+// Up to nine nodes, from no edges to many, with cycles, loops and repeats.
+pub fn Case.small(seed: u32) -> Case {
+  var rng = random.new(seed)
+  size = 1 + rng.below(9)
+  decays: List<Decay> = [0.000000001, 0.1, 0.333333333, 0.6, 0.6, 0.8, 0.8, 0.95]
+  decay = decays[rng.below(decays.size)]
+  Case.random(seed, size, rng.below(3 * size), decay)
+}
+
+pub fn Case.random(seed: u32, size: Size, edge_count: Size, decay: Decay) -> Case {
+  var rng = random.new(seed)
+  Case { size, edges: List.filled_by(edge_count, _ => (rng.below(size), rng.below(size))), decay }
+}
+
+// Figure 1 of Jeh and Widom's paper: a university, professors A and B, and students A and B.
+pub fn Case.university() -> Case {
+  Case { size: 5, edges: [(0, 1), (0, 2), (1, 3), (2, 4), (3, 0), (4, 2)], decay: 0.8 }
+}
+
+pub fn Case.graph(self) -> Graph { Graph.from_edges(@size, @edges) }
+
+pub fn Case.pointing_to(self, node: Int) -> List<Int> {
+  Set.of(@edges.filter(edge => edge.1 == node).map(edge => edge.0)).keys()
+}
+
+pub fn Case.scores(self) -> List<List<F64>> {
+  incoming = List.filled_by(@size, node => @pointing_to(node))
+  var scores = List.filled(@size, List.filled(@size, 0.0)), error = 1.0
+  while error > slack * F64(@decay) / 10.0 {
+    scores = List.filled_by(@size, a => List.filled_by(@size, b => {
+      if a == b { return 1.0 }
+      var score = 0.0
+      for i in incoming[a] {
+        for j in incoming[b] {
+          score += F64(@decay) * scores[i][j] / F64(incoming[a].size * incoming[b].size)
+        }
+      }
+
+      score
+    }))
+
+    error *= F64(@decay)
+  }
+
+  scores
+}
+
+pub fn is_within(score: F64, bounds: Bounds) -> Bool {
+  F64(bounds.lower) - slack <= score <= F64(bounds.upper) + slack
+}
