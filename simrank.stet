@@ -9,6 +9,7 @@ pub module
 import ./src/bounds
 import ./src/digraph { checked_node }
 import ./src/matrix
+import ./src/ranking
 
 pub type Fraction = bounds.Fraction
 pub type Score = bounds.Score
@@ -17,6 +18,8 @@ pub type Bounds = bounds.Bounds
 pub type Graph = digraph.Graph
 pub type NodeCount = digraph.NodeCount
 pub type UnknownNode = digraph.UnknownNode
+pub type Match = ranking.Match
+pub type Ranking = ranking.Ranking
 
 // How far apart a score's bounds may be, unless the caller says otherwise.
 pub const default_tolerance: Score = 0.0001
@@ -53,3 +56,9 @@ pub fn AllPairs.score(self, a: Int, b: Int) -> Bounds fails UnknownNode {
 // The width of the widest bounds. It's over the tolerance only if that was too fine for rounding
 // to nine places, which takes one below 0.000000002 / (1 - decay).
 pub fn AllPairs.max_width(self) -> Score { matrix.max_width(@rows) }
+
+// Lists up to `count` of the nodes that are most like this one.
+pub fn AllPairs.closest(self, node: Int, count: Size) -> Ranking fails UnknownNode {
+  subject = checked_node(node, @graph.node_count())
+  ranking.rank(@rows[subject], subject, count)
+}

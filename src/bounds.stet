@@ -25,6 +25,8 @@ pub Bounds is Shown {
 
 pub fn Bounds.exactly(score: Score) -> Bounds { Bounds { lower: score, upper: score } }
 
+pub fn Bounds.at_most(upper: Score) -> Bounds { Bounds { lower: 0, upper } }
+
 pub fn Bounds.width(self) -> Score { @upper - @lower }
 
 // Whether this score is certainly the higher one. Bounds that only touch could hide a tie.

@@ -44,5 +44,5 @@ pub fn checked_node(node: Int, node_count: NodeCount) -> u32 fails UnknownNode {
 pub fn initial_bounds(graph: Graph, decay: Decay, a: u32, b: u32) -> Bounds {
   if a == b { return Bounds.exactly(1) }
   if graph.sources[a].is_empty() or graph.sources[b].is_empty() { return Bounds.exactly(0) }
-  Bounds { lower: 0, upper: decay }
+  Bounds.at_most(decay)
 }

@@ -1,5 +1,5 @@
 import ../simrank { Bounds, Graph, Score, TooManyNodes, UnknownNode, all_pairs }
-import ./model { Case, is_within }
+import ./model { Case, expect_precise_ranking, expect_true_ranking, is_within }
 
 test "the scores are those in Jeh and Widom's paper" {
   pairs = all_pairs(Case.university().graph(), 0.8, tolerance: 0.000001)
@@ -45,6 +45,7 @@ test "a node outside the graph is refused" {
   pairs = all_pairs(Case.university().graph(), 0.8)
   expect pairs.score(5, 5) fails UnknownNode { node: 5, node_count: 5 }
   expect pairs.score(0, -1) fails UnknownNode { node: -1, node_count: 5 }
+  expect pairs.closest(5, 1) fails UnknownNode { node: 5, node_count: 5 }
 }
 
 test "a graph is refused only if it's over max_nodes" {
@@ -54,4 +55,17 @@ test "a graph is refused only if it's over max_nodes" {
   }
 
   expect all_pairs(Graph.from_edges(each(0, 3), []), 0.8, max_nodes: 3).max_width() == 0
+}
+
+test "the closest matches agree with the model" (seed: u32) {
+  case = Case.small(seed)
+  tolerance: Score = each(0.2, 0.0001)
+  pairs = all_pairs(case.graph(), case.decay, tolerance)
+  for node, row in case.scores() {
+    for count in [0, 1, 3, 20] {
+      ranking = pairs.closest(node, count)
+      expect_true_ranking(ranking, row, node, count)
+      expect_precise_ranking(ranking, count, tolerance)
+    }
+  }
 }

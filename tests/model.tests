@@ -2,7 +2,7 @@
 // calls none of the package's code.
 
 import random
-import ../simrank { Bounds, Decay, Graph }
+import ../simrank { Bounds, Decay, Graph, Ranking, Score }
 
 // The model is closer than this to the true scores, and this is far below one unit of a Score.
 pub const slack = 1e-12
@@ -58,4 +58,34 @@ pub fn Case.scores(self) -> List<List<F64>> {
 
 pub fn is_within(score: F64, bounds: Bounds) -> Bool {
   F64(bounds.lower) - slack <= score <= F64(bounds.upper) + slack
+}
+
+// Checks all that a ranking says, however wide its bounds, against the subject's true scores.
+pub fn expect_true_ranking(ranking: Ranking, scores: [F64], subject: Int, count: Size) {
+  expect ranking.matches.size <= count
+  var seen = Set.of([subject])
+  for found in ranking.matches {
+    expect not seen.has(found.node)
+    seen.add(found.node)
+    expect scores[found.node] > 0.0 and is_within(scores[found.node], found.score)
+    for other, score in scores {
+      if found.is_ahead_of_rest and not seen.has(other) {
+        expect scores[found.node] > score + slack
+      }
+    }
+  }
+
+  for other, score in scores {
+    expect seen.has(other) or score <= F64(ranking.others_at_most) + slack
+  }
+}
+
+// Checks that the matches are narrow, and that nothing left out beats one by over the tolerance.
+pub fn expect_precise_ranking(ranking: Ranking, count: Size, tolerance: Score) {
+  for found in ranking.matches {
+    expect found.score.width() <= tolerance
+    expect ranking.others_at_most <= found.score.lower + tolerance
+  }
+
+  expect ranking.matches.size == count or ranking.others_at_most <= tolerance
 }

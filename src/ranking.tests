@@ -1,0 +1,26 @@
+fn between(lower: Score, upper: Score) -> Bounds { Bounds { lower, upper } }
+
+fn verdicts(ranking: Ranking) -> List<(Int, Bool)> {
+  ranking.matches.map(found => (found.node, found.is_ahead_of_rest))
+}
+
+test "matches whose bounds are apart are each ahead of the rest" {
+  ranking = rank([between(0.1, 0.2), between(1, 1), between(0.5, 0.6), between(0, 0)], 1, 9)
+  expect verdicts(ranking) == [(2, true), (0, true)] and ranking.others_at_most == 0
+}
+
+test "a tie is listed by node number, and neither is ahead" {
+  scores = [between(1, 1), between(0.4, 0.4), between(0.4, 0.4)]
+  expect verdicts(rank(scores, 0, 2)) == [(1, false), (2, true)]
+  expect verdicts(rank(scores, 0, 1)) == [(1, false)]
+}
+
+test "wide bounds further down keep a match from being ahead, whether they're listed or not" {
+  scores = [between(1, 1), between(0.5, 0.6), between(0.3, 0.4), between(each(0, 0.1), 0.5)]
+  expect not rank(scores, 0, each(1, 2, 3)).matches[0].is_ahead_of_rest
+}
+
+test "with no matches listed, others_at_most covers every other node" {
+  ranking = rank([between(1, 1), between(0.5, 0.6), between(0, 0.7)], 0, 0)
+  expect ranking == Ranking { matches: [], others_at_most: 0.7 }
+}
