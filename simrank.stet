@@ -8,6 +8,7 @@ pub module
 
 import ./src/bounds
 import ./src/digraph { checked_node }
+import ./src/explanation
 import ./src/matrix
 import ./src/ranking
 
@@ -20,6 +21,8 @@ pub type NodeCount = digraph.NodeCount
 pub type UnknownNode = digraph.UnknownNode
 pub type Match = ranking.Match
 pub type Ranking = ranking.Ranking
+pub type Contribution = explanation.Contribution
+pub type Explanation = explanation.Explanation
 
 // How far apart a score's bounds may be, unless the caller says otherwise.
 pub const default_tolerance: Score = 0.0001
@@ -61,4 +64,11 @@ pub fn AllPairs.max_width(self) -> Score { matrix.max_width(@rows) }
 pub fn AllPairs.closest(self, node: Int, count: Size) -> Ranking fails UnknownNode {
   subject = checked_node(node, @graph.node_count())
   ranking.rank(@rows[subject], subject, count)
+}
+
+// Gives a pair's score, with up to `count` of the neighbor pairs that contributed most to it.
+pub fn AllPairs.explain(self, a: Int, b: Int, count: Size) -> Explanation fails UnknownNode {
+  first = checked_node(a, @graph.node_count())
+  second = checked_node(b, @graph.node_count())
+  explanation.explain(@graph, @decay, first, second, count, (i, j) => @rows[i][j])
 }

@@ -35,6 +35,10 @@ pub fn Graph.from_edges(node_count: NodeCount, edges: [(Int, Int)]) -> Graph fai
 
 pub fn Graph.node_count(self) -> NodeCount { @sources.size }
 
+pub fn Graph.neighbor_pair_count(self, a: Size, b: Size) -> Int {
+  @sources[a].size * @sources[b].size
+}
+
 pub fn checked_node(node: Int, node_count: NodeCount) -> u32 fails UnknownNode {
   if not 0 <= node < node_count { fail UnknownNode { node, node_count } }
   u32(node)

@@ -51,9 +51,8 @@ fn narrow_row(edit rows: List<List<Bounds>>, graph: Graph, decay: Decay, a: Size
     before = rows[a][b]
     if before.width() == 0 { continue }
 
-    count = graph.sources[a].size * graph.sources[b].size
     total = Total.over(graph.sources[b], source => columns[source])
-    after = intersection(before, decayed_mean(total, count, decay))
+    after = intersection(before, decayed_mean(total, graph.neighbor_pair_count(a, b), decay))
     if after != before {
       rows[a][b] = after
       rows[b][a] = after

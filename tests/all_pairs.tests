@@ -1,5 +1,8 @@
 import ../simrank { Bounds, Graph, Score, TooManyNodes, UnknownNode, all_pairs }
-import ./model { Case, expect_precise_ranking, expect_true_ranking, is_within }
+import ./model {
+  Case, expect_mirrored, expect_precise_ranking, expect_true_explanation, expect_true_ranking,
+  is_within,
+}
 
 test "the scores are those in Jeh and Widom's paper" {
   pairs = all_pairs(Case.university().graph(), 0.8, tolerance: 0.000001)
@@ -45,6 +48,7 @@ test "a node outside the graph is refused" {
   pairs = all_pairs(Case.university().graph(), 0.8)
   expect pairs.score(5, 5) fails UnknownNode { node: 5, node_count: 5 }
   expect pairs.score(0, -1) fails UnknownNode { node: -1, node_count: 5 }
+  expect pairs.explain(0, 5, 1) fails UnknownNode { node: 5, node_count: 5 }
   expect pairs.closest(5, 1) fails UnknownNode { node: 5, node_count: 5 }
 }
 
@@ -66,6 +70,35 @@ test "the closest matches agree with the model" (seed: u32) {
       ranking = pairs.closest(node, count)
       expect_true_ranking(ranking, row, node, count)
       expect_precise_ranking(ranking, count, tolerance)
+    }
+  }
+}
+
+test "an explanation puts a shared source before sources that are only alike" {
+  graph = Graph.from_edges(6, [(0, 1), (0, 2), (1, 4), (2, 5), (3, 4), (3, 5)])
+  pairs = all_pairs(graph, 0.8)
+  why = pairs.explain(4, 5, 9)
+  expect why.score == Bounds.exactly(0.36) and why.rest_at_most == 0
+  expect why.contributions.map(part => (part.source_of_a, part.source_of_b, part.share))
+    == [(3, 3, Bounds.exactly(0.2)), (1, 2, Bounds.exactly(0.16))]
+  expect pairs.explain(4, 5, 1).rest_at_most == 0.16
+}
+
+test "explanations agree with the model, and a short one begins the full one" (seed: u32) {
+  case = Case.small(seed)
+  scores = case.scores()
+  pairs = all_pairs(case.graph(), case.decay)
+  for a in 0..case.size {
+    for b in 0..case.size {
+      full = pairs.explain(a, b, 81)
+      expect_true_explanation(full, case, scores, a, b)
+      expect full.rest_at_most <= 0.000100081  // Each of 81 shares may be rounded down by a unit.
+
+      short = pairs.explain(a, b, 2)
+      expect_true_explanation(short, case, scores, a, b)
+      expect_mirrored(short, pairs.explain(b, a, 2))
+      expect short.contributions.map(part => part.score)
+        == full.contributions.first_items(2).map(part => part.score)
     }
   }
 }

@@ -2,7 +2,7 @@
 // calls none of the package's code.
 
 import random
-import ../simrank { Bounds, Decay, Graph, Ranking, Score }
+import ../simrank { Bounds, Decay, Explanation, Graph, Ranking, Score }
 
 // The model is closer than this to the true scores, and this is far below one unit of a Score.
 pub const slack = 1e-12
@@ -88,4 +88,36 @@ pub fn expect_precise_ranking(ranking: Ranking, count: Size, tolerance: Score) {
   }
 
   expect ranking.matches.size == count or ranking.others_at_most <= tolerance
+}
+
+// Checks all that an explanation of (a, b) says against the true scores.
+pub fn expect_true_explanation(why: Explanation, case: Case, scores: [List<F64>], a: Int, b: Int) {
+  expect is_within(scores[a][b], why.score)
+  if a == b {
+    expect why.contributions.is_empty() and why.rest_at_most == 0
+    return
+  }
+
+  (to_a, to_b) = (case.pointing_to(a), case.pointing_to(b))
+  var rest = scores[a][b], seen = Set<(Int, Int)>()
+  for part in why.contributions {
+    (i, j) = (part.source_of_a, part.source_of_b)
+    expect to_a.has(i) and to_b.has(j) and not seen.has((i, j))
+    seen.add((i, j))
+
+    share = F64(case.decay) * scores[i][j] / F64(to_a.size * to_b.size)
+    expect share > 0.0 and is_within(scores[i][j], part.score) and is_within(share, part.share)
+    expect part.share.upper <= why.score.upper
+    rest -= share
+  }
+
+  expect rest <= F64(why.rest_at_most) + slack
+  expect why.contributions.map(part => -part.share.lower.units).is_sorted()
+}
+
+// Checks that explanations of (a, b) and (b, a) differ only in which side is which.
+pub fn expect_mirrored(why: Explanation, swapped: Explanation) {
+  expect why.score == swapped.score and why.rest_at_most == swapped.rest_at_most
+  expect why.contributions.map(part => (part.source_of_a, part.source_of_b, part.share))
+    == swapped.contributions.map(part => (part.source_of_b, part.source_of_a, part.share))
 }

@@ -1,0 +1,81 @@
+// Explains a score by the neighbor pairs that contributed most to it.
+
+import ./bounds { Bounds, Decay, Score, Total, decayed_mean }
+import ./digraph { Graph }
+
+// A neighbor pair of (a, b): `source_of_a` points to a, and `source_of_b` points to b.
+pub data Contribution {
+  source_of_a: Int,
+  source_of_b: Int,
+  // How alike the two sources are.
+  score: Bounds,
+  // How much that adds to the score of (a, b).
+  share: Bounds,
+}
+
+pub data Explanation {
+  score: Bounds,
+  // These are in falling order of their lower bounds, and each is known to score above zero. A
+  // node's score against itself is 1 by definition, so it has none.
+  contributions: List<Contribution>,
+  // The most that the neighbor pairs that aren't listed add up to.
+  rest_at_most: Score,
+}
+
+data NeighborPair { source_of_a: u32, source_of_b: u32, score: Bounds }
+
+// Lists up to `count` neighbor pairs of (a, b). `known` gives the bounds of any pair.
+pub fn explain(
+  graph: Graph,
+  decay: Decay,
+  a: u32,
+  b: u32,
+  count: Size,
+  known: pure fn(u32, u32) -> Bounds,
+) -> Explanation {
+  if a == b {
+    return Explanation { score: known(a, b), contributions: [], rest_at_most: 0 }
+  }
+
+  var best = List<NeighborPair>()
+  for source_of_a in graph.sources[a] {
+    for source_of_b in graph.sources[b] {
+      score = known(source_of_a, source_of_b)
+      if score.lower > 0 { best.push(NeighborPair { source_of_a, source_of_b, score }) }
+      if best.size > 2 * count { keep_best(edit best, count, a < b) }
+    }
+  }
+
+  keep_best(edit best, count, a < b)
+  apportion(known(a, b), best, graph.neighbor_pair_count(a, b), decay)
+}
+
+// Ties go by the sources of the lower node, so that (a, b) and (b, a) list the same pairs.
+fn keep_best(edit pairs: List<NeighborPair>, count: Size, is_a_lower: Bool) {
+  pairs.sort_by(pair => if is_a_lower {
+    (-pair.score.lower.units, pair.source_of_a, pair.source_of_b)
+  } else {
+    (-pair.score.lower.units, pair.source_of_b, pair.source_of_a)
+  })
+
+  pairs.truncate(count)
+}
+
+// Works out each listed pair's share of a score that's made of `pair_count` neighbor pairs.
+fn apportion(score: Bounds, listed: [NeighborPair], pair_count: Int, decay: Decay) -> Explanation {
+  var contributions = listed.map(pair => Contribution {
+    source_of_a: pair.source_of_a,
+    source_of_b: pair.source_of_b,
+    score: pair.score,
+    share: decayed_mean(Total.of(pair.score), pair_count, decay),
+  })
+
+  rest_at_most = score.upper - contributions.sum(part => part.share.lower)
+
+  // The whole can be better known than its parts, and a share can't exceed what the others leave.
+  for edit part in contributions {
+    part.share.upper = min(part.share.upper, part.share.lower + rest_at_most)
+  }
+
+  Explanation { score, contributions, rest_at_most }
+}
