@@ -8,6 +8,11 @@ pub type NodeCount = Int where 0 <= it < 1 << 32
 // The nodes are numbered from 0. `sources[node]` has the nodes that point to it, in rising order.
 pub type Graph { pub readonly sources: List<List<u32>> } where sources.size < 1 << 32
 
+// Two nodes in no particular order.
+pub data Pair { low: u32, high: u32 } where low <= high
+
+pub fn Pair.of(a: u32, b: u32) -> Pair { Pair { low: min(a, b), high: max(a, b) } }
+
 pub data UnknownNode { node: Int, node_count: Int }
 
 pub UnknownNode is Shown {

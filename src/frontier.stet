@@ -1,0 +1,65 @@
+// Chooses which pairs a question expands, starting with those that matter most for their cost.
+//
+// A poor choice here can leave bounds wide, but can't make them wrong.
+
+import ./bounds { Decay, PairCount }
+import ./digraph { Graph, Pair }
+
+pub type Frontier {
+  // Expanding a pair costs its number of neighbor pairs, and the total may not pass the budget.
+  budget: PairCount,
+  spent: Int = 0,
+  pub readonly expanded: List<Pair> = [],
+  // Whether some pair was passed over for lack of budget.
+  pub readonly is_cut_short: Bool = false,
+  seen: Map<Pair, Status> = Map(),
+  // A pair is queued again each time that its weight grows.
+  queue: Heap<Offer> = Heap(),
+}
+
+// A weight estimates how much the answer moves when this pair's score does.
+type Status = waiting(F64) | expanded
+
+data Offer { pair: Pair, weight_per_cost: F64 }
+
+fn is_better(a: Offer, b: Offer) -> Bool { a.weight_per_cost > b.weight_per_cost }
+
+pub fn Frontier.new(budget: PairCount) -> Frontier { Frontier { budget } }
+
+// Adds to a pair's weight, unless it's been expanded or its score needs no search.
+pub fn Frontier.offer(edit self, graph: Graph, pair: Pair, added: F64) {
+  cost = graph.neighbor_pair_count(pair.low, pair.high)
+  if pair.low == pair.high or cost == 0 { return }
+
+  if edit @seen.get_or_insert(pair, :waiting(0.0)) is :waiting(weight) {
+    weight += added
+    @queue.push(Offer { pair, weight_per_cost: weight / F64(cost) }, is_better)
+  }
+}
+
+// Expands pairs until the total cost has doubled, and returns whether it expanded any.
+pub fn Frontier.grow(edit self, graph: Graph, decay: Decay) -> Bool {
+  spent_before = @spent
+  while @spent <= 2 * spent_before and @queue.pop(is_better) is some(offer) {
+    pair = offer.pair
+    :waiting(weight) = @seen[pair] else continue
+    cost = graph.neighbor_pair_count(pair.low, pair.high)
+    if cost > @budget - @spent {
+      @is_cut_short = true
+
+      // Sifting the whole queue for pairs that still fit would take long, and gain little.
+      if @budget - @spent <= @budget / 16 { @queue.clear() }
+      continue
+    }
+
+    @spent += cost
+    @seen[pair] = :expanded
+    @expanded.push(pair)
+    passed_on = weight * F64(decay) / F64(cost)
+    for i in graph.sources[pair.low] {
+      for j in graph.sources[pair.high] { @offer(graph, Pair.of(i, j), passed_on) }
+    }
+  }
+
+  @spent > spent_before
+}
