@@ -7,9 +7,10 @@
 pub module
 
 import ./src/bounds
-import ./src/digraph { checked_node }
+import ./src/digraph { Pair, checked_node }
 import ./src/explanation
 import ./src/matrix
+import ./src/questions { default_tolerance }
 import ./src/ranking
 
 pub type Fraction = bounds.Fraction
@@ -23,9 +24,22 @@ pub type Match = ranking.Match
 pub type Ranking = ranking.Ranking
 pub type Contribution = explanation.Contribution
 pub type Explanation = explanation.Explanation
+pub type PairCount = bounds.PairCount
+pub type Effort = questions.Effort
+pub type Ending = questions.Ending
+pub type Answer<T: Owned> = questions.Answer<T>
 
-// How far apart a score's bounds may be, unless the caller says otherwise.
-pub const default_tolerance: Score = 0.0001
+// Scores one pair in a graph of any size.
+pub fn score(
+  graph: Graph,
+  decay: Decay,
+  a: Int,
+  b: Int,
+  effort: Effort = Effort {},
+) -> Answer<Bounds> fails UnknownNode {
+  pair = Pair.of(checked_node(a, graph.node_count()), checked_node(b, graph.node_count()))
+  questions.score(graph, decay, pair, effort)
+}
 
 // The scores of every pair in a graph.
 pub type AllPairs { graph: Graph, decay: Decay, rows: List<List<Bounds>> }

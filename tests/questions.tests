@@ -1,0 +1,55 @@
+import ../simrank { Answer, Bounds, Effort, Graph, UnknownNode, score }
+import ./model { Case, is_within }
+
+test "a score is symmetric and around the model's, however little effort it gets" (seed: u32) {
+  case = Case.small(seed)
+  graph = case.graph()
+  effort = Effort { max_pairs: each(0, 5, 40, 1_000_000) }
+  for a, row in case.scores() {
+    for b in 0..=a {
+      answer = score(graph, case.decay, a, b, effort)
+      expect is_within(row[b], answer.value)
+      expect answer == score(graph, case.decay, b, a, effort)
+      expect answer.ending == if answer.value.width() <= 0.0001 { :precise } else { :out_of_pairs }
+      if effort.max_pairs == 1_000_000 { expect answer.ending == :precise }
+    }
+  }
+}
+
+test "scores of one and zero are exact, with no search" {
+  graph = Graph.from_edges(3, [(0, 1), (1, 1)])
+  (a, b) = (each(0, 1), each(0, 1, 2))
+  expected = Bounds.exactly(if a == b { 1 } else { 0 })
+  expect score(graph, 0.8, a, b) == Answer { value: expected, ending: :precise, pairs_expanded: 0 }
+}
+
+// Two chains of the given length, which start from one node and end at nodes 0 and 1.
+fn chains(length: Size) -> Graph {
+  Graph.from_edges(
+    2 * length + 1,
+    List.filled_by(2 * length, node => (min(node + 2, 2 * length), node)),
+  )
+}
+
+test "a search stops once distant evidence can't matter" {
+  answer = score(chains(10_000), 0.5, 0, 1)
+  expect answer.ending == :precise and answer.pairs_expanded <= 26  // It needs 13.
+}
+
+test "a search goes as deep as the evidence does" {
+  answer = score(chains(10_000), 0.9999, 0, 1)
+  expect answer.ending == :precise and is_within(0.9999.pow(10_000.0), answer.value)
+}
+
+test "a tolerance that's finer than rounding allows is reported" {
+  graph = Graph.from_edges(5, [(2, 0), (2, 1), (3, 1), (4, 1)])
+  answer = score(graph, 0.8, 0, 1, Effort { tolerance: 0 })
+  expect answer.value == Bounds { lower: 0.266666666, upper: 0.266666667 }
+  expect answer.ending == :out_of_digits
+}
+
+test "a question about a node outside the graph is refused" {
+  graph = Case.university().graph()
+  expect score(graph, 0.8, 5, 5) fails UnknownNode { node: 5, node_count: 5 }
+  expect score(graph, 0.8, 0, -1) fails UnknownNode { node: -1, node_count: 5 }
+}
