@@ -1,6 +1,7 @@
 // Answers one question about a large graph, by searching until the answer is precise enough.
 
 import ./bounds { Bounds, Decay, PairCount, Score }
+import ./ceilings { score_ceilings }
 import ./digraph { Graph, Pair }
 import ./search { Search }
 
@@ -13,6 +14,9 @@ pub data Effort {
   tolerance: Score = default_tolerance,
   // How many neighbor pairs may be taken in, which limits time and memory.
   max_pairs: PairCount = 1_000_000,
+  // How many edges back to follow single nodes, for an upper bound on what wasn't expanded. Each
+  // step passes over the whole graph, and holds 8 bytes per node.
+  max_depth: Size = 100,
 }
 
 // Why the work stopped. The bounds are right in every case, but only `precise` meets the tolerance.
@@ -33,7 +37,15 @@ fn search_pair(graph: Graph, decay: Decay, pair: Pair, effort: Effort) -> Search
   var search = Search.new(graph, decay, effort.max_pairs)
   search.add_target(pair)
   while search.known(pair.low, pair.high).width() > effort.tolerance {
-    if not search.advance([pair]) { break }
+    if search.advance([pair]) { continue }
+
+    // This reads the whole graph, so it's the last resort.
+    if search.frontier.is_cut_short {
+      ceilings = score_ceilings(graph, decay, pair.low, effort.tolerance, effort.max_depth)
+      _ = search.narrow(pair, Bounds.at_most(ceilings[pair.high]))
+    }
+
+    break
   }
 
   search

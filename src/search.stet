@@ -66,7 +66,7 @@ fn Search.from_neighbors(self, a: u32, b: u32) -> Bounds {
 }
 
 // Returns whether these bounds told us anything new.
-fn Search.narrow(edit self, pair: Pair, bounds: Bounds) -> Bool {
+pub fn Search.narrow(edit self, pair: Pair, bounds: Bounds) -> Bool {
   before = @known(pair.low, pair.high)
   after = intersection(before, bounds)
   @narrowed[pair] = after

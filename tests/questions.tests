@@ -53,3 +53,12 @@ test "a question about a node outside the graph is refused" {
   expect score(graph, 0.8, 5, 5) fails UnknownNode { node: 5, node_count: 5 }
   expect score(graph, 0.8, 0, -1) fails UnknownNode { node: -1, node_count: 5 }
 }
+
+test "the bounds are useful even where pairs multiply too fast to expand" {
+  var case = Case.random(1, 5000, 25_000, 0.8)
+  case.edges += [(2, 0), (2, 1)]
+  pairs_alone = score(case.graph(), 0.8, 0, 1, Effort { max_pairs: 10_000, max_depth: 0 })
+  expect pairs_alone.value.width() > 0.1
+  answer = score(case.graph(), 0.8, 0, 1, Effort { max_pairs: 10_000 })
+  expect answer.value.lower > 0.01 and answer.value.width() < 0.001
+}
