@@ -41,6 +41,17 @@ pub fn score(
   questions.score(graph, decay, pair, effort)
 }
 
+// Lists up to `count` of the nodes that are most like this one, in a graph of any size.
+pub fn closest(
+  graph: Graph,
+  decay: Decay,
+  node: Int,
+  count: Size,
+  effort: Effort = Effort {},
+) -> Answer<Ranking> fails UnknownNode {
+  questions.closest(graph, decay, checked_node(node, graph.node_count()), count, effort)
+}
+
 // The scores of every pair in a graph.
 pub type AllPairs { graph: Graph, decay: Decay, rows: List<List<Bounds>> }
 

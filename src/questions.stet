@@ -1,8 +1,10 @@
 // Answers one question about a large graph, by searching until the answer is precise enough.
 
-import ./bounds { Bounds, Decay, PairCount, Score }
+import ./bounds { Bounds, Decay, PairCount, Score, intersection }
 import ./ceilings { score_ceilings }
 import ./digraph { Graph, Pair }
+import ./ranking { Ranking, rank }
+import ./rivals { Rivals }
 import ./search { Search }
 
 // How far apart a score's bounds may be, unless the caller says otherwise.
@@ -49,6 +51,39 @@ fn search_pair(graph: Graph, decay: Decay, pair: Pair, effort: Effort) -> Search
   }
 
   search
+}
+
+// Ceilings rule most nodes out. The rest become targets in batches, highest ceiling first, until
+// none is in doubt.
+pub fn closest(
+  graph: Graph,
+  decay: Decay,
+  subject: u32,
+  count: Size,
+  effort: Effort,
+) -> Answer<Ranking> {
+  var search = Search.new(graph, decay, effort.max_pairs)
+  ceilings = score_ceilings(graph, decay, subject, effort.tolerance, effort.max_depth)
+  var scores = List.filled_by(
+    graph.node_count(),
+    node => intersection(search.known(subject, u32(node)), Bounds.at_most(ceilings[node])),
+  )
+
+  var rivals = Rivals.new(scores, subject, count, effort.tolerance)
+  while rivals.admit_batch() is some(batch) {
+    for node in batch { search.add_target(Pair.of(subject, node)) }
+    loop {
+      has_progressed = search.advance(rivals.in_doubt.map(node => Pair.of(subject, node)))
+      for node in rivals.admitted {
+        scores[node] = intersection(scores[node], search.known(subject, node))
+      }
+
+      rivals.drop_settled(scores)
+      if rivals.in_doubt.is_empty() or not has_progressed { break }
+    }
+  }
+
+  answer(rank(scores, subject, count), rivals.in_doubt.is_empty(), search)
 }
 
 fn answer<T: Owned>(take value: T, is_precise: Bool, search: Search) -> Answer<T> {

@@ -1,5 +1,5 @@
-import ../simrank { Answer, Bounds, Effort, Graph, UnknownNode, score }
-import ./model { Case, is_within }
+import ../simrank { Answer, Bounds, Effort, Graph, UnknownNode, closest, score }
+import ./model { Case, expect_precise_ranking, expect_true_ranking, is_within }
 
 test "a score is symmetric and around the model's, however little effort it gets" (seed: u32) {
   case = Case.small(seed)
@@ -51,6 +51,7 @@ test "a tolerance that's finer than rounding allows is reported" {
 test "a question about a node outside the graph is refused" {
   graph = Case.university().graph()
   expect score(graph, 0.8, 5, 5) fails UnknownNode { node: 5, node_count: 5 }
+  expect closest(graph, 0.8, 5, 1) fails UnknownNode { node: 5, node_count: 5 }
   expect score(graph, 0.8, 0, -1) fails UnknownNode { node: -1, node_count: 5 }
 }
 
@@ -61,4 +62,30 @@ test "the bounds are useful even where pairs multiply too fast to expand" {
   expect pairs_alone.value.width() > 0.1
   answer = score(case.graph(), 0.8, 0, 1, Effort { max_pairs: 10_000 })
   expect answer.value.lower > 0.01 and answer.value.width() < 0.001
+}
+
+test "the closest matches agree with the model, however little effort they get" (seed: u32) {
+  case = Case.small(seed)
+  effort = Effort { max_pairs: each(0, 20, 1_000_000), max_depth: each(1, 100) }
+  for node, row in case.scores() {
+    for count in [0, 1, 3, 20] {
+      answer = closest(case.graph(), case.decay, node, count, effort)
+      expect_true_ranking(answer.value, row, node, count)
+      if effort.max_pairs == 1_000_000 { expect answer.ending == :precise }
+      if answer.ending == :precise { expect_precise_ranking(answer.value, count, 0.0001) }
+    }
+  }
+}
+
+test "nodes that can't be among the closest aren't expanded" {
+  // In this binary tree, leaf 1023 has one sibling, two cousins and 1,020 more distant relatives.
+  tree = Graph.from_edges(2047, List.filled_by(2046, at => (at / 2, at + 1)))
+  answer = closest(tree, 0.5, 1023, 3)
+  expect answer.value.matches.map(found => (found.node, found.score, found.is_ahead_of_rest)) == [
+    (1024, Bounds.exactly(0.5), true),
+    (1025, Bounds.exactly(0.25), false),
+    (1026, Bounds.exactly(0.25), true),
+  ]
+
+  expect answer.value.others_at_most == 0.125 and answer.pairs_expanded == 4
 }

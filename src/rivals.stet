@@ -1,0 +1,47 @@
+// Tracks which nodes still need work before a list of closest matches is precise.
+
+import ./bounds { Bounds, Score }
+
+pub type Rivals {
+  count: Size,
+  tolerance: Score,
+  // The nodes that haven't been searched yet. The last has the highest upper bound.
+  waiting: List<u32>,
+  pub readonly admitted: List<u32> = [],
+  // The admitted nodes that aren't settled.
+  pub readonly in_doubt: List<u32> = [],
+}
+
+// `scores` has the subject's score against each node, and `count` matches are wanted.
+pub fn Rivals.new(scores: [Bounds], subject: u32, count: Size, tolerance: Score) -> Rivals {
+  var waiting = List<u32>()
+  for node, score in scores {
+    if count > 0 and node != subject and score.width() > tolerance { waiting.push(u32(node)) }
+  }
+
+  waiting.sort_by_int(node => scores[node].upper.units)
+  Rivals { count, tolerance, waiting }
+}
+
+// Admits the most promising nodes, if any are left. Batches double, so there are few of them.
+pub fn Rivals.admit_batch(edit self) -> List<u32>? {
+  if @waiting.is_empty() { return none }
+  size = min(max(@count, @admitted.size), @waiting.size)
+  batch = @waiting.split_off(@waiting.size - size)
+  @admitted.extend(batch)
+  @in_doubt.extend(batch)
+  batch
+}
+
+// A node is settled once its bounds are narrow, or it can't beat the last of the matches by more
+// than the tolerance.
+pub fn Rivals.drop_settled(edit self, scores: [Bounds]) {
+  lowers = @admitted.map(node => scores[node].lower).sorted()
+  to_beat: Score = if 0 < @count <= lowers.size { lowers[lowers.size - @count] } else { 0 }
+  @waiting.retain(node => is_in_doubt(scores[node], to_beat, @tolerance))
+  @in_doubt.retain(node => is_in_doubt(scores[node], to_beat, @tolerance))
+}
+
+fn is_in_doubt(score: Bounds, to_beat: Score, tolerance: Score) -> Bool {
+  score.upper > max(score.lower, to_beat) + tolerance
+}
