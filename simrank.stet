@@ -52,6 +52,20 @@ pub fn closest(
   questions.closest(graph, decay, checked_node(node, graph.node_count()), count, effort)
 }
 
+// Like `score`, with up to `count` of the neighbor pairs that contributed most.
+pub fn explain(
+  graph: Graph,
+  decay: Decay,
+  a: Int,
+  b: Int,
+  count: Size,
+  effort: Effort = Effort {},
+) -> Answer<Explanation> fails UnknownNode {
+  first = checked_node(a, graph.node_count())
+  second = checked_node(b, graph.node_count())
+  questions.explain(graph, decay, first, second, count, effort)
+}
+
 // The scores of every pair in a graph.
 pub type AllPairs { graph: Graph, decay: Decay, rows: List<List<Bounds>> }
 

@@ -58,10 +58,15 @@ pub fn Total.over(nodes: [u32], term: pure fn(u32) -> Total) -> Total {
 pub type PairCount = Int where 0 <= it <= 9_000_000_000
 
 // SimRank's step: decay * total / count.
-pub fn decayed_mean(total: Total, count: PairCount, decay: Decay) -> Bounds {
+pub fn decayed_mean(total: Total, count: Int, decay: Decay) -> Bounds {
   require count > 0
 
-  lower = total.lower.mul_div(decay.units, count * scale, :floor) else panic("decay is below 1")
-  upper = total.upper.mul_div(decay.units, count * scale, :ceiling) else panic("decay is below 1")
-  Bounds { lower: Fraction.units(lower), upper: Fraction.units(upper) }
+  Bounds {
+    lower: Fraction.units(decayed(total.lower, decay, :floor).floor_div(count)),
+    upper: Fraction.units(decayed(total.upper, decay, :ceiling).ceil_div(count)),
+  }
+}
+
+pub fn decayed(units: Int, decay: Decay, rounding: Round) -> Int {
+  units.mul_div(decay.units, scale, rounding) else panic("a decay is below 1, so the result fits")
 }

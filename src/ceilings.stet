@@ -5,7 +5,7 @@
 // lets each walk be followed alone, at the cost of two passes over the edges for each step. Where
 // pairs multiply too fast to expand, walks seldom meet twice, so that's where this bound is best.
 
-import ./bounds { Decay, Fraction, Score, scale }
+import ./bounds { Decay, Fraction, Score, decayed, scale }
 import ./digraph { Graph }
 
 // Follows the walks until further steps could add at most half the tolerance, or for `max_depth`
@@ -60,6 +60,5 @@ fn step_forward(graph: Graph, decay: Decay, chances: [Int], later: [Int]) -> Lis
 fn ceiling(sources: [u32], decay: Decay, chance: Int, later: [Int]) -> Int {
   if sources.is_empty() { return chance }
   beyond = sources.sum(source => later[source]) - chance
-  chance
-    + (beyond.mul_div(decay.units, sources.size * scale, :ceiling) else panic("decay is below 1"))
+  chance + decayed(beyond, decay, :ceiling).ceil_div(sources.size)
 }

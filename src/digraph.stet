@@ -44,6 +44,16 @@ pub fn Graph.neighbor_pair_count(self, a: Size, b: Size) -> Int {
   @sources[a].size * @sources[b].size
 }
 
+// The nodes that point to both a and b, in rising order.
+pub fn Graph.shared_sources(self, a: u32, b: u32) -> List<u32> {
+  (fewer, more) = if @sources[a].size <= @sources[b].size { (a, b) } else { (b, a) }
+  @sources[fewer].filter(source => @has_edge(source, more))
+}
+
+fn Graph.has_edge(self, from: u32, to: u32) -> Bool {
+  @sources[to].get(@sources[to].partition_point(source => source < from)) == from
+}
+
 pub fn checked_node(node: Int, node_count: NodeCount) -> u32 fails UnknownNode {
   if not 0 <= node < node_count { fail UnknownNode { node, node_count } }
   u32(node)

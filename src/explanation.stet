@@ -50,6 +50,25 @@ pub fn explain(
   apportion(known(a, b), best, graph.neighbor_pair_count(a, b), decay)
 }
 
+// Explains the score of two different nodes that have too many neighbor pairs to go through.
+pub fn explain_by_shared_sources(
+  graph: Graph,
+  decay: Decay,
+  a: u32,
+  b: u32,
+  count: Size,
+  score: Bounds,
+) -> Explanation {
+  shared = graph.shared_sources(a, b)
+  listed = shared.first_items(count).map(source => NeighborPair {
+    source_of_a: source,
+    source_of_b: source,
+    score: Bounds.exactly(1),
+  })
+
+  apportion(score, listed, graph.neighbor_pair_count(a, b), decay)
+}
+
 // Ties go by the sources of the lower node, so that (a, b) and (b, a) list the same pairs.
 fn keep_best(edit pairs: List<NeighborPair>, count: Size, is_a_lower: Bool) {
   pairs.sort_by(pair => if is_a_lower {

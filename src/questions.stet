@@ -3,6 +3,7 @@
 import ./bounds { Bounds, Decay, PairCount, Score, intersection }
 import ./ceilings { score_ceilings }
 import ./digraph { Graph, Pair }
+import ./explanation { Explanation }
 import ./ranking { Ranking, rank }
 import ./rivals { Rivals }
 import ./search { Search }
@@ -33,6 +34,24 @@ pub fn score(graph: Graph, decay: Decay, pair: Pair, effort: Effort) -> Answer<B
   search = search_pair(graph, decay, pair, effort)
   bounds = search.known(pair.low, pair.high)
   answer(bounds, bounds.width() <= effort.tolerance, search)
+}
+
+pub fn explain(
+  graph: Graph,
+  decay: Decay,
+  a: u32,
+  b: u32,
+  count: Size,
+  effort: Effort,
+) -> Answer<Explanation> {
+  search = search_pair(graph, decay, Pair.of(a, b), effort)
+  why = if graph.neighbor_pair_count(a, b) <= effort.max_pairs or a == b {
+    explanation.explain(graph, decay, a, b, count, (i, j) => search.known(i, j))
+  } else {
+    explanation.explain_by_shared_sources(graph, decay, a, b, count, search.known(a, b))
+  }
+
+  answer(why, why.score.width() <= effort.tolerance, search)
 }
 
 fn search_pair(graph: Graph, decay: Decay, pair: Pair, effort: Effort) -> Search {

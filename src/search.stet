@@ -3,7 +3,7 @@
 // A pair that hasn't been expanded counts with its initial bounds, so what's left unexplored shows
 // as width in the answer.
 
-import ./bounds { Bounds, Decay, Fraction, PairCount, Total, decayed_mean, intersection }
+import ./bounds { Bounds, Decay, Fraction, PairCount, Total, decayed_mean, intersection, scale }
 import ./digraph { Graph, Pair, initial_bounds }
 import ./frontier { Frontier }
 
@@ -26,7 +26,17 @@ pub fn Search.known(self, a: u32, b: u32) -> Bounds {
 }
 
 // Makes a pair one of those that the search is for.
-pub fn Search.add_target(edit self, pair: Pair) { @frontier.offer(@graph, pair, 1.0) }
+pub fn Search.add_target(edit self, pair: Pair) {
+  if @known(pair.low, pair.high).width() == 0 { return }
+  @frontier.offer(@graph, pair, 1.0)
+
+  // Two hubs may have too many neighbor pairs to expand, but their shared sources are cheap to
+  // find.
+  shared = @graph.shared_sources(pair.low, pair.high).size * scale
+  count = @graph.neighbor_pair_count(pair.low, pair.high)
+  floor = decayed_mean(Total { lower: shared, upper: shared }, count, @decay).lower
+  _ = @narrow(pair, Bounds { lower: floor, upper: 1 })
+}
 
 // Expands more pairs, and then sweeps for as long as that does much for the targets. Returns false
 // once there's nothing more to learn.

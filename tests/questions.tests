@@ -1,5 +1,8 @@
-import ../simrank { Answer, Bounds, Effort, Graph, UnknownNode, closest, score }
-import ./model { Case, expect_precise_ranking, expect_true_ranking, is_within }
+import ../simrank { Answer, Bounds, Effort, Graph, UnknownNode, closest, explain, score }
+import ./model {
+  Case, expect_mirrored, expect_precise_ranking, expect_true_explanation, expect_true_ranking,
+  is_within,
+}
 
 test "a score is symmetric and around the model's, however little effort it gets" (seed: u32) {
   case = Case.small(seed)
@@ -52,6 +55,7 @@ test "a question about a node outside the graph is refused" {
   graph = Case.university().graph()
   expect score(graph, 0.8, 5, 5) fails UnknownNode { node: 5, node_count: 5 }
   expect closest(graph, 0.8, 5, 1) fails UnknownNode { node: 5, node_count: 5 }
+  expect explain(graph, 0.8, 0, 5, 1) fails UnknownNode { node: 5, node_count: 5 }
   expect score(graph, 0.8, 0, -1) fails UnknownNode { node: -1, node_count: 5 }
 }
 
@@ -88,4 +92,31 @@ test "nodes that can't be among the closest aren't expanded" {
   ]
 
   expect answer.value.others_at_most == 0.125 and answer.pairs_expanded == 4
+}
+
+test "explanations agree with the model, however little effort they get" (seed: u32) {
+  case = Case.small(seed)
+  (graph, scores) = (case.graph(), case.scores())
+  effort = Effort { max_pairs: each(0, 10, 1_000_000) }
+  for a in 0..case.size {
+    for b in 0..=a {
+      why = explain(graph, case.decay, a, b, 3, effort).value
+      expect_true_explanation(why, case, scores, a, b)
+      expect_mirrored(why, explain(graph, case.decay, b, a, 3, effort).value)
+      expect why.score == score(graph, case.decay, a, b, effort).value
+      expect why.contributions.size <= 3
+      expect a == b or why.score.lower == 0 or not why.contributions.is_empty()
+    }
+  }
+}
+
+test "two hubs with ten billion neighbor pairs are scored and explained" {
+  edges =
+    List.filled_by(100_000, at => (2 + at, 0)) + List.filled_by(100_000, at => (50_002 + at, 1))
+  graph = Graph.from_edges(150_002, edges)
+  answer = explain(graph, 0.8, 0, 1, 2)
+  expect answer.value.score == Bounds.exactly(0.000004) and answer.pairs_expanded == 0
+  expect answer.value.contributions.map(part => part.source_of_a) == [50_002, 50_003]
+  expect closest(graph, 0.8, 0, 5, Effort { tolerance: 0 }).value.matches.map(found => found.node)
+    == [1]
 }
