@@ -5,6 +5,7 @@
 // lets each walk be followed alone, at the cost of two passes over the edges for each step. Where
 // pairs multiply too fast to expand, walks seldom meet twice, so that's where this bound is best.
 
+import parallel
 import ./bounds { Decay, Fraction, Score, decayed, scale }
 import ./digraph { Graph }
 
@@ -52,7 +53,10 @@ fn step_back(graph: Graph, chances: [Int]) -> List<Int> {
 
 // Bounds each node's mean score against where the walk is, given the same for one step later.
 fn step_forward(graph: Graph, decay: Decay, chances: [Int], later: [Int]) -> List<Int> {
-  List.filled_by(chances.size, node => ceiling(graph.sources[node], decay, chances[node], later))
+  parallel.filled_by(
+    chances.size,
+    node => ceiling(graph.sources[node], decay, chances[node], later),
+  )
 }
 
 // A meeting at this node counts in full. It's subtracted from the sources' total, which would
