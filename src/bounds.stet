@@ -30,7 +30,15 @@ pub fn Bounds.at_most(upper: Score) -> Bounds { Bounds { lower: 0, upper } }
 pub fn Bounds.width(self) -> Score { @upper - @lower }
 
 // Whether this score is certainly the higher one. Bounds that only touch could hide a tie.
-pub fn Bounds.is_ahead_of(self, other: Bounds) -> Bool { @lower > other.upper }
+pub fn Bounds.is_ahead_of(self, other: Bounds) -> Bool {
+  claim result == (@upper > other.upper and not @overlaps(other))
+
+  @lower > other.upper
+}
+
+spec fn Bounds.overlaps(self, other: Bounds) -> Bool {
+  max(@lower, other.lower) <= min(@upper, other.upper)
+}
 
 // Combines two bounds on the same score.
 pub fn intersection(first: Bounds, second: Bounds) -> Bounds {

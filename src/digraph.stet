@@ -7,6 +7,16 @@ pub type NodeCount = Int where 0 <= it < 1 << 32
 
 // The nodes are numbered from 0. `sources[node]` has the nodes that point to it, in rising order.
 pub type Graph { pub readonly sources: List<List<u32>> } where sources.size < 1 << 32
+  claim every nodes in @sources { are_below(nodes, @sources.size) }
+  claim every nodes in @sources { is_rising(nodes) }
+
+pub spec fn are_below(nodes: [u32], node_count: Int) -> Bool {
+  every node in nodes { node < node_count }
+}
+
+spec fn is_rising(nodes: [u32]) -> Bool {
+  every at in 1..nodes.size { nodes[at - 1] < nodes[at] }
+}
 
 // Two nodes in no particular order.
 pub data Pair { low: u32, high: u32 } where low <= high
@@ -24,18 +34,37 @@ pub UnknownNode is Shown {
 // Builds a graph from (from, to) pairs. An edge that's repeated counts once, and a node may point
 // to itself.
 pub fn Graph.from_edges(node_count: NodeCount, edges: [(Int, Int)]) -> Graph fails UnknownNode {
+  claim succeeds == every edge in edges { 0 <= edge.0 < node_count and 0 <= edge.1 < node_count }
+  claim if succeeds {
+    result.sources.size == node_count and has_just(result.sources, edges)
+  }
+
   var sources = List.filled(node_count, List<u32>())
-  for (from, to) in edges {
+  for at, (from, to) in edges {
+    invariant sources.size == node_count and has_just(sources, edges[..at])
+    invariant every nodes in sources { are_below(nodes, node_count) }
+
     source = checked_node(from, node_count)
     sources[checked_node(to, node_count)].push(source)
   }
 
-  for edit nodes in sources {
-    nodes.sort()
-    nodes.dedup()
-  }
+  Graph { sources: sources.map(nodes => rising(nodes)) }
+}
 
-  Graph { sources }
+// Whether the lists of sources have these edges and no others.
+spec fn has_just(sources: [List<u32>], edges: [(Int, Int)]) -> Bool {
+  every to in 0..sources.size {
+    every from: u32 { sources[to].has(from) == edges.has((from, to)) }
+  }
+}
+
+fn rising(nodes: [u32]) -> List<u32> {
+  claim is_rising(result)
+  claim every node: u32 { result.has(node) == nodes.has(node) }
+
+  var sorted = nodes.sorted()
+  sorted.dedup()
+  sorted
 }
 
 pub fn Graph.node_count(self) -> NodeCount { @sources.size }

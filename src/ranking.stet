@@ -17,14 +17,45 @@ pub data Ranking {
   others_at_most: Score,
 }
 
+pub spec fn Ranking.lists(self, node: Int) -> Bool {
+  any found in @matches { found.node == node }
+}
+
+// Whether each match that's declared ahead has its bounds wholly above those of all the rest.
+pub spec fn Ranking.is_cautious(self) -> Bool {
+  every at, found in @matches {
+    if found.is_ahead_of_rest {
+      found.score.lower > @others_at_most
+        and every later in at + 1..@matches.size { found.score.lower > @matches[later].score.upper }
+    }
+  }
+}
+
 // Lists up to `count` matches, given the subject's score against each node.
 pub fn rank(scores: [Bounds], subject: u32, count: Size) -> Ranking {
+  claim result.is_cautious() and result.matches.size <= count
+  claim every found in result.matches {
+    0 <= found.node < scores.size and found.node != subject and found.score == scores[found.node]
+  }
+
+  claim every node, score in scores {
+    node == subject or result.lists(node) or score.upper <= result.others_at_most
+  }
+
   listed = best_nodes(scores, subject, count)
   others_at_most = highest_unlisted(scores, subject, listed)
 
   var matches = listed.map(node => Match { node, score: scores[node], is_ahead_of_rest: false })
   var rest_at_most = others_at_most
   for at in reverse 0..matches.size {
+    invariant matches.size == listed.size and rest_at_most >= others_at_most
+    invariant every k, found in matches {
+      found.node == listed[k] and found.score == scores[listed[k]]
+    }
+
+    invariant every k in at..matches.size { matches[k].score.upper <= rest_at_most }
+    invariant Ranking { matches, others_at_most }.is_cautious()
+
     score = matches[at].score
     matches[at].is_ahead_of_rest = score.is_ahead_of(Bounds.at_most(rest_at_most))
     rest_at_most = max(rest_at_most, score.upper)
@@ -34,6 +65,9 @@ pub fn rank(scores: [Bounds], subject: u32, count: Size) -> Ranking {
 }
 
 fn best_nodes(scores: [Bounds], subject: u32, count: Size) -> List<Int> {
+  claim result.size <= count
+  claim every node in result { 0 <= node < scores.size and node != subject }
+
   var nodes = List<Int>()
   for node, score in scores {
     if node != subject and score.lower > 0 { nodes.push(node) }
@@ -45,6 +79,8 @@ fn best_nodes(scores: [Bounds], subject: u32, count: Size) -> List<Int> {
 }
 
 fn highest_unlisted(scores: [Bounds], subject: u32, listed: [Int]) -> Score {
+  claim every node, score in scores { node == subject or listed.has(node) or score.upper <= result }
+
   skipped = Set.of(listed)
   var highest: Score = 0
   for node, score in scores {
