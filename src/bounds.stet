@@ -69,10 +69,24 @@ pub type PairCount = Int where 0 <= it <= 9_000_000_000
 pub fn decayed_mean(total: Total, count: Int, decay: Decay) -> Bounds {
   require count > 0
 
+  claim is_decayed_mean(result, total.lower, total.upper, count, decay)
+
   Bounds {
     lower: Fraction.units(decayed(total.lower, decay, :floor).floor_div(count)),
     upper: Fraction.units(decayed(total.upper, decay, :ceiling).ceil_div(count)),
   }
+}
+
+// Whether the mean covers decay * total / count for every total from `lower` to `upper`.
+pub spec fn is_decayed_mean(
+  mean: Bounds,
+  lower: Int,
+  upper: Int,
+  count: Int,
+  decay: Decay,
+) -> Bool {
+  mean.lower.units * count * scale <= lower * decay.units
+    and upper * decay.units <= mean.upper.units * count * scale
 }
 
 pub fn decayed(units: Int, decay: Decay, rounding: Round) -> Int {

@@ -1,6 +1,7 @@
 // A directed graph, kept as the list of nodes that point to each node.
 
 import ./bounds { Bounds, Decay }
+import ./truth { initial_bounds_enclose, is_right }
 
 // Nodes are stored in 32 bits.
 pub type NodeCount = Int where 0 <= it < 1 << 32
@@ -88,8 +89,21 @@ pub fn checked_node(node: Int, node_count: NodeCount) -> u32 fails UnknownNode {
   u32(node)
 }
 
+// Whether a pair's score depends on other pairs.
+pub spec fn Graph.is_open(self, a: Int, b: Int) -> Bool {
+  0 <= a < @sources.size
+    and 0 <= b < @sources.size
+    and a != b
+    and @sources[a].size > 0
+    and @sources[b].size > 0
+}
+
 // What's known of a pair's score without looking at its neighbor pairs.
 pub fn initial_bounds(graph: Graph, decay: Decay, a: u32, b: u32) -> Bounds {
+  require a < graph.sources.size, b < graph.sources.size
+
+  claim is_right(graph, decay, a, b, result) by { initial_bounds_enclose(graph, decay, a, b) }
+
   if a == b { return Bounds.exactly(1) }
   if graph.sources[a].is_empty() or graph.sources[b].is_empty() { return Bounds.exactly(0) }
   Bounds.at_most(decay)

@@ -1,0 +1,194 @@
+// Why initial bounds are right, and why SimRank's equation takes right bounds to right bounds.
+
+part of truth
+
+pub proof fn definition_at(truth: Truth, graph: Graph, decay: Decay, a: Int, b: Int) {
+  require truth.solves(graph, decay), 0 <= a < graph.sources.size, 0 <= b < graph.sources.size
+  claim truth.denominator > 0, 0 <= truth.at(a, b) <= scale * truth.denominator
+  claim truth.holds_at(graph, decay, a, b)
+}
+
+// Bounds on each term give bounds on the sum.
+proof fn sum_within(
+  nodes: [u32],
+  factor: Int,
+  lower: fn(u32) -> Int,
+  term: fn(u32) -> Int,
+  upper: fn(u32) -> Int,
+) {
+  require every node in nodes { lower(node) * factor <= term(node) <= upper(node) * factor }
+  claim nodes.sum(lower) * factor <= nodes.sum(term) <= nodes.sum(upper) * factor
+
+  sum_scaled(nodes, factor, lower, node => lower(node) * factor)
+  sum_scaled(nodes, factor, upper, node => upper(node) * factor)
+  sum_le(nodes, node => lower(node) * factor, term)
+  sum_le(nodes, term, node => upper(node) * factor)
+}
+
+pub spec fn Truth.is_total_within(
+  self,
+  firsts: [u32],
+  seconds: [u32],
+  lower: Int,
+  upper: Int,
+) -> Bool {
+  lower * @denominator <= @total(firsts, seconds) <= upper * @denominator
+}
+
+proof fn total_within(
+  truth: Truth,
+  firsts: [u32],
+  seconds: [u32],
+  lower: fn(u32, u32) -> Int,
+  upper: fn(u32, u32) -> Int,
+) {
+  require every i in firsts {
+    every j in seconds {
+      lower(i, j) * truth.denominator <= truth.at(i, j) <= upper(i, j) * truth.denominator
+    }
+  }
+
+  claim truth.is_total_within(
+    firsts,
+    seconds,
+    seconds.sum(j => firsts.sum(i => lower(i, j))),
+    seconds.sum(j => firsts.sum(i => upper(i, j))),
+  )
+
+  spec factor = truth.denominator
+  prove every j in seconds {
+    firsts.sum(i => lower(i, j)) * factor
+      <= firsts.sum(i => truth.at(i, j))
+      <= firsts.sum(i => upper(i, j)) * factor
+  } by {
+    sum_within(firsts, factor, i => lower(i, j), i => truth.at(i, j), i => upper(i, j))
+  }
+
+  sum_within(
+    seconds,
+    factor,
+    j => firsts.sum(i => lower(i, j)),
+    j => firsts.sum(i => truth.at(i, j)),
+    j => firsts.sum(i => upper(i, j)),
+  )
+}
+
+proof fn swap_sums(firsts: [u32], seconds: [u32], term: fn(u32, u32) -> Int) {
+  claim firsts.sum(i => seconds.sum(j => term(i, j)))
+    == seconds.sum(j => firsts.sum(i => term(i, j)))
+
+  sum_by_rows_or_columns(
+    firsts,
+    seconds,
+    term,
+    i => seconds.sum(j => term(i, j)),
+    j => firsts.sum(i => term(i, j)),
+  )
+}
+
+pub proof fn scaled_le(small: Int, large: Int, factor: Int) {
+  require factor >= 0
+  claim if small <= large { small * factor <= large * factor }
+  claim if factor > 0 and small * factor <= large * factor { small <= large }
+}
+
+proof fn mean_within(
+  truth: Truth,
+  graph: Graph,
+  decay: Decay,
+  a: Int,
+  b: Int,
+  lower: Int,
+  upper: Int,
+  mean: Bounds,
+) {
+  require truth.solves(graph, decay), graph.is_open(a, b)
+  require truth.is_total_within(graph.sources[a], graph.sources[b], lower, upper)
+  require is_decayed_mean(mean, lower, upper, graph.sources[a].size * graph.sources[b].size, decay)
+  claim truth.is_within(a, b, mean)
+
+  spec divisor = graph.sources[a].size * graph.sources[b].size * scale
+  spec total = truth.total(graph.sources[a], graph.sources[b])
+  spec factor = truth.denominator
+  definition_at(truth, graph, decay, a, b)
+  prove divisor > 0 and truth.at(a, b) * divisor == total * decay.units
+  scaled_le(lower * factor, total, decay.units)
+  scaled_le(total, upper * factor, decay.units)
+  scaled_le(mean.lower.units * divisor, lower * decay.units, factor)
+  scaled_le(upper * decay.units, mean.upper.units * divisor, factor)
+  scaled_le(mean.lower.units * factor, truth.at(a, b), divisor)
+  scaled_le(truth.at(a, b), mean.upper.units * factor, divisor)
+}
+
+// If the bounds of a pair's neighbor pairs are right, then so is their decayed mean.
+pub proof fn mean_encloses(
+  graph: Graph,
+  decay: Decay,
+  a: Int,
+  b: Int,
+  known: fn(u32, u32) -> Bounds,
+  mean: Bounds,
+) {
+  require graph.is_open(a, b)
+  require every i in graph.sources[a] {
+    every j in graph.sources[b] { encloses(graph, decay, i, j, known(i, j)) }
+  }
+
+  require is_decayed_mean(
+    mean,
+    graph.sources[b].sum(j => graph.sources[a].sum(i => known(i, j).lower.units)),
+    graph.sources[b].sum(j => graph.sources[a].sum(i => known(i, j).upper.units)),
+    graph.sources[a].size * graph.sources[b].size,
+    decay,
+  )
+  claim encloses(graph, decay, a, b, mean)
+
+  spec to_a = graph.sources[a]
+  spec to_b = graph.sources[b]
+  spec lower = to_b.sum(j => to_a.sum(i => known(i, j).lower.units))
+  spec upper = to_b.sum(j => to_a.sum(i => known(i, j).upper.units))
+  swap_sums(to_a, to_b, (i, j) => known(i, j).lower.units)
+  swap_sums(to_a, to_b, (i, j) => known(i, j).upper.units)
+  prove lower == to_a.sum(i => to_b.sum(j => known(i, j).lower.units))
+  prove upper == to_a.sum(i => to_b.sum(j => known(i, j).upper.units))
+  prove is_decayed_mean(mean, lower, upper, to_b.size * to_a.size, decay)
+  prove every truth: Truth {
+    if truth.solves(graph, decay) { truth.is_within(a, b, mean) }
+  } by {
+    total_within(
+      truth,
+      to_a,
+      to_b,
+      (i, j) => known(i, j).lower.units,
+      (i, j) => known(i, j).upper.units,
+    )
+    mean_within(truth, graph, decay, a, b, lower, upper, mean)
+  }
+
+  prove every truth: Truth {
+    if truth.solves(graph, decay) { truth.is_within(b, a, mean) }
+  } by {
+    total_within(
+      truth,
+      to_b,
+      to_a,
+      (j, i) => known(i, j).lower.units,
+      (j, i) => known(i, j).upper.units,
+    )
+    prove truth.is_total_within(to_b, to_a, lower, upper)
+    mean_within(truth, graph, decay, b, a, lower, upper, mean)
+  }
+}
+
+pub proof fn initial_bounds_enclose(graph: Graph, decay: Decay, a: Int, b: Int) {
+  require 0 <= a < graph.sources.size, 0 <= b < graph.sources.size
+  claim if a == b { encloses(graph, decay, a, b, Bounds.exactly(1)) }
+  claim if a != b and not graph.is_open(a, b) { encloses(graph, decay, a, b, Bounds.exactly(0)) }
+  claim if graph.is_open(a, b) { encloses(graph, decay, a, b, Bounds.at_most(decay)) } by {
+    spec to_a = graph.sources[a]
+    spec to_b = graph.sources[b]
+    sum_bounds(to_a, _ => scale, scale, scale)
+    sum_bounds(to_b, _ => to_a.sum(_ => scale), to_a.size * scale, to_a.size * scale)
+    mean_encloses(graph, decay, a, b, (_, _) => Bounds.at_most(1), Bounds.at_most(decay))
+  }
+}
