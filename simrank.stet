@@ -12,6 +12,7 @@ import ./src/explanation
 import ./src/matrix
 import ./src/questions { default_tolerance }
 import ./src/ranking
+import ./src/truth { is_right }
 
 pub type Fraction = bounds.Fraction
 pub type Score = bounds.Score
@@ -68,6 +69,7 @@ pub fn explain(
 
 // The scores of every pair in a graph.
 pub type AllPairs { graph: Graph, decay: Decay, rows: List<List<Bounds>> }
+  claim matrix.are_right(@rows, @graph, @decay)
 
 pub data TooManyNodes { node_count: Int, max_nodes: Int }
 
@@ -85,6 +87,9 @@ pub fn all_pairs(
   tolerance: Score = default_tolerance,
   max_nodes: Size = 10_000,
 ) -> AllPairs fails TooManyNodes {
+  claim fails == (old graph.node_count() > max_nodes)
+  claim if succeeds { identical(result.graph, old graph) and result.decay == decay }
+
   node_count = graph.node_count()
   if node_count > max_nodes { fail TooManyNodes { node_count, max_nodes } }
   rows = matrix.solve(graph, decay, tolerance)
@@ -92,6 +97,9 @@ pub fn all_pairs(
 }
 
 pub fn AllPairs.score(self, a: Int, b: Int) -> Bounds fails UnknownNode {
+  claim succeeds == (@graph.has(a) and @graph.has(b))
+  claim if succeeds { is_right(@graph, @decay, a, b, result) }
+
   @rows[checked_node(a, @graph.node_count())][checked_node(b, @graph.node_count())]
 }
 
@@ -101,8 +109,15 @@ pub fn AllPairs.max_width(self) -> Score { matrix.max_width(@rows) }
 
 // Lists up to `count` of the nodes that are most like this one.
 pub fn AllPairs.closest(self, node: Int, count: Size) -> Ranking fails UnknownNode {
+  claim succeeds == @graph.has(node)
+  claim if succeeds {
+    result.is_cautious() and result.is_right_about(@graph, @decay, node)
+  }
+
   subject = checked_node(node, @graph.node_count())
-  ranking.rank(@rows[subject], subject, count)
+  ranked = ranking.rank(@rows[subject], subject, count)
+  proof ranking.ranking_is_right(ranked, @rows[subject], @graph, @decay, subject)
+  ranked
 }
 
 // Gives a pair's score, with up to `count` of the neighbor pairs that contributed most to it.

@@ -56,12 +56,6 @@ pub fn Total.plus(self, other: Total) -> Total {
   Total { lower: @lower + other.lower, upper: @upper + other.upper }
 }
 
-pub fn Total.over(nodes: [u32], term: pure fn(u32) -> Total) -> Total {
-  var total = Total {}
-  for node in nodes { total = total.plus(term(node)) }
-  total
-}
-
 // The most scores that a Total has room for.
 pub type PairCount = Int where 0 <= it <= 9_000_000_000
 

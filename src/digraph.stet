@@ -70,6 +70,8 @@ fn rising(nodes: [u32]) -> List<u32> {
 
 pub fn Graph.node_count(self) -> NodeCount { @sources.size }
 
+pub fn Graph.has(self, node: Int) -> Bool { 0 <= node < @sources.size }
+
 pub fn Graph.neighbor_pair_count(self, a: Size, b: Size) -> Int {
   @sources[a].size * @sources[b].size
 }

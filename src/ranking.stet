@@ -1,6 +1,8 @@
 // Picks a node's closest matches, and declares only the order that their bounds settle.
 
-import ./bounds { Bounds, Score }
+import ./bounds { Bounds, Decay, Score }
+import ./digraph { Graph }
+import ./truth { encloses, is_right, wider_encloses }
 
 pub data Match {
   node: Int,
@@ -31,16 +33,32 @@ pub spec fn Ranking.is_cautious(self) -> Bool {
   }
 }
 
+// Whether the bounds hold for every node but the subject, be it listed or not.
+pub spec fn Ranking.is_right_about(self, graph: Graph, decay: Decay, subject: Int) -> Bool {
+  (every found in @matches {
+    found.node != subject and is_right(graph, decay, subject, found.node, found.score)
+  })
+    and every node in 0..graph.sources.size {
+      node == subject
+        or @lists(node)
+        or encloses(graph, decay, subject, node, Bounds.at_most(@others_at_most))
+    }
+}
+
+// Whether the ranking reports these scores faithfully.
+pub spec fn Ranking.reports(self, scores: [Bounds], subject: Int) -> Bool {
+  (every found in @matches {
+    0 <= found.node < scores.size and found.node != subject and found.score == scores[found.node]
+  })
+    and every node, score in scores {
+      node == subject or @lists(node) or score.upper <= @others_at_most
+    }
+}
+
 // Lists up to `count` matches, given the subject's score against each node.
 pub fn rank(scores: [Bounds], subject: u32, count: Size) -> Ranking {
   claim result.is_cautious() and result.matches.size <= count
-  claim every found in result.matches {
-    0 <= found.node < scores.size and found.node != subject and found.score == scores[found.node]
-  }
-
-  claim every node, score in scores {
-    node == subject or result.lists(node) or score.upper <= result.others_at_most
-  }
+  claim result.reports(scores, subject)
 
   listed = best_nodes(scores, subject, count)
   others_at_most = highest_unlisted(scores, subject, listed)
@@ -88,4 +106,23 @@ fn highest_unlisted(scores: [Bounds], subject: u32, listed: [Int]) -> Score {
   }
 
   highest
+}
+
+pub proof fn ranking_is_right(
+  ranking: Ranking,
+  scores: [Bounds],
+  graph: Graph,
+  decay: Decay,
+  subject: Int,
+) {
+  require ranking.reports(scores, subject), scores.size == graph.sources.size
+  require every node, score in scores { is_right(graph, decay, subject, node, score) }
+  claim ranking.is_right_about(graph, decay, subject)
+
+  spec others = Bounds.at_most(ranking.others_at_most)
+  prove every node, score in scores {
+    if score.upper <= others.upper { encloses(graph, decay, subject, node, others) }
+  } by {
+    wider_encloses(graph, decay, subject, node, score, others)
+  }
 }

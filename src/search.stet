@@ -70,8 +70,11 @@ fn Search.sweep(edit self) -> Bool {
 
 // Applies SimRank's equation to what's known of a pair's neighbor pairs.
 fn Search.from_neighbors(self, a: u32, b: u32) -> Bounds {
-  total =
-    Total.over(@graph.sources[a], i => Total.over(@graph.sources[b], j => Total.of(@known(i, j))))
+  var total = Total {}
+  for j in @graph.sources[b] {
+    for i in @graph.sources[a] { total = total.plus(Total.of(@known(i, j))) }
+  }
+
   decayed_mean(total, @graph.neighbor_pair_count(a, b), @decay)
 }
 

@@ -46,6 +46,7 @@ pub spec fn Truth.is_within(self, a: Int, b: Int, bounds: Bounds) -> Bool {
 
 // Whether the true scores of (a, b) and (b, a) are within the bounds.
 pub spec fn encloses(graph: Graph, decay: Decay, a: Int, b: Int, bounds: Bounds) -> Bool {
+  opaque
   every truth: Truth {
     if truth.solves(graph, decay) {
       truth.is_within(a, b, bounds) and truth.is_within(b, a, bounds)

@@ -192,3 +192,31 @@ pub proof fn initial_bounds_enclose(graph: Graph, decay: Decay, a: Int, b: Int) 
     mean_encloses(graph, decay, a, b, (_, _) => Bounds.at_most(1), Bounds.at_most(decay))
   }
 }
+
+pub proof fn intersection_is_right(
+  graph: Graph,
+  decay: Decay,
+  a: Int,
+  b: Int,
+  first: Bounds,
+  second: Bounds,
+  both: Bounds,
+) {
+  require is_right(graph, decay, a, b, first), encloses(graph, decay, a, b, second)
+  require both.lower == max(first.lower, second.lower), both.upper == min(first.upper, second.upper)
+  claim is_right(graph, decay, a, b, both), is_right(graph, decay, b, a, both)
+}
+
+pub proof fn wider_encloses(
+  graph: Graph,
+  decay: Decay,
+  a: Int,
+  b: Int,
+  narrow: Bounds,
+  wide: Bounds,
+) {
+  require encloses(graph, decay, a, b, narrow),
+    wide.lower <= narrow.lower,
+    narrow.upper <= wide.upper
+  claim encloses(graph, decay, a, b, wide)
+}
