@@ -5,12 +5,12 @@ test "no score is above its ceiling, however few steps are taken" (seed: u32) {
   for node, row in case.scores() {
     for max_depth in [0, 1, 2, 5, 100] {
       ceilings = score_ceilings(case.graph(), case.decay, u32(node), 0.0001, max_depth)
-      for other, score in row { expect score <= F64(ceilings[other]) + slack }
+      for other, score in row { expect score <= F64(ceilings[other].upper) + slack }
     }
   }
 }
 
 test "the ceilings are exact in a tree, where walks that have met stay together" {
   graph = Graph.from_edges(6, [(5, 0), (0, 1), (0, 2), (1, 3), (2, 4)])
-  expect score_ceilings(graph, 0.8, 3, 0, 100) == [0, 0, 0, 1, 0.64, 0]
+  expect score_ceilings(graph, 0.8, 3, 0, 100).map(bounds => bounds.upper) == [0, 0, 0, 1, 0.64, 0]
 }

@@ -63,7 +63,7 @@ fn search_pair(graph: Graph, decay: Decay, pair: Pair, effort: Effort) -> Search
     // This reads the whole graph, so it's the last resort.
     if search.frontier.is_cut_short {
       ceilings = score_ceilings(graph, decay, pair.low, effort.tolerance, effort.max_depth)
-      _ = search.narrow(pair, Bounds.at_most(ceilings[pair.high]))
+      _ = search.narrow(pair, ceilings[pair.high])
     }
 
     break
@@ -85,7 +85,7 @@ pub fn closest(
   ceilings = score_ceilings(graph, decay, subject, effort.tolerance, effort.max_depth)
   var scores = List.filled_by(
     graph.node_count(),
-    node => intersection(search.known(subject, u32(node)), Bounds.at_most(ceilings[node])),
+    node => intersection(search.known(subject, u32(node)), ceilings[node]),
   )
 
   var rivals = Rivals.new(scores, subject, count, effort.tolerance)

@@ -3,7 +3,7 @@
 part proofs/truth
 
 import ./bounds { Bounds, Decay, Total, is_decayed_mean, scale }
-import ./digraph { Graph }
+import ./digraph { Graph, are_below }
 
 // Scores with no rounding. SimRank's equations are linear, so their one solution is a table of
 // fractions. A pair's score is `numerators[a][b] / denominator` units, and a spec's numbers have

@@ -73,17 +73,96 @@ proof fn total_within(
   )
 }
 
-proof fn swap_sums(firsts: [u32], seconds: [u32], term: fn(u32, u32) -> Int) {
-  claim firsts.sum(i => seconds.sum(j => term(i, j)))
-    == seconds.sum(j => firsts.sum(i => term(i, j)))
+spec fn Truth.transposed(self, size: Int) -> Truth {
+  Truth {
+    numerators: range_list(0, size).map(a => range_list(0, size).map(b => @at(b, a))),
+    denominator: @denominator,
+  }
+}
+
+proof fn transposed_total(truth: Truth, other: Truth, firsts: [u32], seconds: [u32]) {
+  require every i in firsts {
+    every j in seconds { other.at(i, j) == truth.at(j, i) }
+  }
+
+  claim other.total(firsts, seconds) == truth.total(seconds, firsts)
+
+  prove every j in seconds {
+    firsts.sum(i => other.at(i, j)) == firsts.sum(i => truth.at(j, i))
+  } by {
+    sum_same(firsts, i => other.at(i, j), i => truth.at(j, i))
+  }
 
   sum_by_rows_or_columns(
     firsts,
     seconds,
-    term,
-    i => seconds.sum(j => term(i, j)),
-    j => firsts.sum(i => term(i, j)),
+    (i, j) => truth.at(j, i),
+    i => seconds.sum(j => truth.at(j, i)),
+    j => firsts.sum(i => other.at(i, j)),
   )
+}
+
+proof fn transposed_solves(truth: Truth, other: Truth, graph: Graph, decay: Decay) {
+  require truth.solves(graph, decay), other == truth.transposed(graph.sources.size)
+  claim other.solves(graph, decay)
+  claim every a in 0..graph.sources.size {
+    every b in 0..graph.sources.size { other.at(a, b) == truth.at(b, a) }
+  }
+
+  spec size = graph.sources.size
+  prove every a in 0..size {
+    every b in 0..size { other.at(a, b) == truth.at(b, a) }
+  }
+
+  prove every a in 0..size {
+    every b in 0..size {
+      0 <= other.at(a, b) <= scale * other.denominator and other.holds_at(graph, decay, a, b)
+    }
+  } by {
+    definition_at(truth, graph, decay, b, a)
+    transposed_total(truth, other, graph.sources[a], graph.sources[b])
+  }
+}
+
+// Swapping every pair of a solution gives a solution, so bounds on (a, b) hold for (b, a) too.
+pub proof fn one_way_encloses(graph: Graph, decay: Decay, a: Int, b: Int, bounds: Bounds) {
+  require 0 <= a < graph.sources.size, 0 <= b < graph.sources.size
+  require every truth: Truth {
+    if truth.solves(graph, decay) { truth.is_within(a, b, bounds) }
+  }
+
+  claim encloses(graph, decay, a, b, bounds)
+
+  prove every truth: Truth {
+    if truth.solves(graph, decay) { truth.is_within(b, a, bounds) }
+  } by {
+    spec other = truth.transposed(graph.sources.size)
+    transposed_solves(truth, other, graph, decay)
+    prove other.is_within(a, b, bounds)
+  }
+}
+
+// A sum over pairs is at least what the pairs of a node with itself add up to.
+proof fn diagonal_sum(firsts: [u32], seconds: [u32], term: fn(u32, u32) -> Int, one: Int) {
+  require every i in firsts {
+    every j in seconds { term(i, j) >= 0 and (i != j or term(i, j) == one) }
+  }
+
+  claim seconds.sum(j => firsts.sum(i => term(i, j))) >= seconds.count(j => firsts.has(j)) * one
+
+  if seconds.last() is some(last) {
+    diagonal_sum(firsts, seconds[..seconds.size - 1], term, one)
+    prove firsts.sum(i => term(i, last)) >= if firsts.has(last) { one } else { 0 }
+  }
+}
+
+pub proof fn own_total(truth: Truth, graph: Graph, decay: Decay, nodes: [u32]) {
+  require truth.solves(graph, decay), are_below(nodes, graph.sources.size)
+  claim truth.total(nodes, nodes) >= nodes.size * (scale * truth.denominator)
+
+  prove nodes.count(j => nodes.has(j)) == nodes.size
+
+  diagonal_sum(nodes, nodes, (i, j) => truth.at(i, j), scale * truth.denominator)
 }
 
 pub proof fn scaled_le(small: Int, large: Int, factor: Int) {
@@ -147,11 +226,6 @@ pub proof fn mean_encloses(
   spec to_b = graph.sources[b]
   spec lower = to_b.sum(j => to_a.sum(i => known(i, j).lower.units))
   spec upper = to_b.sum(j => to_a.sum(i => known(i, j).upper.units))
-  swap_sums(to_a, to_b, (i, j) => known(i, j).lower.units)
-  swap_sums(to_a, to_b, (i, j) => known(i, j).upper.units)
-  prove lower == to_a.sum(i => to_b.sum(j => known(i, j).lower.units))
-  prove upper == to_a.sum(i => to_b.sum(j => known(i, j).upper.units))
-  prove is_decayed_mean(mean, lower, upper, to_b.size * to_a.size, decay)
   prove every truth: Truth {
     if truth.solves(graph, decay) { truth.is_within(a, b, mean) }
   } by {
@@ -165,19 +239,7 @@ pub proof fn mean_encloses(
     mean_within(truth, graph, decay, a, b, lower, upper, mean)
   }
 
-  prove every truth: Truth {
-    if truth.solves(graph, decay) { truth.is_within(b, a, mean) }
-  } by {
-    total_within(
-      truth,
-      to_b,
-      to_a,
-      (j, i) => known(i, j).lower.units,
-      (j, i) => known(i, j).upper.units,
-    )
-    prove truth.is_total_within(to_b, to_a, lower, upper)
-    mean_within(truth, graph, decay, b, a, lower, upper, mean)
-  }
+  one_way_encloses(graph, decay, a, b, mean)
 }
 
 pub proof fn initial_bounds_enclose(graph: Graph, decay: Decay, a: Int, b: Int) {
@@ -219,4 +281,19 @@ pub proof fn wider_encloses(
     wide.lower <= narrow.lower,
     narrow.upper <= wide.upper
   claim encloses(graph, decay, a, b, wide)
+}
+
+// Any bounds would pass if a slip in the definition left it with no solution. This shows that wrong
+// ones don't, on a cycle where s = 0.5 * (1 + s) / 2, and so s is a third.
+pub proof fn wrong_bounds_are_refused(graph: Graph) {
+  require graph.sources == [[0], [0, 1]]
+  claim not encloses(graph, 0.5, 0, 1, Bounds.at_most(0.333333333))
+  claim not encloses(graph, 0.5, 0, 1, Bounds { lower: 0.333333334, upper: 1 })
+
+  spec truth = Truth { numerators: [[3 * scale, scale], [scale, 3 * scale]], denominator: 3 }
+  prove truth.at(0, 0) == 3 * scale and truth.at(1, 1) == 3 * scale
+  prove truth.at(0, 1) == scale and truth.at(1, 0) == scale
+  prove truth.total([0], [0, 1]) == 4 * scale and truth.total([0, 1], [0]) == 4 * scale
+  prove truth.holds_at(graph, 0.5, 0, 1) and truth.holds_at(graph, 0.5, 1, 0)
+  prove truth.solves(graph, 0.5)
 }
