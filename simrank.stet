@@ -38,6 +38,9 @@ pub fn score(
   b: Int,
   effort: Effort = Effort {},
 ) -> Answer<Bounds> fails UnknownNode {
+  claim succeeds == (graph.has(a) and graph.has(b))
+  claim if succeeds { is_right(graph, decay, a, b, result.value) }
+
   pair = Pair.of(checked_node(a, graph.node_count()), checked_node(b, graph.node_count()))
   questions.score(graph, decay, pair, effort)
 }
@@ -50,6 +53,11 @@ pub fn closest(
   count: Size,
   effort: Effort = Effort {},
 ) -> Answer<Ranking> fails UnknownNode {
+  claim succeeds == graph.has(node)
+  claim if succeeds {
+    result.value.is_cautious() and result.value.is_right_about(graph, decay, node)
+  }
+
   questions.closest(graph, decay, checked_node(node, graph.node_count()), count, effort)
 }
 

@@ -78,6 +78,10 @@ pub fn Graph.neighbor_pair_count(self, a: Size, b: Size) -> Int {
 
 // The nodes that point to both a and b, in rising order.
 pub fn Graph.shared_sources(self, a: u32, b: u32) -> List<u32> {
+  claim every source in result { @sources[a].has(source) and @sources[b].has(source) }
+  claim result.size <= @sources[a].count(source => @sources[b].has(source))
+    or result.size <= @sources[b].count(source => @sources[a].has(source))
+
   (fewer, more) = if @sources[a].size <= @sources[b].size { (a, b) } else { (b, a) }
   @sources[fewer].filter(source => @has_edge(source, more))
 }

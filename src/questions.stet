@@ -4,9 +4,10 @@ import ./bounds { Bounds, Decay, PairCount, Score, intersection }
 import ./ceilings { score_ceilings }
 import ./digraph { Graph, Pair }
 import ./explanation { Explanation }
-import ./ranking { Ranking, rank }
+import ./ranking { Ranking, rank, ranking_is_right }
 import ./rivals { Rivals }
 import ./search { Search }
+import ./truth { encloses, intersection_is_right, is_right }
 
 // How far apart a score's bounds may be, unless the caller says otherwise.
 pub const default_tolerance: Score = 0.0001
@@ -31,6 +32,10 @@ pub type Ending =
 pub data Answer<T: Owned> { value: T, ending: Ending, pairs_expanded: Size }
 
 pub fn score(graph: Graph, decay: Decay, pair: Pair, effort: Effort) -> Answer<Bounds> {
+  claim is_right(graph, decay, pair.low, pair.high, result.value)
+  claim is_right(graph, decay, pair.high, pair.low, result.value)
+  claim (result.ending == :precise) == (result.value.width() <= effort.tolerance)
+
   search = search_pair(graph, decay, pair, effort)
   bounds = search.known(pair.low, pair.high)
   answer(bounds, bounds.width() <= effort.tolerance, search)
@@ -55,6 +60,8 @@ pub fn explain(
 }
 
 fn search_pair(graph: Graph, decay: Decay, pair: Pair, effort: Effort) -> Search {
+  claim identical(result.graph, graph) and result.decay == decay
+
   var search = Search.new(graph, decay, effort.max_pairs)
   search.add_target(pair)
   while search.known(pair.low, pair.high).width() > effort.tolerance {
@@ -81,28 +88,46 @@ pub fn closest(
   count: Size,
   effort: Effort,
 ) -> Answer<Ranking> {
+  claim result.value.is_cautious() and result.value.is_right_about(graph, decay, subject)
+
   var search = Search.new(graph, decay, effort.max_pairs)
   ceilings = score_ceilings(graph, decay, subject, effort.tolerance, effort.max_depth)
-  var scores = List.filled_by(
-    graph.node_count(),
-    node => intersection(search.known(subject, u32(node)), ceilings[node]),
-  )
+  var scores =
+    List.filled_by(graph.node_count(), node => capped(search, subject, u32(node), ceilings[node]))
 
   var rivals = Rivals.new(scores, subject, count, effort.tolerance)
   while rivals.admit_batch() is some(batch) {
+    invariant identical(search.graph, graph) and search.decay == decay
+    invariant scores.size == ceilings.size
+    invariant every node, bounds in scores { is_right(graph, decay, subject, node, bounds) }
+
     for node in batch { search.add_target(Pair.of(subject, node)) }
     loop {
+      invariant identical(search.graph, graph) and search.decay == decay
+      invariant scores.size == ceilings.size
+      invariant every node, bounds in scores { is_right(graph, decay, subject, node, bounds) }
+
       has_progressed = search.advance(rivals.in_doubt.map(node => Pair.of(subject, node)))
-      for node in rivals.admitted {
-        scores[node] = intersection(scores[node], search.known(subject, node))
-      }
+      for node in rivals.admitted { scores[node] = capped(search, subject, node, ceilings[node]) }
 
       rivals.drop_settled(scores)
       if rivals.in_doubt.is_empty() or not has_progressed { break }
     }
   }
 
-  answer(rank(scores, subject, count), rivals.in_doubt.is_empty(), search)
+  ranking = rank(scores, subject, count)
+  proof ranking_is_right(ranking, scores, graph, decay, subject)
+  answer(ranking, rivals.in_doubt.is_empty(), search)
+}
+
+// What the search knows of a pair's score, combined with its ceiling.
+fn capped(search: Search, a: u32, b: u32, ceiling: Bounds) -> Bounds {
+  proved require encloses(search.graph, search.decay, a, b, ceiling)
+  claim is_right(search.graph, search.decay, a, b, result) by {
+    intersection_is_right(search.graph, search.decay, a, b, search.known(a, b), ceiling, result)
+  }
+
+  intersection(search.known(a, b), ceiling)
 }
 
 fn answer<T: Owned>(take value: T, is_precise: Bool, search: Search) -> Answer<T> {

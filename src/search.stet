@@ -6,13 +6,18 @@
 import ./bounds { Bounds, Decay, Fraction, PairCount, Total, decayed_mean, intersection, scale }
 import ./digraph { Graph, Pair, initial_bounds }
 import ./frontier { Frontier }
+import ./truth { encloses, intersection_is_right, is_right, mean_encloses, shared_floor_encloses }
 
 pub type Search {
-  graph: read Graph,
-  decay: Decay,
+  pub readonly graph: read Graph,
+  pub readonly decay: Decay,
   narrowed: Map<Pair, Bounds>,
   pub readonly frontier: Frontier,
 }
+  claim every pair, bounds in @narrowed {
+    is_right(@graph, @decay, pair.low, pair.high, bounds)
+      and is_right(@graph, @decay, pair.high, pair.low, bounds)
+  }
 
 pub fn Search.new(graph: Graph, decay: Decay, max_pairs: PairCount) -> Search {
   Search { graph, decay, narrowed: Map(), frontier: Frontier.new(max_pairs) }
@@ -20,6 +25,8 @@ pub fn Search.new(graph: Graph, decay: Decay, max_pairs: PairCount) -> Search {
 
 // The best bounds so far on any pair's score.
 pub fn Search.known(self, a: u32, b: u32) -> Bounds {
+  claim is_right(@graph, @decay, a, b, result)
+
   initial = initial_bounds(@graph, @decay, a, b)
   if initial.width() == 0 { return initial }
   @narrowed.get(Pair.of(a, b)) else initial
@@ -35,6 +42,7 @@ pub fn Search.add_target(edit self, pair: Pair) {
   shared = @graph.shared_sources(pair.low, pair.high).size * scale
   count = @graph.neighbor_pair_count(pair.low, pair.high)
   floor = decayed_mean(Total { lower: shared, upper: shared }, count, @decay).lower
+  proof shared_floor_encloses(@graph, @decay, pair.low, pair.high, shared, floor)
   _ = @narrow(pair, Bounds { lower: floor, upper: 1 })
 }
 
@@ -70,18 +78,46 @@ fn Search.sweep(edit self) -> Bool {
 
 // Applies SimRank's equation to what's known of a pair's neighbor pairs.
 fn Search.from_neighbors(self, a: u32, b: u32) -> Bounds {
+  proved require @graph.is_open(a, b)
+  claim encloses(@graph, @decay, a, b, result) by {
+    mean_encloses(@graph, @decay, a, b, (i, j) => @cell(i, j), result)
+  }
+
+  to_a = @graph.sources[a]
+  to_b = @graph.sources[b]
   var total = Total {}
-  for j in @graph.sources[b] {
-    for i in @graph.sources[a] { total = total.plus(Total.of(@known(i, j))) }
+  for at, j in to_b {
+    invariant total.lower == to_b[..at].sum(k => to_a.sum(i => @cell(i, k).lower.units))
+    invariant total.upper == to_b[..at].sum(k => to_a.sum(i => @cell(i, k).upper.units))
+
+    total = total.plus(@total_against(to_a, j))
   }
 
   decayed_mean(total, @graph.neighbor_pair_count(a, b), @decay)
 }
 
+// Adds up the scores of some nodes against one other.
+fn Search.total_against(self, nodes: [u32], other: u32) -> Total {
+  claim result.lower == nodes.sum(node => @cell(node, other).lower.units)
+  claim result.upper == nodes.sum(node => @cell(node, other).upper.units)
+
+  var total = Total {}
+  for node in nodes { total = total.plus(Total.of(@known(node, other))) }
+  total
+}
+
+// Like `known`, but with a value for any numbers, as a sum in a proof needs.
+spec fn Search.cell(self, a: u32, b: u32) -> Bounds {
+  if @graph.has(a) and @graph.has(b) { @known(a, b) } else { Bounds.at_most(1) }
+}
+
 // Returns whether these bounds told us anything new.
 pub fn Search.narrow(edit self, pair: Pair, bounds: Bounds) -> Bool {
+  proved require encloses(@graph, @decay, pair.low, pair.high, bounds)
+
   before = @known(pair.low, pair.high)
   after = intersection(before, bounds)
+  proof intersection_is_right(@graph, @decay, pair.low, pair.high, before, bounds, after)
   @narrowed[pair] = after
   after != before
 }

@@ -283,6 +283,62 @@ pub proof fn wider_encloses(
   claim encloses(graph, decay, a, b, wide)
 }
 
+proof fn shared_floor_within(
+  truth: Truth,
+  graph: Graph,
+  decay: Decay,
+  a: Int,
+  b: Int,
+  shared: Int,
+  floor: Score,
+) {
+  require truth.solves(graph, decay), graph.is_open(a, b)
+  require shared <= graph.sources[b].count(source => graph.sources[a].has(source)) * scale
+  require floor.units * (graph.sources[a].size * graph.sources[b].size) * scale
+    <= shared * decay.units
+  claim truth.is_within(a, b, Bounds { lower: floor, upper: 1 })
+
+  spec to_a = graph.sources[a]
+  spec to_b = graph.sources[b]
+  spec divisor = to_a.size * to_b.size * scale
+  definition_at(truth, graph, decay, a, b)
+  diagonal_sum(to_a, to_b, (i, j) => truth.at(i, j), scale * truth.denominator)
+  scaled_le(shared, to_b.count(source => to_a.has(source)) * scale, truth.denominator)
+  scaled_le(shared * truth.denominator, truth.total(to_a, to_b), decay.units)
+  scaled_le(floor.units * divisor, shared * decay.units, truth.denominator)
+  scaled_le(floor.units * truth.denominator, truth.at(a, b), divisor)
+}
+
+// A pair scores at least what its shared sources add, which is `shared` units before the mean.
+pub proof fn shared_floor_encloses(
+  graph: Graph,
+  decay: Decay,
+  a: Int,
+  b: Int,
+  shared: Int,
+  floor: Score,
+) {
+  require graph.is_open(a, b)
+  require shared <= graph.sources[b].count(source => graph.sources[a].has(source)) * scale
+    or shared <= graph.sources[a].count(source => graph.sources[b].has(source)) * scale
+  require floor.units * (graph.sources[a].size * graph.sources[b].size) * scale
+    <= shared * decay.units
+  claim encloses(graph, decay, a, b, Bounds { lower: floor, upper: 1 })
+
+  spec bounds = Bounds { lower: floor, upper: 1 }
+  spec is_counted_in_b =
+    shared <= graph.sources[b].count(source => graph.sources[a].has(source)) * scale
+  spec first = if is_counted_in_b { a } else { b }
+  spec second = if is_counted_in_b { b } else { a }
+  prove every truth: Truth {
+    if truth.solves(graph, decay) { truth.is_within(first, second, bounds) }
+  } by {
+    shared_floor_within(truth, graph, decay, first, second, shared, floor)
+  }
+
+  one_way_encloses(graph, decay, first, second, bounds)
+}
+
 // Any bounds would pass if a slip in the definition left it with no solution. This shows that wrong
 // ones don't, on a cycle where s = 0.5 * (1 + s) / 2, and so s is a third.
 pub proof fn wrong_bounds_are_refused(graph: Graph) {
