@@ -70,6 +70,9 @@ pub fn explain(
   count: Size,
   effort: Effort = Effort {},
 ) -> Answer<Explanation> fails UnknownNode {
+  claim succeeds == (graph.has(a) and graph.has(b))
+  claim if succeeds { result.value.is_right_about(graph, decay, a, b) }
+
   first = checked_node(a, graph.node_count())
   second = checked_node(b, graph.node_count())
   questions.explain(graph, decay, first, second, count, effort)
@@ -130,6 +133,9 @@ pub fn AllPairs.closest(self, node: Int, count: Size) -> Ranking fails UnknownNo
 
 // Gives a pair's score, with up to `count` of the neighbor pairs that contributed most to it.
 pub fn AllPairs.explain(self, a: Int, b: Int, count: Size) -> Explanation fails UnknownNode {
+  claim succeeds == (@graph.has(a) and @graph.has(b))
+  claim if succeeds { result.is_right_about(@graph, @decay, a, b) }
+
   first = checked_node(a, @graph.node_count())
   second = checked_node(b, @graph.node_count())
   explanation.explain(@graph, @decay, first, second, count, (i, j) => @rows[i][j])

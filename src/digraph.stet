@@ -95,6 +95,10 @@ pub fn checked_node(node: Int, node_count: NodeCount) -> u32 fails UnknownNode {
   u32(node)
 }
 
+pub spec fn Graph.points_to(self, from: Int, to: Int) -> Bool {
+  0 <= to < @sources.size and any source in @sources[to] { source == from }
+}
+
 // Whether a pair's score depends on other pairs.
 pub spec fn Graph.is_open(self, a: Int, b: Int) -> Bool {
   0 <= a < @sources.size

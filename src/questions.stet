@@ -49,6 +49,8 @@ pub fn explain(
   count: Size,
   effort: Effort,
 ) -> Answer<Explanation> {
+  claim result.value.is_right_about(graph, decay, a, b)
+
   search = search_pair(graph, decay, Pair.of(a, b), effort)
   why = if graph.neighbor_pair_count(a, b) <= effort.max_pairs or a == b {
     explanation.explain(graph, decay, a, b, count, (i, j) => search.known(i, j))
