@@ -120,3 +120,31 @@ test "two hubs with ten billion neighbor pairs are scored and explained" {
   expect closest(graph, 0.8, 0, 5, Effort { tolerance: 0 }).value.matches.map(found => found.node)
     == [1]
 }
+
+test "answers are right in graphs that a search can only partly expand" {
+  case = Case.random(7, 40, each(45, 80, 200), each(0.6, 0.9))
+  (graph, scores) = (case.graph(), case.scores())
+  effort = Effort { tolerance: each(0, 0.01), max_pairs: 300 }
+  for node, row in scores {
+    ranking = closest(graph, case.decay, node, 4, effort).value
+    expect_true_ranking(ranking, row, node, 4)
+    for found in ranking.matches {
+      why = explain(graph, case.decay, node, found.node, 3, effort).value
+      expect_true_explanation(why, case, scores, node, found.node)
+    }
+  }
+}
+
+test "the largest counts and limits are accepted" {
+  case = Case.university()
+  most = 1 << 56
+  effort = Effort { tolerance: 0, max_pairs: 9_000_000_000, max_depth: most }
+  expect_true_ranking(closest(case.graph(), 0.8, 2, most, effort).value, case.scores()[2], 2, most)
+  expect_true_explanation(
+    explain(case.graph(), 0.8, 1, 2, most, effort).value,
+    case,
+    case.scores(),
+    1,
+    2,
+  )
+}
