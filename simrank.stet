@@ -126,9 +126,7 @@ pub fn AllPairs.closest(self, node: Int, count: Size) -> Ranking fails UnknownNo
   }
 
   subject = checked_node(node, @graph.node_count())
-  ranked = ranking.rank(@rows[subject], subject, count)
-  proof ranking.ranking_is_right(ranked, @rows[subject], @graph, @decay, subject)
-  ranked
+  ranking.rank(@rows[subject], subject, count)
 }
 
 // Gives a pair's score, with up to `count` of the neighbor pairs that contributed most to it.

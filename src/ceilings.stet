@@ -44,6 +44,7 @@ pub fn score_ceilings(
   spec walk = steps + [chances]
   proof whole_chance_is_ceiling(graph, decay, chances, ceilings)
   for depth in reverse 0..steps.size {
+    // The ceilings always go with the step that the loop has come back to.
     invariant are_ceilings(graph, decay, walk[depth], ceilings)
 
     earlier = step_forward(graph, decay, steps[depth], ceilings)

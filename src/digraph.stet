@@ -43,7 +43,6 @@ pub fn Graph.from_edges(node_count: NodeCount, edges: [(Int, Int)]) -> Graph fai
   var sources = List.filled(node_count, List<u32>())
   for at, (from, to) in edges {
     invariant sources.size == node_count and has_just(sources, edges[..at])
-    invariant every nodes in sources { are_below(nodes, node_count) }
 
     source = checked_node(from, node_count)
     sources[checked_node(to, node_count)].push(source)

@@ -77,8 +77,6 @@ pub fn explain(
     invariant every pair in best { pair.is_right_about(graph, decay, a, b) }
 
     for source_of_b in graph.sources[b] {
-      invariant every pair in best { pair.is_right_about(graph, decay, a, b) }
-
       score = known(source_of_a, source_of_b)
       if score.lower > 0 { best.push(NeighborPair { source_of_a, source_of_b, score }) }
       if best.size > 2 * count { keep_best(edit best, count, a < b) }

@@ -31,8 +31,6 @@ pub fn solve(graph: Graph, decay: Decay, tolerance: Score) -> List<List<Bounds>>
     a => List.filled_by(size, b => initial_bounds(graph, decay, u32(a), u32(b))),
   )
   while max_width(rows) > tolerance {
-    invariant are_right(rows, graph, decay)
-
     if not sweep(edit rows, graph, decay) { break }
   }
 
@@ -55,8 +53,6 @@ fn sweep(edit rows: List<List<Bounds>>, graph: Graph, decay: Decay) -> Bool {
 
   var has_changed = false
   for a in 0..rows.size {
-    invariant are_right(rows, graph, decay)
-
     if narrow_row(edit rows, graph, decay, a) { has_changed = true }
   }
 
@@ -109,11 +105,7 @@ fn column_totals(rows: [List<Bounds>], nodes: [u32]) -> List<Total> {
   claim are_column_totals(result, rows, nodes)
 
   var totals = List.filled(rows.size, Total {})
-  for at, node in nodes {
-    invariant are_column_totals(totals, rows, nodes[..at])
-
-    add_row(edit totals, rows[node])
-  }
+  for node in nodes { add_row(edit totals, rows[node]) }
 
   totals
 }

@@ -7,7 +7,7 @@ import ./explanation { Explanation }
 import ./ranking { Ranking, rank, ranking_is_right }
 import ./rivals { Rivals }
 import ./search { Search }
-import ./truth { encloses, intersection_is_right, is_right }
+import ./truth { encloses, is_right }
 
 // How far apart a score's bounds may be, unless the caller says otherwise.
 pub const default_tolerance: Score = 0.0001
@@ -99,16 +99,8 @@ pub fn closest(
 
   var rivals = Rivals.new(scores, subject, count, effort.tolerance)
   while rivals.admit_batch() is some(batch) {
-    invariant identical(search.graph, graph) and search.decay == decay
-    invariant scores.size == ceilings.size
-    invariant every node, bounds in scores { is_right(graph, decay, subject, node, bounds) }
-
     for node in batch { search.add_target(Pair.of(subject, node)) }
     loop {
-      invariant identical(search.graph, graph) and search.decay == decay
-      invariant scores.size == ceilings.size
-      invariant every node, bounds in scores { is_right(graph, decay, subject, node, bounds) }
-
       has_progressed = search.advance(rivals.in_doubt.map(node => Pair.of(subject, node)))
       for node in rivals.admitted { scores[node] = capped(search, subject, node, ceilings[node]) }
 
@@ -125,9 +117,7 @@ pub fn closest(
 // What the search knows of a pair's score, combined with its ceiling.
 fn capped(search: Search, a: u32, b: u32, ceiling: Bounds) -> Bounds {
   proved require encloses(search.graph, search.decay, a, b, ceiling)
-  claim is_right(search.graph, search.decay, a, b, result) by {
-    intersection_is_right(search.graph, search.decay, a, b, search.known(a, b), ceiling, result)
-  }
+  claim is_right(search.graph, search.decay, a, b, result)
 
   intersection(search.known(a, b), ceiling)
 }

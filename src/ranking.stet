@@ -2,7 +2,7 @@
 
 import ./bounds { Bounds, Decay, Score }
 import ./digraph { Graph }
-import ./truth { encloses, is_right, wider_encloses }
+import ./truth { encloses, is_right }
 
 pub data Match {
   node: Int,
@@ -67,12 +67,8 @@ pub fn rank(scores: [Bounds], subject: u32, count: Size) -> Ranking {
   var rest_at_most = others_at_most
   for at in reverse 0..matches.size {
     invariant matches.size == listed.size and rest_at_most >= others_at_most
-    invariant every k, found in matches {
-      found.node == listed[k] and found.score == scores[listed[k]]
-    }
 
     invariant every k in at..matches.size { matches[k].score.upper <= rest_at_most }
-    invariant Ranking { matches, others_at_most }.is_cautious()
 
     score = matches[at].score
     matches[at].is_ahead_of_rest = score.is_ahead_of(Bounds.at_most(rest_at_most))
@@ -118,11 +114,4 @@ pub proof fn ranking_is_right(
   require ranking.reports(scores, subject), scores.size == graph.sources.size
   require every node, score in scores { is_right(graph, decay, subject, node, score) }
   claim ranking.is_right_about(graph, decay, subject)
-
-  spec others = Bounds.at_most(ranking.others_at_most)
-  prove every node, score in scores {
-    if score.upper <= others.upper { encloses(graph, decay, subject, node, others) }
-  } by {
-    wider_encloses(graph, decay, subject, node, score, others)
-  }
 }

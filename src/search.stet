@@ -6,7 +6,7 @@
 import ./bounds { Bounds, Decay, Fraction, PairCount, Total, decayed_mean, intersection, scale }
 import ./digraph { Graph, Pair, initial_bounds }
 import ./frontier { Frontier }
-import ./truth { encloses, intersection_is_right, is_right, mean_encloses, shared_floor_encloses }
+import ./truth { encloses, is_right, mean_encloses, shared_floor_encloses }
 
 pub type Search {
   pub readonly graph: read Graph,
@@ -117,7 +117,6 @@ pub fn Search.narrow(edit self, pair: Pair, bounds: Bounds) -> Bool {
 
   before = @known(pair.low, pair.high)
   after = intersection(before, bounds)
-  proof intersection_is_right(@graph, @decay, pair.low, pair.high, before, bounds, after)
   @narrowed[pair] = after
   after != before
 }

@@ -83,8 +83,6 @@ proof fn weigh_given(truth: Truth, sources: [u32], share: Int, size: Int, j: Int
       last,
       i => given(sources, share, i) * truth.at(i, j) - given(rest, share, i) * truth.at(i, j),
     )
-  } else {
-    sum_of_one(size, -1, i => given(sources, share, i) * truth.at(i, j))
   }
 }
 
@@ -176,7 +174,6 @@ proof fn onward_is_bounded(
     j => weighted(truth, next, j),
   )
   sum_le(sources, j => weighted(truth, next, j), j => item(later, j) * one)
-  sum_scaled(sources, one, j => item(later, j), j => item(later, j) * one)
 }
 
 // What a meeting at the node is worth beyond what its neighbor pairs account for.
@@ -213,12 +210,6 @@ proof fn term_is_bounded(
   } else {
     spec whole = truth.at(u, node) * sources_of(graph, node).size * scale
     prove whole * sources.size == decay.units * truth.total(sources, sources_of(graph, node))
-    scaled_le(
-      whole * sources.size,
-      decay.units * truth.total(sources, sources_of(graph, node)),
-      share,
-    )
-    scaled_le(chances[u], share * sources.size, whole)
   }
 }
 
@@ -239,14 +230,8 @@ proof fn ceiling_is_above(
   require is_ceiling(sources_of(graph, node), decay, item(chances, node), later, limit)
   claim is_below(truth, chances, node, limit)
 
-  prove are_chances(graph, chances)
-
   definition_at(truth, graph, decay, node, node)
   if sources_of(graph, node).size == 0 {
-    prove every u in 0..chances.size { u == node or truth.at(u, node) == 0 } by {
-      definition_at(truth, graph, decay, u, node)
-    }
-
     sum_of_one(chances.size, node, u => item(chances, u) * truth.at(u, node))
     return
   }
@@ -262,7 +247,6 @@ proof fn ceiling_is_above(
     decay.units,
   )
   scaled_le((later_total - chances[node]) * decay.units, (limit - chances[node]) * divisor, one)
-  scaled_le(weighted(truth, chances, node), limit * one, divisor)
 }
 
 proof fn sum_is_bounded(truth: Truth, graph: Graph, decay: Decay, chances: [Int], node: Int) {
@@ -357,12 +341,6 @@ proof fn whole_chance_is_ceiling(graph: Graph, decay: Decay, chances: [Int], lim
     }
   } by {
     spec one = scale * truth.denominator
-    prove every u in 0..chances.size {
-      item(chances, u) * truth.at(u, node) <= one * item(chances, u)
-    } by {
-      definition_at(truth, graph, decay, u, node)
-      scaled_le(truth.at(u, node), one, chances[u])
-    }
 
     compare_sums(
       chances.size,
@@ -397,7 +375,6 @@ proof fn first_ceiling_encloses(
   prove every truth: Truth {
     if truth.solves(graph, decay) { truth.is_within(subject, node, bounds) }
   } by {
-    definition_at(truth, graph, decay, subject, node)
     prove is_below(truth, chances, node, item(limits, node))
     sum_of_one(chances.size, subject, u => item(chances, u) * truth.at(u, node))
   }

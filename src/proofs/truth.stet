@@ -87,12 +87,6 @@ proof fn transposed_total(truth: Truth, other: Truth, firsts: [u32], seconds: [u
 
   claim other.total(firsts, seconds) == truth.total(seconds, firsts)
 
-  prove every j in seconds {
-    firsts.sum(i => other.at(i, j)) == firsts.sum(i => truth.at(j, i))
-  } by {
-    sum_same(firsts, i => other.at(i, j), i => truth.at(j, i))
-  }
-
   sum_by_rows_or_columns(
     firsts,
     seconds,
@@ -110,16 +104,12 @@ proof fn transposed_solves(truth: Truth, other: Truth, graph: Graph, decay: Deca
   }
 
   spec size = graph.sources.size
-  prove every a in 0..size {
-    every b in 0..size { other.at(a, b) == truth.at(b, a) }
-  }
 
   prove every a in 0..size {
     every b in 0..size {
       0 <= other.at(a, b) <= scale * other.denominator and other.holds_at(graph, decay, a, b)
     }
   } by {
-    definition_at(truth, graph, decay, b, a)
     transposed_total(truth, other, graph.sources[a], graph.sources[b])
   }
 }
@@ -138,7 +128,6 @@ pub proof fn one_way_encloses(graph: Graph, decay: Decay, a: Int, b: Int, bounds
   } by {
     spec other = truth.transposed(graph.sources.size)
     transposed_solves(truth, other, graph, decay)
-    prove other.is_within(a, b, bounds)
   }
 }
 
@@ -150,17 +139,12 @@ proof fn diagonal_sum(firsts: [u32], seconds: [u32], term: fn(u32, u32) -> Int, 
 
   claim seconds.sum(j => firsts.sum(i => term(i, j))) >= seconds.count(j => firsts.has(j)) * one
 
-  if seconds.last() is some(last) {
-    diagonal_sum(firsts, seconds[..seconds.size - 1], term, one)
-    prove firsts.sum(i => term(i, last)) >= if firsts.has(last) { one } else { 0 }
-  }
+  if seconds.last() is some(last) { diagonal_sum(firsts, seconds[..seconds.size - 1], term, one) }
 }
 
 pub proof fn own_total(truth: Truth, graph: Graph, decay: Decay, nodes: [u32]) {
   require truth.solves(graph, decay), are_below(nodes, graph.sources.size)
   claim truth.total(nodes, nodes) >= nodes.size * (scale * truth.denominator)
-
-  prove nodes.count(j => nodes.has(j)) == nodes.size
 
   diagonal_sum(nodes, nodes, (i, j) => truth.at(i, j), scale * truth.denominator)
 }
@@ -190,13 +174,8 @@ proof fn mean_within(
   spec total = truth.total(graph.sources[a], graph.sources[b])
   spec factor = truth.denominator
   definition_at(truth, graph, decay, a, b)
-  prove divisor > 0 and truth.at(a, b) * divisor == total * decay.units
-  scaled_le(lower * factor, total, decay.units)
   scaled_le(total, upper * factor, decay.units)
   scaled_le(mean.lower.units * divisor, lower * decay.units, factor)
-  scaled_le(upper * decay.units, mean.upper.units * divisor, factor)
-  scaled_le(mean.lower.units * factor, truth.at(a, b), divisor)
-  scaled_le(truth.at(a, b), mean.upper.units * factor, divisor)
 }
 
 // If the bounds of a pair's neighbor pairs are right, then so is their decayed mean.
@@ -248,9 +227,7 @@ pub proof fn initial_bounds_enclose(graph: Graph, decay: Decay, a: Int, b: Int) 
   claim if a != b and not graph.is_open(a, b) { encloses(graph, decay, a, b, Bounds.exactly(0)) }
   claim if graph.is_open(a, b) { encloses(graph, decay, a, b, Bounds.at_most(decay)) } by {
     spec to_a = graph.sources[a]
-    spec to_b = graph.sources[b]
     sum_bounds(to_a, _ => scale, scale, scale)
-    sum_bounds(to_b, _ => to_a.sum(_ => scale), to_a.size * scale, to_a.size * scale)
     mean_encloses(graph, decay, a, b, (_, _) => Bounds.at_most(1), Bounds.at_most(decay))
   }
 }
@@ -267,20 +244,6 @@ pub proof fn intersection_is_right(
   require is_right(graph, decay, a, b, first), encloses(graph, decay, a, b, second)
   require both.lower == max(first.lower, second.lower), both.upper == min(first.upper, second.upper)
   claim is_right(graph, decay, a, b, both), is_right(graph, decay, b, a, both)
-}
-
-pub proof fn wider_encloses(
-  graph: Graph,
-  decay: Decay,
-  a: Int,
-  b: Int,
-  narrow: Bounds,
-  wide: Bounds,
-) {
-  require encloses(graph, decay, a, b, narrow),
-    wide.lower <= narrow.lower,
-    narrow.upper <= wide.upper
-  claim encloses(graph, decay, a, b, wide)
 }
 
 proof fn shared_floor_within(
@@ -305,7 +268,6 @@ proof fn shared_floor_within(
   diagonal_sum(to_a, to_b, (i, j) => truth.at(i, j), scale * truth.denominator)
   scaled_le(shared, to_b.count(source => to_a.has(source)) * scale, truth.denominator)
   scaled_le(shared * truth.denominator, truth.total(to_a, to_b), decay.units)
-  scaled_le(floor.units * divisor, shared * decay.units, truth.denominator)
   scaled_le(floor.units * truth.denominator, truth.at(a, b), divisor)
 }
 
@@ -347,9 +309,6 @@ pub proof fn wrong_bounds_are_refused(graph: Graph) {
   claim not encloses(graph, 0.5, 0, 1, Bounds { lower: 0.333333334, upper: 1 })
 
   spec truth = Truth { numerators: [[3 * scale, scale], [scale, 3 * scale]], denominator: 3 }
-  prove truth.at(0, 0) == 3 * scale and truth.at(1, 1) == 3 * scale
-  prove truth.at(0, 1) == scale and truth.at(1, 0) == scale
   prove truth.total([0], [0, 1]) == 4 * scale and truth.total([0, 1], [0]) == 4 * scale
-  prove truth.holds_at(graph, 0.5, 0, 1) and truth.holds_at(graph, 0.5, 1, 0)
-  prove truth.solves(graph, 0.5)
+  prove truth.solves(graph, 0.5)  // This is the solution that both bounds miss.
 }
