@@ -14,3 +14,14 @@
 5. One match is declared ahead of another only when their bounds don't overlap.
 6. A node that's left out of the closest matches never scores more than I'm told it could.
 7. An explanation names only real neighbor pairs, and never credits one with more than it gave.
+
+## Other rules
+- An edge from a node to itself counts like any other.
+- Only matches and contributions whose scores are known to be above zero are listed, so a list may
+  be shorter than was asked for. A node is never its own match.
+- Matches with equal lower bounds are listed by node number, and such contributions by the sources
+  of the pair's lower-numbered node.
+- Bounds that only touch count as overlapping.
+- A node's score against itself has no contributions.
+- Different questions do different work, so `closest` of a and `closest` of b may give the same pair
+  different bounds. Both enclose the true score.
