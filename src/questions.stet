@@ -94,19 +94,14 @@ pub fn closest(
 
   var search = Search.new(graph, decay, effort.max_pairs)
   ceilings = score_ceilings(graph, decay, subject, effort.tolerance, effort.max_depth)
-  var scores =
-    List.filled_by(graph.node_count(), node => capped(search, subject, u32(node), ceilings[node]))
+  var scores = copy ceilings
+  for node in 0..scores.size {
+    scores[node] = combined(search, subject, u32(node), ceilings[node])
+  }
 
   var rivals = Rivals.new(scores, subject, count, effort.tolerance)
   while rivals.admit_batch() is some(batch) {
-    for node in batch { search.add_target(Pair.of(subject, node)) }
-    loop {
-      has_progressed = search.advance(rivals.in_doubt.map(node => Pair.of(subject, node)))
-      for node in rivals.admitted { scores[node] = capped(search, subject, node, ceilings[node]) }
-
-      rivals.drop_settled(scores)
-      if rivals.in_doubt.is_empty() or not has_progressed { break }
-    }
+    search_batch(edit search, edit scores, edit rivals, subject, batch)
   }
 
   ranking = rank(scores, subject, count)
@@ -114,12 +109,46 @@ pub fn closest(
   answer(ranking, rivals.in_doubt.is_empty(), search)
 }
 
-// What the search knows of a pair's score, combined with its ceiling.
-fn capped(search: Search, a: u32, b: u32, ceiling: Bounds) -> Bounds {
-  proved require encloses(search.graph, search.decay, a, b, ceiling)
+// Adds a batch of rivals to the search, and narrows the subject's scores until no admitted rival is
+// in doubt, or the search can do no more.
+fn search_batch(
+  edit search: Search,
+  edit scores: List<Bounds>,
+  edit rivals: Rivals,
+  subject: u32,
+  batch: [u32],
+) {
+  proved require are_right(scores, search.graph, search.decay, subject)
+  claim are_right(scores, search.graph, search.decay, subject)
+  claim identical(search.graph, (old search).graph) and search.decay == (old search).decay
+
+  for node in batch { search.add_target(Pair.of(subject, node)) }
+  loop {
+    has_progressed = search.advance(rivals.in_doubt.map(node => Pair.of(subject, node)))
+    update_scores(edit scores, search, subject, rivals.admitted)
+    rivals.drop_settled(scores)
+    if rivals.in_doubt.is_empty() or not has_progressed { return }
+  }
+}
+
+fn update_scores(edit scores: List<Bounds>, search: Search, subject: u32, nodes: [u32]) {
+  proved require are_right(scores, search.graph, search.decay, subject)
+  claim are_right(scores, search.graph, search.decay, subject)
+
+  for node in nodes { scores[node] = combined(search, subject, node, scores[node]) }
+}
+
+spec fn are_right(scores: [Bounds], graph: Graph, decay: Decay, subject: u32) -> Bool {
+  scores.size == graph.sources.size
+    and every node, bounds in scores { is_right(graph, decay, subject, node, bounds) }
+}
+
+// What the search knows of a pair's score, combined with what was known before.
+fn combined(search: Search, a: u32, b: u32, before: Bounds) -> Bounds {
+  proved require encloses(search.graph, search.decay, a, b, before)
   claim is_right(search.graph, search.decay, a, b, result)
 
-  intersection(search.known(a, b), ceiling)
+  intersection(search.known(a, b), before)
 }
 
 fn answer<T: Owned>(take value: T, is_precise: Bool, search: Search) -> Answer<T> {
