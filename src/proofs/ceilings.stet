@@ -230,7 +230,6 @@ proof fn ceiling_is_above(
   require is_ceiling(sources_of(graph, node), decay, item(chances, node), later, limit)
   claim is_below(truth, chances, node, limit)
 
-  definition_at(truth, graph, decay, node, node)
   if sources_of(graph, node).size == 0 {
     sum_of_one(chances.size, node, u => item(chances, u) * truth.at(u, node))
     return

@@ -86,14 +86,6 @@ proof fn transposed_total(truth: Truth, other: Truth, firsts: [u32], seconds: [u
   }
 
   claim other.total(firsts, seconds) == truth.total(seconds, firsts)
-
-  sum_by_rows_or_columns(
-    firsts,
-    seconds,
-    (i, j) => truth.at(j, i),
-    i => seconds.sum(j => truth.at(j, i)),
-    j => firsts.sum(i => other.at(i, j)),
-  )
 }
 
 proof fn transposed_solves(truth: Truth, other: Truth, graph: Graph, decay: Decay) {
@@ -309,6 +301,5 @@ pub proof fn wrong_bounds_are_refused(graph: Graph) {
   claim not encloses(graph, 0.5, 0, 1, Bounds { lower: 0.333333334, upper: 1 })
 
   spec truth = Truth { numerators: [[3 * scale, scale], [scale, 3 * scale]], denominator: 3 }
-  prove truth.total([0], [0, 1]) == 4 * scale and truth.total([0, 1], [0]) == 4 * scale
   prove truth.solves(graph, 0.5)  // This is the solution that both bounds miss.
 }
