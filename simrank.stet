@@ -40,6 +40,9 @@ pub fn score(
 ) -> Answer<Bounds> fails UnknownNode {
   claim succeeds == (graph.has(a) and graph.has(b))
   claim if succeeds { is_right(graph, decay, a, b, result.value) }
+  claim if succeeds {
+    (result.ending == :precise) == (result.value.width() <= effort.tolerance)
+  }
 
   pair = Pair.of(checked_node(a, graph.node_count()), checked_node(b, graph.node_count()))
   questions.score(graph, decay, pair, effort)
@@ -72,6 +75,9 @@ pub fn explain(
 ) -> Answer<Explanation> fails UnknownNode {
   claim succeeds == (graph.has(a) and graph.has(b))
   claim if succeeds { result.value.is_right_about(graph, decay, a, b) }
+  claim if succeeds {
+    (result.ending == :precise) == (result.value.score.width() <= effort.tolerance)
+  }
 
   first = checked_node(a, graph.node_count())
   second = checked_node(b, graph.node_count())

@@ -27,7 +27,11 @@ pub fn Bounds.exactly(score: Score) -> Bounds { Bounds { lower: score, upper: sc
 
 pub fn Bounds.at_most(upper: Score) -> Bounds { Bounds { lower: 0, upper } }
 
-pub fn Bounds.width(self) -> Score { @upper - @lower }
+pub fn Bounds.width(self) -> Score {
+  claim @lower + result == @upper
+
+  @upper - @lower
+}
 
 // Whether this score is certainly the higher one. Bounds that only touch could hide a tie.
 pub fn Bounds.is_ahead_of(self, other: Bounds) -> Bool {

@@ -50,6 +50,7 @@ pub fn explain(
   effort: Effort,
 ) -> Answer<Explanation> {
   claim result.value.is_right_about(graph, decay, a, b)
+  claim (result.ending == :precise) == (result.value.score.width() <= effort.tolerance)
 
   search = search_pair(graph, decay, Pair.of(a, b), effort)
   why = if graph.neighbor_pair_count(a, b) <= effort.max_pairs or a == b {

@@ -1,7 +1,7 @@
 import ../simrank { Bounds, Graph, Score, TooManyNodes, UnknownNode, all_pairs }
 import ./model {
-  Case, expect_mirrored, expect_precise_ranking, expect_true_explanation, expect_true_ranking,
-  is_within,
+  Case, expect_best_listed, expect_mirrored, expect_precise_ranking, expect_true_explanation,
+  expect_true_ranking, is_within,
 }
 
 test "the scores are those in Jeh and Widom's paper" {
@@ -96,6 +96,7 @@ test "explanations agree with the model, and a short one begins the full one" (s
 
       short = pairs.explain(a, b, 2)
       expect_true_explanation(short, case, scores, a, b)
+      expect_best_listed(short, case, scores, a, b, 2)
       expect_mirrored(short, pairs.explain(b, a, 2))
       expect short.contributions.map(part => part.score)
         == full.contributions.first_items(2).map(part => part.score)

@@ -115,6 +115,32 @@ pub fn expect_true_explanation(why: Explanation, case: Case, scores: [List<F64>]
   expect why.contributions.map(part => -part.share.lower.units).is_sorted()
 }
 
+// Checks that no neighbor pair that's left out truly gave more than a listed one, or anything at
+// all if there was room for it, by more than the width of the score.
+pub fn expect_best_listed(
+  why: Explanation,
+  case: Case,
+  scores: [List<F64>],
+  a: Int,
+  b: Int,
+  count: Size,
+) {
+  expect why.contributions.size <= count
+  if a == b { return }
+
+  (to_a, to_b) = (case.pointing_to(a), case.pointing_to(b))
+  weight = F64(case.decay) / F64(to_a.size * to_b.size)
+  margin = F64(why.score.width()) + slack
+  listed = why.contributions.map(part => (part.source_of_a, part.source_of_b))
+  for i in to_a {
+    for j in to_b {
+      if listed.has((i, j)) { continue }
+      expect listed.size == count or scores[i][j] * weight <= margin
+      for (k, l) in listed { expect (scores[i][j] - scores[k][l]) * weight <= margin }
+    }
+  }
+}
+
 // Checks that explanations of (a, b) and (b, a) differ only in which side is which.
 pub fn expect_mirrored(why: Explanation, swapped: Explanation) {
   expect why.score == swapped.score and why.rest_at_most == swapped.rest_at_most

@@ -1,7 +1,9 @@
-import ../simrank { Answer, Bounds, Effort, Graph, UnknownNode, closest, explain, score }
+import ../simrank {
+  Answer, Bounds, Effort, Ending, Graph, Score, UnknownNode, closest, explain, score,
+}
 import ./model {
-  Case, expect_mirrored, expect_precise_ranking, expect_true_explanation, expect_true_ranking,
-  is_within,
+  Case, expect_best_listed, expect_mirrored, expect_precise_ranking, expect_true_explanation,
+  expect_true_ranking, is_within,
 }
 
 test "a score is symmetric and around the model's, however little effort it gets" (seed: u32) {
@@ -110,6 +112,47 @@ test "explanations agree with the model, however little effort they get" (seed: 
   }
 }
 
+test "an explanation lists the pairs that gave most, and ends as its score does" (seed: u32) {
+  case = Case.small(seed)
+  (graph, scores) = (case.graph(), case.scores())
+  effort = Effort { tolerance: each(0.0001, 0.1), max_pairs: each(3, 30, 1_000_000) }
+  for a in 0..case.size {
+    for count in [0, 1, 2, 81] {
+      answer = explain(graph, case.decay, a, 0, count, effort)
+      expect_true_explanation(answer.value, case, scores, a, 0)
+      expect_best_listed(answer.value, case, scores, a, 0, count)
+      expect answer.ending == score(graph, case.decay, a, 0, effort).ending
+    }
+  }
+}
+
+test "an explanation lists as many pairs as were asked for, best first" {
+  // Nodes 0 and 1 share the source 5. Their other sources are alike through 6, or only half so.
+  graph =
+    Graph.from_edges(8, [(2, 0), (5, 0), (3, 1), (4, 1), (5, 1), (6, 2), (6, 3), (7, 3), (6, 4)])
+  count = each(0..=4)
+  why = explain(graph, 0.6, 0, 1, count).value
+  all = [(5, 5, Bounds.exactly(0.1)), (2, 4, Bounds.exactly(0.06)), (2, 3, Bounds.exactly(0.03))]
+  expect why.contributions.map(part => (part.source_of_a, part.source_of_b, part.share))
+    == all.first_items(count)
+
+  rests: List<Score> = [0.19, 0.09, 0.03, 0, 0]
+  expect why.rest_at_most == rests[count]
+}
+
+test "each kind of question says why it stopped" {
+  // The score of 0 and 1 is 0.64 / 3, and it takes four neighbor pairs to find that.
+  graph = Graph.from_edges(7, [(2, 0), (3, 1), (4, 2), (4, 3), (5, 3), (6, 3)])
+  (effort, ending) = each(
+    (Effort { tolerance: 0.000000002, max_pairs: 4 }, Ending.precise),
+    (Effort { tolerance: 0.000000002, max_pairs: 3 }, Ending.out_of_pairs),
+    (Effort { tolerance: 0.000000001, max_pairs: 4 }, Ending.out_of_digits),
+  )
+  expect score(graph, 0.8, 0, 1, effort).ending == ending
+  expect explain(graph, 0.8, 0, 1, 2, effort).ending == ending
+  expect closest(graph, 0.8, 0, 2, effort).ending == ending
+}
+
 test "two hubs with ten billion neighbor pairs are scored and explained" {
   edges =
     List.filled_by(100_000, at => (2 + at, 0)) + List.filled_by(100_000, at => (50_002 + at, 1))
@@ -131,6 +174,7 @@ test "answers are right in graphs that a search can only partly expand" {
     for found in ranking.matches {
       why = explain(graph, case.decay, node, found.node, 3, effort).value
       expect_true_explanation(why, case, scores, node, found.node)
+      expect_best_listed(why, case, scores, node, found.node, 3)
     }
   }
 }
