@@ -7,6 +7,7 @@
 pub module
 
 import ./src/bounds
+import ./src/ceilings
 import ./src/digraph { Pair, checked_node }
 import ./src/explanation
 import ./src/matrix
@@ -44,6 +45,8 @@ pub fn score(
     (result.ending == :precise) == (result.value.width() <= effort.tolerance)
   }
 
+  claim ceilings.step_back.calls.size <= effort.max_depth
+
   pair = Pair.of(checked_node(a, graph.node_count()), checked_node(b, graph.node_count()))
   questions.score(graph, decay, pair, effort)
 }
@@ -60,6 +63,8 @@ pub fn closest(
   claim if succeeds {
     result.value.is_cautious() and result.value.is_right_about(graph, decay, node)
   }
+
+  claim ceilings.step_back.calls.size <= effort.max_depth
 
   questions.closest(graph, decay, checked_node(node, graph.node_count()), count, effort)
 }
@@ -78,6 +83,8 @@ pub fn explain(
   claim if succeeds {
     (result.ending == :precise) == (result.value.score.width() <= effort.tolerance)
   }
+
+  claim ceilings.step_back.calls.size <= effort.max_depth
 
   first = checked_node(a, graph.node_count())
   second = checked_node(b, graph.node_count())

@@ -21,6 +21,7 @@ pub fn score_ceilings(
   tolerance: Score,
   max_depth: Size,
 ) -> List<Bounds> {
+  claim step_back.calls.size <= max_depth
   claim result.size == graph.sources.size
   claim every node, bounds in result { encloses(graph, decay, subject, node, bounds) }
 

@@ -46,6 +46,20 @@ test "a search goes as deep as the evidence does" {
   expect answer.ending == :precise and is_within(0.9999.pow(10_000.0), answer.value)
 }
 
+test "each kind of question follows single nodes just as far back as max_depth" {
+  // With no pairs to expand, the upper bound is the decay to the power of the steps taken.
+  graph = chains(200)
+  effort = Effort { max_pairs: 0, max_depth: each(1, 2, 3, 99, 100, 101, 150) }
+  uppers = [
+    score(graph, 0.99, 0, 1, effort).value.upper,
+    explain(graph, 0.99, 0, 1, 1, effort).value.score.upper,
+    closest(graph, 0.99, 0, 1, effort).value.others_at_most,
+  ]
+  for upper in uppers {
+    expect (F64(upper) - 0.99.powi(effort.max_depth)).abs() < 1e-6
+  }
+}
+
 test "a tolerance that's finer than rounding allows is reported" {
   graph = Graph.from_edges(5, [(2, 0), (2, 1), (3, 1), (4, 1)])
   answer = score(graph, 0.8, 0, 1, Effort { tolerance: 0 })
