@@ -1,6 +1,6 @@
 // What the true scores are, and what it means for bounds to be right. Only proofs use this.
 
-part proofs/truth
+part proofs/solution, proofs/truth
 
 import ./bounds { Bounds, Decay, Score, is_decayed_mean, scale }
 import ./digraph { Graph, are_below }
@@ -38,6 +38,17 @@ pub spec fn Truth.solves(self, graph: Graph, decay: Decay) -> Bool {
       0 <= @at(a, b) <= scale * @denominator and @holds_at(graph, decay, a, b)
     }
   }
+}
+
+// Every graph has true scores, so no claim about them is empty.
+pub spec fn true_scores(graph: Graph, decay: Decay) -> Truth {
+  opaque
+
+  claim result.solves(graph, decay) by {
+    partial_solution_solves(graph, decay, node_pairs(graph.sources.size), [])
+  }
+
+  partial_solution(graph, decay, node_pairs(graph.sources.size), [])
 }
 
 pub spec fn Truth.is_within(self, a: Int, b: Int, bounds: Bounds) -> Bool {
