@@ -64,6 +64,11 @@ pub fn closest(
     result.value.is_cautious() and result.value.is_right_about(graph, decay, node)
   }
 
+  claim if succeeds { result.value.is_orderly(count) }
+  claim if succeeds {
+    (result.ending == :precise) == result.value.is_precise(count, effort.tolerance)
+  }
+
   claim ceilings.step_back.calls.size <= effort.max_depth
 
   questions.closest(graph, decay, checked_node(node, graph.node_count()), count, effort)
@@ -137,6 +142,12 @@ pub fn AllPairs.closest(self, node: Int, count: Size) -> Ranking fails UnknownNo
   claim if succeeds {
     result.is_cautious() and result.is_right_about(@graph, @decay, node)
   }
+
+  claim if succeeds {
+    result.is_orderly(count) and result.reports(@rows[node], node)
+  }
+
+  claim if succeeds { result.has_best_of(@rows[node], node, count) }
 
   subject = checked_node(node, @graph.node_count())
   ranking.rank(@rows[subject], subject, count)

@@ -92,6 +92,8 @@ pub fn closest(
   effort: Effort,
 ) -> Answer<Ranking> {
   claim result.value.is_cautious() and result.value.is_right_about(graph, decay, subject)
+  claim result.value.is_orderly(count)
+  claim (result.ending == :precise) == result.value.is_precise(count, effort.tolerance)
 
   var search = Search.new(graph, decay, effort.max_pairs)
   ceilings = score_ceilings(graph, decay, subject, effort.tolerance, effort.max_depth)
@@ -107,7 +109,7 @@ pub fn closest(
 
   ranking = rank(scores, subject, count)
   proof ranking_is_right(ranking, scores, graph, decay, subject)
-  answer(ranking, rivals.in_doubt.is_empty(), search)
+  answer(ranking, ranking.meets(count, effort.tolerance), search)
 }
 
 // Adds a batch of rivals to the search, and narrows the subject's scores until no admitted rival is

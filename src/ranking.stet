@@ -55,10 +55,48 @@ pub spec fn Ranking.reports(self, scores: [Bounds], subject: Int) -> Bool {
     }
 }
 
+// Whether there are at most `count` matches, all different and above zero, with the best first.
+pub spec fn Ranking.is_orderly(self, count: Int) -> Bool {
+  @matches.size <= count and every at, found in @matches {
+    found.score.lower > 0 and every earlier in 0..at {
+      @matches[earlier].node != found.node and @matches[earlier].score.lower >= found.score.lower
+    }
+  }
+}
+
+// Whether a node that's known to score above zero is only left out of a full list of ones that are
+// as good, and `others_at_most` is no higher than it has to be.
+pub spec fn Ranking.has_best_of(self, scores: [Bounds], subject: Int, count: Int) -> Bool {
+  (every node, score in scores {
+    if node != subject and not @lists(node) and score.lower > 0 {
+      @matches.size == count and every found in @matches { found.score.lower >= score.lower }
+    }
+  })
+    and (@others_at_most == 0 or any node, score in scores {
+      node != subject and not @lists(node) and score.upper == @others_at_most
+    })
+}
+
+// What the ending `precise` promises: each match is narrow, and nothing that's left out can beat a
+// match, or zero if the list has room, by more than the tolerance.
+pub spec fn Ranking.is_precise(self, count: Int, tolerance: Score) -> Bool {
+  (@matches.size == count or @others_at_most <= tolerance) and every found in @matches {
+    found.score.upper - found.score.lower <= tolerance
+      and @others_at_most - found.score.lower <= tolerance
+  }
+}
+
+internal fn Ranking.meets(self, count: Size, tolerance: Score) -> Bool {
+  claim result == @is_precise(count, tolerance)
+
+  if @matches.size != count and @others_at_most > tolerance { return false }
+  @matches.all(found => max(found.score.upper, @others_at_most) <= found.score.lower + tolerance)
+}
+
 // Lists up to `count` matches, given the subject's score against each node.
 pub fn rank(scores: [Bounds], subject: u32, count: Size) -> Ranking {
-  claim result.is_cautious() and result.matches.size <= count
-  claim result.reports(scores, subject)
+  claim result.is_cautious() and result.is_orderly(count)
+  claim result.reports(scores, subject) and result.has_best_of(scores, subject, count)
 
   listed = best_nodes(scores, subject, count)
   others_at_most = highest_unlisted(scores, subject, listed)
@@ -67,6 +105,10 @@ pub fn rank(scores: [Bounds], subject: u32, count: Size) -> Ranking {
   var rest_at_most = others_at_most
   for at in reverse 0..matches.size {
     invariant matches.size == listed.size and rest_at_most >= others_at_most
+
+    invariant every k, found in matches {
+      found.node == listed[k] and found.score == scores[listed[k]]
+    }
 
     invariant every k in at..matches.size { matches[k].score.upper <= rest_at_most }
 
@@ -80,10 +122,26 @@ pub fn rank(scores: [Bounds], subject: u32, count: Size) -> Ranking {
 
 fn best_nodes(scores: [Bounds], subject: u32, count: Size) -> List<Int> {
   claim result.size <= count
-  claim every node in result { 0 <= node < scores.size and node != subject }
+  claim every node in result {
+    0 <= node < scores.size and node != subject and scores[node].lower > 0
+  }
+
+  claim every at, node in result {
+    every earlier in 0..at {
+      result[earlier] != node and scores[result[earlier]].lower >= scores[node].lower
+    }
+  }
+
+  claim every node, score in scores {
+    if node != subject and not result.has(node) and score.lower > 0 {
+      result.size == count and every best in result { scores[best].lower >= score.lower }
+    }
+  }
 
   var nodes = List<Int>()
   for node, score in scores {
+    invariant nodes.all_distinct(other => other) and every other in nodes { other < node }
+
     if node != subject and score.lower > 0 { nodes.push(node) }
   }
 
@@ -94,6 +152,9 @@ fn best_nodes(scores: [Bounds], subject: u32, count: Size) -> List<Int> {
 
 fn highest_unlisted(scores: [Bounds], subject: u32, listed: [Int]) -> Score {
   claim every node, score in scores { node == subject or listed.has(node) or score.upper <= result }
+  claim result == 0 or any node, score in scores {
+    node != subject and not listed.has(node) and score.upper == result
+  }
 
   skipped = Set.of(listed)
   var highest: Score = 0

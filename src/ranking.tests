@@ -24,3 +24,14 @@ test "with no matches listed, others_at_most covers every other node" {
   ranking = rank([between(1, 1), between(0.5, 0.6), between(0, 0.7)], 0, 0)
   expect ranking == Ranking { matches: [], others_at_most: 0.7 }
 }
+
+test "a ranking is precise only if its matches are narrow, and nothing left out could be much better" {
+  (best, next, count, least_tolerance) = each(
+    (between(0.5, 0.6), between(0, 0.5), 1, Score(0.1)),  // The match's own width counts.
+    (between(0.5, 0.6), between(0, 0.7), 1, Score(0.2)),  // So does a node that could beat it.
+    (between(0.5, 0.6), between(0, 0.3), 2, Score(0.3)),  // So does one that there's room for.
+  )
+  ranking = rank([between(1, 1), best, next], 0, count)
+  expect ranking.meets(count, least_tolerance)
+  expect not ranking.meets(count, least_tolerance - 0.000000001)
+}
