@@ -40,38 +40,48 @@ pub fn Bounds.is_ahead_of(self, other: Bounds) -> Bool {
   @lower > other.upper
 }
 
-spec fn Bounds.overlaps(self, other: Bounds) -> Bool {
+pub spec fn Bounds.overlaps(self, other: Bounds) -> Bool {
   max(@lower, other.lower) <= min(@upper, other.upper)
 }
 
 // Combines two bounds on the same score.
 pub fn intersection(first: Bounds, second: Bounds) -> Bounds {
+  proved require first.overlaps(second)
+
   Bounds { lower: max(first.lower, second.lower), upper: min(first.upper, second.upper) }
 }
 
 // Bounds on a sum of scores, in units.
 pub data Total { lower: Int = 0, upper: Int = 0 }
 
+// Whether the bounds of this many scores could add up to it.
+pub spec fn Total.is_sum_of(self, count: Int) -> Bool { 0 <= @lower <= @upper <= count * scale }
+
 pub fn Total.of(bounds: Bounds) -> Total {
   Total { lower: bounds.lower.units, upper: bounds.upper.units }
 }
 
 pub fn Total.plus(self, other: Total) -> Total {
+  proved require 0 <= @lower + other.lower <= @upper + other.upper <= Int.max_value()
+
   Total { lower: @lower + other.lower, upper: @upper + other.upper }
 }
 
 // The most scores that a Total has room for.
-pub type PairCount = Int where 0 <= it <= 9_000_000_000
+pub const max_pair_count = 9_000_000_000
+
+pub type PairCount = Int where 0 <= it <= max_pair_count
 
 // SimRank's step: decay * total / count.
-pub fn decayed_mean(total: Total, count: Int, decay: Decay) -> Bounds {
+pub fn decayed_mean(total: Total, count: u64, decay: Decay) -> Bounds {
   require count > 0
 
+  proved require total.is_sum_of(count)
   claim is_decayed_mean(result, total.lower, total.upper, count, decay)
 
   Bounds {
-    lower: Fraction.units(decayed(total.lower, decay, :floor).floor_div(count)),
-    upper: Fraction.units(decayed(total.upper, decay, :ceiling).ceil_div(count)),
+    lower: Fraction.units(Int(u64(decayed(total.lower, decay, :floor)) / count)),
+    upper: Fraction.units(Int(u64(decayed(total.upper, decay, :ceiling)).ceil_div(count))),
   }
 }
 

@@ -5,9 +5,15 @@ test "a mean is rounded outward, and only if it has to be" {
 }
 
 test "the largest total doesn't overflow" {
-  count = 9_000_000_000
+  count = max_pair_count
   total = Total { lower: count * scale, upper: count * scale }
-  expect decayed_mean(total, count, 0.999999999) == Bounds.exactly(0.999999999)
+  expect decayed_mean(total, u64(count), 0.999999999) == Bounds.exactly(0.999999999)
+}
+
+test "the two largest possible hubs have a mean" {
+  sources = (1 << 32) - 1
+  shared = Total { lower: sources * scale, upper: sources * scale }
+  expect decayed_mean(shared, u64(sources) * u64(sources), 0.8) == Bounds.at_most(0.000000001)
 }
 
 test "bounds that overlap or touch aren't ahead of each other" {

@@ -10,6 +10,9 @@ pub type NodeCount = Int where 0 <= it < 1 << 32
 pub type Graph { pub readonly sources: List<List<u32>> } where sources.size < 1 << 32
   claim every nodes in @sources { are_below(nodes, @sources.size) }
   claim every nodes in @sources { is_rising(nodes) }
+  claim every nodes in @sources {
+    nodes.all_distinct(node => node) and nodes.size <= @sources.size
+  }
 
 pub spec fn are_below(nodes: [u32], node_count: Int) -> Bool {
   every node in nodes { node < node_count }
@@ -59,7 +62,8 @@ spec fn has_just(sources: [List<u32>], edges: [(Int, Int)]) -> Bool {
 }
 
 fn rising(nodes: [u32]) -> List<u32> {
-  claim is_rising(result)
+  claim is_rising(result) and result.all_distinct(node => node)
+  claim result.size == 0 or result.size - 1 <= result[result.size - 1]
   claim every node: u32 { result.has(node) == nodes.has(node) }
 
   var sorted = nodes.sorted()
@@ -71,12 +75,19 @@ pub fn Graph.node_count(self) -> NodeCount { @sources.size }
 
 pub fn Graph.has(self, node: Int) -> Bool { 0 <= node < @sources.size }
 
-pub fn Graph.neighbor_pair_count(self, a: Size, b: Size) -> Int {
-  @sources[a].size * @sources[b].size
+// The two largest possible hubs have more than an Int could count.
+pub fn Graph.neighbor_pair_count(self, a: Size, b: Size) -> u64 {
+  require @has(a), @has(b)
+
+  claim result == @sources[a].size * @sources[b].size
+
+  u64(@sources[a].size) * u64(@sources[b].size)
 }
 
 // The nodes that point to both a and b, in rising order.
 pub fn Graph.shared_sources(self, a: u32, b: u32) -> List<u32> {
+  require @has(a), @has(b)
+
   claim every source in result { @sources[a].has(source) and @sources[b].has(source) }
   claim result.size <= @sources[a].count(source => @sources[b].has(source))
     or result.size <= @sources[b].count(source => @sources[a].has(source))
@@ -86,6 +97,8 @@ pub fn Graph.shared_sources(self, a: u32, b: u32) -> List<u32> {
 }
 
 fn Graph.has_edge(self, from: u32, to: u32) -> Bool {
+  require @has(to)
+
   @sources[to].get(@sources[to].partition_point(source => source < from)) == from
 }
 

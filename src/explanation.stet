@@ -127,7 +127,9 @@ fn keep_best(edit pairs: List<NeighborPair>, count: Size, is_a_lower: Bool) {
 }
 
 // Works out each listed pair's share of a score that's made of `pair_count` neighbor pairs.
-fn apportion(score: Bounds, listed: [NeighborPair], pair_count: Int, decay: Decay) -> Explanation {
+fn apportion(score: Bounds, listed: [NeighborPair], pair_count: u64, decay: Decay) -> Explanation {
+  require listed.is_empty() or pair_count > 0
+
   claim result.score == score and result.contributions.size == listed.size
   claim every at, part in result.contributions {
     part.source_of_a == listed[at].source_of_a

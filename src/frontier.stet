@@ -6,15 +6,25 @@ import ./bounds { Decay, PairCount }
 import ./digraph { Graph, Pair }
 
 pub type Frontier {
+  pub readonly graph: read Graph,
   // Expanding a pair costs its number of neighbor pairs, and the total may not pass the budget.
-  budget: PairCount,
-  spent: Int = 0,
+  pub readonly budget: PairCount,
+  spent: PairCount = 0,
   pub readonly expanded: List<Pair> = [],
   // Whether some pair was passed over for lack of budget.
   pub readonly is_cut_short: Bool = false,
   seen: Map<Pair, Status> = Map(),
   // A pair is queued again each time that its weight grows.
   queue: Heap<Offer> = Heap(),
+}
+  claim @spent == @expanded.sum(pair => cost_of(@graph, pair))
+    and @expanded.size <= @spent <= @budget
+  claim every pair in @expanded { 0 < cost_of(@graph, pair) <= @budget }
+  claim every offer in @queue.items() { @seen.has(offer.pair) and cost_of(@graph, offer.pair) > 0 }
+
+pub spec fn cost_of(graph: Graph, pair: Pair) -> Int {
+  if not graph.is_open(pair.low, pair.high) { return 0 }
+  graph.sources[pair.low].size * graph.sources[pair.high].size
 }
 
 // A weight estimates how much the answer moves when this pair's score does.
@@ -24,11 +34,13 @@ data Offer { pair: Pair, weight_per_cost: F64 }
 
 fn is_better(a: Offer, b: Offer) -> Bool { a.weight_per_cost > b.weight_per_cost }
 
-pub fn Frontier.new(budget: PairCount) -> Frontier { Frontier { budget } }
+pub fn Frontier.new(graph: Graph, budget: PairCount) -> Frontier { Frontier { graph, budget } }
 
 // Adds to a pair's weight, unless it's been expanded or its score needs no search.
-pub fn Frontier.offer(edit self, graph: Graph, pair: Pair, added: F64) {
-  cost = graph.neighbor_pair_count(pair.low, pair.high)
+pub fn Frontier.offer(edit self, pair: Pair, added: F64) {
+  require @graph.has(pair.high)
+
+  cost = @graph.neighbor_pair_count(pair.low, pair.high)
   if pair.low == pair.high or cost == 0 { return }
 
   if edit @seen.get_or_insert(pair, :waiting(0.0)) is :waiting(weight) {
@@ -38,12 +50,12 @@ pub fn Frontier.offer(edit self, graph: Graph, pair: Pair, added: F64) {
 }
 
 // Expands pairs until the total cost has doubled, and returns whether it expanded any.
-pub fn Frontier.grow(edit self, graph: Graph, decay: Decay) -> Bool {
+pub fn Frontier.grow(edit self, decay: Decay) -> Bool {
   spent_before = @spent
   while @spent <= 2 * spent_before and @queue.pop(is_better) is some(offer) {
     pair = offer.pair
     :waiting(weight) = @seen[pair] else continue
-    cost = graph.neighbor_pair_count(pair.low, pair.high)
+    cost = @graph.neighbor_pair_count(pair.low, pair.high)
     if cost > @budget - @spent {
       @is_cut_short = true
 
@@ -52,12 +64,12 @@ pub fn Frontier.grow(edit self, graph: Graph, decay: Decay) -> Bool {
       continue
     }
 
-    @spent += cost
+    @spent += Int(cost)
     @seen[pair] = :expanded
     @expanded.push(pair)
     passed_on = weight * F64(decay) / F64(cost)
-    for i in graph.sources[pair.low] {
-      for j in graph.sources[pair.high] { @offer(graph, Pair.of(i, j), passed_on) }
+    for i in @graph.sources[pair.low] {
+      for j in @graph.sources[pair.high] { @offer(Pair.of(i, j), passed_on) }
     }
   }
 

@@ -3,11 +3,15 @@
 // Each pair starts with bounds that are certainly right, and each sweep narrows them by SimRank's
 // equation. So the bounds are right whenever the sweeps stop.
 
+must not panic
+
 part proofs/matrix
 
-import ./bounds { Bounds, Decay, Score, Total, decayed_mean, intersection, is_decayed_mean }
-import ./digraph { Graph, initial_bounds }
-import ./truth { encloses, intersection_is_right, is_right, mean_encloses }
+import ./bounds {
+  Bounds, Decay, Score, Total, decayed_mean, intersection, is_decayed_mean, max_pair_count,
+}
+import ./digraph { Graph, are_below, initial_bounds }
+import ./truth { encloses, intersection_is_right, is_right, mean_encloses, right_bounds_overlap }
 
 // Whether the rows have right bounds for every pair, and the same ones both ways around.
 pub spec fn are_right(rows: [List<Bounds>], graph: Graph, decay: Decay) -> Bool {
@@ -24,6 +28,7 @@ pub spec fn are_right(rows: [List<Bounds>], graph: Graph, decay: Decay) -> Bool 
 // rounding allows.
 pub fn solve(graph: Graph, decay: Decay, tolerance: Score) -> List<List<Bounds>> {
   claim are_right(result, graph, decay)
+  claim terminates
 
   size = graph.node_count()
   var rows = List.filled_by(
@@ -31,6 +36,8 @@ pub fn solve(graph: Graph, decay: Decay, tolerance: Score) -> List<List<Bounds>>
     a => List.filled_by(size, b => initial_bounds(graph, decay, u32(a), u32(b))),
   )
   while max_width(rows) > tolerance {
+    decreases total_width(rows)
+
     if not sweep(edit rows, graph, decay) { break }
   }
 
@@ -50,9 +57,12 @@ pub fn max_width(rows: [List<Bounds>]) -> Score {
 fn sweep(edit rows: List<List<Bounds>>, graph: Graph, decay: Decay) -> Bool {
   proved require are_right(rows, graph, decay)
   claim are_right(rows, graph, decay)
+  claim total_width(rows) + Int(result) <= total_width(old rows)
 
   var has_changed = false
   for a in 0..rows.size {
+    invariant total_width(rows) + Int(has_changed) <= total_width(old rows)
+
     if narrow_row(edit rows, graph, decay, a) { has_changed = true }
   }
 
@@ -62,8 +72,9 @@ fn sweep(edit rows: List<List<Bounds>>, graph: Graph, decay: Decay) -> Bool {
 // Narrows the pairs of `a` with each lower node, and returns whether any changed. Those pairs share
 // their sums over a's sources, which brings a sweep's cost from edges^2 down to nodes * edges.
 fn narrow_row(edit rows: List<List<Bounds>>, graph: Graph, decay: Decay, a: Size) -> Bool {
-  proved require are_right(rows, graph, decay)
+  proved require are_right(rows, graph, decay), graph.has(a)
   claim are_right(rows, graph, decay)
+  claim total_width(rows) + Int(result) <= total_width(old rows)
 
   if graph.sources[a].is_empty() { return false }
   columns = column_totals(rows, graph.sources[a])
@@ -72,14 +83,20 @@ fn narrow_row(edit rows: List<List<Bounds>>, graph: Graph, decay: Decay, a: Size
   var has_changed = false
   for b in 0..a {
     invariant are_right(rows, graph, decay)
+    invariant total_width(rows) + Int(has_changed) <= total_width(summed)
 
     before = rows[a][b]
     if before.width() == 0 { continue }
 
-    total = sum_columns(columns, graph.sources[b])
-    mean = decayed_mean(total, graph.neighbor_pair_count(a, b), decay)
-    after = intersection(before, mean)
+    // Two hubs that have more neighbor pairs than a Total can hold keep their initial bounds.
+    count = graph.neighbor_pair_count(a, b)
+    if count > max_pair_count { continue }
+
+    total = sum_columns(columns, graph.sources[b], proof_only(graph.sources[a].size))
+    mean = decayed_mean(total, count, decay)
     proof mean_of_columns(summed, graph, decay, a, b, columns, mean)
+    proof right_bounds_overlap(graph, decay, a, b, before, mean)
+    after = intersection(before, mean)
     proof intersection_is_right(graph, decay, a, b, before, mean, after)
     if after != before {
       rows[a][b] = after
@@ -91,21 +108,36 @@ fn narrow_row(edit rows: List<List<Bounds>>, graph: Graph, decay: Decay, a: Size
   has_changed
 }
 
-fn sum_columns(columns: [Total], nodes: [u32]) -> Total {
+fn sum_columns(columns: [Total], nodes: [u32], height: ProofOnly<Size>) -> Total {
+  proved require are_below(nodes, columns.size), height * nodes.size <= max_pair_count
+  proved require every column in columns { column.is_sum_of(height) }
+  claim result.is_sum_of(height * nodes.size)
   claim result.lower == nodes.sum(j => columns[j].lower)
   claim result.upper == nodes.sum(j => columns[j].upper)
 
   var total = Total {}
-  for node in nodes { total = total.plus(columns[node]) }
+  for at, node in nodes {
+    invariant total.is_sum_of(height * at)
+
+    total = total.plus(columns[node])
+  }
+
   total
 }
 
 // Adds up the rows of the given nodes.
 fn column_totals(rows: [List<Bounds>], nodes: [u32]) -> List<Total> {
+  proved require are_below(nodes, rows.size), nodes.size <= max_pair_count
+  proved require every row in rows { row.size == rows.size }
   claim are_column_totals(result, rows, nodes)
+  claim every total in result { total.is_sum_of(nodes.size) }
 
   var totals = List.filled(rows.size, Total {})
-  for node in nodes { add_row(edit totals, rows[node]) }
+  for at, node in nodes {
+    invariant every total in totals { total.is_sum_of(at) }
+
+    add_row(edit totals, rows[node])
+  }
 
   totals
 }
@@ -113,6 +145,7 @@ fn column_totals(rows: [List<Bounds>], nodes: [u32]) -> List<Total> {
 fn add_row(edit totals: [Total], row: [Bounds]) {
   require totals.size == row.size
 
+  proved require every total in totals { total.is_sum_of(max_pair_count) }
   claim every j, total in totals { total.lower == (old totals)[j].lower + row[j].lower.units }
   claim every j, total in totals { total.upper == (old totals)[j].upper + row[j].upper.units }
 

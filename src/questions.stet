@@ -2,12 +2,12 @@
 
 import ./bounds { Bounds, Decay, PairCount, Score, intersection }
 import ./ceilings { score_ceilings }
-import ./digraph { Graph, Pair }
+import ./digraph { Graph, Pair, are_below }
 import ./explanation { Explanation }
 import ./ranking { Ranking, rank, ranking_is_right }
 import ./rivals { Rivals }
 import ./search { Search }
-import ./truth { encloses, is_right }
+import ./truth { encloses, is_right, right_bounds_overlap }
 
 // How far apart a score's bounds may be, unless the caller says otherwise.
 pub const default_tolerance: Score = 0.0001
@@ -121,6 +121,9 @@ fn search_batch(
   subject: u32,
   batch: [u32],
 ) {
+  proved require search.graph.has(subject),
+    are_below(batch, scores.size),
+    rivals.node_count == scores.size
   proved require are_right(scores, search.graph, search.decay, subject)
   claim are_right(scores, search.graph, search.decay, subject)
   claim identical(search.graph, (old search).graph) and search.decay == (old search).decay
@@ -135,6 +138,7 @@ fn search_batch(
 }
 
 fn update_scores(edit scores: List<Bounds>, search: Search, subject: u32, nodes: [u32]) {
+  proved require search.graph.has(subject), are_below(nodes, scores.size)
   proved require are_right(scores, search.graph, search.decay, subject)
   claim are_right(scores, search.graph, search.decay, subject)
 
@@ -151,7 +155,9 @@ fn combined(search: Search, a: u32, b: u32, before: Bounds) -> Bounds {
   proved require encloses(search.graph, search.decay, a, b, before)
   claim is_right(search.graph, search.decay, a, b, result)
 
-  intersection(search.known(a, b), before)
+  known = search.known(a, b)
+  proof right_bounds_overlap(search.graph, search.decay, a, b, known, before)
+  intersection(known, before)
 }
 
 fn answer<T: Owned>(take value: T, is_precise: Bool, search: Search) -> Answer<T> {

@@ -1,8 +1,10 @@
 // Tracks which nodes still need work before a list of closest matches is precise.
 
 import ./bounds { Bounds, Score }
+import ./digraph { are_below }
 
 pub type Rivals {
+  pub readonly node_count: ProofOnly<Size>,
   count: Size,
   tolerance: Score,
   // The nodes that haven't been searched yet. The last has the highest upper bound.
@@ -11,20 +13,28 @@ pub type Rivals {
   // The admitted nodes that aren't settled.
   pub readonly in_doubt: List<u32> = [],
 }
+  claim are_below(@waiting, @node_count) and are_below(@admitted, @node_count)
+  claim are_below(@in_doubt, @node_count) and @waiting.size + @in_doubt.size <= @node_count
 
 // `scores` has the subject's score against each node, and `count` matches are wanted.
 pub fn Rivals.new(scores: [Bounds], subject: u32, count: Size, tolerance: Score) -> Rivals {
+  require scores.size < 1 << 32
+
+  claim result.node_count == scores.size
+
   var waiting = List<u32>()
   for node, score in scores {
     if count > 0 and node != subject and score.width() > tolerance { waiting.push(u32(node)) }
   }
 
   waiting.sort_by_int(node => scores[node].upper.units)
-  Rivals { count, tolerance, waiting }
+  Rivals { node_count: proof_only(scores.size), count, tolerance, waiting }
 }
 
 // Admits the most promising nodes, if any are left. Batches double, so there are few of them.
 pub fn Rivals.admit_batch(edit self) -> List<u32>? {
+  claim if result is some(batch) { are_below(batch, @node_count) }
+
   if @waiting.is_empty() { return none }
   size = min(max(@count, @admitted.size), @waiting.size)
   batch = @waiting.split_off(@waiting.size - size)
@@ -36,6 +46,8 @@ pub fn Rivals.admit_batch(edit self) -> List<u32>? {
 // A node is settled once its bounds are narrow, or it can't beat the last of the matches by more
 // than the tolerance.
 pub fn Rivals.drop_settled(edit self, scores: [Bounds]) {
+  proved require scores.size == @node_count
+
   lowers = @admitted.map(node => scores[node].lower).sorted()
   to_beat: Score = if 0 < @count <= lowers.size { lowers[lowers.size - @count] } else { 0 }
   @waiting.retain(node => is_in_doubt(scores[node], to_beat, @tolerance))

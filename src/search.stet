@@ -3,10 +3,12 @@
 // A pair that hasn't been expanded counts with its initial bounds, so what's left unexplored shows
 // as width in the answer.
 
+must not panic
+
 import ./bounds { Bounds, Decay, Fraction, PairCount, Total, decayed_mean, intersection, scale }
-import ./digraph { Graph, Pair, initial_bounds }
+import ./digraph { Graph, Pair, are_below, initial_bounds }
 import ./frontier { Frontier }
-import ./truth { encloses, is_right, mean_encloses, shared_floor_encloses }
+import ./truth { encloses, is_right, mean_encloses, right_bounds_overlap, shared_floor_encloses }
 
 pub type Search {
   pub readonly graph: read Graph,
@@ -14,17 +16,20 @@ pub type Search {
   narrowed: Map<Pair, Bounds>,
   pub readonly frontier: Frontier,
 }
+  claim identical(@frontier.graph, @graph)
   claim every pair, bounds in @narrowed {
     is_right(@graph, @decay, pair.low, pair.high, bounds)
       and is_right(@graph, @decay, pair.high, pair.low, bounds)
   }
 
 pub fn Search.new(graph: Graph, decay: Decay, max_pairs: PairCount) -> Search {
-  Search { graph, decay, narrowed: Map(), frontier: Frontier.new(max_pairs) }
+  Search { graph, decay, narrowed: Map(), frontier: Frontier.new(graph, max_pairs) }
 }
 
 // The best bounds so far on any pair's score.
 pub fn Search.known(self, a: u32, b: u32) -> Bounds {
+  require @graph.has(a), @graph.has(b)
+
   claim is_right(@graph, @decay, a, b, result)
 
   initial = initial_bounds(@graph, @decay, a, b)
@@ -34,8 +39,10 @@ pub fn Search.known(self, a: u32, b: u32) -> Bounds {
 
 // Makes a pair one of those that the search is for.
 pub fn Search.add_target(edit self, pair: Pair) {
+  require @graph.has(pair.high)
+
   if @known(pair.low, pair.high).width() == 0 { return }
-  @frontier.offer(@graph, pair, 1.0)
+  @frontier.offer(pair, 1.0)
 
   // Two hubs may have too many neighbor pairs to expand, but their shared sources are cheap to
   // find.
@@ -49,7 +56,9 @@ pub fn Search.add_target(edit self, pair: Pair) {
 // Expands more pairs, and then sweeps for as long as that does much for the targets. Returns false
 // once there's nothing more to learn.
 pub fn Search.advance(edit self, targets: [Pair]) -> Bool {
-  var has_progressed = @frontier.grow(@graph, @decay)
+  proved require @can_target(targets)
+
+  var has_progressed = @frontier.grow(@decay)
   loop {
     width_before = @total_width(targets)
     if @sweep() { has_progressed = true }
@@ -59,7 +68,14 @@ pub fn Search.advance(edit self, targets: [Pair]) -> Bool {
   }
 }
 
+pub spec fn Search.can_target(self, pairs: [Pair]) -> Bool {
+  pairs.size <= @graph.sources.size and every pair in pairs { @graph.has(pair.high) }
+}
+
 fn Search.total_width(self, pairs: [Pair]) -> Fraction {
+  proved require @can_target(pairs)
+  claim 0 <= result.units <= pairs.size * scale
+
   pairs.sum(pair => @known(pair.low, pair.high).width())
 }
 
@@ -79,6 +95,7 @@ fn Search.sweep(edit self) -> Bool {
 // Applies SimRank's equation to what's known of a pair's neighbor pairs.
 fn Search.from_neighbors(self, a: u32, b: u32) -> Bounds {
   proved require @graph.is_open(a, b)
+  proved require @graph.sources[a].size * @graph.sources[b].size <= @frontier.budget
   claim encloses(@graph, @decay, a, b, result) by {
     mean_encloses(@graph, @decay, a, b, (i, j) => @cell(i, j), result)
   }
@@ -87,6 +104,7 @@ fn Search.from_neighbors(self, a: u32, b: u32) -> Bounds {
   to_b = @graph.sources[b]
   var total = Total {}
   for at, j in to_b {
+    invariant total.is_sum_of(to_a.size * at)
     invariant total.lower == to_b[..at].sum(k => to_a.sum(i => @cell(i, k).lower.units))
     invariant total.upper == to_b[..at].sum(k => to_a.sum(i => @cell(i, k).upper.units))
 
@@ -98,11 +116,20 @@ fn Search.from_neighbors(self, a: u32, b: u32) -> Bounds {
 
 // Adds up the scores of some nodes against one other.
 fn Search.total_against(self, nodes: [u32], other: u32) -> Total {
+  proved require @graph.has(other),
+    are_below(nodes, @graph.sources.size),
+    nodes.size <= @graph.sources.size
+  claim result.is_sum_of(nodes.size)
   claim result.lower == nodes.sum(node => @cell(node, other).lower.units)
   claim result.upper == nodes.sum(node => @cell(node, other).upper.units)
 
   var total = Total {}
-  for node in nodes { total = total.plus(Total.of(@known(node, other))) }
+  for at, node in nodes {
+    invariant total.is_sum_of(at)
+
+    total = total.plus(Total.of(@known(node, other)))
+  }
+
   total
 }
 
@@ -113,9 +140,12 @@ spec fn Search.cell(self, a: u32, b: u32) -> Bounds {
 
 // Returns whether these bounds told us anything new.
 pub fn Search.narrow(edit self, pair: Pair, bounds: Bounds) -> Bool {
+  require @graph.has(pair.high)
+
   proved require encloses(@graph, @decay, pair.low, pair.high, bounds)
 
   before = @known(pair.low, pair.high)
+  proof right_bounds_overlap(@graph, @decay, pair.low, pair.high, before, bounds)
   after = intersection(before, bounds)
   @narrowed[pair] = after
   after != before

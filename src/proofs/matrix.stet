@@ -40,3 +40,10 @@ spec fn are_column_totals(totals: [Total], rows: [List<Bounds>], nodes: [u32]) -
       and total.upper == nodes.sum(i => cell(rows, i, j).upper.units)
   }
 }
+
+// A sweep that changes anything lowers this, so the sweeps come to an end.
+spec fn total_width(rows: [List<Bounds>]) -> Int {
+  claim result >= 0
+
+  rows.sum(row => row.sum(bounds => bounds.upper.units - bounds.lower.units))
+}

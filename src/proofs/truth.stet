@@ -224,6 +224,24 @@ pub proof fn initial_bounds_enclose(graph: Graph, decay: Decay, a: Int, b: Int) 
   }
 }
 
+// Right bounds on one pair have its true score in common.
+pub proof fn right_bounds_overlap(
+  graph: Graph,
+  decay: Decay,
+  a: Int,
+  b: Int,
+  first: Bounds,
+  second: Bounds,
+) {
+  require encloses(graph, decay, a, b, first), encloses(graph, decay, a, b, second)
+  claim first.overlaps(second)
+
+  spec truth = true_scores(graph, decay)
+  prove truth.is_within(a, b, first) and truth.is_within(a, b, second)
+  scaled_le(first.lower.units, second.upper.units, truth.denominator)
+  scaled_le(second.lower.units, first.upper.units, truth.denominator)
+}
+
 pub proof fn intersection_is_right(
   graph: Graph,
   decay: Decay,
