@@ -5,12 +5,20 @@
 // lets each walk be followed alone, at the cost of two passes over the edges for each step. Where
 // pairs multiply too fast to expand, walks seldom meet twice, so that's where this bound is best.
 
+must not panic
+
 part proofs/ceilings
 
 import parallel
 import ./bounds { Bounds, Decay, Fraction, Score, decayed, scale }
 import ./digraph { Graph, are_below }
 import ./truth { Truth, definition_at, encloses, one_way_encloses, own_total, scaled_le }
+
+// A chance is in units of a score. Rounding up lets a walk's total creep above 1, by up to a unit
+// for each edge and step. It's kept within this, so that adding two can't overflow.
+const max_chance = (1 << 62) - 1
+
+type Chance = Int where 0 <= it <= max_chance
 
 // Follows the walks until further steps could add at most half the tolerance, or for `max_depth`
 // steps. Each step holds 8 bytes per node.
@@ -21,27 +29,31 @@ pub fn score_ceilings(
   tolerance: Score,
   max_depth: Size,
 ) -> List<Bounds> {
+  require graph.has(subject)
+
   claim step_back.calls.size <= max_depth
   claim result.size == graph.sources.size
   claim every node, bounds in result { encloses(graph, decay, subject, node, bounds) }
 
-  // The chance that the subject's walk is at each node, in units of a score.
-  var chances = List.filled(graph.node_count(), 0)
+  // The chance that the subject's walk is at each node.
+  var chances = List.filled(graph.node_count(), Chance(0))
   chances[subject] = scale
   spec start = chances
 
-  var steps = List<List<Int>>()
-  while steps.size < max_depth and is_worth_following(chances, steps.size, decay, tolerance) {
+  var steps = List<List<Chance>>(), total: Chance = scale
+  while steps.size < max_depth and is_worth_following(total, steps.size, decay, tolerance) {
     invariant are_chances(graph, chances) and (steps + [chances])[0] == start
+    invariant total == chances.sum()
     invariant every k in 0..steps.size { is_step_back(graph, steps[k], (steps + [chances])[k + 1]) }
 
     next = step_back(graph, chances)
+    total = Chance.of(next.sum(chance => i128(chance))) else break
     steps.push(chances)
     chances = next
   }
 
   // Whatever is still walking is taken to meet at once.
-  var ceilings = List.filled(graph.node_count(), chances.sum())
+  var ceilings = List.filled(graph.node_count(), total)
   spec walk = steps + [chances]
   proof whole_chance_is_ceiling(graph, decay, chances, ceilings)
   for depth in reverse 0..steps.size {
@@ -61,21 +73,27 @@ pub fn score_ceilings(
   scores
 }
 
-fn is_worth_following(chances: [Int], depth: Size, decay: Decay, tolerance: Score) -> Bool {
-  F64(chances.sum()) * F64(decay).powi(depth) > F64(tolerance.units) / 2.0
+fn is_worth_following(total: Chance, depth: Size, decay: Decay, tolerance: Score) -> Bool {
+  F64(total) * F64(decay).powi(depth) > F64(tolerance.units) / 2.0
 }
 
 // Splits each node's chance among its sources, rounding up. A walk ends at a node that has none.
-fn step_back(graph: Graph, chances: [Int]) -> List<Int> {
-  proved require are_chances(graph, chances)
+fn step_back(graph: Graph, chances: [Chance]) -> List<Chance> {
+  proved require are_chances(graph, chances), chances.sum() <= max_chance
   claim are_chances(graph, result) and is_step_back(graph, chances, result)
 
-  var next = List.filled(chances.size, 0)
+  var next = List.filled(chances.size, Chance(0))
   for node, chance in chances {
     invariant are_chances(graph, next)
     invariant every i, total in next { total == received(graph, chances, node, i) }
 
     sources = graph.sources[node]
+    prove every i in 0..next.size {
+      received(graph, chances, node + 1, i)
+        == received(graph, chances, node, i) + given(sources, share_of(graph, chances, node), i)
+    }
+
+    prove every i in 0..next.size { given(sources, 0, i) == 0 }
     if chance == 0 or sources.is_empty() { continue }
     share = chance.ceil_div(sources.size)
     for at, source in sources {
@@ -84,6 +102,7 @@ fn step_back(graph: Graph, chances: [Int]) -> List<Int> {
         total == received(graph, chances, node, i) + given(sources[..at], share, i)
       }
 
+      proof received_is_bounded(graph, chances, node + 1, source)
       next[source] += share
     }
   }
@@ -92,7 +111,8 @@ fn step_back(graph: Graph, chances: [Int]) -> List<Int> {
 }
 
 // Bounds each node's mean score against where the walk is, given the same for one step later.
-fn step_forward(graph: Graph, decay: Decay, chances: [Int], later: [Int]) -> List<Int> {
+fn step_forward(graph: Graph, decay: Decay, chances: [Chance], later: [Chance]) -> List<Chance> {
+  proved require chances.size == graph.sources.size, later.size == chances.size
   claim is_step_forward(graph, decay, chances, later, result)
 
   parallel.filled_by(
@@ -103,10 +123,13 @@ fn step_forward(graph: Graph, decay: Decay, chances: [Int], later: [Int]) -> Lis
 
 // A meeting at this node counts in full. It's subtracted from the sources' total, which would
 // otherwise count it again whenever both walks went on to the same source.
-fn ceiling(sources: [u32], decay: Decay, chance: Int, later: [Int]) -> Int {
-  claim is_ceiling(sources, decay, chance, later, result)
+fn ceiling(sources: [u32], decay: Decay, chance: Chance, later: [Chance]) -> Chance {
+  proved require are_below(sources, later.size)
+  claim result == max_chance or is_ceiling(sources, decay, chance, later, result)
 
   if sources.is_empty() { return chance }
-  beyond = sources.sum(source => later[source]) - chance
-  chance + decayed(beyond, decay, :ceiling).ceil_div(sources.size)
+
+  // No score is above 1, so the most that a walk's chances add up to is always a ceiling.
+  total = Chance.of(sources.sum(source => i128(later[source]))) else return max_chance
+  min(chance + decayed(total - chance, decay, :ceiling).ceil_div(sources.size), max_chance)
 }

@@ -14,3 +14,8 @@ test "the ceilings are exact in a tree, where walks that have met stay together"
   graph = Graph.from_edges(6, [(5, 0), (0, 1), (0, 2), (1, 3), (2, 4)])
   expect score_ceilings(graph, 0.8, 3, 0, 100).map(bounds => bounds.upper) == [0, 0, 0, 1, 0.64, 0]
 }
+
+test "a ceiling stops at the largest chance, where a sum would overflow" {
+  later = List.filled(3, Chance(max_chance))
+  expect ceiling([0, 1, 2], 0.8, each(0, max_chance), later) == max_chance
+}

@@ -36,8 +36,25 @@ spec fn received(graph: Graph, chances: [Int], end: Int, node: Int) -> Int {
 spec fn is_step_back(graph: Graph, chances: [Int], next: [Int]) -> Bool {
   opaque
   are_chances(graph, chances)
+    and chances.sum() <= max_chance
     and are_chances(graph, next)
     and every node, chance in next { chance == received(graph, chances, chances.size, node) }
+}
+
+proof fn given_once(sources: [u32], share: Int, node: Int) {
+  require sources.all_distinct(source => source)
+  claim given(sources, share, node) == if sources.any(source => source == node) { share } else { 0 }
+
+  if sources.size > 0 { given_once(sources[..sources.size - 1], share, node) }
+}
+
+proof fn received_is_bounded(graph: Graph, chances: [Int], end: Int, node: Int) {
+  require are_chances(graph, chances), 0 <= end <= chances.size
+  claim received(graph, chances, end, node) <= chances[..end].sum() <= chances.sum()
+
+  if end == 0 { return }
+  received_is_bounded(graph, chances, end - 1, node)
+  given_once(sources_of(graph, end - 1), share_of(graph, chances, end - 1), node)
 }
 
 spec fn weighted(truth: Truth, chances: [Int], node: Int) -> Int {
@@ -302,7 +319,8 @@ spec fn is_step_forward(
   limits: [Int],
 ) -> Bool {
   limits.size == chances.size and every node, limit in limits {
-    is_ceiling(sources_of(graph, node), decay, item(chances, node), later, limit)
+    limit == max_chance
+      or is_ceiling(sources_of(graph, node), decay, item(chances, node), later, limit)
   }
 }
 
@@ -323,8 +341,38 @@ proof fn step_keeps_ceilings(
       if truth.solves(graph, decay) { is_below(truth, chances, node, limit) }
     }
   } by {
-    ceiling_is_above(truth, graph, decay, chances, next, later, node, limit)
+    if limit == max_chance {
+      whole_chance_is_above(truth, graph, decay, chances, node, limit)
+    } else {
+      ceiling_is_above(truth, graph, decay, chances, next, later, node, limit)
+    }
   }
+}
+
+proof fn whole_chance_is_above(
+  truth: Truth,
+  graph: Graph,
+  decay: Decay,
+  chances: [Int],
+  node: Int,
+  limit: Int,
+) {
+  require truth.solves(graph, decay), are_chances(graph, chances)
+  require 0 <= node < chances.size, chances.sum() <= limit
+  claim is_below(truth, chances, node, limit)
+
+  spec one = scale * truth.denominator
+  prove range_list(0, chances.size).sum(u => item(chances, u)) == chances.sum()
+  compare_sums(
+    chances.size,
+    1,
+    u => item(chances, u) * truth.at(u, node),
+    one,
+    u => item(chances, u),
+    0,
+    0,
+  )
+  scaled_le(chances.sum(), limit, one)
 }
 
 proof fn whole_chance_is_ceiling(graph: Graph, decay: Decay, chances: [Int], limits: [Int]) {
@@ -333,23 +381,12 @@ proof fn whole_chance_is_ceiling(graph: Graph, decay: Decay, chances: [Int], lim
     every limit in limits { limit == chances.sum() }
   claim are_ceilings(graph, decay, chances, limits)
 
-  prove range_list(0, chances.size).sum(u => item(chances, u)) == chances.sum()
   prove every truth: Truth {
     every node, limit in limits {
       if truth.solves(graph, decay) { is_below(truth, chances, node, limit) }
     }
   } by {
-    spec one = scale * truth.denominator
-
-    compare_sums(
-      chances.size,
-      1,
-      u => item(chances, u) * truth.at(u, node),
-      one,
-      u => item(chances, u),
-      0,
-      0,
-    )
+    whole_chance_is_above(truth, graph, decay, chances, node, limit)
   }
 }
 
