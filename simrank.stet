@@ -85,6 +85,7 @@ pub fn explain(
 ) -> Answer<Explanation> fails UnknownNode {
   claim succeeds == (graph.has(a) and graph.has(b))
   claim if succeeds { result.value.is_right_about(graph, decay, a, b) }
+  claim if succeeds { result.value.is_orderly(count) }
   claim if succeeds {
     (result.ending == :precise) == (result.value.score.width() <= effort.tolerance)
   }
@@ -156,9 +157,24 @@ pub fn AllPairs.closest(self, node: Int, count: Size) -> Ranking fails UnknownNo
 // Gives a pair's score, with up to `count` of the neighbor pairs that contributed most to it.
 pub fn AllPairs.explain(self, a: Int, b: Int, count: Size) -> Explanation fails UnknownNode {
   claim succeeds == (@graph.has(a) and @graph.has(b))
-  claim if succeeds { result.is_right_about(@graph, @decay, a, b) }
+  claim if succeeds {
+    result.is_right_about(@graph, @decay, a, b) and result.is_orderly(count)
+  }
+
+  claim if succeeds { result.score == @rows[a][b] }
+  claim if succeeds and a != b {
+    result.has_best_of(@graph.sources[a], @graph.sources[b], count, (i, j) => @rows[i][j])
+  }
 
   first = checked_node(a, @graph.node_count())
   second = checked_node(b, @graph.node_count())
-  explanation.explain(@graph, @decay, first, second, count, (i, j) => @rows[i][j])
+  explanation.explain(
+    @graph,
+    @decay,
+    first,
+    second,
+    count,
+    @rows[first][second],
+    (i, j) => @rows.get(i)?.get(j),
+  )
 }

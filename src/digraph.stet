@@ -89,6 +89,11 @@ pub fn Graph.shared_sources(self, a: u32, b: u32) -> List<u32> {
   require @has(a), @has(b)
 
   claim every source in result { @sources[a].has(source) and @sources[b].has(source) }
+  claim every source in @sources[a] {
+    if @sources[b].has(source) { result.has(source) }
+  }
+
+  claim result.all_distinct(source => source)
   claim result.size <= @sources[a].count(source => @sources[b].has(source))
     or result.size <= @sources[b].count(source => @sources[a].has(source))
 
@@ -98,6 +103,8 @@ pub fn Graph.shared_sources(self, a: u32, b: u32) -> List<u32> {
 
 fn Graph.has_edge(self, from: u32, to: u32) -> Bool {
   require @has(to)
+
+  claim result == @sources[to].has(from)
 
   @sources[to].get(@sources[to].partition_point(source => source < from)) == from
 }
@@ -118,6 +125,11 @@ pub spec fn Graph.is_open(self, a: Int, b: Int) -> Bool {
     and a != b
     and @sources[a].size > 0
     and @sources[b].size > 0
+}
+
+// What's known of a pair's score without looking at the graph.
+pub spec fn by_identity(a: u32, b: u32) -> Bounds {
+  Bounds { lower: if a == b { 1 } else { 0 }, upper: 1 }
 }
 
 // What's known of a pair's score without looking at its neighbor pairs.

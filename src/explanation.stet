@@ -1,7 +1,9 @@
 // Explains a score by the neighbor pairs that contributed most to it.
 
+part proofs/explanation
+
 import ./bounds { Bounds, Decay, Score, Total, decayed_mean, scale }
-import ./digraph { Graph }
+import ./digraph { Graph, by_identity }
 import ./truth { initial_bounds_enclose, is_right }
 
 // A neighbor pair of (a, b): `source_of_a` points to a, and `source_of_b` points to b.
@@ -41,6 +43,41 @@ spec fn Contribution.is_earned(self, pair_count: Int, decay: Decay) -> Bool {
   @share.lower.units * pair_count * scale <= @score.lower.units * decay.units
 }
 
+pub spec fn Explanation.lists(self, source_of_a: Int, source_of_b: Int) -> Bool {
+  any part in @contributions {
+    part.source_of_a == source_of_a and part.source_of_b == source_of_b
+  }
+}
+
+// Whether there are at most `count` contributions, all different and above zero, the best first.
+pub spec fn Explanation.is_orderly(self, count: Int) -> Bool {
+  @contributions.size <= count
+    and @contributions.all_distinct(part => (part.source_of_a, part.source_of_b))
+    and every at, part in @contributions {
+      part.score.lower > 0
+        and every earlier in 0..at { @contributions[earlier].score.lower >= part.score.lower }
+    }
+}
+
+// Whether a neighbor pair that's known to score above zero is only left out of a full list of ones
+// that are as good.
+pub spec fn Explanation.has_best_of(
+  self,
+  to_a: [u32],
+  to_b: [u32],
+  count: Int,
+  known: fn(u32, u32) -> Bounds?,
+) -> Bool {
+  every i in to_a {
+    every j in to_b {
+      if not @lists(i, j) and known(i, j) is some(score) and score.lower > 0 {
+        @contributions.size == count
+          and every part in @contributions { part.score.lower >= score.lower }
+      }
+    }
+  }
+}
+
 data NeighborPair { source_of_a: u32, source_of_b: u32, score: Bounds }
 
 spec fn NeighborPair.is_right_about(self, graph: Graph, decay: Decay, a: Int, b: Int) -> Bool {
@@ -49,42 +86,75 @@ spec fn NeighborPair.is_right_about(self, graph: Graph, decay: Decay, a: Int, b:
     and is_right(graph, decay, @source_of_a, @source_of_b, @score)
 }
 
-// Lists up to `count` neighbor pairs of (a, b). `known` gives the bounds of any pair.
+// Lists up to `count` neighbor pairs of (a, b). `known` gives the bounds of any two nodes.
 pub fn explain(
   graph: Graph,
   decay: Decay,
   a: u32,
   b: u32,
   count: Size,
-  known: pure fn(u32, u32) -> Bounds,
+  score: Bounds,
+  known: pure fn(u32, u32) -> Bounds?,
 ) -> Explanation {
   require graph.has(a), graph.has(b)
 
+  proved require is_right(graph, decay, a, b, score)
   proved require every i: u32 {
     every j: u32 {
-      if known(i, j) returns score { is_right(graph, decay, i, j, score) }
+      if graph.has(i) and graph.has(j) {
+        known(i, j) is some(bounds) and is_right(graph, decay, i, j, bounds)
+      }
     }
   }
 
-  claim result.is_right_about(graph, decay, a, b)
+  claim result.is_right_about(graph, decay, a, b) and result.is_orderly(count)
+  claim result.score == score
+  claim a == b or result.has_best_of(graph.sources[a], graph.sources[b], count, known)
 
   if a == b {
-    return Explanation { score: known(a, b), contributions: [], rest_at_most: 0 }
+    return Explanation { score, contributions: [], rest_at_most: 0 }
   }
 
+  to_a = graph.sources[a]
+  to_b = graph.sources[b]
   var best = List<NeighborPair>()
-  for source_of_a in graph.sources[a] {
-    invariant every pair in best { pair.is_right_about(graph, decay, a, b) }
+  for row, source_of_a in to_a {
+    invariant every pair in best {
+      pair.is_right_about(graph, decay, a, b) and pair.score.lower > 0
+    }
 
-    for source_of_b in graph.sources[b] {
-      score = known(source_of_a, source_of_b)
-      if score.lower > 0 { best.push(NeighborPair { source_of_a, source_of_b, score }) }
-      if best.size > 2 * count { keep_best(edit best, count, a < b) }
+    invariant are_distinct(best) and every pair in best { to_a[..row].has(pair.source_of_a) }
+    invariant were_weighed(to_a[..row], to_b, known, best, count)
+
+    for column, source_of_b in to_b {
+      invariant are_distinct(best) and every pair in best {
+        to_a[..row].has(pair.source_of_a)
+          or (pair.source_of_a == source_of_a and to_b[..column].has(pair.source_of_b))
+      }
+
+      invariant were_weighed(to_a[..row], to_b, known, best, count)
+      invariant were_weighed([source_of_a], to_b[..column], known, best, count)
+
+      bounds = known(source_of_a, source_of_b) else never
+      weigh(edit best, NeighborPair { source_of_a, source_of_b, score: bounds }, count, a < b)
     }
   }
 
   keep_best(edit best, count, a < b)
-  apportion(known(a, b), best, graph.neighbor_pair_count(a, b), decay)
+  why = apportion(score, best, graph.neighbor_pair_count(a, b), decay)
+  prove every i in to_a {
+    every j in to_b {
+      if not why.lists(i, j) and known(i, j) is some(bounds) and bounds.lower > 0 {
+        best.size == count and every pair in best { pair.score.lower >= bounds.lower }
+      }
+    }
+  } by {
+    if known(i, j) is some(left) {
+      left_out(NeighborPair { source_of_a: i, source_of_b: j, score: left }, best, count)
+    }
+  }
+
+  why
 }
 
 // Explains the score of two different nodes that have too many neighbor pairs to go through.
@@ -96,8 +166,10 @@ pub fn explain_by_shared_sources(
   count: Size,
   score: Bounds,
 ) -> Explanation {
-  proved require is_right(graph, decay, a, b, score)
-  claim result.is_right_about(graph, decay, a, b)
+  proved require graph.is_open(a, b), is_right(graph, decay, a, b, score)
+  claim result.is_right_about(graph, decay, a, b) and result.is_orderly(count)
+  claim result.score == score
+  claim result.has_best_of(graph.sources[a], graph.sources[b], count, (i, j) => by_identity(i, j))
 
   shared = graph.shared_sources(a, b)
   prove every source in shared { is_right(graph, decay, source, source, Bounds.exactly(1)) } by {
@@ -113,9 +185,31 @@ pub fn explain_by_shared_sources(
   apportion(score, listed, graph.neighbor_pair_count(a, b), decay)
 }
 
+// Adds a pair to the best so far, which are cut back now and then to save memory.
+fn weigh(edit best: List<NeighborPair>, added: NeighborPair, count: Size, is_a_lower: Bool) {
+  proved require are_distinct(best)
+  proved require every pair in best { pair.sources() != added.sources() }
+  claim are_distinct(best) and added.was_weighed(best, count)
+  claim every pair in best {
+    (old best).has(pair) or (pair == added and pair.score.lower > 0)
+  }
+
+  claim every pair: NeighborPair {
+    if pair.was_weighed(old best, count) { pair.was_weighed(best, count) }
+  }
+
+  if added.score.lower > 0 { best.push(added) }
+  if best.size > 2 * count { keep_best(edit best, count, is_a_lower) }
+}
+
 // Ties go by the sources of the lower node, so that (a, b) and (b, a) list the same pairs.
 fn keep_best(edit pairs: List<NeighborPair>, count: Size, is_a_lower: Bool) {
+  proved require are_distinct(pairs)
+  claim pairs.size <= count and are_distinct(pairs) and are_falling(pairs)
   claim every pair in pairs { (old pairs).has(pair) }
+  claim every pair: NeighborPair {
+    if pair.was_weighed(old pairs, count) { pair.was_weighed(pairs, count) }
+  }
 
   pairs.sort_by(pair => if is_a_lower {
     (-pair.score.lower.units, pair.source_of_a, pair.source_of_b)
@@ -123,7 +217,14 @@ fn keep_best(edit pairs: List<NeighborPair>, count: Size, is_a_lower: Bool) {
     (-pair.score.lower.units, pair.source_of_b, pair.source_of_a)
   })
 
+  spec sorted = pairs
+  prove are_falling(sorted) and are_distinct(sorted)
   pairs.truncate(count)
+  prove every pair: NeighborPair {
+    if pair.was_weighed(old pairs, count) { pair.was_weighed(pairs, count) }
+  } by {
+    best_are_kept(old pairs, sorted, count, pair)
+  }
 }
 
 // Works out each listed pair's share of a score that's made of `pair_count` neighbor pairs.

@@ -49,14 +49,17 @@ pub fn explain(
   count: Size,
   effort: Effort,
 ) -> Answer<Explanation> {
-  claim result.value.is_right_about(graph, decay, a, b)
+  require graph.has(a), graph.has(b)
+
+  claim result.value.is_right_about(graph, decay, a, b) and result.value.is_orderly(count)
   claim (result.ending == :precise) == (result.value.score.width() <= effort.tolerance)
 
   search = search_pair(graph, decay, Pair.of(a, b), effort)
+  bounds = search.known(a, b)
   why = if graph.neighbor_pair_count(a, b) <= effort.max_pairs or a == b {
-    explanation.explain(graph, decay, a, b, count, (i, j) => search.known(i, j))
+    explanation.explain(graph, decay, a, b, count, bounds, (i, j) => search.get(i, j))
   } else {
-    explanation.explain_by_shared_sources(graph, decay, a, b, count, search.known(a, b))
+    explanation.explain_by_shared_sources(graph, decay, a, b, count, bounds)
   }
 
   answer(why, why.score.width() <= effort.tolerance, search)

@@ -37,6 +37,11 @@ pub fn Search.known(self, a: u32, b: u32) -> Bounds {
   @narrowed.get(Pair.of(a, b)) else initial
 }
 
+// Like `known`, but none unless both are nodes.
+pub fn Search.get(self, a: u32, b: u32) -> Bounds? {
+  if @graph.has(a) and @graph.has(b) { @known(a, b) } else { none }
+}
+
 // Makes a pair one of those that the search is for.
 pub fn Search.add_target(edit self, pair: Pair) {
   require @graph.has(pair.high)

@@ -1,0 +1,70 @@
+// Why an explanation has the best neighbor pairs.
+
+part of explanation
+
+spec fn NeighborPair.sources(self) -> (u32, u32) { (@source_of_a, @source_of_b) }
+
+spec fn are_distinct(pairs: [NeighborPair]) -> Bool { pairs.all_distinct(pair => pair.sources()) }
+
+spec fn are_falling(pairs: [NeighborPair]) -> Bool {
+  every at, pair in pairs {
+    every earlier in 0..at { pairs[earlier].score.lower >= pair.score.lower }
+  }
+}
+
+// Whether this pair is among the best, or else doesn't belong there.
+spec fn NeighborPair.was_weighed(self, best: [NeighborPair], count: Int) -> Bool {
+  opaque
+  @score.lower == 0
+    or best.has(self)
+    or best.count(pair => pair.score.lower >= @score.lower) >= count
+}
+
+spec fn were_weighed(
+  firsts: [u32],
+  seconds: [u32],
+  known: fn(u32, u32) -> Bounds?,
+  best: [NeighborPair],
+  count: Int,
+) -> Bool {
+  every i in firsts {
+    every j in seconds {
+      if known(i, j) is some(score) {
+        NeighborPair { source_of_a: i, source_of_b: j, score }.was_weighed(best, count)
+      }
+    }
+  }
+}
+
+proof fn best_are_kept(
+  pairs: [NeighborPair],
+  sorted: [NeighborPair],
+  count: Int,
+  weighed: NeighborPair,
+) {
+  require count >= 0,
+    is_permutation(sorted, pairs),
+    are_falling(sorted),
+    weighed.was_weighed(pairs, count)
+  claim weighed.was_weighed(sorted[..min(count, sorted.size)], count)
+
+  spec lower = weighed.score.lower
+  prove sorted.count(pair => pair.score.lower >= lower)
+    == pairs.count(pair => pair.score.lower >= lower)
+  prove weighed.was_weighed(sorted, count)
+  if count == 0 or count >= sorted.size { return }
+  if sorted[count - 1].score.lower >= lower {
+    prove sorted[..count].count(pair => pair.score.lower >= lower) == count
+  } else {
+    prove every pair in sorted[count..] { pair.score.lower < lower }
+    count_range(sorted[count..], pair => pair.score.lower >= lower)
+    count_join(sorted[..count], sorted[count..], pair => pair.score.lower >= lower)
+  }
+}
+
+proof fn left_out(weighed: NeighborPair, best: [NeighborPair], count: Int) {
+  require best.size <= count, weighed.was_weighed(best, count)
+  claim if weighed.score.lower > 0 and not best.has(weighed) {
+    best.size == count and every pair in best { pair.score.lower >= weighed.score.lower }
+  }
+}
