@@ -85,6 +85,7 @@ pub fn explain(
 ) -> Answer<Explanation> fails UnknownNode {
   claim succeeds == (graph.has(a) and graph.has(b))
   claim if succeeds { result.value.is_right_about(graph, decay, a, b) }
+  claim if succeeds { result.value.has_right_shares(graph, decay, a, b) }
   claim if succeeds { result.value.is_orderly(count) }
   claim if succeeds {
     (result.ending == :precise) == (result.value.score.width() <= effort.tolerance)
@@ -161,7 +162,10 @@ pub fn AllPairs.explain(self, a: Int, b: Int, count: Size) -> Explanation fails 
     result.is_right_about(@graph, @decay, a, b) and result.is_orderly(count)
   }
 
-  claim if succeeds { result.score == @rows[a][b] }
+  claim if succeeds {
+    result.score == @rows[a][b] and result.has_right_shares(@graph, @decay, a, b)
+  }
+
   claim if succeeds and a != b {
     result.has_best_of(@graph.sources[a], @graph.sources[b], count, (i, j) => @rows[i][j])
   }

@@ -1,10 +1,15 @@
 // Explains a score by the neighbor pairs that contributed most to it.
 
-part proofs/explanation
+must not panic
 
-import ./bounds { Bounds, Decay, Score, Total, decayed_mean, scale }
+part proofs/explanation, proofs/shares
+
+import ./bounds { Bounds, Decay, Score, Total, decayed_mean, is_decayed_mean, scale }
 import ./digraph { Graph, by_identity }
-import ./truth { initial_bounds_enclose, is_right }
+import ./truth {
+  Truth, definition_at, encloses, initial_bounds_enclose, is_right, scaled_le, total_gains,
+  total_in_range, true_scores,
+}
 
 // A neighbor pair of (a, b): `source_of_a` points to a, and `source_of_b` points to b.
 pub data Contribution {
@@ -43,8 +48,37 @@ spec fn Contribution.is_earned(self, pair_count: Int, decay: Decay) -> Bool {
   @share.lower.units * pair_count * scale <= @score.lower.units * decay.units
 }
 
-pub spec fn Explanation.lists(self, source_of_a: Int, source_of_b: Int) -> Bool {
-  any part in @contributions {
+// Whether each listed pair truly gave what its share says, and all the others together gave at
+// most `rest_at_most`.
+pub spec fn Explanation.has_right_shares(self, graph: Graph, decay: Decay, a: Int, b: Int) -> Bool {
+  if not graph.is_open(a, b) { return @contributions.size == 0 and @rest_at_most == 0 }
+  every truth: Truth {
+    if truth.solves(graph, decay) {
+      @bounds_shares(truth, decay, graph.sources[a], graph.sources[b])
+    }
+  }
+}
+
+// A neighbor pair gives `decay.units * truth.at(i, j) / divisor` units.
+spec fn Explanation.bounds_shares(
+  self,
+  truth: Truth,
+  decay: Decay,
+  to_a: [u32],
+  to_b: [u32],
+) -> Bool {
+  opaque
+  divisor = truth.divisor(to_a, to_b)
+  rest = to_b.sum(j => to_a.sum(i => if lists(@contributions, i, j) { 0 } else { truth.at(i, j) }))
+  decay.units * rest <= @rest_at_most.units * divisor and every part in @contributions {
+    part.share.lower.units * divisor
+      <= decay.units * truth.at(part.source_of_a, part.source_of_b)
+      <= part.share.upper.units * divisor
+  }
+}
+
+spec fn lists(parts: [Contribution], source_of_a: Int, source_of_b: Int) -> Bool {
+  any part in parts {
     part.source_of_a == source_of_a and part.source_of_b == source_of_b
   }
 }
@@ -70,7 +104,7 @@ pub spec fn Explanation.has_best_of(
 ) -> Bool {
   every i in to_a {
     every j in to_b {
-      if not @lists(i, j) and known(i, j) is some(score) and score.lower > 0 {
+      if not lists(@contributions, i, j) and known(i, j) is some(score) and score.lower > 0 {
         @contributions.size == count
           and every part in @contributions { part.score.lower >= score.lower }
       }
@@ -108,7 +142,7 @@ pub fn explain(
   }
 
   claim result.is_right_about(graph, decay, a, b) and result.is_orderly(count)
-  claim result.score == score
+  claim result.score == score and result.has_right_shares(graph, decay, a, b)
   claim a == b or result.has_best_of(graph.sources[a], graph.sources[b], count, known)
 
   if a == b {
@@ -141,10 +175,10 @@ pub fn explain(
   }
 
   keep_best(edit best, count, a < b)
-  why = apportion(score, best, graph.neighbor_pair_count(a, b), decay)
+  why = apportion(graph, decay, a, b, score, best)
   prove every i in to_a {
     every j in to_b {
-      if not why.lists(i, j) and known(i, j) is some(bounds) and bounds.lower > 0 {
+      if not lists(why.contributions, i, j) and known(i, j) is some(bounds) and bounds.lower > 0 {
         best.size == count and every pair in best { pair.score.lower >= bounds.lower }
       }
     }
@@ -168,7 +202,7 @@ pub fn explain_by_shared_sources(
 ) -> Explanation {
   proved require graph.is_open(a, b), is_right(graph, decay, a, b, score)
   claim result.is_right_about(graph, decay, a, b) and result.is_orderly(count)
-  claim result.score == score
+  claim result.score == score and result.has_right_shares(graph, decay, a, b)
   claim result.has_best_of(graph.sources[a], graph.sources[b], count, (i, j) => by_identity(i, j))
 
   shared = graph.shared_sources(a, b)
@@ -182,7 +216,7 @@ pub fn explain_by_shared_sources(
     score: Bounds.exactly(1),
   })
 
-  apportion(score, listed, graph.neighbor_pair_count(a, b), decay)
+  apportion(graph, decay, a, b, score, listed)
 }
 
 // Adds a pair to the best so far, which are cut back now and then to save memory.
@@ -227,18 +261,27 @@ fn keep_best(edit pairs: List<NeighborPair>, count: Size, is_a_lower: Bool) {
   }
 }
 
-// Works out each listed pair's share of a score that's made of `pair_count` neighbor pairs.
-fn apportion(score: Bounds, listed: [NeighborPair], pair_count: u64, decay: Decay) -> Explanation {
-  require listed.is_empty() or pair_count > 0
-
+// Works out each listed pair's share of the score of (a, b).
+fn apportion(
+  graph: Graph,
+  decay: Decay,
+  a: u32,
+  b: u32,
+  score: Bounds,
+  listed: [NeighborPair],
+) -> Explanation {
+  proved require graph.has(a), graph.has(b), a != b, is_right(graph, decay, a, b, score)
+  proved require are_distinct(listed),
+    every pair in listed { pair.is_right_about(graph, decay, a, b) }
+  claim result.is_right_about(graph, decay, a, b) and result.has_right_shares(graph, decay, a, b)
   claim result.score == score and result.contributions.size == listed.size
   claim every at, part in result.contributions {
     part.source_of_a == listed[at].source_of_a
       and part.source_of_b == listed[at].source_of_b
       and part.score == listed[at].score
-      and part.is_earned(pair_count, decay)
   }
 
+  pair_count = graph.neighbor_pair_count(a, b)
   var contributions = listed.map(pair => Contribution {
     source_of_a: pair.source_of_a,
     source_of_b: pair.source_of_b,
@@ -246,12 +289,24 @@ fn apportion(score: Bounds, listed: [NeighborPair], pair_count: u64, decay: Deca
     share: decayed_mean(Total.of(pair.score), pair_count, decay),
   })
 
+  proof parts_are_distinct(contributions, listed)
+  proof shares_fit(true_scores(graph, decay), graph, decay, a, b, score, contributions)
   rest_at_most = score.upper - contributions.sum(part => part.share.lower)
+  spec loose = contributions
 
   // The whole can be better known than its parts, and a share can't exceed what the others leave.
   for edit part in contributions {
     part.share.upper = min(part.share.upper, part.share.lower + rest_at_most)
   }
 
-  Explanation { score, contributions, rest_at_most }
+  why = Explanation { score, contributions, rest_at_most }
+  prove every truth: Truth {
+    if truth.solves(graph, decay) {
+      why.bounds_shares(truth, decay, graph.sources[a], graph.sources[b])
+    }
+  } by {
+    tightened_shares_hold(truth, graph, decay, a, b, loose, why)
+  }
+
+  why
 }

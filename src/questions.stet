@@ -52,6 +52,7 @@ pub fn explain(
   require graph.has(a), graph.has(b)
 
   claim result.value.is_right_about(graph, decay, a, b) and result.value.is_orderly(count)
+  claim result.value.has_right_shares(graph, decay, a, b)
   claim (result.ending == :precise) == (result.value.score.width() <= effort.tolerance)
 
   search = search_pair(graph, decay, Pair.of(a, b), effort)

@@ -20,6 +20,11 @@ pub spec fn Truth.total(self, firsts: [u32], seconds: [u32]) -> Int {
   seconds.sum(j => firsts.sum(i => @at(i, j)))
 }
 
+// What turns the decay's units times some neighbor pairs' numerators into the units that they give.
+pub spec fn Truth.divisor(self, to_a: [u32], to_b: [u32]) -> Int {
+  to_a.size * to_b.size * scale * @denominator
+}
+
 // The definition of SimRank, for one pair.
 pub spec fn Truth.holds_at(self, graph: Graph, decay: Decay, a: Int, b: Int) -> Bool {
   require 0 <= a < graph.sources.size, 0 <= b < graph.sources.size

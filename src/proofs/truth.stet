@@ -134,6 +134,61 @@ proof fn diagonal_sum(firsts: [u32], seconds: [u32], term: fn(u32, u32) -> Int, 
   if seconds.last() is some(last) { diagonal_sum(firsts, seconds[..seconds.size - 1], term, one) }
 }
 
+pub proof fn total_le(
+  firsts: [u32],
+  seconds: [u32],
+  small: fn(u32, u32) -> Int,
+  large: fn(u32, u32) -> Int,
+) {
+  require every i in firsts {
+    every j in seconds { small(i, j) <= large(i, j) }
+  }
+
+  claim seconds.sum(j => firsts.sum(i => small(i, j)))
+    <= seconds.sum(j => firsts.sum(i => large(i, j)))
+
+  if seconds.last() is some(last) {
+    total_le(firsts, seconds[..seconds.size - 1], small, large)
+    sum_le(firsts, i => small(i, last), i => large(i, last))
+  }
+}
+
+proof fn sum_gains(nodes: [u32], small: fn(u32) -> Int, large: fn(u32) -> Int) {
+  require every node in nodes { small(node) <= large(node) }
+  claim nodes.sum(small) <= nodes.sum(large)
+  claim every node in nodes {
+    large(node) - small(node) <= nodes.sum(large) - nodes.sum(small)
+  }
+
+  if nodes.size > 0 { sum_gains(nodes[..nodes.size - 1], small, large) }
+}
+
+// If no pair's term falls, their total gains at least what any one of them does.
+pub proof fn total_gains(
+  firsts: [u32],
+  seconds: [u32],
+  small: fn(u32, u32) -> Int,
+  large: fn(u32, u32) -> Int,
+  first: u32,
+  second: u32,
+) {
+  require firsts.has(first), seconds.has(second)
+  require every i in firsts {
+    every j in seconds { small(i, j) <= large(i, j) }
+  }
+
+  claim large(first, second) - small(first, second)
+    <= seconds.sum(j => firsts.sum(i => large(i, j)))
+      - seconds.sum(j => firsts.sum(i => small(i, j)))
+
+  prove every j in seconds { firsts.sum(i => small(i, j)) <= firsts.sum(i => large(i, j)) } by {
+    sum_le(firsts, i => small(i, j), i => large(i, j))
+  }
+
+  sum_gains(firsts, i => small(i, second), i => large(i, second))
+  sum_gains(seconds, j => firsts.sum(i => small(i, j)), j => firsts.sum(i => large(i, j)))
+}
+
 pub proof fn own_total(truth: Truth, graph: Graph, decay: Decay, nodes: [u32]) {
   require truth.solves(graph, decay), are_below(nodes, graph.sources.size)
   claim truth.total(nodes, nodes) >= nodes.size * (scale * truth.denominator)

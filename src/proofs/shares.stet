@@ -1,0 +1,235 @@
+// Why the shares of an explanation are right.
+//
+// The neighbor pairs' true shares add up to the true score. So what the listed pairs' lower bounds
+// leave of its upper bound covers the other pairs, and also what any listed one gave beyond its
+// own.
+
+part of explanation
+
+spec fn are_different(parts: [Contribution]) -> Bool {
+  parts.all_distinct(part => (part.source_of_a, part.source_of_b))
+}
+
+// Whether these are different neighbor pairs, each with the share that its own score implies.
+spec fn are_parts_of(parts: [Contribution], graph: Graph, decay: Decay, a: Int, b: Int) -> Bool {
+  are_different(parts) and every part in parts {
+    graph.points_to(part.source_of_a, a)
+      and graph.points_to(part.source_of_b, b)
+      and encloses(graph, decay, part.source_of_a, part.source_of_b, part.score)
+      and is_decayed_mean(
+        part.share,
+        part.score.lower.units,
+        part.score.upper.units,
+        graph.sources[a].size * graph.sources[b].size,
+        decay,
+      )
+  }
+}
+
+spec fn true_score(truth: Truth, part: Contribution) -> Int {
+  truth.at(part.source_of_a, part.source_of_b)
+}
+
+spec fn unlisted(truth: Truth, parts: [Contribution], i: Int, j: Int) -> Int {
+  if lists(parts, i, j) { 0 } else { truth.at(i, j) }
+}
+
+spec fn rest_of(truth: Truth, parts: [Contribution], to_a: [u32], to_b: [u32]) -> Int {
+  to_b.sum(j => to_a.sum(i => unlisted(truth, parts, i, j)))
+}
+
+proof fn parts_are_distinct(parts: [Contribution], pairs: [NeighborPair]) {
+  require are_distinct(pairs), parts.size == pairs.size
+  require every at, part in parts {
+    part.source_of_a == pairs[at].source_of_a and part.source_of_b == pairs[at].source_of_b
+  }
+
+  claim are_different(parts)
+}
+
+proof fn parts_and_rest(truth: Truth, parts: [Contribution], to_a: [u32], to_b: [u32]) {
+  require are_different(parts),
+    every i in to_a {
+      every j in to_b { truth.at(i, j) >= 0 }
+    }
+
+  require every part in parts {
+    (any i in to_a { i == part.source_of_a }) and any j in to_b { j == part.source_of_b }
+  }
+
+  claim parts.sum(part => true_score(truth, part)) + rest_of(truth, parts, to_a, to_b)
+    <= truth.total(to_a, to_b)
+
+  if parts.last() is some(last) {
+    spec earlier = parts[..parts.size - 1]
+    parts_and_rest(truth, earlier, to_a, to_b)
+    prove not lists(earlier, last.source_of_a, last.source_of_b)
+    total_gains(
+      to_a,
+      to_b,
+      (i, j) => unlisted(truth, parts, i, j),
+      (i, j) => unlisted(truth, earlier, i, j),
+      u32(last.source_of_a),
+      u32(last.source_of_b),
+    )
+  }
+}
+
+proof fn share_holds(truth: Truth, decay: Decay, to_a: [u32], to_b: [u32], part: Contribution) {
+  require truth.denominator > 0, truth.is_within(part.source_of_a, part.source_of_b, part.score)
+  require is_decayed_mean(
+    part.share,
+    part.score.lower.units,
+    part.score.upper.units,
+    to_a.size * to_b.size,
+    decay,
+  )
+  claim part.share.lower.units * truth.divisor(to_a, to_b)
+    <= decay.units * true_score(truth, part)
+    <= part.share.upper.units * truth.divisor(to_a, to_b)
+
+  spec count = to_a.size * to_b.size
+  scaled_le(
+    part.share.lower.units * count * scale,
+    part.score.lower.units * decay.units,
+    truth.denominator,
+  )
+  scaled_le(
+    part.score.upper.units * decay.units,
+    part.share.upper.units * count * scale,
+    truth.denominator,
+  )
+  scaled_le(part.score.lower.units * truth.denominator, true_score(truth, part), decay.units)
+  scaled_le(true_score(truth, part), part.score.upper.units * truth.denominator, decay.units)
+}
+
+// If no term is below its floor, then none is further above it than the sum is above theirs.
+proof fn gap_of_sums(
+  parts: [Contribution],
+  m: Int,
+  floor: fn(Contribution) -> Int,
+  n: Int,
+  term: fn(Contribution) -> Int,
+) {
+  require every part in parts { floor(part) * m <= n * term(part) }
+  claim parts.sum(floor) * m <= n * parts.sum(term)
+  claim every part in parts {
+    n * term(part) - floor(part) * m <= n * parts.sum(term) - parts.sum(floor) * m
+  }
+
+  if parts.size > 0 { gap_of_sums(parts[..parts.size - 1], m, floor, n, term) }
+}
+
+proof fn shares_fit(
+  truth: Truth,
+  graph: Graph,
+  decay: Decay,
+  a: Int,
+  b: Int,
+  score: Bounds,
+  parts: [Contribution],
+) {
+  require truth.solves(graph, decay),
+    0 <= a < graph.sources.size,
+    0 <= b < graph.sources.size,
+    a != b
+  require encloses(graph, decay, a, b, score), are_parts_of(parts, graph, decay, a, b)
+
+  spec to_a = graph.sources[a]
+  spec to_b = graph.sources[b]
+  spec divisor = truth.divisor(to_a, to_b)
+  spec left = score.upper.units - parts.sum(part => part.share.lower.units)
+
+  claim left >= 0, decay.units * rest_of(truth, parts, to_a, to_b) <= left * divisor
+  claim every part in parts {
+    decay.units * true_score(truth, part) <= (part.share.lower.units + left) * divisor
+  }
+
+  if not graph.is_open(a, b) {
+    prove parts.size == 0
+    return
+  }
+
+  definition_at(truth, graph, decay, a, b)
+  prove every part in parts {
+    part.share.lower.units * divisor <= decay.units * true_score(truth, part)
+  } by {
+    share_holds(truth, decay, to_a, to_b, part)
+  }
+
+  gap_of_sums(
+    parts,
+    divisor,
+    part => part.share.lower.units,
+    decay.units,
+    part => true_score(truth, part),
+  )
+  parts_and_rest(truth, parts, to_a, to_b)
+  total_in_range(to_a, to_b, (i, j) => unlisted(truth, parts, i, j), scale * truth.denominator)
+  scaled_le(
+    parts.sum(part => true_score(truth, part)) + rest_of(truth, parts, to_a, to_b),
+    truth.total(to_a, to_b),
+    decay.units,
+  )
+  scaled_le(0, rest_of(truth, parts, to_a, to_b), decay.units)
+  total_is_covered(truth, graph, decay, a, b, score)
+  scaled_le(0, left, divisor)
+}
+
+proof fn total_is_covered(truth: Truth, graph: Graph, decay: Decay, a: Int, b: Int, score: Bounds) {
+  require truth.solves(graph, decay), graph.is_open(a, b), encloses(graph, decay, a, b, score)
+  claim truth.divisor(graph.sources[a], graph.sources[b]) > 0
+  claim decay.units * truth.total(graph.sources[a], graph.sources[b])
+    <= score.upper.units * truth.divisor(graph.sources[a], graph.sources[b])
+
+  definition_at(truth, graph, decay, a, b)
+  scaled_le(
+    truth.at(a, b),
+    score.upper.units * truth.denominator,
+    graph.sources[a].size * graph.sources[b].size * scale,
+  )
+}
+
+proof fn tightened_shares_hold(
+  truth: Truth,
+  graph: Graph,
+  decay: Decay,
+  a: Int,
+  b: Int,
+  loose: [Contribution],
+  why: Explanation,
+) {
+  require truth.solves(graph, decay),
+    0 <= a < graph.sources.size,
+    0 <= b < graph.sources.size,
+    a != b
+  require encloses(graph, decay, a, b, why.score), are_parts_of(loose, graph, decay, a, b)
+  require why.rest_at_most.units
+    == why.score.upper.units - loose.sum(part => part.share.lower.units)
+  require why.contributions.size == loose.size,
+    every at, part in why.contributions {
+      part.source_of_a == loose[at].source_of_a
+        and part.source_of_b == loose[at].source_of_b
+        and part.share.lower == loose[at].share.lower
+        and part.share.upper == min(loose[at].share.upper, part.share.lower + why.rest_at_most)
+    }
+
+  claim why.bounds_shares(truth, decay, graph.sources[a], graph.sources[b])
+
+  spec to_a = graph.sources[a]
+  spec to_b = graph.sources[b]
+  spec divisor = truth.divisor(to_a, to_b)
+  shares_fit(truth, graph, decay, a, b, why.score, loose)
+  prove every i in to_a {
+    every j in to_b { lists(why.contributions, i, j) == lists(loose, i, j) }
+  }
+
+  prove rest_of(truth, why.contributions, to_a, to_b) == rest_of(truth, loose, to_a, to_b)
+  prove every at, part in why.contributions {
+    part.share.lower.units * divisor
+      <= decay.units * true_score(truth, part)
+      <= part.share.upper.units * divisor
+  } by {
+    share_holds(truth, decay, to_a, to_b, loose[at])
+  }
+}
