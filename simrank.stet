@@ -6,6 +6,9 @@
 
 pub module
 
+must not panic
+must terminate
+
 import ./src/bounds
 import ./src/ceilings
 import ./src/digraph { Pair, checked_node }
@@ -45,6 +48,7 @@ pub fn score(
     (result.ending == :precise) == (result.value.width() <= effort.tolerance)
   }
 
+  claim if succeeds { result.pairs_expanded <= effort.max_pairs }
   claim ceilings.step_back.calls.size <= effort.max_depth
 
   pair = Pair.of(checked_node(a, graph.node_count()), checked_node(b, graph.node_count()))
@@ -69,6 +73,7 @@ pub fn closest(
     (result.ending == :precise) == result.value.is_precise(count, effort.tolerance)
   }
 
+  claim if succeeds { result.pairs_expanded <= effort.max_pairs }
   claim ceilings.step_back.calls.size <= effort.max_depth
 
   questions.closest(graph, decay, checked_node(node, graph.node_count()), count, effort)
@@ -91,6 +96,7 @@ pub fn explain(
     (result.ending == :precise) == (result.value.score.width() <= effort.tolerance)
   }
 
+  claim if succeeds { result.pairs_expanded <= effort.max_pairs }
   claim ceilings.step_back.calls.size <= effort.max_depth
 
   first = checked_node(a, graph.node_count())

@@ -5,8 +5,6 @@
 // lets each walk be followed alone, at the cost of two passes over the edges for each step. Where
 // pairs multiply too fast to expand, walks seldom meet twice, so that's where this bound is best.
 
-must not panic
-
 part proofs/ceilings
 
 import parallel

@@ -1,7 +1,5 @@
 // Explains a score by the neighbor pairs that contributed most to it.
 
-must not panic
-
 part proofs/explanation, proofs/shares
 
 import ./bounds { Bounds, Decay, Score, Total, decayed_mean, is_decayed_mean, scale }

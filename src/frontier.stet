@@ -51,8 +51,15 @@ pub fn Frontier.offer(edit self, pair: Pair, added: F64) {
 
 // Expands pairs until the total cost has doubled, and returns whether it expanded any.
 pub fn Frontier.grow(edit self, decay: Decay) -> Bool {
+  claim (old @expanded).is_prefix_of(@expanded) and result == (@expanded.size > old @expanded.size)
+
   spent_before = @spent
   while @spent <= 2 * spent_before and @queue.pop(is_better) is some(offer) {
+    decreases (@budget - @spent, @queue.size)
+    invariant @spent >= spent_before
+    invariant (old @expanded).is_prefix_of(@expanded)
+    invariant (@spent > spent_before) == (@expanded.size > old @expanded.size)
+
     pair = offer.pair
     :waiting(weight) = @seen[pair] else continue
     cost = @graph.neighbor_pair_count(pair.low, pair.high)

@@ -3,8 +3,6 @@
 // Each pair starts with bounds that are certainly right, and each sweep narrows them by SimRank's
 // equation. So the bounds are right whenever the sweeps stop.
 
-must not panic
-
 part proofs/matrix
 
 import ./bounds {
@@ -28,7 +26,6 @@ pub spec fn are_right(rows: [List<Bounds>], graph: Graph, decay: Decay) -> Bool 
 // rounding allows.
 pub fn solve(graph: Graph, decay: Decay, tolerance: Score) -> List<List<Bounds>> {
   claim are_right(result, graph, decay)
-  claim terminates
 
   size = graph.node_count()
   var rows = List.filled_by(

@@ -32,6 +32,8 @@ pub type Ending =
 pub data Answer<T: Owned> { value: T, ending: Ending, pairs_expanded: Size }
 
 pub fn score(graph: Graph, decay: Decay, pair: Pair, effort: Effort) -> Answer<Bounds> {
+  require graph.has(pair.high)
+
   claim is_right(graph, decay, pair.low, pair.high, result.value)
   claim is_right(graph, decay, pair.high, pair.low, result.value)
   claim (result.ending == :precise) == (result.value.width() <= effort.tolerance)
@@ -67,11 +69,15 @@ pub fn explain(
 }
 
 fn search_pair(graph: Graph, decay: Decay, pair: Pair, effort: Effort) -> Search {
+  require graph.has(pair.high)
+
   claim identical(result.graph, graph) and result.decay == decay
 
   var search = Search.new(graph, decay, effort.max_pairs)
   search.add_target(pair)
   while search.known(pair.low, pair.high).width() > effort.tolerance {
+    decreases search.work_left()
+
     if search.advance([pair]) { continue }
 
     // This reads the whole graph, so it's the last resort.
@@ -95,6 +101,8 @@ pub fn closest(
   count: Size,
   effort: Effort,
 ) -> Answer<Ranking> {
+  require graph.has(subject)
+
   claim result.value.is_cautious() and result.value.is_right_about(graph, decay, subject)
   claim result.value.is_orderly(count)
   claim (result.ending == :precise) == result.value.is_precise(count, effort.tolerance)
@@ -108,6 +116,8 @@ pub fn closest(
 
   var rivals = Rivals.new(scores, subject, count, effort.tolerance)
   while rivals.admit_batch() is some(batch) {
+    decreases rivals.waiting.size
+
     search_batch(edit search, edit scores, edit rivals, subject, batch)
   }
 
@@ -131,9 +141,12 @@ fn search_batch(
   proved require are_right(scores, search.graph, search.decay, subject)
   claim are_right(scores, search.graph, search.decay, subject)
   claim identical(search.graph, (old search).graph) and search.decay == (old search).decay
+  claim rivals.waiting.size <= (old rivals).waiting.size
 
   for node in batch { search.add_target(Pair.of(subject, node)) }
   loop {
+    decreases search.work_left()
+
     has_progressed = search.advance(rivals.in_doubt.map(node => Pair.of(subject, node)))
     update_scores(edit scores, search, subject, rivals.admitted)
     rivals.drop_settled(scores)
@@ -156,6 +169,7 @@ spec fn are_right(scores: [Bounds], graph: Graph, decay: Decay, subject: u32) ->
 
 // What the search knows of a pair's score, combined with what was known before.
 fn combined(search: Search, a: u32, b: u32, before: Bounds) -> Bounds {
+  proved require search.graph.has(a), search.graph.has(b)
   proved require encloses(search.graph, search.decay, a, b, before)
   claim is_right(search.graph, search.decay, a, b, result)
 

@@ -8,13 +8,14 @@ pub type Rivals {
   count: Size,
   tolerance: Score,
   // The nodes that haven't been searched yet. The last has the highest upper bound.
-  waiting: List<u32>,
+  pub readonly waiting: List<u32>,
   pub readonly admitted: List<u32> = [],
   // The admitted nodes that aren't settled.
   pub readonly in_doubt: List<u32> = [],
 }
   claim are_below(@waiting, @node_count) and are_below(@admitted, @node_count)
   claim are_below(@in_doubt, @node_count) and @waiting.size + @in_doubt.size <= @node_count
+  claim @count > 0 or @waiting.size == 0
 
 // `scores` has the subject's score against each node, and `count` matches are wanted.
 pub fn Rivals.new(scores: [Bounds], subject: u32, count: Size, tolerance: Score) -> Rivals {
@@ -33,7 +34,9 @@ pub fn Rivals.new(scores: [Bounds], subject: u32, count: Size, tolerance: Score)
 
 // Admits the most promising nodes, if any are left. Batches double, so there are few of them.
 pub fn Rivals.admit_batch(edit self) -> List<u32>? {
-  claim if result is some(batch) { are_below(batch, @node_count) }
+  claim if result is some(batch) {
+    are_below(batch, @node_count) and @waiting.size < old @waiting.size
+  }
 
   if @waiting.is_empty() { return none }
   size = min(max(@count, @admitted.size), @waiting.size)

@@ -3,7 +3,7 @@
 // A pair that hasn't been expanded counts with its initial bounds, so what's left unexplored shows
 // as width in the answer.
 
-must not panic
+part proofs/search
 
 import ./bounds { Bounds, Decay, Fraction, PairCount, Total, decayed_mean, intersection, scale }
 import ./digraph { Graph, Pair, are_below, initial_bounds }
@@ -62,9 +62,14 @@ pub fn Search.add_target(edit self, pair: Pair) {
 // once there's nothing more to learn.
 pub fn Search.advance(edit self, targets: [Pair]) -> Bool {
   proved require @can_target(targets)
+  claim @work_left() + Int(result) <= (old self).work_left()
 
   var has_progressed = @frontier.grow(@decay)
+  proof growing_is_work(old self, self)
   loop {
+    decreases @total_width(targets).units
+    invariant @work_left() + Int(has_progressed) <= (old self).work_left()
+
     width_before = @total_width(targets)
     if @sweep() { has_progressed = true }
     if (width_before - @total_width(targets)) <= width_before.div(64, :floor) {
@@ -87,8 +92,12 @@ fn Search.total_width(self, pairs: [Pair]) -> Fraction {
 // Narrows each expanded pair once, and returns whether any changed. The newest go first, so that
 // what's learned far away reaches the targets in the same sweep.
 fn Search.sweep(edit self) -> Bool {
+  claim @work_left() + Int(result) <= (old self).work_left()
+
   var has_changed = false
   for at in reverse 0..@frontier.expanded.size {
+    invariant @work_left() + Int(has_changed) <= (old self).work_left()
+
     pair = @frontier.expanded[at]
     if @known(pair.low, pair.high).width() == 0 { continue }
     if @narrow(pair, @from_neighbors(pair.low, pair.high)) { has_changed = true }
@@ -148,10 +157,12 @@ pub fn Search.narrow(edit self, pair: Pair, bounds: Bounds) -> Bool {
   require @graph.has(pair.high)
 
   proved require encloses(@graph, @decay, pair.low, pair.high, bounds)
+  claim if @frontier.expanded.has(pair) { @work_left() + Int(result) <= (old self).work_left() }
 
   before = @known(pair.low, pair.high)
   proof right_bounds_overlap(@graph, @decay, pair.low, pair.high, before, bounds)
   after = intersection(before, bounds)
   @narrowed[pair] = after
+  proof narrowing_is_work(old self, self, @frontier.expanded)
   after != before
 }
