@@ -91,6 +91,7 @@ pub fn explain(
   claim succeeds == (graph.has(a) and graph.has(b))
   claim if succeeds { result.value.is_right_about(graph, decay, a, b) }
   claim if succeeds { result.value.has_right_shares(graph, decay, a, b) }
+  claim if succeeds { result.value.misses_little(graph, decay, a, b, count) }
   claim if succeeds { result.value.is_orderly(count) }
   claim if succeeds {
     (result.ending == :precise) == (result.value.score.width() <= effort.tolerance)

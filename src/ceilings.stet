@@ -31,7 +31,9 @@ pub fn score_ceilings(
 
   claim step_back.calls.size <= max_depth
   claim result.size == graph.sources.size
-  claim every node, bounds in result { encloses(graph, decay, subject, node, bounds) }
+  claim every node, bounds in result {
+    bounds.lower == 0 and encloses(graph, decay, subject, node, bounds)
+  }
 
   // The chance that the subject's walk is at each node.
   var chances = List.filled(graph.node_count(), Chance(0))

@@ -5,8 +5,8 @@ part proofs/explanation, proofs/shares
 import ./bounds { Bounds, Decay, Score, Total, decayed_mean, is_decayed_mean, scale }
 import ./digraph { Graph, by_identity }
 import ./truth {
-  Truth, definition_at, encloses, initial_bounds_enclose, is_right, scaled_le, total_gains,
-  total_in_range, true_scores,
+  Truth, definition_at, encloses, initial_bounds_enclose, is_right, is_supported, scaled_le,
+  total_gains, total_in_range, total_scaled, true_scores,
 }
 
 // A neighbor pair of (a, b): `source_of_a` points to a, and `source_of_b` points to b.
@@ -107,6 +107,44 @@ pub spec fn Explanation.has_best_of(
           and every part in @contributions { part.score.lower >= score.lower }
       }
     }
+  }
+}
+
+// Whether no neighbor pair that's left out truly gave more than a listed one, or anything at all if
+// the list has room, by more than the width of the score.
+pub spec fn Explanation.misses_little(
+  self,
+  graph: Graph,
+  decay: Decay,
+  a: Int,
+  b: Int,
+  count: Int,
+) -> Bool {
+  opaque
+  if not graph.is_open(a, b) { return true }
+  (to_a, to_b) = (graph.sources[a], graph.sources[b])
+  every truth: Truth {
+    every i in to_a {
+      every j in to_b {
+        if truth.solves(graph, decay) and not lists(@contributions, i, j) {
+          @makes_up_for(truth, decay, truth.divisor(to_a, to_b), count, truth.at(i, j))
+        }
+      }
+    }
+  }
+}
+
+spec fn Explanation.makes_up_for(
+  self,
+  truth: Truth,
+  decay: Decay,
+  divisor: Int,
+  count: Int,
+  missed: Int,
+) -> Bool {
+  excess = decay.units * missed - (@score.upper.units - @score.lower.units) * divisor
+  (@contributions.size == count or excess <= 0) and every part in @contributions {
+    excess <= decay.units * truth.at(part.source_of_a, part.source_of_b)
   }
 }
 

@@ -3,10 +3,10 @@
 import ./bounds { Bounds, Decay, PairCount, Score, intersection }
 import ./ceilings { score_ceilings }
 import ./digraph { Graph, Pair, are_below }
-import ./explanation { Explanation }
+import ./explanation { Explanation, best_miss_little }
 import ./ranking { Ranking, rank, ranking_is_right }
 import ./rivals { Rivals }
-import ./search { Search }
+import ./search { Search, evidence_supports }
 import ./truth { encloses, is_right, right_bounds_overlap }
 
 // How far apart a score's bounds may be, unless the caller says otherwise.
@@ -55,6 +55,7 @@ pub fn explain(
 
   claim result.value.is_right_about(graph, decay, a, b) and result.value.is_orderly(count)
   claim result.value.has_right_shares(graph, decay, a, b)
+  claim result.value.misses_little(graph, decay, a, b, count)
   claim (result.ending == :precise) == (result.value.score.width() <= effort.tolerance)
 
   search = search_pair(graph, decay, Pair.of(a, b), effort)
@@ -65,6 +66,11 @@ pub fn explain(
     explanation.explain_by_shared_sources(graph, decay, a, b, count, bounds)
   }
 
+  prove if graph.is_open(a, b) { why.misses_little(graph, decay, a, b, count) } by {
+    evidence_supports(search, a, b)
+    best_miss_little(why, graph, decay, a, b, count, (i, j) => search.evidence(Pair.of(a, b), i, j))
+  }
+
   answer(why, why.score.width() <= effort.tolerance, search)
 }
 
@@ -72,6 +78,7 @@ fn search_pair(graph: Graph, decay: Decay, pair: Pair, effort: Effort) -> Search
   require graph.has(pair.high)
 
   claim identical(result.graph, graph) and result.decay == decay
+  claim result.frontier.budget == effort.max_pairs
 
   var search = Search.new(graph, decay, effort.max_pairs)
   search.add_target(pair)

@@ -3,12 +3,17 @@
 // A pair that hasn't been expanded counts with its initial bounds, so what's left unexplored shows
 // as width in the answer.
 
-part proofs/search
+part proofs/search, proofs/support
 
-import ./bounds { Bounds, Decay, Fraction, PairCount, Total, decayed_mean, intersection, scale }
-import ./digraph { Graph, Pair, are_below, initial_bounds }
-import ./frontier { Frontier }
-import ./truth { encloses, is_right, mean_encloses, right_bounds_overlap, shared_floor_encloses }
+import ./bounds {
+  Bounds, Decay, Fraction, PairCount, Score, Total, decayed_mean, intersection, scale,
+}
+import ./digraph { Graph, Pair, are_below, by_identity, initial_bounds }
+import ./frontier { Frontier, cost_of }
+import ./truth {
+  diagonal_sum, encloses, is_right, is_supported, scaled_le, support_grows, support_is_mutual,
+  mean_encloses, right_bounds_overlap, shared_floor_encloses,
+}
 
 pub type Search {
   pub readonly graph: read Graph,
@@ -17,6 +22,9 @@ pub type Search {
   pub readonly frontier: Frontier,
 }
   claim identical(@frontier.graph, @graph)
+  claim every pair, bounds in @narrowed {
+    has_evidence(@graph, @decay, @frontier.budget, @narrowed, pair, bounds.lower)
+  }
   claim every pair, bounds in @narrowed {
     is_right(@graph, @decay, pair.low, pair.high, bounds)
       and is_right(@graph, @decay, pair.high, pair.low, bounds)
@@ -55,6 +63,7 @@ pub fn Search.add_target(edit self, pair: Pair) {
   count = @graph.neighbor_pair_count(pair.low, pair.high)
   floor = decayed_mean(Total { lower: shared, upper: shared }, count, @decay).lower
   proof shared_floor_encloses(@graph, @decay, pair.low, pair.high, shared, floor)
+  proof shared_floor_has_evidence(@graph, @decay, @frontier.budget, @narrowed, pair, shared, floor)
   _ = @narrow(pair, Bounds { lower: floor, upper: 1 })
 }
 
@@ -100,7 +109,9 @@ fn Search.sweep(edit self) -> Bool {
 
     pair = @frontier.expanded[at]
     if @known(pair.low, pair.high).width() == 0 { continue }
-    if @narrow(pair, @from_neighbors(pair.low, pair.high)) { has_changed = true }
+    mean = @from_neighbors(pair.low, pair.high)
+    proof mean_has_evidence(self, pair, mean.lower)
+    if @narrow(pair, mean) { has_changed = true }
   }
 
   has_changed
@@ -110,6 +121,7 @@ fn Search.sweep(edit self) -> Bool {
 fn Search.from_neighbors(self, a: u32, b: u32) -> Bounds {
   proved require @graph.is_open(a, b)
   proved require @graph.sources[a].size * @graph.sources[b].size <= @frontier.budget
+  claim is_supported(@graph, @decay, a, b, result.lower.units, (i, j) => @cell(i, j).lower.units)
   claim encloses(@graph, @decay, a, b, result) by {
     mean_encloses(@graph, @decay, a, b, (i, j) => @cell(i, j), result)
   }
@@ -157,12 +169,22 @@ pub fn Search.narrow(edit self, pair: Pair, bounds: Bounds) -> Bool {
   require @graph.has(pair.high)
 
   proved require encloses(@graph, @decay, pair.low, pair.high, bounds)
+  proved require bounds.lower == 0 or @supports(pair, bounds.lower)
   claim if @frontier.expanded.has(pair) { @work_left() + Int(result) <= (old self).work_left() }
 
   before = @known(pair.low, pair.high)
   proof right_bounds_overlap(@graph, @decay, pair.low, pair.high, before, bounds)
   after = intersection(before, bounds)
   @narrowed[pair] = after
+  proof narrowing_keeps_evidence(
+    @graph,
+    @decay,
+    @frontier.budget,
+    old @narrowed,
+    @narrowed,
+    pair,
+    after,
+  )
   proof narrowing_is_work(old self, self, @frontier.expanded)
   after != before
 }

@@ -233,3 +233,90 @@ proof fn tightened_shares_hold(
     share_holds(truth, decay, to_a, to_b, loose[at])
   }
 }
+
+// What a neighbor pair gave beyond its lower bound is part of the score's width.
+proof fn surprise_is_small(
+  truth: Truth,
+  graph: Graph,
+  decay: Decay,
+  a: Int,
+  b: Int,
+  score: Bounds,
+  known: fn(u32, u32) -> Bounds,
+  first: u32,
+  second: u32,
+) {
+  require truth.solves(graph, decay), graph.is_open(a, b), encloses(graph, decay, a, b, score)
+  require graph.sources[a].has(first), graph.sources[b].has(second)
+  require every i in graph.sources[a] {
+    every j in graph.sources[b] { encloses(graph, decay, i, j, known(i, j)) }
+  }
+
+  require is_supported(graph, decay, a, b, score.lower.units, (i, j) => known(i, j).lower.units)
+  claim decay.units * truth.at(first, second)
+      - decay.units * (known(first, second).lower.units * truth.denominator)
+    <= (score.upper.units - score.lower.units) * truth.divisor(graph.sources[a], graph.sources[b])
+
+  spec to_a = graph.sources[a]
+  spec to_b = graph.sources[b]
+  spec factor = truth.denominator
+  spec floor = to_b.sum(j => to_a.sum(i => known(i, j).lower.units))
+  total_is_covered(truth, graph, decay, a, b, score)
+  total_gains(
+    to_a,
+    to_b,
+    (i, j) => known(i, j).lower.units * factor,
+    (i, j) => truth.at(i, j),
+    first,
+    second,
+  )
+  total_scaled(to_a, to_b, factor, (i, j) => known(i, j).lower.units)
+  scaled_le(score.lower.units * (to_a.size * to_b.size) * scale, floor * decay.units, factor)
+  scaled_le(
+    truth.at(first, second) - known(first, second).lower.units * factor,
+    truth.total(to_a, to_b) - floor * factor,
+    decay.units,
+  )
+}
+
+// The best by lower bounds are nearly the best in truth, if the score rests on those same bounds.
+pub proof fn best_miss_little(
+  why: Explanation,
+  graph: Graph,
+  decay: Decay,
+  a: Int,
+  b: Int,
+  count: Int,
+  known: fn(u32, u32) -> Bounds,
+) {
+  require graph.is_open(a, b), why.is_right_about(graph, decay, a, b)
+  require why.has_best_of(graph.sources[a], graph.sources[b], count, (i, j) => known(i, j))
+  require every i in graph.sources[a] {
+    every j in graph.sources[b] { encloses(graph, decay, i, j, known(i, j)) }
+  }
+
+  require is_supported(graph, decay, a, b, why.score.lower.units, (i, j) => known(i, j).lower.units)
+  claim why.misses_little(graph, decay, a, b, count)
+
+  spec to_a = graph.sources[a]
+  spec to_b = graph.sources[b]
+  prove every truth: Truth {
+    every i in to_a {
+      every j in to_b {
+        if truth.solves(graph, decay) and not lists(why.contributions, i, j) {
+          why.makes_up_for(truth, decay, truth.divisor(to_a, to_b), count, truth.at(i, j))
+        }
+      }
+    }
+  } by {
+    spec floor = known(i, j).lower.units * truth.denominator
+    definition_at(truth, graph, decay, a, b)
+    surprise_is_small(truth, graph, decay, a, b, why.score, known, i, j)
+    prove every part in why.contributions {
+      decay.units * floor <= decay.units * true_score(truth, part)
+    } by {
+      scaled_le(known(i, j).lower.units, part.score.lower.units, truth.denominator)
+      scaled_le(floor, true_score(truth, part), decay.units)
+    }
+  }
+}

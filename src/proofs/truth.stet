@@ -124,7 +124,7 @@ pub proof fn one_way_encloses(graph: Graph, decay: Decay, a: Int, b: Int, bounds
 }
 
 // A sum over pairs is at least what the pairs of a node with itself add up to.
-proof fn diagonal_sum(firsts: [u32], seconds: [u32], term: fn(u32, u32) -> Int, one: Int) {
+pub proof fn diagonal_sum(firsts: [u32], seconds: [u32], term: fn(u32, u32) -> Int, one: Int) {
   require every i in firsts {
     every j in seconds { term(i, j) >= 0 and (i != j or term(i, j) == one) }
   }
@@ -151,6 +151,87 @@ pub proof fn total_le(
     total_le(firsts, seconds[..seconds.size - 1], small, large)
     sum_le(firsts, i => small(i, last), i => large(i, last))
   }
+}
+
+pub proof fn total_scaled(firsts: [u32], seconds: [u32], factor: Int, term: fn(u32, u32) -> Int) {
+  claim seconds.sum(j => firsts.sum(i => term(i, j) * factor))
+    == seconds.sum(j => firsts.sum(i => term(i, j))) * factor
+
+  if seconds.last() is some(last) {
+    total_scaled(firsts, seconds[..seconds.size - 1], factor, term)
+    sum_scaled(firsts, factor, i => term(i, last), i => term(i, last) * factor)
+  }
+}
+
+// Whether a pair's lower bound is no more than those of its neighbor pairs account for.
+pub spec fn is_supported(
+  graph: Graph,
+  decay: Decay,
+  a: Int,
+  b: Int,
+  lower: Int,
+  lower_of: fn(u32, u32) -> Int,
+) -> Bool {
+  if not graph.is_open(a, b) { return true }
+  (to_a, to_b) = (graph.sources[a], graph.sources[b])
+  lower * (to_a.size * to_b.size) * scale
+    <= to_b.sum(j => to_a.sum(i => lower_of(i, j))) * decay.units
+}
+
+pub proof fn support_grows(
+  graph: Graph,
+  decay: Decay,
+  a: Int,
+  b: Int,
+  lower: Int,
+  before: fn(u32, u32) -> Int,
+  after: fn(u32, u32) -> Int,
+) {
+  require is_supported(graph, decay, a, b, lower, before)
+  require every i: u32 {
+    every j: u32 {
+      if graph.has(i) and graph.has(j) { before(i, j) <= after(i, j) }
+    }
+  }
+
+  claim is_supported(graph, decay, a, b, lower, after)
+
+  if not graph.is_open(a, b) { return }
+  spec to_a = graph.sources[a]
+  spec to_b = graph.sources[b]
+  total_le(to_a, to_b, before, after)
+  scaled_le(
+    to_b.sum(j => to_a.sum(i => before(i, j))),
+    to_b.sum(j => to_a.sum(i => after(i, j))),
+    decay.units,
+  )
+}
+
+pub proof fn support_is_mutual(
+  graph: Graph,
+  decay: Decay,
+  a: Int,
+  b: Int,
+  lower: Int,
+  lower_of: fn(u32, u32) -> Int,
+) {
+  require every i: u32 {
+    every j: u32 { lower_of(i, j) == lower_of(j, i) }
+  }
+
+  claim is_supported(graph, decay, a, b, lower, lower_of)
+    == is_supported(graph, decay, b, a, lower, lower_of)
+
+  if not graph.is_open(a, b) { return }
+  spec to_a = graph.sources[a]
+  spec to_b = graph.sources[b]
+  sum_by_rows_or_columns(
+    to_a,
+    to_b,
+    lower_of,
+    i => to_b.sum(j => lower_of(j, i)),
+    j => to_a.sum(i => lower_of(i, j)),
+  )
 }
 
 proof fn sum_gains(nodes: [u32], small: fn(u32) -> Int, large: fn(u32) -> Int) {
