@@ -9,7 +9,7 @@ pub module
 must not panic
 must terminate
 
-import ./src/bounds
+import ./src/bounds { is_rounding }
 import ./src/ceilings
 import ./src/digraph { Pair, checked_node }
 import ./src/explanation
@@ -127,6 +127,9 @@ pub fn all_pairs(
 ) -> AllPairs fails TooManyNodes {
   claim fails == (old graph.node_count() > max_nodes)
   claim if succeeds { identical(result.graph, old graph) and result.decay == decay }
+  claim if succeeds and matrix.is_small(result.graph) {
+    result.max_width() <= tolerance or is_rounding(result.max_width(), decay)
+  }
 
   node_count = graph.node_count()
   if node_count > max_nodes { fail TooManyNodes { node_count, max_nodes } }
@@ -142,8 +145,15 @@ pub fn AllPairs.score(self, a: Int, b: Int) -> Bounds fails UnknownNode {
 }
 
 // The width of the widest bounds. It's over the tolerance only if that was too fine for rounding
-// to nine places, which takes one below 0.000000002 / (1 - decay).
-pub fn AllPairs.max_width(self) -> Score { matrix.max_width(@rows) }
+// to nine places, which takes one below 0.000000002 / (1 - decay), or if two nodes have more than
+// nine billion neighbor pairs.
+pub fn AllPairs.max_width(self) -> Score {
+  claim every row in @rows {
+    every score in row { score.width() <= result }
+  }
+
+  matrix.max_width(@rows)
+}
 
 // Lists up to `count` of the nodes that are most like this one.
 pub fn AllPairs.closest(self, node: Int, count: Size) -> Ranking fails UnknownNode {
@@ -157,6 +167,7 @@ pub fn AllPairs.closest(self, node: Int, count: Size) -> Ranking fails UnknownNo
   }
 
   claim if succeeds { result.has_best_of(@rows[node], node, count) }
+  claim if succeeds { result.is_precise(count, @max_width()) }
 
   subject = checked_node(node, @graph.node_count())
   ranking.rank(@rows[subject], subject, count)

@@ -78,6 +78,7 @@ pub fn decayed_mean(total: Total, count: u64, decay: Decay) -> Bounds {
 
   proved require total.is_sum_of(count)
   claim is_decayed_mean(result, total.lower, total.upper, count, decay)
+  claim is_tight_mean(result, total.lower, total.upper, count, decay)
 
   Bounds {
     lower: Fraction.units(Int(u64(decayed(total.lower, decay, :floor)) / count)),
@@ -97,6 +98,17 @@ pub spec fn is_decayed_mean(
     and upper * decay.units <= mean.upper.units * count * scale
 }
 
+// Whether rounding added less than two units to the mean's width.
+pub spec fn is_tight_mean(mean: Bounds, lower: Int, upper: Int, count: Int, decay: Decay) -> Bool {
+  (mean.upper.units - mean.lower.units - 2) * count * scale < (upper - lower) * decay.units
+}
+
+// Whether rounding alone could keep bounds this far apart: below 0.000000002 / (1 - decay).
+pub spec fn is_rounding(width: Score, decay: Decay) -> Bool {
+  width.units * (scale - decay.units) < 2 * scale
+}
+
 pub fn decayed(units: Int, decay: Decay, rounding: Round) -> Int {
-  units.mul_div(decay.units, scale, rounding) else panic("a decay is below 1, so the result fits")
+  // A decay is below 1, so the result fits.
+  units.mul_div(decay.units, scale, rounding) else never
 }

@@ -6,10 +6,14 @@
 part proofs/matrix
 
 import ./bounds {
-  Bounds, Decay, Score, Total, decayed_mean, intersection, is_decayed_mean, max_pair_count,
+  Bounds, Decay, Score, Total, decayed_mean, intersection, is_decayed_mean, is_rounding,
+  is_tight_mean, max_pair_count,
 }
 import ./digraph { Graph, are_below, initial_bounds }
-import ./truth { encloses, intersection_is_right, is_right, mean_encloses, right_bounds_overlap }
+import ./truth {
+  encloses, intersection_is_right, is_right, has_shrunk, mean_encloses, mean_shrinks,
+  right_bounds_overlap,
+}
 
 // Whether the rows have right bounds for every pair, and the same ones both ways around.
 pub spec fn are_right(rows: [List<Bounds>], graph: Graph, decay: Decay) -> Bool {
@@ -22,10 +26,18 @@ pub spec fn are_right(rows: [List<Bounds>], graph: Graph, decay: Decay) -> Bool 
     }
 }
 
+// Whether no two nodes can have more neighbor pairs than a Total holds. That's up to 94,868 nodes.
+pub spec fn is_small(graph: Graph) -> Bool {
+  graph.sources.size * graph.sources.size <= max_pair_count
+}
+
 // Returns a row of bounds for each node. They are narrowed to the tolerance, or else as far as
 // rounding allows.
 pub fn solve(graph: Graph, decay: Decay, tolerance: Score) -> List<List<Bounds>> {
   claim are_right(result, graph, decay)
+  claim if is_small(graph) {
+    max_width(result) <= tolerance or is_rounding(max_width(result), decay)
+  }
 
   size = graph.node_count()
   var rows = List.filled_by(
@@ -42,6 +54,14 @@ pub fn solve(graph: Graph, decay: Decay, tolerance: Score) -> List<List<Bounds>>
 }
 
 pub fn max_width(rows: [List<Bounds>]) -> Score {
+  claim every row in rows {
+    every bounds in row { bounds.width() <= result }
+  }
+
+  claim result == 0 or any row in rows {
+    any bounds in row { bounds.width() == result }
+  }
+
   var widest: Score = 0
   for row in rows {
     for bounds in row { widest = max(widest, bounds.width()) }
@@ -55,10 +75,17 @@ fn sweep(edit rows: List<List<Bounds>>, graph: Graph, decay: Decay) -> Bool {
   proved require are_right(rows, graph, decay)
   claim are_right(rows, graph, decay)
   claim total_width(rows) + Int(result) <= total_width(old rows)
+  claim if is_small(graph) and not result { is_rounding(max_width(rows), decay) } by {
+    stuck_at_rounding(rows, graph, decay, max_width(old rows))
+  }
 
   var has_changed = false
   for a in 0..rows.size {
     invariant total_width(rows) + Int(has_changed) <= total_width(old rows)
+    invariant has_changed or rows == old rows
+    invariant if is_small(graph) and not has_changed {
+      every done in 0..a { row_has_shrunk(rows, done, done, max_width(old rows), decay) }
+    }
 
     if narrow_row(edit rows, graph, decay, a) { has_changed = true }
   }
@@ -72,6 +99,8 @@ fn narrow_row(edit rows: List<List<Bounds>>, graph: Graph, decay: Decay, a: Size
   proved require are_right(rows, graph, decay), graph.has(a)
   claim are_right(rows, graph, decay)
   claim total_width(rows) + Int(result) <= total_width(old rows)
+  claim result or rows == old rows
+  claim if is_small(graph) and not result { row_has_shrunk(rows, a, a, max_width(old rows), decay) }
 
   if graph.sources[a].is_empty() { return false }
   columns = column_totals(rows, graph.sources[a])
@@ -81,17 +110,22 @@ fn narrow_row(edit rows: List<List<Bounds>>, graph: Graph, decay: Decay, a: Size
   for b in 0..a {
     invariant are_right(rows, graph, decay)
     invariant total_width(rows) + Int(has_changed) <= total_width(summed)
+    invariant has_changed or rows == summed
+    invariant if is_small(graph) and not has_changed {
+      row_has_shrunk(summed, a, b, max_width(summed), decay)
+    }
 
     before = rows[a][b]
     if before.width() == 0 { continue }
 
     // Two hubs that have more neighbor pairs than a Total can hold keep their initial bounds.
     count = graph.neighbor_pair_count(a, b)
+    proof pairs_fit(graph, a, b)
     if count > max_pair_count { continue }
 
     total = sum_columns(columns, graph.sources[b], proof_only(graph.sources[a].size))
     mean = decayed_mean(total, count, decay)
-    proof mean_of_columns(summed, graph, decay, a, b, columns, mean)
+    proof mean_of_columns(summed, graph, decay, a, b, columns, mean, max_width(summed))
     proof right_bounds_overlap(graph, decay, a, b, before, mean)
     after = intersection(before, mean)
     proof intersection_is_right(graph, decay, a, b, before, mean, after)

@@ -2,7 +2,7 @@
 
 part proofs/solution, proofs/truth
 
-import ./bounds { Bounds, Decay, Score, is_decayed_mean, scale }
+import ./bounds { Bounds, Decay, Score, is_decayed_mean, is_tight_mean, scale }
 import ./digraph { Graph, are_below }
 
 // Scores with no rounding. SimRank's equations are linear, so their one solution is a table of

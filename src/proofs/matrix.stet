@@ -1,4 +1,4 @@
-// Why a sweep keeps the matrix right.
+// Why a sweep keeps the matrix right, and why the sweeps end only once its bounds are narrow.
 
 part of matrix
 
@@ -11,23 +11,28 @@ proof fn mean_of_columns(
   b: Int,
   columns: [Total],
   mean: Bounds,
+  widest: Score,
 ) {
   require are_right(rows, graph, decay), graph.is_open(a, b)
   require are_column_totals(columns, rows, graph.sources[a])
-  require is_decayed_mean(
-    mean,
-    graph.sources[b].sum(j => columns[j].lower),
-    graph.sources[b].sum(j => columns[j].upper),
-    graph.sources[a].size * graph.sources[b].size,
-    decay,
-  )
-  claim encloses(graph, decay, a, b, mean)
+  require every row in rows {
+    every bounds in row { bounds.width() <= widest }
+  }
 
   spec to_a = graph.sources[a]
   spec to_b = graph.sources[b]
+  spec lower = to_b.sum(j => columns[j].lower)
+  spec upper = to_b.sum(j => columns[j].upper)
+
+  require is_decayed_mean(mean, lower, upper, to_a.size * to_b.size, decay)
+  require is_tight_mean(mean, lower, upper, to_a.size * to_b.size, decay)
+
+  claim encloses(graph, decay, a, b, mean), has_shrunk(mean.width(), widest, decay)
+
   sum_same(to_b, j => columns[j].lower, j => to_a.sum(i => cell(rows, i, j).lower.units))
   sum_same(to_b, j => columns[j].upper, j => to_a.sum(i => cell(rows, i, j).upper.units))
   mean_encloses(graph, decay, a, b, (i, j) => cell(rows, i, j), mean)
+  mean_shrinks(to_a, to_b, decay, (i, j) => cell(rows, i, j), widest, mean)
 }
 
 spec fn cell(rows: [List<Bounds>], a: Int, b: Int) -> Bounds {
@@ -46,4 +51,38 @@ spec fn total_width(rows: [List<Bounds>]) -> Int {
   claim result >= 0
 
   rows.sum(row => row.sum(bounds => bounds.upper.units - bounds.lower.units))
+}
+
+spec fn row_has_shrunk(
+  rows: [List<Bounds>],
+  a: Int,
+  end: Int,
+  widest: Score,
+  decay: Decay,
+) -> Bool {
+  every b in 0..end { has_shrunk(cell(rows, a, b).width(), widest, decay) }
+}
+
+proof fn pairs_fit(graph: Graph, a: Int, b: Int) {
+  require graph.is_open(a, b)
+  claim if is_small(graph) {
+    graph.sources[a].size * graph.sources[b].size <= max_pair_count
+  }
+}
+
+// The widest pair has shrunk too, and yet is as wide as it was.
+proof fn stuck_at_rounding(rows: [List<Bounds>], graph: Graph, decay: Decay, widest: Score) {
+  require are_right(rows, graph, decay)
+  require every a in 0..rows.size { row_has_shrunk(rows, a, a, widest, decay) }
+  require widest == 0 or any row in rows {
+    any bounds in row { bounds.width() == widest }
+  }
+
+  claim is_rounding(widest, decay)
+
+  prove every a in 0..rows.size {
+    every b in 0..rows.size { has_shrunk(rows[a][b].width(), widest, decay) }
+  } by {
+    prove cell(rows, max(a, b), min(a, b)) == rows[a][b]
+  }
 }

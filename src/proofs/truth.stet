@@ -349,6 +349,56 @@ pub proof fn mean_encloses(
   one_way_encloses(graph, decay, a, b, mean)
 }
 
+// Whether SimRank's step could give this width, from neighbor pairs that are at most `widest` wide.
+pub spec fn has_shrunk(width: Score, widest: Score, decay: Decay) -> Bool {
+  (width.units - 2) * scale < widest.units * decay.units
+}
+
+pub proof fn mean_shrinks(
+  to_a: [u32],
+  to_b: [u32],
+  decay: Decay,
+  known: fn(u32, u32) -> Bounds,
+  widest: Score,
+  mean: Bounds,
+) {
+  require to_a.size > 0, to_b.size > 0
+  require every i in to_a {
+    every j in to_b { known(i, j).width() <= widest }
+  }
+
+  spec lower = to_b.sum(j => to_a.sum(i => known(i, j).lower.units))
+  spec upper = to_b.sum(j => to_a.sum(i => known(i, j).upper.units))
+  spec count = to_a.size * to_b.size
+
+  require is_tight_mean(mean, lower, upper, count, decay)
+
+  claim has_shrunk(mean.width(), widest, decay)
+
+  prove every j in to_b {
+    to_a.sum(i => known(i, j).upper.units) - to_a.sum(i => known(i, j).lower.units)
+      <= widest.units * to_a.size
+  } by {
+    sums_are_close(to_a, i => known(i, j).lower.units, i => known(i, j).upper.units, widest.units)
+  }
+
+  sums_are_close(
+    to_b,
+    j => to_a.sum(i => known(i, j).lower.units),
+    j => to_a.sum(i => known(i, j).upper.units),
+    widest.units * to_a.size,
+  )
+  scaled_le(upper - lower, widest.units * count, decay.units)
+  scaled_le(widest.units * decay.units, (mean.width().units - 2) * scale, count)
+}
+
+proof fn sums_are_close(nodes: [u32], small: fn(u32) -> Int, large: fn(u32) -> Int, gap: Int) {
+  require every node in nodes { large(node) - small(node) <= gap }
+  claim nodes.sum(large) - nodes.sum(small) <= gap * nodes.size
+
+  if nodes.size > 0 { sums_are_close(nodes[..nodes.size - 1], small, large, gap) }
+}
+
 pub proof fn initial_bounds_enclose(graph: Graph, decay: Decay, a: Int, b: Int) {
   require 0 <= a < graph.sources.size, 0 <= b < graph.sources.size
   claim if a == b { encloses(graph, decay, a, b, Bounds.exactly(1)) }
