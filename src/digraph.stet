@@ -73,6 +73,8 @@ fn rising(nodes: [u32]) -> List<u32> {
 
 pub fn Graph.node_count(self) -> NodeCount { @sources.size }
 
+pub spec fn Graph.edge_count(self) -> Int { @sources.sum(nodes => nodes.size) }
+
 pub fn Graph.has(self, node: Int) -> Bool { 0 <= node < @sources.size }
 
 // The two largest possible hubs have more than an Int could count.

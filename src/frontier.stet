@@ -2,8 +2,11 @@
 //
 // A poor choice here can leave bounds wide, but can't make them wrong.
 
+part proofs/frontier
+
 import ./bounds { Decay, PairCount }
 import ./digraph { Graph, Pair }
+import ./truth { total_gains, total_le }
 
 pub type Frontier {
   pub readonly graph: read Graph,
@@ -21,6 +24,10 @@ pub type Frontier {
     and @expanded.size <= @spent <= @budget
   claim every pair in @expanded { 0 < cost_of(@graph, pair) <= @budget }
   claim every offer in @queue.items() { @seen.has(offer.pair) and cost_of(@graph, offer.pair) > 0 }
+  // No pair is expanded twice, so a budget that covers every pair of edges never runs out.
+  claim @expanded.all_distinct(pair => pair)
+  claim every pair in @expanded { @seen.get(pair) is some(:expanded) }
+  claim if @is_cut_short { @budget < @graph.edge_count() * @graph.edge_count() }
 
 pub spec fn cost_of(graph: Graph, pair: Pair) -> Int {
   if not graph.is_open(pair.low, pair.high) { return 0 }
@@ -34,11 +41,19 @@ data Offer { pair: Pair, weight_per_cost: F64 }
 
 fn is_better(a: Offer, b: Offer) -> Bool { a.weight_per_cost > b.weight_per_cost }
 
-pub fn Frontier.new(graph: Graph, budget: PairCount) -> Frontier { Frontier { graph, budget } }
+pub fn Frontier.new(graph: Graph, budget: PairCount) -> Frontier {
+  claim result.is_thorough()
+
+  Frontier { graph, budget }
+}
 
 // Adds to a pair's weight, unless it's been expanded or its score needs no search.
 pub fn Frontier.offer(edit self, pair: Pair, added: F64) {
   require @graph.has(pair.high)
+
+  claim @has_seen(pair) and @has_seen_all_of(old self)
+  claim every other: Pair { @is_marked(other) == (old self).is_marked(other) }
+  claim if (old self).has_queued_all() { @has_queued_all() }
 
   cost = @graph.neighbor_pair_count(pair.low, pair.high)
   if pair.low == pair.high or cost == 0 { return }
@@ -51,12 +66,16 @@ pub fn Frontier.offer(edit self, pair: Pair, added: F64) {
 
 // Expands pairs until the total cost has doubled, and returns whether it expanded any.
 pub fn Frontier.grow(edit self, decay: Decay) -> Bool {
+  proved require @is_thorough()
   claim (old @expanded).is_prefix_of(@expanded) and result == (@expanded.size > old @expanded.size)
+
+  claim @has_seen_all_of(old self) and @is_thorough()
+  claim result or @is_cut_short or @is_exhausted()
 
   spent_before = @spent
   while @spent <= 2 * spent_before and @queue.pop(is_better) is some(offer) {
     decreases (@budget - @spent, @queue.size)
-    invariant @spent >= spent_before
+    invariant @spent >= spent_before and @has_seen_all_of(old self) and @is_thorough()
     invariant (old @expanded).is_prefix_of(@expanded)
     invariant (@spent > spent_before) == (@expanded.size > old @expanded.size)
 
@@ -64,6 +83,7 @@ pub fn Frontier.grow(edit self, decay: Decay) -> Bool {
     :waiting(weight) = @seen[pair] else continue
     cost = @graph.neighbor_pair_count(pair.low, pair.high)
     if cost > @budget - @spent {
+      proof costs_fit(@graph, @expanded + [pair])
       @is_cut_short = true
 
       // Sifting the whole queue for pairs that still fit would take long, and gain little.
@@ -75,10 +95,26 @@ pub fn Frontier.grow(edit self, decay: Decay) -> Bool {
     @seen[pair] = :expanded
     @expanded.push(pair)
     passed_on = weight * F64(decay) / F64(cost)
-    for i in @graph.sources[pair.low] {
-      for j in @graph.sources[pair.high] { @offer(Pair.of(i, j), passed_on) }
-    }
+    @offer_neighbors(pair, passed_on)
   }
 
   @spent > spent_before
+}
+
+fn Frontier.offer_neighbors(edit self, pair: Pair, weight: F64) {
+  proved require @graph.has(pair.high), @has_queued_all()
+  claim @has_seen_neighbors(pair) and @has_seen_all_of(old self) and @has_queued_all()
+  claim every other: Pair { @is_marked(other) == (old self).is_marked(other) }
+
+  to_low = @graph.sources[pair.low]
+  to_high = @graph.sources[pair.high]
+  for row, i in to_low {
+    invariant @has_seen_pairs(to_low[..row], to_high)
+
+    for column, j in to_high {
+      invariant @has_seen_pairs(to_low[..row], to_high) and @has_seen_pairs([i], to_high[..column])
+
+      @offer(Pair.of(i, j), weight)
+    }
+  }
 }

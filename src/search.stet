@@ -21,7 +21,7 @@ pub type Search {
   narrowed: Map<Pair, Bounds>,
   pub readonly frontier: Frontier,
 }
-  claim identical(@frontier.graph, @graph)
+  claim identical(@frontier.graph, @graph) and @frontier.is_thorough()
   claim every pair, bounds in @narrowed {
     has_evidence(@graph, @decay, @frontier.budget, @narrowed, pair, bounds.lower)
   }
