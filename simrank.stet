@@ -48,6 +48,7 @@ pub fn score(
     (result.ending == :precise) == (result.value.width() <= effort.tolerance)
   }
 
+  claim if succeeds { result.ending.has_cause(graph, decay, effort) }
   claim if succeeds { result.pairs_expanded <= effort.max_pairs }
   claim ceilings.step_back.calls.size <= effort.max_depth
 
@@ -97,6 +98,7 @@ pub fn explain(
     (result.ending == :precise) == (result.value.score.width() <= effort.tolerance)
   }
 
+  claim if succeeds { result.ending.has_cause(graph, decay, effort) }
   claim if succeeds { result.pairs_expanded <= effort.max_pairs }
   claim ceilings.step_back.calls.size <= effort.max_depth
 

@@ -1,12 +1,12 @@
 // Answers one question about a large graph, by searching until the answer is precise enough.
 
-import ./bounds { Bounds, Decay, PairCount, Score, intersection }
+import ./bounds { Bounds, Decay, PairCount, Score, intersection, is_rounding }
 import ./ceilings { score_ceilings }
 import ./digraph { Graph, Pair, are_below }
 import ./explanation { Explanation, best_miss_little }
 import ./ranking { Ranking, rank, ranking_is_right }
 import ./rivals { Rivals }
-import ./search { Search, evidence_supports }
+import ./search { Search, converged_is_narrow, evidence_supports }
 import ./truth { encloses, is_right, right_bounds_overlap }
 
 // How far apart a score's bounds may be, unless the caller says otherwise.
@@ -29,6 +29,15 @@ pub type Ending =
   | out_of_pairs   // A larger max_pairs would help.
   | out_of_digits  // Rounding to nine places keeps the bounds apart.
 
+// Whether the limit that an ending blames is low enough to have stopped a question.
+pub spec fn Ending.has_cause(self, graph: Graph, decay: Decay, effort: Effort) -> Bool {
+  match self {
+    :precise => true
+    :out_of_pairs => effort.max_pairs < graph.edge_count() * graph.edge_count()
+    :out_of_digits => is_rounding(effort.tolerance, decay)
+  }
+}
+
 pub data Answer<T: Owned> { value: T, ending: Ending, pairs_expanded: Size }
 
 pub fn score(graph: Graph, decay: Decay, pair: Pair, effort: Effort) -> Answer<Bounds> {
@@ -37,6 +46,7 @@ pub fn score(graph: Graph, decay: Decay, pair: Pair, effort: Effort) -> Answer<B
   claim is_right(graph, decay, pair.low, pair.high, result.value)
   claim is_right(graph, decay, pair.high, pair.low, result.value)
   claim (result.ending == :precise) == (result.value.width() <= effort.tolerance)
+  claim result.ending.has_cause(graph, decay, effort)
 
   search = search_pair(graph, decay, pair, effort)
   bounds = search.known(pair.low, pair.high)
@@ -57,6 +67,7 @@ pub fn explain(
   claim result.value.has_right_shares(graph, decay, a, b)
   claim result.value.misses_little(graph, decay, a, b, count)
   claim (result.ending == :precise) == (result.value.score.width() <= effort.tolerance)
+  claim result.ending.has_cause(graph, decay, effort)
 
   search = search_pair(graph, decay, Pair.of(a, b), effort)
   bounds = search.known(a, b)
@@ -79,13 +90,17 @@ fn search_pair(graph: Graph, decay: Decay, pair: Pair, effort: Effort) -> Search
 
   claim identical(result.graph, graph) and result.decay == decay
   claim result.frontier.budget == effort.max_pairs
+  claim result.known(pair.low, pair.high).width() <= effort.tolerance
+    or is_limited(result, effort.tolerance)
 
   var search = Search.new(graph, decay, effort.max_pairs)
   search.add_target(pair)
   while search.known(pair.low, pair.high).width() > effort.tolerance {
     decreases search.work_left()
+    invariant search.tracks(pair)
 
     if search.advance([pair]) { continue }
+    proof converged_is_narrow(search, pair.low, pair.high, effort.tolerance)
 
     // This reads the whole graph, so it's the last resort.
     if search.frontier.is_cut_short {
@@ -97,6 +112,11 @@ fn search_pair(graph: Graph, decay: Decay, pair: Pair, effort: Effort) -> Search
   }
 
   search
+}
+
+// Whether the budget or rounding may have kept a search from meeting the tolerance.
+spec fn is_limited(search: Search, tolerance: Score) -> Bool {
+  search.frontier.is_cut_short or is_rounding(tolerance, search.decay)
 }
 
 // Ceilings rule most nodes out. The rest become targets in batches, highest ceiling first, until

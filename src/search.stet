@@ -6,13 +6,13 @@
 part proofs/search, proofs/support
 
 import ./bounds {
-  Bounds, Decay, Fraction, PairCount, Score, Total, decayed_mean, intersection, scale,
+  Bounds, Decay, Fraction, PairCount, Score, Total, decayed_mean, intersection, is_rounding, scale,
 }
 import ./digraph { Graph, Pair, are_below, by_identity, initial_bounds }
 import ./frontier { Frontier, cost_of }
 import ./truth {
   diagonal_sum, encloses, is_right, is_supported, scaled_le, support_grows, support_is_mutual,
-  mean_encloses, right_bounds_overlap, shared_floor_encloses,
+  has_shrunk, mean_encloses, mean_shrinks, right_bounds_overlap, shared_floor_encloses,
 }
 
 pub type Search {
@@ -54,6 +54,8 @@ pub fn Search.get(self, a: u32, b: u32) -> Bounds? {
 pub fn Search.add_target(edit self, pair: Pair) {
   require @graph.has(pair.high)
 
+  claim @tracks(pair) and @tracks_all_of(old self)
+
   if @known(pair.low, pair.high).width() == 0 { return }
   @frontier.offer(pair, 1.0)
 
@@ -72,12 +74,16 @@ pub fn Search.add_target(edit self, pair: Pair) {
 pub fn Search.advance(edit self, targets: [Pair]) -> Bool {
   proved require @can_target(targets)
   claim @work_left() + Int(result) <= (old self).work_left()
+  claim @tracks_all_of(old self)
+  claim result or @frontier.is_cut_short or @has_converged()
 
   var has_progressed = @frontier.grow(@decay)
   proof growing_is_work(old self, self)
   loop {
     decreases @total_width(targets).units
     invariant @work_left() + Int(has_progressed) <= (old self).work_left()
+    invariant @tracks_all_of(old self)
+    invariant has_progressed or @frontier.is_cut_short or @frontier.is_exhausted()
 
     width_before = @total_width(targets)
     if @sweep() { has_progressed = true }
@@ -102,14 +108,28 @@ fn Search.total_width(self, pairs: [Pair]) -> Fraction {
 // what's learned far away reaches the targets in the same sweep.
 fn Search.sweep(edit self) -> Bool {
   claim @work_left() + Int(result) <= (old self).work_left()
+  claim @is_no_wider_than(old self)
+
+  spec widest = (old self).widest(old @frontier.expanded)
+  claim if not result and @frontier.is_exhausted() { @has_converged() } by {
+    stuck_at_rounding(self, widest)
+  }
 
   var has_changed = false
   for at in reverse 0..@frontier.expanded.size {
     invariant @work_left() + Int(has_changed) <= (old self).work_left()
+    invariant @is_no_wider_than(old self) and (has_changed or @has_widths_of(old self))
+    invariant if @frontier.is_exhausted() {
+      every done in @frontier.expanded[at..] { has_shrunk(@width_of(done), widest, @decay) }
+    }
 
     pair = @frontier.expanded[at]
     if @known(pair.low, pair.high).width() == 0 { continue }
     mean = @from_neighbors(pair.low, pair.high)
+    prove if @frontier.is_exhausted() { has_shrunk(mean.width(), widest, @decay) } by {
+      neighbors_are_within(self, pair, widest)
+    }
+
     proof mean_has_evidence(self, pair, mean.lower)
     if @narrow(pair, mean) { has_changed = true }
   }
@@ -124,6 +144,19 @@ fn Search.from_neighbors(self, a: u32, b: u32) -> Bounds {
   claim is_supported(@graph, @decay, a, b, result.lower.units, (i, j) => @cell(i, j).lower.units)
   claim encloses(@graph, @decay, a, b, result) by {
     mean_encloses(@graph, @decay, a, b, (i, j) => @cell(i, j), result)
+  }
+
+  claim every widest: Score {
+    if @has_neighbors_within(a, b, widest) { has_shrunk(result.width(), widest, @decay) }
+  } by {
+    mean_shrinks(
+      @graph.sources[a],
+      @graph.sources[b],
+      @decay,
+      (i, j) => @cell(i, j),
+      widest,
+      result,
+    )
   }
 
   to_a = @graph.sources[a]
@@ -170,6 +203,8 @@ pub fn Search.narrow(edit self, pair: Pair, bounds: Bounds) -> Bool {
 
   proved require encloses(@graph, @decay, pair.low, pair.high, bounds)
   proved require bounds.lower == 0 or @supports(pair, bounds.lower)
+  claim @width_of(pair) <= bounds.width()
+  claim @is_no_wider_than(old self) and (result or @has_widths_of(old self))
   claim if @frontier.expanded.has(pair) { @work_left() + Int(result) <= (old self).work_left() }
 
   before = @known(pair.low, pair.high)
