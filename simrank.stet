@@ -74,6 +74,7 @@ pub fn closest(
     (result.ending == :precise) == result.value.is_precise(count, effort.tolerance)
   }
 
+  claim if succeeds { result.ending.has_cause(graph, decay, effort) }
   claim if succeeds { result.pairs_expanded <= effort.max_pairs }
   claim ceilings.step_back.calls.size <= effort.max_depth
 

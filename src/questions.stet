@@ -5,7 +5,9 @@ import ./ceilings { score_ceilings }
 import ./digraph { Graph, Pair, are_below }
 import ./explanation { Explanation, best_miss_little }
 import ./ranking { Ranking, rank, ranking_is_right }
-import ./rivals { Rivals }
+import ./rivals {
+  Rivals, admitting_unsettles_none, are_narrowed, narrowing_unsettles_none, settled_is_precise,
+}
 import ./search { Search, converged_is_narrow, evidence_supports }
 import ./truth { encloses, is_right, right_bounds_overlap }
 
@@ -133,24 +135,44 @@ pub fn closest(
   claim result.value.is_cautious() and result.value.is_right_about(graph, decay, subject)
   claim result.value.is_orderly(count)
   claim (result.ending == :precise) == result.value.is_precise(count, effort.tolerance)
+  claim result.ending.has_cause(graph, decay, effort) and result.pairs_expanded <= effort.max_pairs
 
   var search = Search.new(graph, decay, effort.max_pairs)
-  ceilings = score_ceilings(graph, decay, subject, effort.tolerance, effort.max_depth)
-  var scores = copy ceilings
-  for node in 0..scores.size {
-    scores[node] = combined(search, subject, u32(node), ceilings[node])
-  }
-
+  var scores = first_scores(search, subject, effort)
   var rivals = Rivals.new(scores, subject, count, effort.tolerance)
-  while rivals.admit_batch() is some(batch) {
-    decreases rivals.waiting.size
-
-    search_batch(edit search, edit scores, edit rivals, subject, batch)
-  }
+  settle(edit search, edit scores, edit rivals, subject)
 
   ranking = rank(scores, subject, count)
   proof ranking_is_right(ranking, scores, graph, decay, subject)
+  proof settled_is_precise(rivals, scores, ranking)
   answer(ranking, ranking.meets(count, effort.tolerance), search)
+}
+
+// The subject's score against each node, before any pair is expanded.
+fn first_scores(search: Search, subject: u32, effort: Effort) -> List<Bounds> {
+  proved require search.graph.has(subject)
+  claim are_right(result, search.graph, search.decay, subject)
+
+  ceilings = score_ceilings(search.graph, search.decay, subject, effort.tolerance, effort.max_depth)
+  List.filled_by(ceilings.size, node => combined(search, subject, u32(node), ceilings[node]))
+}
+
+fn settle(edit search: Search, edit scores: List<Bounds>, edit rivals: Rivals, subject: u32) {
+  proved require are_in_step(search, scores, rivals, subject), rivals.in_doubt.size == 0
+  claim are_in_step(search, scores, rivals, subject) and rivals.waiting.size == 0
+  claim rivals.in_doubt.size == 0 or is_limited(search, rivals.tolerance)
+
+  loop {
+    decreases rivals.waiting.size
+    invariant are_in_step(search, scores, rivals, subject)
+    invariant are_tracked(search, subject, rivals.in_doubt)
+    invariant rivals.in_doubt.size == 0 or is_limited(search, rivals.tolerance)
+
+    spec before = rivals
+    batch = rivals.admit_batch() else return
+    proof admitting_unsettles_none(before, rivals, batch, scores)
+    search_batch(edit search, edit scores, edit rivals, subject, batch)
+  }
 }
 
 // Adds a batch of rivals to the search, and narrows the subject's scores until no admitted rival is
@@ -162,31 +184,58 @@ fn search_batch(
   subject: u32,
   batch: [u32],
 ) {
-  proved require search.graph.has(subject),
-    are_below(batch, scores.size),
-    rivals.node_count == scores.size
-  proved require are_right(scores, search.graph, search.decay, subject)
-  claim are_right(scores, search.graph, search.decay, subject)
-  claim identical(search.graph, (old search).graph) and search.decay == (old search).decay
+  proved require are_in_step(search, scores, rivals, subject), are_below(batch, scores.size)
+  proved require every node in rivals.in_doubt {
+    batch.has(node) or search.tracks(Pair.of(subject, node))
+  }
+
+  claim are_in_step(search, scores, rivals, subject)
+    and are_tracked(search, subject, rivals.in_doubt)
+  claim rivals.in_doubt.size == 0 or is_limited(search, rivals.tolerance)
   claim rivals.waiting.size <= (old rivals).waiting.size
 
-  for node in batch { search.add_target(Pair.of(subject, node)) }
+  for at, node in batch {
+    invariant search.tracks_all_of(old search) and are_tracked(search, subject, batch[..at])
+
+    search.add_target(Pair.of(subject, node))
+  }
+
   loop {
     decreases search.work_left()
+    invariant are_in_step(search, scores, rivals, subject)
+    invariant are_tracked(search, subject, rivals.in_doubt)
 
     has_progressed = search.advance(rivals.in_doubt.map(node => Pair.of(subject, node)))
+    spec before = scores
     update_scores(edit scores, search, subject, rivals.admitted)
+    proof narrowing_unsettles_none(rivals, before, scores)
     rivals.drop_settled(scores)
-    if rivals.in_doubt.is_empty() or not has_progressed { return }
+    if rivals.in_doubt.is_empty() { return }
+
+    proof converged_is_narrow(search, subject, rivals.in_doubt[0], rivals.tolerance)
+    if not has_progressed { return }
   }
 }
 
 fn update_scores(edit scores: List<Bounds>, search: Search, subject: u32, nodes: [u32]) {
   proved require search.graph.has(subject), are_below(nodes, scores.size)
   proved require are_right(scores, search.graph, search.decay, subject)
-  claim are_right(scores, search.graph, search.decay, subject)
+  claim are_right(scores, search.graph, search.decay, subject) and are_narrowed(old scores, scores)
+  claim every node in nodes { scores[node].width() <= search.known(subject, node).width() }
 
   for node in nodes { scores[node] = combined(search, subject, node, scores[node]) }
+}
+
+spec fn are_in_step(search: Search, scores: [Bounds], rivals: Rivals, subject: u32) -> Bool {
+  search.graph.has(subject)
+    and are_right(scores, search.graph, search.decay, subject)
+    and rivals.node_count == scores.size
+    and rivals.subject == subject
+    and rivals.accounts_for(scores)
+}
+
+spec fn are_tracked(search: Search, subject: u32, nodes: [u32]) -> Bool {
+  every node in nodes { search.tracks(Pair.of(subject, node)) }
 }
 
 spec fn are_right(scores: [Bounds], graph: Graph, decay: Decay, subject: u32) -> Bool {

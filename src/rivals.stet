@@ -1,12 +1,16 @@
 // Tracks which nodes still need work before a list of closest matches is precise.
 
+part proofs/rivals
+
 import ./bounds { Bounds, Score }
 import ./digraph { are_below }
+import ./ranking { Ranking }
 
 pub type Rivals {
   pub readonly node_count: ProofOnly<Size>,
-  count: Size,
-  tolerance: Score,
+  pub readonly subject: ProofOnly<u32>,
+  pub readonly count: Size,
+  pub readonly tolerance: Score,
   // The nodes that haven't been searched yet. The last has the highest upper bound.
   pub readonly waiting: List<u32>,
   pub readonly admitted: List<u32> = [],
@@ -16,26 +20,47 @@ pub type Rivals {
   claim are_below(@waiting, @node_count) and are_below(@admitted, @node_count)
   claim are_below(@in_doubt, @node_count) and @waiting.size + @in_doubt.size <= @node_count
   claim @count > 0 or @waiting.size == 0
+  claim (@waiting + @admitted).all_distinct(node => node)
+  claim not @waiting.has(@subject) and not @admitted.has(@subject)
+  claim every node in @in_doubt { @admitted.has(node) }
 
 // `scores` has the subject's score against each node, and `count` matches are wanted.
 pub fn Rivals.new(scores: [Bounds], subject: u32, count: Size, tolerance: Score) -> Rivals {
   require scores.size < 1 << 32
 
-  claim result.node_count == scores.size
+  claim result.node_count == scores.size and result.subject == subject
+  claim result.count == count and result.tolerance == tolerance
+  claim result.in_doubt.size == 0 and result.accounts_for(scores)
 
   var waiting = List<u32>()
   for node, score in scores {
+    invariant waiting.all_distinct(other => other) and every other in waiting { other < node }
+
     if count > 0 and node != subject and score.width() > tolerance { waiting.push(u32(node)) }
   }
 
   waiting.sort_by_int(node => scores[node].upper.units)
-  Rivals { node_count: proof_only(scores.size), count, tolerance, waiting }
+  Rivals {
+    node_count: proof_only(scores.size),
+    subject: proof_only(subject),
+    count,
+    tolerance,
+    waiting,
+  }
 }
 
 // Admits the most promising nodes, if any are left. Batches double, so there are few of them.
 pub fn Rivals.admit_batch(edit self) -> List<u32>? {
   claim if result is some(batch) {
     are_below(batch, @node_count) and @waiting.size < old @waiting.size
+  }
+
+  claim if result is some(batch) {
+    old @waiting == @waiting + batch
+      and @admitted == old @admitted + batch
+      and @in_doubt == old @in_doubt + batch
+  } else {
+    @waiting.size == 0 and identical(self, old self)
   }
 
   if @waiting.is_empty() { return none }
@@ -49,10 +74,20 @@ pub fn Rivals.admit_batch(edit self) -> List<u32>? {
 // A node is settled once its bounds are narrow, or it can't beat the last of the matches by more
 // than the tolerance.
 pub fn Rivals.drop_settled(edit self, scores: [Bounds]) {
-  proved require scores.size == @node_count
+  proved require scores.size == @node_count, @accounts_for(scores)
+  claim @accounts_for(scores) and @waiting.size <= old @waiting.size
+  claim every node in @in_doubt {
+    (old @in_doubt).has(node) and scores[node].width() > @tolerance
+  }
 
   lowers = @admitted.map(node => scores[node].lower).sorted()
   to_beat: Score = if 0 < @count <= lowers.size { lowers[lowers.size - @count] } else { 0 }
+  prove every score in scores {
+    is_in_doubt(score, to_beat, @tolerance) or @is_settled(scores, score)
+  } by {
+    beaten_is_settled(self, scores, lowers, to_beat, score)
+  }
+
   @waiting.retain(node => is_in_doubt(scores[node], to_beat, @tolerance))
   @in_doubt.retain(node => is_in_doubt(scores[node], to_beat, @tolerance))
 }

@@ -1,0 +1,132 @@
+// Why a ranking is precise once no rival is waiting or in doubt.
+
+part of rivals
+
+spec fn lower_of(scores: [Bounds], node: u32) -> Score {
+  if node < scores.size { scores[node].lower } else { 0 }
+}
+
+// How many admitted nodes are known to score at least this many units.
+spec fn Rivals.reaching(self, scores: [Bounds], units: Int) -> Int {
+  @admitted.count(node => lower_of(scores, node).units >= units)
+}
+
+spec fn Rivals.is_settled(self, scores: [Bounds], score: Bounds) -> Bool {
+  score.width() <= @tolerance or @reaching(scores, score.upper.units - @tolerance.units) >= @count
+}
+
+pub spec fn Rivals.accounts_for(self, scores: [Bounds]) -> Bool {
+  opaque
+  every node: u32 {
+    if node < scores.size and node != @subject {
+      @waiting.has(node) or @in_doubt.has(node) or @is_settled(scores, scores[node])
+    }
+  }
+}
+
+pub spec fn are_narrowed(before: [Bounds], after: [Bounds]) -> Bool {
+  after.size == before.size and every node, score in after {
+    before[node].lower <= score.lower and score.upper <= before[node].upper
+  }
+}
+
+proof fn beaten_is_settled(
+  rivals: Rivals,
+  scores: [Bounds],
+  lowers: [Score],
+  to_beat: Score,
+  score: Bounds,
+) {
+  require is_permutation(lowers, rivals.admitted.map(node => lower_of(scores, node)))
+  require to_beat == 0
+    or (rivals.count <= lowers.size
+      and every lower in lowers[lowers.size - rivals.count..] { lower >= to_beat })
+  claim is_in_doubt(score, to_beat, rivals.tolerance) or rivals.is_settled(scores, score)
+
+  spec units = score.upper.units - rivals.tolerance.units
+  if to_beat == 0 or to_beat.units < units { return }
+  spec cut = lowers.size - rivals.count
+  count_join(lowers[..cut], lowers[cut..], lower => lower.units >= units)
+  prove lowers[cut..].count(lower => lower.units >= units) == rivals.count
+  prove rivals.admitted.map(node => lower_of(scores, node)).count(lower => lower.units >= units)
+    >= rivals.count
+}
+
+proof fn count_grows(nodes: [u32], before: fn(u32) -> Bool, after: fn(u32) -> Bool) {
+  require every node in nodes {
+    if before(node) { after(node) }
+  }
+
+  claim nodes.count(before) <= nodes.count(after)
+
+  if nodes.size > 0 { count_grows(nodes[..nodes.size - 1], before, after) }
+}
+
+pub proof fn narrowing_unsettles_none(rivals: Rivals, before: [Bounds], after: [Bounds]) {
+  require rivals.accounts_for(before), are_narrowed(before, after)
+  claim rivals.accounts_for(after)
+
+  prove every at, score in after {
+    if rivals.is_settled(before, before[at]) { rivals.is_settled(after, score) }
+  } by {
+    spec upper = before[at].upper
+    count_grows(
+      rivals.admitted,
+      node => lower_of(before, node).units >= upper.units - rivals.tolerance.units,
+      node => lower_of(after, node).units >= score.upper.units - rivals.tolerance.units,
+    )
+  }
+}
+
+pub proof fn admitting_unsettles_none(
+  before: Rivals,
+  after: Rivals,
+  batch: [u32],
+  scores: [Bounds],
+) {
+  require before.accounts_for(scores), before.waiting == after.waiting + batch
+  require after.admitted == before.admitted + batch, after.in_doubt == before.in_doubt + batch
+  require after.subject == before.subject,
+    after.count == before.count,
+    after.tolerance == before.tolerance
+  claim after.accounts_for(scores)
+}
+
+// If `count` nodes reach a score, then either one was left out for better ones, or they are the
+// matches.
+proof fn matches_reach(rivals: Rivals, scores: [Bounds], ranking: Ranking, units: Int) {
+  require ranking.reports(scores, rivals.subject), ranking.matches.size <= rivals.count
+  require ranking.has_best_of(scores, rivals.subject, rivals.count)
+  require units > 0, rivals.reaching(scores, units) >= rivals.count
+  claim ranking.matches.size == rivals.count
+  claim every found in ranking.matches { found.score.lower.units >= units }
+
+  spec nodes = rivals.admitted.filter(node => lower_of(scores, node).units >= units)
+  if every node in nodes { ranking.lists(node) } {
+    spec listed = ranking.matches.map(found => found.node)
+    prove rivals.admitted.all_distinct(node => node)
+    prove nodes.all_distinct(node => node)
+    pigeonhole(nodes, node => Int(node), listed)
+    prove every at, found in ranking.matches {
+      listed[at] == found.node and any node in nodes { Int(node) == listed[at] }
+    }
+  }
+}
+
+pub proof fn settled_is_precise(rivals: Rivals, scores: [Bounds], ranking: Ranking) {
+  require ranking.reports(scores, rivals.subject), ranking.matches.size <= rivals.count
+  require ranking.has_best_of(scores, rivals.subject, rivals.count), scores.size < 1 << 32
+  require rivals.accounts_for(scores), rivals.waiting.size == 0
+  claim if rivals.in_doubt.size == 0 { ranking.is_precise(rivals.count, rivals.tolerance) }
+
+  if rivals.in_doubt.size > 0 { return }
+  prove every node, score in scores {
+    if node != rivals.subject and score.width() > rivals.tolerance {
+      ranking.matches.size == rivals.count
+        and every found in ranking.matches { score.upper - found.score.lower <= rivals.tolerance }
+    }
+  } by {
+    prove rivals.is_settled(scores, scores[u32(node)])
+    matches_reach(rivals, scores, ranking, score.upper.units - rivals.tolerance.units)
+  }
+}
