@@ -6,6 +6,8 @@
 
 pub module
 
+// These cover the whole package. The questions claim the same, so that an importer's proofs can use
+// it.
 must not panic
 must terminate
 
@@ -42,6 +44,8 @@ pub fn score(
   b: Int,
   effort: Effort = Effort {},
 ) -> Answer<Bounds> fails UnknownNode {
+  claim never panics
+  claim terminates
   claim succeeds == (graph.has(a) and graph.has(b))
   claim if succeeds { is_right(graph, decay, a, b, result.value) }
   claim if succeeds {
@@ -64,6 +68,8 @@ pub fn closest(
   count: Size,
   effort: Effort = Effort {},
 ) -> Answer<Ranking> fails UnknownNode {
+  claim never panics
+  claim terminates
   claim succeeds == graph.has(node)
   claim if succeeds {
     result.value.is_cautious() and result.value.is_right_about(graph, decay, node)
@@ -90,6 +96,8 @@ pub fn explain(
   count: Size,
   effort: Effort = Effort {},
 ) -> Answer<Explanation> fails UnknownNode {
+  claim never panics
+  claim terminates
   claim succeeds == (graph.has(a) and graph.has(b))
   claim if succeeds { result.value.is_right_about(graph, decay, a, b) }
   claim if succeeds { result.value.has_right_shares(graph, decay, a, b) }
@@ -128,6 +136,8 @@ pub fn all_pairs(
   tolerance: Score = default_tolerance,
   max_nodes: Size = 10_000,
 ) -> AllPairs fails TooManyNodes {
+  claim never panics
+  claim terminates
   claim fails == (old graph.node_count() > max_nodes)
   claim if succeeds { identical(result.graph, old graph) and result.decay == decay }
   claim if succeeds and matrix.is_small(result.graph) {
@@ -141,6 +151,8 @@ pub fn all_pairs(
 }
 
 pub fn AllPairs.score(self, a: Int, b: Int) -> Bounds fails UnknownNode {
+  claim never panics
+  claim terminates
   claim succeeds == (@graph.has(a) and @graph.has(b))
   claim if succeeds { is_right(@graph, @decay, a, b, result) }
 
@@ -160,6 +172,8 @@ pub fn AllPairs.max_width(self) -> Score {
 
 // Lists up to `count` of the nodes that are most like this one.
 pub fn AllPairs.closest(self, node: Int, count: Size) -> Ranking fails UnknownNode {
+  claim never panics
+  claim terminates
   claim succeeds == @graph.has(node)
   claim if succeeds {
     result.is_cautious() and result.is_right_about(@graph, @decay, node)
@@ -178,6 +192,8 @@ pub fn AllPairs.closest(self, node: Int, count: Size) -> Ranking fails UnknownNo
 
 // Gives a pair's score, with up to `count` of the neighbor pairs that contributed most to it.
 pub fn AllPairs.explain(self, a: Int, b: Int, count: Size) -> Explanation fails UnknownNode {
+  claim never panics
+  claim terminates
   claim succeeds == (@graph.has(a) and @graph.has(b))
   claim if succeeds {
     result.is_right_about(@graph, @decay, a, b) and result.is_orderly(count)

@@ -102,6 +102,11 @@ fn step_back(graph: Graph, chances: [Chance]) -> List<Chance> {
         total == received(graph, chances, node, i) + given(sources[..at], share, i)
       }
 
+      prove every i in 0..next.size {
+        given(sources[..at + 1], share, i)
+          == given(sources[..at], share, i) + if source == i { share } else { 0 }
+      }
+
       proof received_is_bounded(graph, chances, node + 1, source)
       next[source] += share
     }

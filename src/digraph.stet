@@ -68,7 +68,17 @@ fn rising(nodes: [u32]) -> List<u32> {
 
   var sorted = nodes.sorted()
   sorted.dedup()
+  proof rising_are_distinct(sorted)
   sorted
+}
+
+proof fn rising_are_distinct(nodes: [u32]) {
+  require is_rising(nodes)
+  claim every at, node in nodes {
+    at <= node and every earlier in 0..at { nodes[earlier] < node }
+  }
+
+  if nodes.size > 1 { rising_are_distinct(nodes[..nodes.size - 1]) }
 }
 
 pub fn Graph.node_count(self) -> NodeCount { @sources.size }

@@ -39,11 +39,7 @@ pub fn solve(graph: Graph, decay: Decay, tolerance: Score) -> List<List<Bounds>>
     max_width(result) <= tolerance or is_rounding(max_width(result), decay)
   }
 
-  size = graph.node_count()
-  var rows = List.filled_by(
-    size,
-    a => List.filled_by(size, b => initial_bounds(graph, decay, u32(a), u32(b))),
-  )
+  var rows = List.filled_by(graph.sources.size, a => initial_row(graph, decay, u32(a)))
   while max_width(rows) > tolerance {
     decreases total_width(rows)
 
@@ -51,6 +47,15 @@ pub fn solve(graph: Graph, decay: Decay, tolerance: Score) -> List<List<Bounds>>
   }
 
   rows
+}
+
+fn initial_row(graph: Graph, decay: Decay, a: u32) -> List<Bounds> {
+  require graph.has(a)
+
+  claim result.size == graph.sources.size
+  claim every b, bounds in result { bounds == initial_bounds(graph, decay, a, u32(b)) }
+
+  List.filled_by(graph.sources.size, b => initial_bounds(graph, decay, a, u32(b)))
 }
 
 pub fn max_width(rows: [List<Bounds>]) -> Score {

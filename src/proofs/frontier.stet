@@ -120,5 +120,13 @@ proof fn costs_fit(graph: Graph, pairs: [Pair]) {
 
   costs_and_rest(graph, pairs, nodes)
   total_le(nodes, nodes, (_, _) => 0, (i, j) => unspent(graph, pairs, i, j))
-  prove nodes.sum(node => degree(graph, node)) == graph.edge_count()
+  degrees_add_up(graph, nodes)
+}
+
+proof fn degrees_add_up(graph: Graph, nodes: [u32]) {
+  require nodes.size <= graph.sources.size, every at, node in nodes { node == at }
+  claim nodes.sum(node => degree(graph, node))
+    == graph.sources[..nodes.size].sum(sources => sources.size)
+
+  if nodes.size > 0 { degrees_add_up(graph, nodes[..nodes.size - 1]) }
 }

@@ -224,6 +224,12 @@ proof fn partial_solution_solves(
     }
   } by {
     excess_of_blend(graph, decay, both, m, low, n, high, i, j)
+    if i == a and j == b {
+      prove low.excess(graph, decay, i, j) == -n and high.excess(graph, decay, i, j) == m
+    } else {
+      prove earlier.has((i, j))
+      prove low.excess(graph, decay, i, j) == 0 and high.excess(graph, decay, i, j) == 0
+    }
   }
 
   prove both.solves_some(graph, decay, solved, ones)

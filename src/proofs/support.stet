@@ -6,7 +6,11 @@ part of search
 // costs more than the whole budget.
 spec fn counted(narrowed: Map<Pair, Bounds>, is_affordable: Bool, i: u32, j: u32) -> Int {
   if i == j { return scale }
-  if is_affordable and narrowed.get(Pair.of(i, j)) is some(bounds) { bounds.lower.units } else { 0 }
+  if is_affordable { stored_lower(narrowed, Pair.of(i, j)) } else { 0 }
+}
+
+spec fn stored_lower(narrowed: Map<Pair, Bounds>, pair: Pair) -> Int {
+  if narrowed.get(pair) is some(bounds) { bounds.lower.units } else { 0 }
 }
 
 spec fn has_evidence(
@@ -18,13 +22,14 @@ spec fn has_evidence(
   lower: Score,
 ) -> Bool {
   opaque
+  fits = cost_of(graph, pair) <= budget
   is_supported(
     graph,
     decay,
     pair.low,
     pair.high,
     lower.units,
-    (i, j) => counted(narrowed, cost_of(graph, pair) <= budget, i, j),
+    (i, j) => counted(narrowed, fits, i, j),
   )
 }
 
@@ -98,6 +103,7 @@ proof fn mean_has_evidence(search: Search, pair: Pair, lower: Score) {
   )
   claim search.supports(pair, lower)
 
+  spec fits = cost_of(search.graph, pair) <= search.frontier.budget
   support_grows(
     search.graph,
     search.decay,
@@ -105,7 +111,7 @@ proof fn mean_has_evidence(search: Search, pair: Pair, lower: Score) {
     pair.high,
     lower.units,
     (i, j) => search.cell(i, j).lower.units,
-    (i, j) => counted(search.narrowed, true, i, j),
+    (i, j) => counted(search.narrowed, fits, i, j),
   )
 }
 
@@ -136,18 +142,33 @@ proof fn narrowing_keeps_evidence(
   prove every pair, bounds in after {
     has_evidence(graph, decay, budget, after, pair, bounds.lower)
   } by {
-    spec fits = cost_of(graph, pair) <= budget
-    prove has_evidence(graph, decay, budget, before, pair, bounds.lower)
-    support_grows(
-      graph,
-      decay,
-      pair.low,
-      pair.high,
-      bounds.lower.units,
-      (i, j) => counted(before, fits, i, j),
-      (i, j) => counted(after, fits, i, j),
-    )
+    evidence_grows(graph, decay, budget, before, after, pair, bounds.lower)
   }
+}
+
+proof fn evidence_grows(
+  graph: Graph,
+  decay: Decay,
+  budget: Int,
+  before: Map<Pair, Bounds>,
+  after: Map<Pair, Bounds>,
+  pair: Pair,
+  lower: Score,
+) {
+  require has_evidence(graph, decay, budget, before, pair, lower)
+  require every other: Pair { stored_lower(before, other) <= stored_lower(after, other) }
+  claim has_evidence(graph, decay, budget, after, pair, lower)
+
+  spec fits = cost_of(graph, pair) <= budget
+  support_grows(
+    graph,
+    decay,
+    pair.low,
+    pair.high,
+    lower.units,
+    (i, j) => counted(before, fits, i, j),
+    (i, j) => counted(after, fits, i, j),
+  )
 }
 
 pub proof fn evidence_supports(search: Search, a: u32, b: u32) {

@@ -172,6 +172,7 @@ pub spec fn is_supported(
   lower: Int,
   lower_of: fn(u32, u32) -> Int,
 ) -> Bool {
+  opaque
   if not graph.is_open(a, b) { return true }
   (to_a, to_b) = (graph.sources[a], graph.sources[b])
   lower * (to_a.size * to_b.size) * scale
