@@ -25,7 +25,11 @@ pub Bounds is Shown {
 
 pub fn Bounds.exactly(score: Score) -> Bounds { Bounds { lower: score, upper: score } }
 
-pub fn Bounds.at_most(upper: Score) -> Bounds { Bounds { lower: 0, upper } }
+pub fn Bounds.at_most(upper: Score) -> Bounds {
+  claim result.lower == 0 and result.upper == upper
+
+  Bounds { lower: 0, upper }
+}
 
 pub fn Bounds.width(self) -> Score {
   claim @lower + result == @upper

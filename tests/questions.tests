@@ -154,6 +154,13 @@ test "an explanation lists as many pairs as were asked for, best first" {
   expect why.rest_at_most == rests[count]
 }
 
+test "contributions that tie go by the sources of the lower node" {
+  // The pairs (2, 5) and (3, 4) each score 0.8.
+  graph = Graph.from_edges(8, [(2, 0), (3, 0), (4, 1), (5, 1), (6, 2), (6, 5), (7, 3), (7, 4)])
+  expect explain(graph, 0.8, 0, 1, 2).value.contributions.map(part => part.source_of_a) == [2, 3]
+  expect explain(graph, 0.8, 1, 0, 2).value.contributions.map(part => part.source_of_b) == [2, 3]
+}
+
 test "each kind of question says why it stopped" {
   // The score of 0 and 1 is 0.64 / 3, and it takes four neighbor pairs to find that.
   graph = Graph.from_edges(7, [(2, 0), (3, 1), (4, 2), (4, 3), (5, 3), (6, 3)])
