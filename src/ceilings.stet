@@ -43,7 +43,6 @@ pub fn score_ceilings(
   var steps = List<List<Chance>>(), total: Chance = scale
   while steps.size < max_depth and is_worth_following(total, steps.size, decay, tolerance) {
     invariant are_chances(graph, chances) and (steps + [chances])[0] == start
-    invariant total == chances.sum()
     invariant every k in 0..steps.size { is_step_back(graph, steps[k], (steps + [chances])[k + 1]) }
 
     next = step_back(graph, chances)

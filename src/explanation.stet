@@ -5,8 +5,8 @@ part proofs/explanation, proofs/shares
 import ./bounds { Bounds, Decay, Score, Total, decayed_mean, is_decayed_mean, scale }
 import ./digraph { Graph, by_identity }
 import ./truth {
-  Truth, definition_at, encloses, initial_bounds_enclose, is_right, is_supported, scaled_le,
-  total_gains, total_in_range, total_scaled, true_scores,
+  Truth, definition_at, encloses, is_right, is_supported, scaled_le, total_gains, total_in_range,
+  total_scaled, true_scores,
 }
 
 // A neighbor pair of (a, b): `source_of_a` points to a, and `source_of_b` points to b.
@@ -193,7 +193,6 @@ pub fn explain(
       pair.is_right_about(graph, decay, a, b) and pair.score.lower > 0
     }
 
-    invariant are_distinct(best) and every pair in best { to_a[..row].has(pair.source_of_a) }
     invariant were_weighed(to_a[..row], to_b, known, best, count)
 
     for column, source_of_b in to_b {
@@ -242,9 +241,7 @@ pub fn explain_by_shared_sources(
   claim result.has_best_of(graph.sources[a], graph.sources[b], count, (i, j) => by_identity(i, j))
 
   shared = graph.shared_sources(a, b)
-  prove every source in shared { is_right(graph, decay, source, source, Bounds.exactly(1)) } by {
-    initial_bounds_enclose(graph, decay, source, source)
-  }
+  prove every source in shared { is_right(graph, decay, source, source, Bounds.exactly(1)) }
 
   listed = shared.first_items(count).map(source => NeighborPair {
     source_of_a: source,
@@ -287,14 +284,7 @@ fn keep_best(edit pairs: List<NeighborPair>, count: Size, is_a_lower: Bool) {
     (-pair.score.lower.units, pair.source_of_b, pair.source_of_a)
   })
 
-  spec sorted = pairs
-  prove are_falling(sorted) and are_distinct(sorted)
   pairs.truncate(count)
-  prove every pair: NeighborPair {
-    if pair.was_weighed(old pairs, count) { pair.was_weighed(pairs, count) }
-  } by {
-    best_are_kept(old pairs, sorted, count, pair)
-  }
 }
 
 // Works out each listed pair's share of the score of (a, b).

@@ -109,8 +109,6 @@ fn Frontier.offer_neighbors(edit self, pair: Pair, weight: F64) {
   to_low = @graph.sources[pair.low]
   to_high = @graph.sources[pair.high]
   for row, i in to_low {
-    invariant @has_seen_pairs(to_low[..row], to_high)
-
     for column, j in to_high {
       invariant @has_seen_pairs(to_low[..row], to_high) and @has_seen_pairs([i], to_high[..column])
 

@@ -86,7 +86,6 @@ fn sweep(edit rows: List<List<Bounds>>, graph: Graph, decay: Decay) -> Bool {
 
   var has_changed = false
   for a in 0..rows.size {
-    invariant total_width(rows) + Int(has_changed) <= total_width(old rows)
     invariant has_changed or rows == old rows
     invariant if is_small(graph) and not has_changed {
       every done in 0..a { row_has_shrunk(rows, done, done, max_width(old rows), decay) }

@@ -164,9 +164,7 @@ fn settle(edit search: Search, edit scores: List<Bounds>, edit rivals: Rivals, s
 
   loop {
     decreases rivals.waiting.size
-    invariant are_in_step(search, scores, rivals, subject)
     invariant are_tracked(search, subject, rivals.in_doubt)
-    invariant rivals.in_doubt.size == 0 or is_limited(search, rivals.tolerance)
 
     spec before = rivals
     batch = rivals.admit_batch() else return

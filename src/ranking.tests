@@ -25,7 +25,7 @@ test "with no matches listed, others_at_most covers every other node" {
   expect ranking == Ranking { matches: [], others_at_most: 0.7 }
 }
 
-test "a ranking is precise only if its matches are narrow, and nothing left out could be much better" {
+test "a precise ranking has narrow matches, and leaves out nothing that could be much better" {
   (best, next, count, least_tolerance) = each(
     (between(0.5, 0.6), between(0, 0.5), 1, Score(0.1)),  // The match's own width counts.
     (between(0.5, 0.6), between(0, 0.7), 1, Score(0.2)),  // So does a node that could beat it.

@@ -372,7 +372,6 @@ proof fn whole_chance_is_above(
     0,
     0,
   )
-  scaled_le(chances.sum(), limit, one)
 }
 
 proof fn whole_chance_is_ceiling(graph: Graph, decay: Decay, chances: [Int], limits: [Int]) {

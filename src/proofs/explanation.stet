@@ -36,32 +36,6 @@ spec fn were_weighed(
   }
 }
 
-proof fn best_are_kept(
-  pairs: [NeighborPair],
-  sorted: [NeighborPair],
-  count: Int,
-  weighed: NeighborPair,
-) {
-  require count >= 0,
-    is_permutation(sorted, pairs),
-    are_falling(sorted),
-    weighed.was_weighed(pairs, count)
-  claim weighed.was_weighed(sorted[..min(count, sorted.size)], count)
-
-  spec lower = weighed.score.lower
-  prove sorted.count(pair => pair.score.lower >= lower)
-    == pairs.count(pair => pair.score.lower >= lower)
-  prove weighed.was_weighed(sorted, count)
-  if count == 0 or count >= sorted.size { return }
-  if sorted[count - 1].score.lower >= lower {
-    prove sorted[..count].count(pair => pair.score.lower >= lower) == count
-  } else {
-    prove every pair in sorted[count..] { pair.score.lower < lower }
-    count_range(sorted[count..], pair => pair.score.lower >= lower)
-    count_join(sorted[..count], sorted[count..], pair => pair.score.lower >= lower)
-  }
-}
-
 proof fn left_out(weighed: NeighborPair, best: [NeighborPair], count: Int) {
   require best.size <= count, weighed.was_weighed(best, count)
   claim if weighed.score.lower > 0 and not best.has(weighed) {

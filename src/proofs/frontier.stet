@@ -114,12 +114,8 @@ proof fn costs_fit(graph: Graph, pairs: [Pair]) {
   claim pairs.sum(pair => cost_of(graph, pair)) <= graph.edge_count() * graph.edge_count()
 
   spec nodes = range_list(0, graph.sources.size).map(node => u32.wrap(node))
-  prove every node: u32 {
-    if node < graph.sources.size { nodes[node] == node and nodes.has(node) }
-  }
 
   costs_and_rest(graph, pairs, nodes)
-  total_le(nodes, nodes, (_, _) => 0, (i, j) => unspent(graph, pairs, i, j))
   degrees_add_up(graph, nodes)
 }
 

@@ -79,10 +79,4 @@ proof fn stuck_at_rounding(rows: [List<Bounds>], graph: Graph, decay: Decay, wid
   }
 
   claim is_rounding(widest, decay)
-
-  prove every a in 0..rows.size {
-    every b in 0..rows.size { has_shrunk(rows[a][b].width(), widest, decay) }
-  } by {
-    prove cell(rows, max(a, b), min(a, b)) == rows[a][b]
-  }
 }

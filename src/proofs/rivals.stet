@@ -46,36 +46,12 @@ proof fn beaten_is_settled(
   spec units = score.upper.units - rivals.tolerance.units
   if to_beat == 0 or to_beat.units < units { return }
   spec cut = lowers.size - rivals.count
-  count_join(lowers[..cut], lowers[cut..], lower => lower.units >= units)
   prove lowers[cut..].count(lower => lower.units >= units) == rivals.count
-  prove rivals.admitted.map(node => lower_of(scores, node)).count(lower => lower.units >= units)
-    >= rivals.count
-}
-
-proof fn count_grows(nodes: [u32], before: fn(u32) -> Bool, after: fn(u32) -> Bool) {
-  require every node in nodes {
-    if before(node) { after(node) }
-  }
-
-  claim nodes.count(before) <= nodes.count(after)
-
-  if nodes.size > 0 { count_grows(nodes[..nodes.size - 1], before, after) }
 }
 
 pub proof fn narrowing_unsettles_none(rivals: Rivals, before: [Bounds], after: [Bounds]) {
   require rivals.accounts_for(before), are_narrowed(before, after)
   claim rivals.accounts_for(after)
-
-  prove every at, score in after {
-    if rivals.is_settled(before, before[at]) { rivals.is_settled(after, score) }
-  } by {
-    spec upper = before[at].upper
-    count_grows(
-      rivals.admitted,
-      node => lower_of(before, node).units >= upper.units - rivals.tolerance.units,
-      node => lower_of(after, node).units >= score.upper.units - rivals.tolerance.units,
-    )
-  }
 }
 
 pub proof fn admitting_unsettles_none(
@@ -104,12 +80,7 @@ proof fn matches_reach(rivals: Rivals, scores: [Bounds], ranking: Ranking, units
   spec nodes = rivals.admitted.filter(node => lower_of(scores, node).units >= units)
   if every node in nodes { ranking.lists(node) } {
     spec listed = ranking.matches.map(found => found.node)
-    prove rivals.admitted.all_distinct(node => node)
-    prove nodes.all_distinct(node => node)
     pigeonhole(nodes, node => Int(node), listed)
-    prove every at, found in ranking.matches {
-      listed[at] == found.node and any node in nodes { Int(node) == listed[at] }
-    }
   }
 }
 
@@ -126,7 +97,6 @@ pub proof fn settled_is_precise(rivals: Rivals, scores: [Bounds], ranking: Ranki
         and every found in ranking.matches { score.upper - found.score.lower <= rivals.tolerance }
     }
   } by {
-    prove rivals.is_settled(scores, scores[u32(node)])
     matches_reach(rivals, scores, ranking, score.upper.units - rivals.tolerance.units)
   }
 }

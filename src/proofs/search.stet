@@ -44,7 +44,6 @@ proof fn growing_is_work(before: Search, after: Search) {
     pair => before.width_of(pair).units,
   )
   sum_join(before.frontier.expanded, added, pair => after.width_of(pair).units)
-  sum_bounds(added, pair => after.width_of(pair).units, 0, scale)
 }
 
 // Whether the search is working on this pair, or already knows its exact score.
@@ -111,14 +110,6 @@ proof fn stuck_at_rounding(search: Search, widest: Score) {
   }
 
   claim search.has_converged()
-
-  prove is_rounding(widest, search.decay)
-  prove every pair: Pair {
-    if search.tracks(pair) { is_rounding(search.width_of(pair), search.decay) }
-  } by {
-    prove search.width_of(pair) <= widest
-    scaled_le(search.width_of(pair).units, widest.units, scale - search.decay.units)
-  }
 }
 
 pub proof fn converged_is_narrow(search: Search, a: u32, b: u32, tolerance: Score) {
@@ -126,8 +117,4 @@ pub proof fn converged_is_narrow(search: Search, a: u32, b: u32, tolerance: Scor
   claim if search.has_converged() {
     search.known(a, b).width() <= tolerance or is_rounding(tolerance, search.decay)
   }
-
-  prove search.known(a, b).width() == search.width_of(Pair.of(a, b))
-
-  scaled_le(tolerance.units, search.known(a, b).width().units, scale - search.decay.units)
 }

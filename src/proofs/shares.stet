@@ -94,13 +94,6 @@ proof fn share_holds(truth: Truth, decay: Decay, to_a: [u32], to_b: [u32], part:
     part.score.lower.units * decay.units,
     truth.denominator,
   )
-  scaled_le(
-    part.score.upper.units * decay.units,
-    part.share.upper.units * count * scale,
-    truth.denominator,
-  )
-  scaled_le(part.score.lower.units * truth.denominator, true_score(truth, part), decay.units)
-  scaled_le(true_score(truth, part), part.score.upper.units * truth.denominator, decay.units)
 }
 
 // If no term is below its floor, then none is further above it than the sum is above theirs.
@@ -145,12 +138,8 @@ proof fn shares_fit(
     decay.units * true_score(truth, part) <= (part.share.lower.units + left) * divisor
   }
 
-  if not graph.is_open(a, b) {
-    prove parts.size == 0
-    return
-  }
+  if not graph.is_open(a, b) { return }
 
-  definition_at(truth, graph, decay, a, b)
   prove every part in parts {
     part.share.lower.units * divisor <= decay.units * true_score(truth, part)
   } by {
@@ -166,14 +155,8 @@ proof fn shares_fit(
   )
   parts_and_rest(truth, parts, to_a, to_b)
   total_in_range(to_a, to_b, (i, j) => unlisted(truth, parts, i, j), scale * truth.denominator)
-  scaled_le(
-    parts.sum(part => true_score(truth, part)) + rest_of(truth, parts, to_a, to_b),
-    truth.total(to_a, to_b),
-    decay.units,
-  )
   scaled_le(0, rest_of(truth, parts, to_a, to_b), decay.units)
   total_is_covered(truth, graph, decay, a, b, score)
-  scaled_le(0, left, divisor)
 }
 
 proof fn total_is_covered(truth: Truth, graph: Graph, decay: Decay, a: Int, b: Int, score: Bounds) {
@@ -182,7 +165,6 @@ proof fn total_is_covered(truth: Truth, graph: Graph, decay: Decay, a: Int, b: I
   claim decay.units * truth.total(graph.sources[a], graph.sources[b])
     <= score.upper.units * truth.divisor(graph.sources[a], graph.sources[b])
 
-  definition_at(truth, graph, decay, a, b)
   scaled_le(
     truth.at(a, b),
     score.upper.units * truth.denominator,

@@ -139,8 +139,6 @@ proof fn excess_of_blend(
     n,
     j => to_a.sum(i => high.at(i, j)),
   )
-  prove both.total(to_a, to_b) == m * low.total(to_a, to_b) + n * high.total(to_a, to_b)
-  prove both.at(a, b) == m * low.at(a, b) + n * high.at(a, b)
 }
 
 proof fn excess_at_ends(truth: Truth, graph: Graph, decay: Decay, a: Int, b: Int) {
@@ -152,7 +150,6 @@ proof fn excess_at_ends(truth: Truth, graph: Graph, decay: Decay, a: Int, b: Int
   spec to_a = graph.sources[a]
   spec to_b = graph.sources[b]
   total_in_range(to_a, to_b, (i, j) => truth.at(i, j), scale * truth.denominator)
-  scaled_le(decay.units, scale, truth.total(to_a, to_b))
 }
 
 pub proof fn total_in_range(firsts: [u32], seconds: [u32], term: fn(u32, u32) -> Int, most: Int) {
@@ -162,10 +159,6 @@ pub proof fn total_in_range(firsts: [u32], seconds: [u32], term: fn(u32, u32) ->
 
   claim 0 <= seconds.sum(j => firsts.sum(i => term(i, j))) <= most * (firsts.size * seconds.size)
 
-  prove every j in seconds { 0 <= firsts.sum(i => term(i, j)) <= most * firsts.size } by {
-    sum_bounds(firsts, i => term(i, j), 0, most)
-  }
-
   sum_bounds(seconds, j => firsts.sum(i => term(i, j)), 0, most * firsts.size)
 }
 
@@ -173,13 +166,6 @@ proof fn blend_is_in_range(size: Int, both: Truth, m: Int, low: Truth, n: Int, h
   require both.is_blend(size, m, low, n, high), m >= 0, n > 0
   require low.is_in_range(size), high.is_in_range(size)
   claim both.is_in_range(size)
-
-  prove every a in 0..size {
-    every b in 0..size { 0 <= both.at(a, b) <= scale * both.denominator }
-  } by {
-    scaled_le(low.at(a, b), scale * low.denominator, m)
-    scaled_le(high.at(a, b), scale * high.denominator, n)
-  }
 }
 
 proof fn partial_solution_solves(
@@ -208,10 +194,7 @@ proof fn partial_solution_solves(
 
   spec m = high.excess(graph, decay, a, b)
   spec n = -low.excess(graph, decay, a, b)
-  if n == 0 {
-    prove low.solves_some(graph, decay, solved, ones)
-    return
-  }
+  if n == 0 { return }
 
   spec both = blend(size, m, low, n, high)
   prove not earlier.has((a, b))
@@ -227,6 +210,7 @@ proof fn partial_solution_solves(
     if i == a and j == b {
       prove low.excess(graph, decay, i, j) == -n and high.excess(graph, decay, i, j) == m
     } else {
+      // Both tables fit an earlier pair, so any blend of them does.
       prove earlier.has((i, j))
       prove low.excess(graph, decay, i, j) == 0 and high.excess(graph, decay, i, j) == 0
     }

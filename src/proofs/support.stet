@@ -65,8 +65,6 @@ proof fn shared_floor_has_evidence(
   spec fits = cost_of(graph, pair) <= budget
   diagonal_sum(to_a, to_b, (i, j) => counted(narrowed, fits, i, j), scale)
   diagonal_sum(to_b, to_a, (i, j) => counted(narrowed, fits, i, j), scale)
-  scaled_le(shared, to_b.sum(j => to_a.sum(i => counted(narrowed, fits, i, j))), decay.units)
-  scaled_le(shared, to_a.sum(j => to_b.sum(i => counted(narrowed, fits, i, j))), decay.units)
   support_is_mutual(
     graph,
     decay,
@@ -85,10 +83,6 @@ proof fn zero_has_evidence(
   pair: Pair,
 ) {
   claim has_evidence(graph, decay, budget, narrowed, pair, 0)
-
-  if graph.is_open(pair.low, pair.high) {
-    shared_floor_has_evidence(graph, decay, budget, narrowed, pair, 0, 0)
-  }
 }
 
 proof fn mean_has_evidence(search: Search, pair: Pair, lower: Score) {

@@ -159,7 +159,6 @@ pub proof fn total_scaled(firsts: [u32], seconds: [u32], factor: Int, term: fn(u
 
   if seconds.last() is some(last) {
     total_scaled(firsts, seconds[..seconds.size - 1], factor, term)
-    sum_scaled(firsts, factor, i => term(i, last), i => term(i, last) * factor)
   }
 }
 
@@ -201,11 +200,6 @@ pub proof fn support_grows(
   spec to_a = graph.sources[a]
   spec to_b = graph.sources[b]
   total_le(to_a, to_b, before, after)
-  scaled_le(
-    to_b.sum(j => to_a.sum(i => before(i, j))),
-    to_b.sum(j => to_a.sum(i => after(i, j))),
-    decay.units,
-  )
 }
 
 pub proof fn support_is_mutual(
@@ -268,7 +262,6 @@ pub proof fn total_gains(
   }
 
   sum_gains(firsts, i => small(i, second), i => large(i, second))
-  sum_gains(seconds, j => firsts.sum(i => small(i, j)), j => firsts.sum(i => large(i, j)))
 }
 
 pub proof fn own_total(truth: Truth, graph: Graph, decay: Decay, nodes: [u32]) {
@@ -390,7 +383,6 @@ pub proof fn mean_shrinks(
     widest.units * to_a.size,
   )
   scaled_le(upper - lower, widest.units * count, decay.units)
-  scaled_le(widest.units * decay.units, (mean.width().units - 2) * scale, count)
 }
 
 proof fn sums_are_close(nodes: [u32], small: fn(u32) -> Int, large: fn(u32) -> Int, gap: Int) {
