@@ -13,7 +13,12 @@
 4. Two different nodes score exactly zero if either has no incoming edges.
 5. One match is declared ahead of another only when their bounds don't overlap.
 6. A node that's left out of the closest matches never scores more than I'm told it could.
-7. An explanation names only real neighbor pairs, and never credits one with more than it gave.
+7. An explanation names only real neighbor pairs. What each gave, and what the rest gave together,
+   is within the bounds that I'm given.
+8. No match or contribution is listed twice. An explanation leaves out no pair that beat a listed one
+   by more than the score's width.
+9. An answer is called precise just when it meets the tolerance, as README.md describes.
+10. A question keeps to `max_pairs` and `max_depth`, and ends without a panic.
 
 ## Other rules
 - An edge from a node to itself counts like any other.
@@ -23,5 +28,8 @@
   of the pair's lower-numbered node.
 - Bounds that only touch count as overlapping.
 - A node's score against itself has no contributions.
+- `all_pairs` doesn't narrow a pair that has over nine billion neighbor pairs, and `max_width()`
+  shows that. It takes a graph of more than 94,868 nodes.
+- A pair that has more neighbor pairs than `max_pairs` is explained by its shared sources alone.
 - Different questions do different work, so `closest` of a and `closest` of b may give the same pair
   different bounds. Both enclose the true score.
