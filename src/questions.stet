@@ -154,7 +154,16 @@ fn first_scores(search: Search, subject: u32, effort: Effort) -> List<Bounds> {
   claim are_right(result, search.graph, search.decay, subject)
 
   ceilings = score_ceilings(search.graph, search.decay, subject, effort.tolerance, effort.max_depth)
-  List.filled_by(ceilings.size, node => combined(search, subject, u32(node), ceilings[node]))
+  var scores = copy ceilings
+  for node in 0..scores.size {
+    invariant every done in 0..node {
+      is_right(search.graph, search.decay, subject, done, scores[done])
+    }
+
+    scores[node] = combined(search, subject, u32(node), ceilings[node])
+  }
+
+  scores
 }
 
 fn settle(edit search: Search, edit scores: List<Bounds>, edit rivals: Rivals, subject: u32) {
