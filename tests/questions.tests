@@ -84,6 +84,22 @@ test "the bounds are useful even where pairs multiply too fast to expand" {
   expect answer.value.lower > 0.01 and answer.value.width() < 0.001
 }
 
+test "a generous max_pairs isn't used up on a score that needs none" {
+  // Nodes 0 and 300 are in separate halves, where pairs multiply quickly.
+  half = Case.random(1, 300, 1500, 0.6).edges
+  graph = Graph.from_edges(600, half + half.map(edge => (edge.0 + 300, edge.1 + 300)))
+  answer = score(graph, 0.6, 0, 300, Effort { max_pairs: each(0, 9_000_000_000) })
+  expect answer.ending == :precise and answer.pairs_expanded <= 3600  // The graph's size.
+}
+
+test "two hubs aren't expanded if their shared sources settle the question" {
+  edges = List.filled_by(300, at => (2 + at, 0)) + List.filled_by(300, at => (152 + at, 1))
+  graph = Graph.from_edges(452, edges)
+  expect score(graph, 0.6, 0, 1).pairs_expanded == 0
+  expect explain(graph, 0.6, 0, 1, 3).pairs_expanded == 0
+  expect closest(graph, 0.6, 0, 3).pairs_expanded == 0
+}
+
 test "the closest matches agree with the model, however little effort they get" (seed: u32) {
   case = Case.small(seed)
   effort = Effort { max_pairs: each(0, 20, 1_000_000), max_depth: each(1, 100) }
