@@ -100,6 +100,18 @@ test "two hubs aren't expanded if their shared sources settle the question" {
   expect closest(graph, 0.6, 0, 3).pairs_expanded == 0
 }
 
+test "a closest that's precise with no pairs expands none, whatever it's allowed" (seed: u32) {
+  case = Case.small(seed)
+  graph = case.graph()
+  tolerance: Score = each(0.0001, 0.1)
+  for node in 0..case.size {
+    answer = closest(graph, case.decay, node, case.size, Effort { tolerance, max_pairs: 0 })
+    if answer.ending == :precise {
+      expect closest(graph, case.decay, node, case.size, Effort { tolerance }) == answer
+    }
+  }
+}
+
 test "the closest matches agree with the model, however little effort they get" (seed: u32) {
   case = Case.small(seed)
   effort = Effort { max_pairs: each(0, 20, 1_000_000), max_depth: each(1, 100) }
