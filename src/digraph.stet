@@ -7,7 +7,11 @@ import ./truth { initial_bounds_enclose, is_right }
 pub type NodeCount = Int where 0 <= it < 1 << 32
 
 // The nodes are numbered from 0. `sources[node]` has the nodes that point to it, in rising order.
-pub type Graph { pub readonly sources: List<List<u32>> } where sources.size < 1 << 32
+pub type Graph {
+  pub readonly sources: List<List<u32>>,
+  // The number of nodes and edges, which is what it costs to read the whole graph.
+  internal readonly size: i128,
+} where sources.size < 1 << 32
   claim every nodes in @sources { are_below(nodes, @sources.size) }
   claim every nodes in @sources { is_rising(nodes) }
   claim every nodes in @sources {
@@ -51,7 +55,9 @@ pub fn Graph.from_edges(node_count: NodeCount, edges: [(Int, Int)]) -> Graph fai
     sources[checked_node(to, node_count)].push(source)
   }
 
-  Graph { sources: sources.map(nodes => rising(nodes)) }
+  distinct = sources.map(nodes => rising(nodes))
+  size = distinct.sum(nodes => i128(nodes.size + 1))
+  Graph { sources: distinct, size }
 }
 
 // Whether the lists of sources have these edges and no others.

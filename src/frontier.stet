@@ -64,13 +64,14 @@ pub fn Frontier.offer(edit self, pair: Pair, added: F64) {
   }
 }
 
-// Expands pairs until the total cost has doubled, and returns whether it expanded any.
-pub fn Frontier.grow(edit self, decay: Decay) -> Bool {
+// Expands pairs until the total cost has doubled, and returns whether it expanded any. It stops at
+// a pair that would take the total past `pause_at`, and keeps that one for a later call.
+pub fn Frontier.grow(edit self, decay: Decay, pause_at: i128) -> Bool {
   proved require @is_thorough()
   claim (old @expanded).is_prefix_of(@expanded) and result == (@expanded.size > old @expanded.size)
 
   claim @has_seen_all_of(old self) and @is_thorough()
-  claim result or @is_cut_short or @is_exhausted()
+  claim result or @is_cut_short or pause_at < @budget or @is_exhausted()
 
   spent_before = @spent
   while @spent <= 2 * spent_before and @queue.pop(is_better) is some(offer) {
@@ -91,6 +92,11 @@ pub fn Frontier.grow(edit self, decay: Decay) -> Bool {
       continue
     }
 
+    if @spent + Int(cost) > pause_at {
+      @queue.push(offer, is_better)
+      break
+    }
+
     @spent += Int(cost)
     @seen[pair] = :expanded
     @expanded.push(pair)
@@ -100,6 +106,9 @@ pub fn Frontier.grow(edit self, decay: Decay) -> Bool {
 
   @spent > spent_before
 }
+
+// Whether some pair that was offered is still waiting, or was passed over.
+pub fn Frontier.has_loose_ends(self) -> Bool { @is_cut_short or not @queue.is_empty() }
 
 fn Frontier.offer_neighbors(edit self, pair: Pair, weight: F64) {
   proved require @graph.has(pair.high), @has_queued_all()

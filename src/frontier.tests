@@ -4,7 +4,7 @@ const edges = [(2, 0), (3, 1), (4, 1), (5, 2), (5, 3), (5, 4), (6, 4), (7, 4), (
 fn grown(graph: Graph, budget: PairCount) -> Frontier {
   var frontier = Frontier.new(graph, budget)
   frontier.offer(Pair.of(1, 0), 1.0)
-  while frontier.grow(0.8) {}
+  while frontier.grow(0.8, pause_at: budget) {}
   frontier
 }
 
@@ -22,10 +22,22 @@ test "the budget is never passed" {
   expect frontier.spent <= budget and frontier.is_cut_short
 }
 
+test "a pause loses no pair" {
+  pause_at = each(0..6)
+  graph = Graph.from_edges(10, edges)
+  var frontier = Frontier.new(graph, 1000)
+  frontier.offer(Pair.of(1, 0), 1.0)
+  while frontier.grow(0.8, pause_at) {}
+  expect frontier.spent <= pause_at and frontier.has_loose_ends() and not frontier.is_cut_short
+
+  while frontier.grow(0.8, pause_at: 1000) {}
+  expect frontier.expanded == grown(graph, 1000).expanded and not frontier.has_loose_ends()
+}
+
 test "a pair on a cycle is expanded once" {
   graph = Graph.from_edges(2, [(0, 1), (1, 0)])
   var frontier = Frontier.new(graph, 1000)
   frontier.offer(Pair.of(0, 1), 1.0)
-  expect frontier.grow(0.8)
-  expect not frontier.grow(0.8)
+  expect frontier.grow(0.8, pause_at: 1000)
+  expect not frontier.grow(0.8, pause_at: 1000)
 }

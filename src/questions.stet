@@ -97,23 +97,36 @@ fn search_pair(graph: Graph, decay: Decay, pair: Pair, effort: Effort) -> Search
 
   var search = Search.new(graph, decay, effort.max_pairs)
   search.add_target(pair)
-  while search.known(pair.low, pair.high).width() > effort.tolerance {
+  narrow_target(edit search, pair, effort.tolerance, pause_at: graph.size)
+
+  // Ceilings read the whole graph, so they wait until the search has had as much work. They often
+  // settle a score that would otherwise take far more pairs.
+  if search.known(pair.low, pair.high).width() > effort.tolerance
+      and search.frontier.has_loose_ends() {
+    ceilings = score_ceilings(graph, decay, pair.low, effort.tolerance, effort.max_depth)
+    _ = search.narrow(pair, ceilings[pair.high])
+  }
+
+  narrow_target(edit search, pair, effort.tolerance, pause_at: effort.max_pairs)
+  search
+}
+
+// Advances the search until the pair's bounds meet the tolerance, or it can do no more.
+fn narrow_target(edit search: Search, pair: Pair, tolerance: Score, pause_at: i128) {
+  proved require search.tracks(pair)
+  claim search.tracks(pair)
+  claim search.known(pair.low, pair.high).width() <= tolerance
+    or pause_at < search.frontier.budget
+    or is_limited(search, tolerance)
+
+  while search.known(pair.low, pair.high).width() > tolerance {
     decreases search.work_left()
     invariant search.tracks(pair)
 
-    if search.advance([pair]) { continue }
-    proof converged_is_narrow(search, pair.low, pair.high, effort.tolerance)
-
-    // This reads the whole graph, so it's the last resort.
-    if search.frontier.is_cut_short {
-      ceilings = score_ceilings(graph, decay, pair.low, effort.tolerance, effort.max_depth)
-      _ = search.narrow(pair, ceilings[pair.high])
-    }
-
-    break
+    if search.advance([pair], pause_at) { continue }
+    proof converged_is_narrow(search, pair.low, pair.high, tolerance)
+    return
   }
-
-  search
 }
 
 // Whether the budget or rounding may have kept a search from meeting the tolerance.
@@ -207,12 +220,14 @@ fn search_batch(
     search.add_target(Pair.of(subject, node))
   }
 
+  // Shared sources may have settled the batch already, so each round looks before it advances.
+  var has_progressed = true
   loop {
-    decreases search.work_left()
+    decreases search.work_left() + Int(has_progressed)
     invariant are_in_step(search, scores, rivals, subject)
     invariant are_tracked(search, subject, rivals.in_doubt)
+    invariant has_progressed or search.frontier.is_cut_short or search.has_converged()
 
-    has_progressed = search.advance(rivals.in_doubt.map(node => Pair.of(subject, node)))
     spec before = scores
     update_scores(edit scores, search, subject, rivals.admitted)
     proof narrowing_unsettles_none(rivals, before, scores)
@@ -221,6 +236,8 @@ fn search_batch(
 
     proof converged_is_narrow(search, subject, rivals.in_doubt[0], rivals.tolerance)
     if not has_progressed { return }
+    targets = rivals.in_doubt.map(node => Pair.of(subject, node))
+    has_progressed = search.advance(targets, pause_at: search.frontier.budget)
   }
 }
 

@@ -70,20 +70,23 @@ pub fn Search.add_target(edit self, pair: Pair) {
 }
 
 // Expands more pairs, and then sweeps for as long as that does much for the targets. Returns false
-// once there's nothing more to learn.
-pub fn Search.advance(edit self, targets: [Pair]) -> Bool {
+// once there's nothing more to learn from `pause_at` neighbor pairs, or the budget if that's less.
+pub fn Search.advance(edit self, targets: [Pair], pause_at: i128) -> Bool {
   proved require @can_target(targets)
   claim @work_left() + Int(result) <= (old self).work_left()
   claim @tracks_all_of(old self)
-  claim result or @frontier.is_cut_short or @has_converged()
+  claim result or @frontier.is_cut_short or pause_at < @frontier.budget or @has_converged()
 
-  var has_progressed = @frontier.grow(@decay)
+  var has_progressed = @frontier.grow(@decay, pause_at)
   proof growing_is_work(old self, self)
   loop {
     decreases @total_width(targets).units
     invariant @work_left() + Int(has_progressed) <= (old self).work_left()
     invariant @tracks_all_of(old self)
-    invariant has_progressed or @frontier.is_cut_short or @frontier.is_exhausted()
+    invariant has_progressed
+      or @frontier.is_cut_short
+      or pause_at < @frontier.budget
+      or @frontier.is_exhausted()
 
     width_before = @total_width(targets)
     if @sweep() { has_progressed = true }
