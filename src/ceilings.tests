@@ -19,3 +19,8 @@ test "a ceiling stops at the largest chance, where a sum would overflow" {
   later = List.filled(3, Chance(max_chance))
   expect ceiling([0, 1, 2], 0.8, each(0, max_chance), later) == max_chance
 }
+
+test "with a tolerance of zero, a walk still stops once it can't move the last digit" {
+  expect is_worth_following(scale, 90, 0.8, 0)
+  expect not is_worth_following(scale, 100, 0.8, 0)
+}
