@@ -24,3 +24,11 @@ test "with a tolerance of zero, a walk still stops once it can't move the last d
   expect is_worth_following(scale, 90, 0.8, 0)
   expect not is_worth_following(scale, 100, 0.8, 0)
 }
+
+test "no tolerance makes a walk go on when all that's left is a fraction of a unit" (decay: Decay) {
+  tolerance: Score = each(0, 0.000000001, 0.0001, 1)
+  total: Chance = each(1, 1000, scale, max_chance)
+  quarter_unit_depth = (0.25 / F64(total)).ln() / F64(decay).ln()
+  depth = quarter_unit_depth.ceil().to_int() else panic("a depth is finite")
+  expect not is_worth_following(total, depth, decay, tolerance)
+}
