@@ -72,8 +72,9 @@ pub fn score_ceilings(
   scores
 }
 
+// No bound can show less than a unit, so a tolerance of zero asks for no more steps than that does.
 fn is_worth_following(total: Chance, depth: Size, decay: Decay, tolerance: Score) -> Bool {
-  F64(total) * F64(decay).powi(depth) > F64(tolerance.units) / 2.0
+  F64(total) * F64(decay).powi(depth) > F64(max(tolerance.units, 1)) / 2.0
 }
 
 // Splits each node's chance among its sources, rounding up. A walk ends at a node that has none.
