@@ -125,6 +125,12 @@ test "the closest matches agree with the model, however little effort they get" 
   }
 }
 
+test "a tie for the last places goes to the lowest numbers" {
+  // One survey cites nine articles, and nothing else does.
+  graph = Graph.from_edges(10, List.filled_by(9, at => (0, at + 1)))
+  expect closest(graph, 0.8, 1, 3).value.matches.map(found => found.node) == [2, 3, 4]
+}
+
 test "nodes that can't be among the closest aren't expanded" {
   // In this binary tree, leaf 1023 has one sibling, two cousins and 1,020 more distant relatives.
   tree = Graph.from_edges(2047, List.filled_by(2046, at => (at / 2, at + 1)))
