@@ -1,5 +1,6 @@
+import random
 import ../simrank {
-  Answer, Bounds, Effort, Ending, Graph, Score, UnknownNode, closest, explain, score,
+  Answer, Bounds, Effort, Ending, Graph, Score, UnknownNode, all_pairs, closest, explain, score,
 }
 import ./model {
   Case, expect_best_listed, expect_mirrored, expect_precise_ranking, expect_true_explanation,
@@ -129,6 +130,19 @@ test "a tie for the last places goes to the lowest numbers" {
   // One survey cites nine articles, and nothing else does.
   graph = Graph.from_edges(10, List.filled_by(9, at => (0, at + 1)))
   expect closest(graph, 0.8, 1, 3).value.matches.map(found => found.node) == [2, 3, 4]
+}
+
+test "where scores are exact, closest gives the ranking that all_pairs does" (seed: u32) {
+  // A forest is full of ties, and each score is a power of the decay.
+  var rng = random.new(seed), nodes = List.filled_by(10, node => node)
+  rng.shuffle(edit nodes)
+  graph = Graph.from_edges(10, List.filled_by(8, at => (nodes[rng.below(at + 2)], nodes[at + 2])))
+  pairs = all_pairs(graph, 0.5, tolerance: 0)
+  for node in nodes {
+    for count in 1..10 {
+      expect closest(graph, 0.5, node, count).value == pairs.closest(node, count)
+    }
+  }
 }
 
 test "nodes that can't be among the closest aren't expanded" {
