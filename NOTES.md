@@ -26,6 +26,8 @@
   be shorter than was asked for. A node is never its own match.
 - Matches with equal lower bounds are listed by node number, and such contributions by the sources
   of the pair's lower-numbered node.
+- Where nodes are within the tolerance of each other, `closest` may give the last places to any of
+  them. It tries the highest upper bounds first, and among equal ones the lowest numbers.
 - Bounds that only touch count as overlapping.
 - A node's score against itself has no contributions.
 - `all_pairs` doesn't narrow a pair that has over nine billion neighbor pairs, and `max_width()`

@@ -11,7 +11,8 @@ pub type Rivals {
   pub readonly subject: ProofOnly<u32>,
   pub readonly count: Size,
   pub readonly tolerance: Score,
-  // The nodes that haven't been searched yet. The last has the highest upper bound.
+  // The nodes that haven't been searched yet. The last has the highest upper bound, and of those
+  // that tie, the lowest number.
   pub readonly waiting: List<u32>,
   pub readonly admitted: List<u32> = [],
   // The admitted nodes that aren't settled.
@@ -39,7 +40,7 @@ pub fn Rivals.new(scores: [Bounds], subject: u32, count: Size, tolerance: Score)
     if count > 0 and node != subject and score.width() > tolerance { waiting.push(u32(node)) }
   }
 
-  waiting.sort_by_int(node => scores[node].upper.units)
+  waiting.sort_by(node => (scores[node].upper.units, -Int(node)))
   Rivals {
     node_count: proof_only(scores.size),
     subject: proof_only(subject),
