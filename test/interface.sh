@@ -1,0 +1,18 @@
+#!/bin/sh
+# Checks that an importer is offered no call that panics on a node that isn't in the graph.
+set -eu
+mkdir -p tmp
+
+for call in 'neighbor_pair_count(5, 0)' 'shared_sources(5, 0)'; do
+  cat > tmp/misuse.stet <<END
+import simrank { Graph }
+
+pub fn misuse(graph: Graph) -> Text { "{graph.$call}" }
+END
+  if stet check tmp/misuse.stet > tmp/misuse.txt 2>&1; then
+    echo "an importer can call $call"
+    exit 1
+  fi
+
+  grep -q 'is internal' tmp/misuse.txt
+done
