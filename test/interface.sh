@@ -16,3 +16,8 @@ END
 
   grep -q 'is internal' tmp/misuse.txt
 done
+
+# `must not panic` leaves a `require` to the caller, so nothing that's listed for one may have any.
+stet doc simrank.stet > tmp/interface.txt
+grep -q 'pub fn Graph.from_edges' tmp/interface.txt
+if grep -E '^pub fn .* require ' tmp/interface.txt; then exit 1; fi
