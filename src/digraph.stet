@@ -94,7 +94,7 @@ pub spec fn Graph.edge_count(self) -> Int { @sources.sum(nodes => nodes.size) }
 pub fn Graph.has(self, node: Int) -> Bool { 0 <= node < @sources.size }
 
 // The two largest possible hubs have more than an Int could count.
-pub fn Graph.neighbor_pair_count(self, a: Size, b: Size) -> u64 {
+internal fn Graph.neighbor_pair_count(self, a: Size, b: Size) -> u64 {
   require @has(a), @has(b)
 
   claim result == @sources[a].size * @sources[b].size
@@ -103,7 +103,7 @@ pub fn Graph.neighbor_pair_count(self, a: Size, b: Size) -> u64 {
 }
 
 // The nodes that point to both a and b, in rising order.
-pub fn Graph.shared_sources(self, a: u32, b: u32) -> List<u32> {
+internal fn Graph.shared_sources(self, a: u32, b: u32) -> List<u32> {
   require @has(a), @has(b)
 
   claim every source in result { @sources[a].has(source) and @sources[b].has(source) }

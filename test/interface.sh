@@ -14,7 +14,7 @@ END
     exit 1
   fi
 
-  grep -q 'is internal' tmp/misuse.txt
+  grep -q 'error: not-public' tmp/misuse.txt
 done
 
 # `must not panic` leaves a `require` to the caller, so nothing that's listed for one may have any.
