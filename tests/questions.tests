@@ -248,6 +248,22 @@ test "answers are right in graphs that a search can only partly expand" {
   }
 }
 
+test "a ranking that runs out of pairs still lists nearly the best matches" {
+  // With every edge both ways, walks often meet twice, so the ceilings are loose.
+  edges = Case.random(3, 200, 500, 0.8).edges
+  graph = Graph.from_edges(200, edges + edges.map(edge => (edge.1, edge.0)))
+  pairs = all_pairs(graph, 0.8)
+  for node in 0..20 {
+    answer = closest(graph, 0.8, node, 3, Effort { max_pairs: 5000 })
+    best = pairs.closest(node, 3).matches
+    expect best.is_empty() or answer.ending == :out_of_pairs
+    expect answer.value.matches.size == best.size
+    for at, found in answer.value.matches {
+      expect F64(pairs.score(node, found.node).lower) >= 0.9 * F64(best[at].score.upper)
+    }
+  }
+}
+
 test "the largest counts and limits are accepted" {
   case = Case.university()
   most = 1 << 56
