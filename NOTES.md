@@ -5,6 +5,17 @@
   does.
 - What should a question do if its bounds can't be made narrow in the memory at hand? It returns
   wider bounds, which are still right, and says why it stopped. It doesn't fail.
+- Should the tolerance be relative to the score? It's absolute, so `closest` may find nothing for a
+  node with over 8,000 sources, and call that precise. Two nodes with the same 10,000 sources score
+  0.00008, and aren't each other's match until the tolerance is lowered.
+- Should a pair with more neighbor pairs than `max_pairs` be expanded in part? It isn't expanded at
+  all. So by default, two nodes with 1,001 sources each and a true score of 0.64 can get the bounds
+  0 to 0.64, no match and no contributions, with `out_of_pairs`.
+- Should a question have a limit on its time? It has none. With cycles and a decay of 0.99, one
+  `closest` in 100,000 nodes took 37 s, against 0.2 s at 0.8.
+- Is it enough that swapping a pair keeps its true score in `closest`? Different questions do
+  different work, so `closest` of a and `closest` of b may give the same pair different bounds. Both
+  enclose the true score. `score`, `explain` and `all_pairs` give the same bounds both ways.
 
 ## Rules that must always hold
 1. The true SimRank score is never outside the bounds that I'm given.
@@ -33,5 +44,5 @@
 - `all_pairs` doesn't narrow a pair that has over nine billion neighbor pairs, and `max_width()`
   shows that. It takes a graph of more than 94,868 nodes.
 - A pair that has more neighbor pairs than `max_pairs` is explained by its shared sources alone.
-- Different questions do different work, so `closest` of a and `closest` of b may give the same pair
-  different bounds. Both enclose the true score.
+- A tolerance that's finer than rounding allows can use up all of `max_pairs`. The ending is then
+  `out_of_pairs`, although more pairs wouldn't make it precise.

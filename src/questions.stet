@@ -18,7 +18,7 @@ pub const default_tolerance: Score = 0.0001
 pub data Effort {
   // The work stops once the bounds are at most this far apart.
   tolerance: Score = default_tolerance,
-  // How many neighbor pairs may be taken in, which limits time and memory.
+  // How many neighbor pairs may be taken in. That limits memory, and time for a given decay.
   max_pairs: PairCount = 1_000_000,
   // How many edges back to follow single nodes, for an upper bound on what wasn't expanded. Each
   // step passes over the whole graph, and holds 8 bytes per node.
@@ -28,7 +28,7 @@ pub data Effort {
 // Why the work stopped. The bounds are right in every case, but only `precise` meets the tolerance.
 pub type Ending =
   | precise
-  | out_of_pairs   // A larger max_pairs would help.
+  | out_of_pairs   // Some pair didn't fit in max_pairs. A larger max_depth may help too.
   | out_of_digits  // Rounding to nine places keeps the bounds apart.
 
 // Whether the limit that an ending blames is low enough to have stopped a question.
