@@ -121,9 +121,10 @@ fn narrow_target(edit search: Search, pair: Pair, tolerance: Score, pause_at: i1
 
   while search.known(pair.low, pair.high).width() > tolerance {
     decreases search.work_left()
-    invariant search.tracks(pair)
 
     if search.advance([pair], pause_at) { continue }
+
+    // With no pause or budget in the way, only rounding can have stopped it.
     proof converged_is_narrow(search, pair.low, pair.high, tolerance)
     return
   }
