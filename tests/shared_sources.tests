@@ -1,0 +1,55 @@
+// A question about a large graph never does worse than counting shared sources.
+
+import ../simrank { Answer, Bounds, Effort, Graph, Ranking, Score, closest }
+
+fn listed(answer: Answer<Ranking>) -> List<(Int, Score)> {
+  answer.value.matches.map(found => (found.node, found.score.lower))
+}
+
+test "two hubs with the same sources are each other's match, although they score very little" {
+  graph = Graph.from_edges(10_002, List.filled_by(20_000, at => (2 + at / 2, at % 2)))
+  hub = each(0, 1)
+  answer = closest(graph, 0.8, hub, 10)
+  expect listed(answer) == [(1 - hub, 0.00008)]
+  expect answer.value.matches[0].is_ahead_of_rest and answer.ending == :precise
+  expect listed(closest(graph, 0.8, hub, 0)) == []
+}
+
+test "a hub's matches are listed by their shared figures, and then by number" {
+  others = [(4, 1), (10_004, 1), (4, 2), (5, 2), (6, 2), (7, 2), (4, 3)]
+  graph = Graph.from_edges(10_005, List.filled_by(10_000, at => (4 + at, 0)) + others)
+  all = closest(graph, 0.8, 0, 10)
+  expect listed(all) == [(2, 0.00008), (3, 0.00008), (1, 0.00004)]
+  expect all.ending == :precise and not all.value.matches[0].is_ahead_of_rest
+
+  two = closest(graph, 0.8, 0, 2)
+  expect listed(two) == [(2, 0.00008), (3, 0.00008)] and two.value.others_at_most >= 0.00004
+  expect listed(closest(graph, 0.8, 0, 1)) == [(2, 0.00008)]
+}
+
+// Node 0 shares both of its sources with node 2, one with node 1, and none with node 3.
+const overlapping: List<(Int, Int)> = [(4, 0), (5, 0), (4, 1), (6, 1), (4, 2), (5, 2), (6, 3)]
+
+test "a loose tolerance hides no node that shares a source" {
+  graph = Graph.from_edges(7, overlapping)
+  answer = closest(graph, 0.8, 0, 10, Effort { tolerance: each(0.5, 1) })
+  expect listed(answer) == [(2, 0.4), (1, 0.2)] and answer.ending == :precise
+}
+
+test "a node can be a shared source of its own, and a repeated edge is shared once" {
+  graph = Graph.from_edges(2, [(0, 0), (0, 1), (0, 1)])
+  expect listed(closest(graph, 0.8, 0, 10, Effort { tolerance: 1 })) == [(1, 0.8)]
+}
+
+test "a shared figure makes a match unless it rounds down to zero" {
+  graph = Graph.from_edges(4, [(2, 0), (2, 1), (3, 0), (3, 1)])
+  answer = closest(graph, 0.000000001, 0, 10)
+  expect listed(answer) == [] and answer.value.others_at_most > 0
+  expect listed(closest(graph, 0.000000002, 0, 10)) == [(1, 0.000000001)]
+}
+
+test "a match needn't share a source" {
+  answer = closest(Graph.from_edges(5, [(0, 1), (0, 2), (1, 3), (2, 4)]), 0.8, 3, 10)
+  expect answer.value.matches.map(found => (found.node, found.score)) == [(4, Bounds.exactly(0.64))]
+  expect answer.ending == :precise
+}
