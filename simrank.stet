@@ -15,6 +15,7 @@ import ./src/bounds { is_rounding }
 import ./src/ceilings
 import ./src/digraph { Pair, checked_node }
 import ./src/explanation
+import ./src/figures { shared_figure }
 import ./src/matrix
 import ./src/questions { default_tolerance }
 import ./src/ranking
@@ -48,6 +49,7 @@ pub fn score(
   claim terminates
   claim succeeds == (graph.has(a) and graph.has(b))
   claim if succeeds { is_right(graph, decay, a, b, result.value) }
+  claim if succeeds { result.value.lower.units >= shared_figure(graph, decay, a, b) }
   claim if succeeds {
     (result.ending == :precise) == (result.value.width() <= effort.tolerance)
   }
@@ -75,6 +77,7 @@ pub fn closest(
     result.value.is_cautious() and result.value.is_right_about(graph, decay, node)
   }
 
+  claim if succeeds { result.value.covers_shared_sources(graph, decay, node, count) }
   claim if succeeds { result.value.is_orderly(count) }
   claim if succeeds {
     (result.ending == :precise) == result.value.is_precise(count, effort.tolerance)
@@ -100,6 +103,7 @@ pub fn explain(
   claim terminates
   claim succeeds == (graph.has(a) and graph.has(b))
   claim if succeeds { result.value.is_right_about(graph, decay, a, b) }
+  claim if succeeds { result.value.score.lower.units >= shared_figure(graph, decay, a, b) }
   claim if succeeds { result.value.has_right_shares(graph, decay, a, b) }
   claim if succeeds { result.value.misses_little(graph, decay, a, b, count) }
   claim if succeeds { result.value.is_orderly(count) }

@@ -2,6 +2,7 @@
 
 import ./bounds { Bounds, Decay, Score }
 import ./digraph { Graph }
+import ./figures { shared_figure }
 import ./truth { encloses, is_right }
 
 pub data Match {
@@ -43,6 +44,32 @@ pub spec fn Ranking.is_right_about(self, graph: Graph, decay: Decay, subject: In
         or @lists(node)
         or encloses(graph, decay, subject, node, Bounds.at_most(@others_at_most))
     }
+}
+
+// Whether it does no worse than counting shared sources. Each match has at least its shared figure,
+// and a node whose figure is above zero is only left out of a full list of matches that outrank it.
+pub spec fn Ranking.covers_shared_sources(
+  self,
+  graph: Graph,
+  decay: Decay,
+  subject: Int,
+  count: Int,
+) -> Bool {
+  (every found in @matches {
+    found.score.lower.units >= shared_figure(graph, decay, subject, found.node)
+  })
+    and every node in 0..graph.sources.size {
+      if node != subject and not @lists(node) and shared_figure(graph, decay, subject, node) > 0 {
+        @matches.size == count and every found in @matches {
+          found.outranks(node, shared_figure(graph, decay, subject, node))
+        }
+      }
+    }
+}
+
+// Whether it goes before a node whose lower bound is this many units.
+spec fn Match.outranks(self, node: Int, units: Int) -> Bool {
+  @score.lower.units > units or (@score.lower.units == units and @node < node)
 }
 
 // Whether the ranking reports these scores faithfully.

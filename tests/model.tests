@@ -56,6 +56,13 @@ pub fn Case.scores(self) -> List<List<F64>> {
   scores
 }
 
+// What the nodes that point to both give by themselves, in billionths.
+pub fn Case.shared_figure(self, a: Int, b: Int) -> Int {
+  (to_a, to_b) = (@pointing_to(a), @pointing_to(b))
+  shared = to_a.count(source => to_b.has(source))
+  if shared == 0 { 0 } else { @decay.units * shared / (to_a.size * to_b.size) }
+}
+
 pub fn is_within(score: F64, bounds: Bounds) -> Bool {
   F64(bounds.lower) - slack <= score <= F64(bounds.upper) + slack
 }

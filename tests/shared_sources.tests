@@ -1,6 +1,7 @@
 // A question about a large graph never does worse than counting shared sources.
 
-import ../simrank { Answer, Bounds, Effort, Graph, Ranking, Score, closest }
+import ../simrank { Answer, Bounds, Effort, Graph, Ranking, Score, closest, explain, score }
+import ./model { Case, expect_precise_ranking, expect_true_ranking }
 
 fn listed(answer: Answer<Ranking>) -> List<(Int, Score)> {
   answer.value.matches.map(found => (found.node, found.score.lower))
@@ -52,4 +53,47 @@ test "a match needn't share a source" {
   answer = closest(Graph.from_edges(5, [(0, 1), (0, 2), (1, 3), (2, 4)]), 0.8, 3, 10)
   expect answer.value.matches.map(found => (found.node, found.score)) == [(4, Bounds.exactly(0.64))]
   expect answer.ending == :precise
+}
+
+fn each_effort() -> Effort {
+  Effort { tolerance: each(0, 0.1, 1), max_pairs: each(0, 20, 1000), max_depth: each(0, 100) }
+}
+
+test "no ranking does worse than counting shared sources, whatever the effort" (seed: u32) {
+  case = Case.small(seed)
+  (graph, effort) = (case.graph(), each_effort())
+  for node, row in case.scores() {
+    figures = List.filled_by(case.size, other => case.shared_figure(node, other))
+    for count in [1, 2, 20] {
+      answer = closest(graph, case.decay, node, count, effort)
+      expect_true_ranking(answer.value, row, node, count)
+      if answer.ending == :precise {
+        expect_precise_ranking(answer.value, count, effort.tolerance)
+      }
+
+      matches = answer.value.matches
+      for found in matches { expect found.score.lower.units >= figures[found.node] }
+      for other, figure in figures {
+        if other == node or figure == 0 or matches.any(found => found.node == other) { continue }
+        expect matches.size == count
+        last = matches[count - 1]
+        expect (-last.score.lower.units, last.node) < (-figure, other)
+      }
+    }
+  }
+}
+
+test "no score is below its shared figure, even in an explanation" (seed: u32) {
+  case = Case.small(seed)
+  (graph, effort) = (case.graph(), each_effort())
+  for node in 0..case.size {
+    figure = case.shared_figure(node, 0)
+    expect score(graph, case.decay, node, 0, effort).value.lower.units >= figure
+
+    why = explain(graph, case.decay, node, 0, 81, effort).value
+    expect why.score.lower.units >= figure
+    for part in why.contributions {
+      expect part.score.lower.units >= case.shared_figure(part.source_of_a, part.source_of_b)
+    }
+  }
 }
