@@ -49,7 +49,10 @@ pub fn score(
   claim terminates
   claim succeeds == (graph.has(a) and graph.has(b))
   claim if succeeds { is_right(graph, decay, a, b, result.value) }
-  claim if succeeds { result.value.lower.units >= shared_figure(graph, decay, a, b) }
+  claim if succeeds {
+    result.value.lower.units >= shared_figure(graph, decay, a, b)
+  }
+
   claim if succeeds {
     (result.ending == :precise) == (result.value.width() <= effort.tolerance)
   }
@@ -77,7 +80,10 @@ pub fn closest(
     result.value.is_cautious() and result.value.is_right_about(graph, decay, node)
   }
 
-  claim if succeeds { result.value.covers_shared_sources(graph, decay, node, count) }
+  claim if succeeds {
+    result.value.covers_shared_sources(graph, decay, node, count)
+  }
+
   claim if succeeds { result.value.is_orderly(count) }
   claim if succeeds {
     (result.ending == :precise) == result.value.is_precise(count, effort.tolerance)
@@ -103,7 +109,10 @@ pub fn explain(
   claim terminates
   claim succeeds == (graph.has(a) and graph.has(b))
   claim if succeeds { result.value.is_right_about(graph, decay, a, b) }
-  claim if succeeds { result.value.score.lower.units >= shared_figure(graph, decay, a, b) }
+  claim if succeeds {
+    result.value.score.lower.units >= shared_figure(graph, decay, a, b)
+  }
+
   claim if succeeds { result.value.has_right_shares(graph, decay, a, b) }
   claim if succeeds { result.value.misses_little(graph, decay, a, b, count) }
   claim if succeeds { result.value.is_orderly(count) }

@@ -4,6 +4,7 @@ import ./bounds { Bounds, Decay, PairCount, Score, intersection, is_rounding }
 import ./ceilings { score_ceilings }
 import ./digraph { Graph, Pair, are_below }
 import ./explanation { Explanation, best_miss_little }
+import ./figures { raise_to_figures }
 import ./ranking { Ranking, rank, ranking_is_right }
 import ./rivals {
   Rivals, admitting_unsettles_none, are_narrowed, narrowing_unsettles_none, settled_is_precise,
@@ -155,6 +156,9 @@ pub fn closest(
   var scores = first_scores(search, subject, effort)
   var rivals = Rivals.new(scores, subject, count, effort.tolerance)
   settle(edit search, edit scores, edit rivals, subject)
+
+  // The search passes over any node that the tolerance lets it, even one that shares a source.
+  raise_to_figures(edit scores, graph, decay, subject)
 
   ranking = rank(scores, subject, count)
   proof ranking_is_right(ranking, scores, graph, decay, subject)

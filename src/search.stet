@@ -9,6 +9,7 @@ import ./bounds {
   Bounds, Decay, Fraction, PairCount, Score, Total, decayed_mean, intersection, is_rounding, scale,
 }
 import ./digraph { Graph, Pair, are_below, by_identity, initial_bounds }
+import ./figures { figure_of }
 import ./frontier { Frontier, cost_of }
 import ./truth {
   diagonal_sum, encloses, is_right, is_supported, scaled_le, support_grows, support_is_mutual,
@@ -61,9 +62,8 @@ pub fn Search.add_target(edit self, pair: Pair) {
 
   // Two hubs may have too many neighbor pairs to expand, but their shared sources are cheap to
   // find.
-  shared = @graph.shared_sources(pair.low, pair.high).size * scale
-  count = @graph.neighbor_pair_count(pair.low, pair.high)
-  floor = decayed_mean(Total { lower: shared, upper: shared }, count, @decay).lower
+  shared = @graph.shared_sources(pair.low, pair.high).size
+  floor = figure_of(@graph, @decay, pair.low, pair.high, shared)
   proof shared_floor_encloses(@graph, @decay, pair.low, pair.high, shared, floor)
   proof shared_floor_has_evidence(@graph, @decay, @frontier.budget, @narrowed, pair, shared, floor)
   _ = @narrow(pair, Bounds { lower: floor, upper: 1 })
