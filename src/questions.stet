@@ -1,5 +1,6 @@
 // Answers one question about a large graph, by searching until the answer is precise enough.
 
+import parallel
 import ./bounds { Bounds, Decay, PairCount, Score, intersection, is_rounding }
 import ./ceilings { score_ceilings }
 import ./digraph { Graph, Pair, are_below }
@@ -172,16 +173,7 @@ fn first_scores(search: Search, subject: u32, effort: Effort) -> List<Bounds> {
   claim are_right(result, search.graph, search.decay, subject)
 
   ceilings = score_ceilings(search.graph, search.decay, subject, effort.tolerance, effort.max_depth)
-  var scores = copy ceilings
-  for node in 0..scores.size {
-    invariant every done in 0..node {
-      is_right(search.graph, search.decay, subject, done, scores[done])
-    }
-
-    scores[node] = combined(search, subject, u32(node), ceilings[node])
-  }
-
-  scores
+  parallel.filled_by(ceilings.size, node => combined(search, subject, u32(node), ceilings[node]))
 }
 
 fn settle(edit search: Search, edit scores: List<Bounds>, edit rivals: Rivals, subject: u32) {

@@ -161,16 +161,25 @@ fn best_nodes(scores: [Bounds], subject: u32, count: Size) -> List<Int> {
     }
   }
 
-  var nodes = List<Int>()
+  // Nearly every node may score above zero, so the list is cut back now and then, and from there on
+  // a node has to beat the last one that was kept.
+  var nodes = List<Int>(), to_beat: Score = 0
   for node, score in scores {
-    invariant nodes.all_distinct(other => other) and every other in nodes { other < node }
-
-    if node != subject and score.lower > 0 { nodes.push(node) }
+    if node == subject or score.lower <= to_beat { continue }
+    nodes.push(node)
+    if nodes.size > 2 * count {
+      keep_best(edit nodes, scores, count)
+      to_beat = if nodes.last() is some(last) { scores[last].lower } else { 1 }
+    }
   }
 
-  nodes.sort_by(node => -scores[node].lower.units)
-  nodes.truncate(count)
+  keep_best(edit nodes, scores, count)
   nodes
+}
+
+fn keep_best(edit nodes: List<Int>, scores: [Bounds], count: Size) {
+  nodes.sort_by(node => (-scores[node].lower.units, node))
+  nodes.truncate(count)
 }
 
 fn highest_unlisted(scores: [Bounds], subject: u32, listed: [Int]) -> Score {
@@ -182,7 +191,7 @@ fn highest_unlisted(scores: [Bounds], subject: u32, listed: [Int]) -> Score {
   skipped = Set.of(listed)
   var highest: Score = 0
   for node, score in scores {
-    if node != subject and not skipped.has(node) { highest = max(highest, score.upper) }
+    if score.upper > highest and node != subject and not skipped.has(node) { highest = score.upper }
   }
 
   highest

@@ -15,6 +15,17 @@ test "a tie is listed by node number, and neither is ahead" {
   expect verdicts(rank(scores, 0, 1)) == [(1, false)]
 }
 
+test "the matches are the first of all nodes in order, however often the list is cut back" (
+  draws: List<u8>,
+) {
+  scores = draws.map(draw => Bounds.exactly(Score.units(Int(draw % 5))))
+  count = each(0..4)
+  nodes =
+    List.filled_by(scores.size, node => node).filter(node => node > 0 and scores[node].lower > 0)
+  expect rank(scores, 0, count).matches.map(found => found.node)
+    == nodes.sorted_by(node => -scores[node].lower.units).first_items(count)
+}
+
 test "wide bounds further down keep a match from being ahead, whether they're listed or not" {
   scores = [between(1, 1), between(0.5, 0.6), between(0.3, 0.4), between(each(0, 0.1), 0.5)]
   expect not rank(scores, 0, each(1, 2, 3)).matches[0].is_ahead_of_rest
