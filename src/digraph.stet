@@ -112,11 +112,22 @@ internal fn Graph.shared_sources(self, a: u32, b: u32) -> List<u32> {
   }
 
   claim result.all_distinct(source => source)
-  claim result.size <= @sources[a].count(source => @sources[b].has(source))
-    or result.size <= @sources[b].count(source => @sources[a].has(source))
+  claim result.size == @sources[b].count(source => @sources[a].has(source)) by {
+    sharing_is_mutual(@sources[a], @sources[b])
+  }
 
   (fewer, more) = if @sources[a].size <= @sources[b].size { (a, b) } else { (b, a) }
   @sources[fewer].filter(source => @has_edge(source, more))
+}
+
+pub proof fn sharing_is_mutual(firsts: [u32], seconds: [u32]) {
+  require firsts.all_distinct(node => node), seconds.all_distinct(node => node)
+  claim firsts.count(node => seconds.has(node)) == seconds.count(node => firsts.has(node))
+
+  spec in_firsts = firsts.filter(node => seconds.has(node))
+  spec in_seconds = seconds.filter(node => firsts.has(node))
+  pigeonhole(in_firsts, node => node, in_seconds)
+  pigeonhole(in_seconds, node => node, in_firsts)
 }
 
 fn Graph.has_edge(self, from: u32, to: u32) -> Bool {

@@ -2,8 +2,9 @@
 // search to find, so it's the least that any question should say of the pair's score.
 
 import parallel
-import ./bounds { Bounds, Decay, Fraction, Score }
-import ./digraph { Graph }
+import ./bounds { Bounds, Decay, Fraction, Score, scale }
+import ./digraph { Graph, sharing_is_mutual }
+import ./truth { encloses, is_right, right_bounds_overlap, shared_floor_encloses }
 
 // In units, and rounded down.
 pub spec fn shared_figure(graph: Graph, decay: Decay, a: Int, b: Int) -> Int {
@@ -16,19 +17,100 @@ pub spec fn shared_figure(graph: Graph, decay: Decay, a: Int, b: Int) -> Int {
 
 // The shared figure of two nodes that have `shared` sources in common.
 pub fn figure_of(graph: Graph, decay: Decay, a: u32, b: u32, shared: Size) -> Score {
+  proved require graph.is_open(a, b)
+  proved require shared == graph.sources[b].count(source => graph.sources[a].has(source))
+  claim result.units == shared_figure(graph, decay, a, b)
+  claim result.units * (graph.sources[a].size * graph.sources[b].size) <= shared * decay.units
+  claim encloses(graph, decay, a, b, Bounds { lower: result, upper: 1 }) by {
+    shared_floor_encloses(graph, decay, a, b, shared * scale, result)
+  }
+
   Fraction.units(Int(u64(decay.units * shared) / graph.neighbor_pair_count(a, b)))
 }
 
 // Raises the subject's score against each node to their shared figure, in one pass over the edges.
 pub fn raise_to_figures(edit scores: [Bounds], graph: Graph, decay: Decay, subject: u32) {
+  proved require graph.has(subject), scores.size == graph.sources.size
+  proved require every node, score in scores { is_right(graph, decay, subject, node, score) }
+  claim every node, score in scores {
+    is_raised(graph, decay, subject, node, (old scores)[node], score)
+  }
+
   var is_source = List.filled(graph.node_count(), false)
-  for source in graph.sources[subject] { is_source[source] = true }
+  for at, source in graph.sources[subject] {
+    invariant are_marks(is_source, graph, graph.sources[subject][..at])
+
+    is_source[source] = true
+  }
 
   parallel.each_index(scores.size, node => {
-    score = scores[node]
-    if score.width() == 0 { return }
-    shared = graph.sources[node].count(source => is_source[source])
-    if shared == 0 { return }
-    scores[node].lower = max(score.lower, figure_of(graph, decay, subject, u32(node), shared))
+    invariant every done in 0..node {
+      is_raised(graph, decay, subject, done, (old scores)[done], scores[done])
+    }
+
+    invariant every later in node..scores.size { scores[later] == (old scores)[later] }
+
+    scores[node] = raised(graph, decay, subject, is_source, u32(node), scores[node])
   })
+}
+
+fn raised(
+  graph: Graph,
+  decay: Decay,
+  a: u32,
+  points_to_a: [Bool],
+  b: u32,
+  score: Bounds,
+) -> Bounds {
+  proved require graph.has(a), graph.has(b), are_marks(points_to_a, graph, graph.sources[a])
+  proved require is_right(graph, decay, a, b, score)
+  claim is_raised(graph, decay, a, b, score, result)
+
+  proof figure_fits(graph, decay, a, b, score)
+  if score.width() == 0 { return score }
+  shared = graph.sources[b].count(source => points_to_a[source])
+  proof count_same(
+    graph.sources[b],
+    source => points_to_a[source],
+    source => graph.sources[a].has(source),
+  )
+  if shared == 0 { return score }
+  Bounds { ..score, lower: max(score.lower, figure_of(graph, decay, a, b, shared)) }
+}
+
+spec fn are_marks(marks: [Bool], graph: Graph, nodes: [u32]) -> Bool {
+  marks.size == graph.sources.size and every node: u32 {
+    if node < marks.size { marks[node] == nodes.has(node) }
+  }
+}
+
+pub spec fn is_raised(
+  graph: Graph,
+  decay: Decay,
+  a: Int,
+  b: Int,
+  before: Bounds,
+  after: Bounds,
+) -> Bool {
+  is_right(graph, decay, a, b, after)
+    and after.lower.units == max(before.lower.units, shared_figure(graph, decay, a, b))
+    and after.upper == before.upper
+}
+
+pub proof fn figure_is_mutual(graph: Graph, decay: Decay, a: Int, b: Int) {
+  require graph.has(a), graph.has(b)
+  claim shared_figure(graph, decay, a, b) == shared_figure(graph, decay, b, a)
+
+  sharing_is_mutual(graph.sources[a], graph.sources[b])
+}
+
+// The true score is at least the shared figure, and so is any right upper bound.
+pub proof fn figure_fits(graph: Graph, decay: Decay, a: Int, b: Int, bounds: Bounds) {
+  require graph.has(a), graph.has(b), is_right(graph, decay, a, b, bounds)
+  claim 0 <= shared_figure(graph, decay, a, b) <= bounds.upper.units
+
+  spec shared = graph.sources[b].count(source => graph.sources[a].has(source))
+  if not graph.is_open(a, b) { return }
+  spec figure = figure_of(graph, decay, u32(a), u32(b), shared)
+  right_bounds_overlap(graph, decay, a, b, bounds, Bounds { lower: figure, upper: 1 })
 }

@@ -5,8 +5,8 @@ import ./bounds { Bounds, Decay, PairCount, Score, intersection, is_rounding }
 import ./ceilings { score_ceilings }
 import ./digraph { Graph, Pair, are_below }
 import ./explanation { Explanation, best_miss_little }
-import ./figures { raise_to_figures }
-import ./ranking { Ranking, rank, ranking_is_right }
+import ./figures { figure_is_mutual, raise_to_figures, shared_figure }
+import ./ranking { Ranking, rank, ranking_covers_shared_sources, ranking_is_right }
 import ./rivals {
   Rivals, admitting_unsettles_none, are_narrowed, narrowing_unsettles_none, settled_is_precise,
 }
@@ -49,6 +49,11 @@ pub fn score(graph: Graph, decay: Decay, pair: Pair, effort: Effort) -> Answer<B
 
   claim is_right(graph, decay, pair.low, pair.high, result.value)
   claim is_right(graph, decay, pair.high, pair.low, result.value)
+  claim result.value.lower.units >= shared_figure(graph, decay, pair.low, pair.high)
+  claim result.value.lower.units >= shared_figure(graph, decay, pair.high, pair.low) by {
+    figure_is_mutual(graph, decay, pair.low, pair.high)
+  }
+
   claim (result.ending == :precise) == (result.value.width() <= effort.tolerance)
   claim result.ending.has_cause(graph, decay, effort)
 
@@ -68,6 +73,10 @@ pub fn explain(
   require graph.has(a), graph.has(b)
 
   claim result.value.is_right_about(graph, decay, a, b) and result.value.is_orderly(count)
+  claim result.value.score.lower.units >= shared_figure(graph, decay, a, b) by {
+    figure_is_mutual(graph, decay, a, b)
+  }
+
   claim result.value.has_right_shares(graph, decay, a, b)
   claim result.value.misses_little(graph, decay, a, b, count)
   claim (result.ending == :precise) == (result.value.score.width() <= effort.tolerance)
@@ -94,6 +103,7 @@ fn search_pair(graph: Graph, decay: Decay, pair: Pair, effort: Effort) -> Search
 
   claim identical(result.graph, graph) and result.decay == decay
   claim result.frontier.budget == effort.max_pairs
+  claim result.lower_of(pair).units >= shared_figure(graph, decay, pair.low, pair.high)
   claim result.known(pair.low, pair.high).width() <= effort.tolerance
     or is_limited(result, effort.tolerance)
 
@@ -116,7 +126,7 @@ fn search_pair(graph: Graph, decay: Decay, pair: Pair, effort: Effort) -> Search
 // Advances the search until the pair's bounds meet the tolerance, or it can do no more.
 fn narrow_target(edit search: Search, pair: Pair, tolerance: Score, pause_at: i128) {
   proved require search.tracks(pair)
-  claim search.tracks(pair)
+  claim search.tracks(pair) and search.lower_of(pair) >= (old search).lower_of(pair)
   claim search.known(pair.low, pair.high).width() <= tolerance
     or pause_at < search.frontier.budget
     or is_limited(search, tolerance)
@@ -149,6 +159,7 @@ pub fn closest(
   require graph.has(subject)
 
   claim result.value.is_cautious() and result.value.is_right_about(graph, decay, subject)
+  claim result.value.covers_shared_sources(graph, decay, subject, count)
   claim result.value.is_orderly(count)
   claim (result.ending == :precise) == result.value.is_precise(count, effort.tolerance)
   claim result.ending.has_cause(graph, decay, effort) and result.pairs_expanded <= effort.max_pairs
@@ -159,10 +170,13 @@ pub fn closest(
   settle(edit search, edit scores, edit rivals, subject)
 
   // The search passes over any node that the tolerance lets it, even one that shares a source.
+  spec searched = scores
   raise_to_figures(edit scores, graph, decay, subject)
+  proof narrowing_unsettles_none(rivals, searched, scores)
 
   ranking = rank(scores, subject, count)
   proof ranking_is_right(ranking, scores, graph, decay, subject)
+  proof ranking_covers_shared_sources(ranking, scores, graph, decay, subject, count)
   proof settled_is_precise(rivals, scores, ranking)
   answer(ranking, ranking.meets(count, effort.tolerance), search)
 }

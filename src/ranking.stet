@@ -1,5 +1,7 @@
 // Picks a node's closest matches, and declares only the order that their bounds settle.
 
+part proofs/ranking
+
 import ./bounds { Bounds, Decay, Score }
 import ./digraph { Graph }
 import ./figures { shared_figure }
@@ -91,12 +93,12 @@ pub spec fn Ranking.is_orderly(self, count: Int) -> Bool {
   }
 }
 
-// Whether a node that's known to score above zero is only left out of a full list of ones that are
-// as good, and `others_at_most` is no higher than it has to be.
+// Whether a node that's known to score above zero is only left out of a full list of ones that
+// outrank it, and `others_at_most` is no higher than it has to be.
 pub spec fn Ranking.has_best_of(self, scores: [Bounds], subject: Int, count: Int) -> Bool {
   (every node, score in scores {
     if node != subject and not @lists(node) and score.lower > 0 {
-      @matches.size == count and every found in @matches { found.score.lower >= score.lower }
+      @matches.size == count and every found in @matches { found.outranks(node, score.lower.units) }
     }
   })
     and (@others_at_most == 0 or any node, score in scores {
@@ -157,7 +159,7 @@ fn best_nodes(scores: [Bounds], subject: u32, count: Size) -> List<Int> {
 
   claim every node, score in scores {
     if node != subject and not result.has(node) and score.lower > 0 {
-      result.size == count and every best in result { scores[best].lower >= score.lower }
+      result.size == count and every best in result { goes_before(scores, best, node) }
     }
   }
 
@@ -165,6 +167,14 @@ fn best_nodes(scores: [Bounds], subject: u32, count: Size) -> List<Int> {
   // a node has to beat the last one that was kept.
   var nodes = List<Int>(), to_beat: Score = 0
   for node, score in scores {
+    invariant nodes.all_distinct(other => other) and every other in nodes {
+      0 <= other < node and other != subject and scores[other].lower > 0
+    }
+
+    invariant every done in 0..node { done == subject or was_weighed(scores, done, nodes, count) }
+    invariant to_beat == 0 or nodes.count(other => lower_of(scores, other) >= to_beat) >= count
+
+    proof beaten_is_weighed(scores, node, nodes, count, to_beat)
     if node == subject or score.lower <= to_beat { continue }
     nodes.push(node)
     if nodes.size > 2 * count {
@@ -178,6 +188,16 @@ fn best_nodes(scores: [Bounds], subject: u32, count: Size) -> List<Int> {
 }
 
 fn keep_best(edit nodes: List<Int>, scores: [Bounds], count: Size) {
+  proved require nodes.all_distinct(node => node), every node in nodes { 0 <= node < scores.size }
+  claim nodes.size == min(old nodes.size, count) and every node in nodes { (old nodes).has(node) }
+  claim every at, node in nodes {
+    every earlier in 0..at { goes_before(scores, nodes[earlier], node) }
+  }
+
+  claim every node in 0..scores.size {
+    if was_weighed(scores, node, old nodes, count) { was_weighed(scores, node, nodes, count) }
+  }
+
   nodes.sort_by(node => (-scores[node].lower.units, node))
   nodes.truncate(count)
 }
@@ -195,16 +215,4 @@ fn highest_unlisted(scores: [Bounds], subject: u32, listed: [Int]) -> Score {
   }
 
   highest
-}
-
-pub proof fn ranking_is_right(
-  ranking: Ranking,
-  scores: [Bounds],
-  graph: Graph,
-  decay: Decay,
-  subject: Int,
-) {
-  require ranking.reports(scores, subject), scores.size == graph.sources.size
-  require every node, score in scores { is_right(graph, decay, subject, node, score) }
-  claim ranking.is_right_about(graph, decay, subject)
 }

@@ -9,11 +9,11 @@ import ./bounds {
   Bounds, Decay, Fraction, PairCount, Score, Total, decayed_mean, intersection, is_rounding, scale,
 }
 import ./digraph { Graph, Pair, are_below, by_identity, initial_bounds }
-import ./figures { figure_of }
+import ./figures { figure_fits, figure_of, shared_figure }
 import ./frontier { Frontier, cost_of }
 import ./truth {
   diagonal_sum, encloses, is_right, is_supported, scaled_le, support_grows, support_is_mutual,
-  has_shrunk, mean_encloses, mean_shrinks, right_bounds_overlap, shared_floor_encloses,
+  has_shrunk, mean_encloses, mean_shrinks, right_bounds_overlap,
 }
 
 pub type Search {
@@ -56,7 +56,9 @@ pub fn Search.add_target(edit self, pair: Pair) {
   require @graph.has(pair.high)
 
   claim @tracks(pair) and @tracks_all_of(old self)
+  claim @lower_of(pair).units >= shared_figure(@graph, @decay, pair.low, pair.high)
 
+  proof figure_fits(@graph, @decay, pair.low, pair.high, @known(pair.low, pair.high))
   if @known(pair.low, pair.high).width() == 0 { return }
   @frontier.offer(pair, 1.0)
 
@@ -64,8 +66,15 @@ pub fn Search.add_target(edit self, pair: Pair) {
   // find.
   shared = @graph.shared_sources(pair.low, pair.high).size
   floor = figure_of(@graph, @decay, pair.low, pair.high, shared)
-  proof shared_floor_encloses(@graph, @decay, pair.low, pair.high, shared, floor)
-  proof shared_floor_has_evidence(@graph, @decay, @frontier.budget, @narrowed, pair, shared, floor)
+  proof shared_floor_has_evidence(
+    @graph,
+    @decay,
+    @frontier.budget,
+    @narrowed,
+    pair,
+    shared * scale,
+    floor,
+  )
   _ = @narrow(pair, Bounds { lower: floor, upper: 1 })
 }
 
@@ -74,7 +83,7 @@ pub fn Search.add_target(edit self, pair: Pair) {
 pub fn Search.advance(edit self, targets: [Pair], pause_at: i128) -> Bool {
   proved require @can_target(targets)
   claim @work_left() + Int(result) <= (old self).work_left()
-  claim @tracks_all_of(old self)
+  claim @tracks_all_of(old self) and @is_no_lower_than(old self)
   claim result or @frontier.is_cut_short or pause_at < @frontier.budget or @has_converged()
 
   var has_progressed = @frontier.grow(@decay, pause_at)
@@ -82,7 +91,7 @@ pub fn Search.advance(edit self, targets: [Pair], pause_at: i128) -> Bool {
   loop {
     decreases @total_width(targets).units
     invariant @work_left() + Int(has_progressed) <= (old self).work_left()
-    invariant @tracks_all_of(old self)
+    invariant @tracks_all_of(old self) and @is_no_lower_than(old self)
     invariant has_progressed
       or @frontier.is_cut_short
       or pause_at < @frontier.budget
@@ -111,7 +120,7 @@ fn Search.total_width(self, pairs: [Pair]) -> Fraction {
 // what's learned far away reaches the targets in the same sweep.
 fn Search.sweep(edit self) -> Bool {
   claim @work_left() + Int(result) <= (old self).work_left()
-  claim @is_no_wider_than(old self)
+  claim @is_no_wider_than(old self) and @is_no_lower_than(old self)
 
   spec widest = (old self).widest(old @frontier.expanded)
   claim if not result and @frontier.is_exhausted() { @has_converged() } by {
@@ -122,6 +131,7 @@ fn Search.sweep(edit self) -> Bool {
   for at in reverse 0..@frontier.expanded.size {
     invariant @work_left() + Int(has_changed) <= (old self).work_left()
     invariant @is_no_wider_than(old self) and (has_changed or @has_widths_of(old self))
+    invariant @is_no_lower_than(old self)
     invariant if @frontier.is_exhausted() {
       every done in @frontier.expanded[at..] { has_shrunk(@width_of(done), widest, @decay) }
     }
@@ -207,6 +217,7 @@ pub fn Search.narrow(edit self, pair: Pair, bounds: Bounds) -> Bool {
   proved require encloses(@graph, @decay, pair.low, pair.high, bounds)
   proved require bounds.lower == 0 or @supports(pair, bounds.lower)
   claim @width_of(pair) <= bounds.width()
+  claim @lower_of(pair) >= bounds.lower and @is_no_lower_than(old self)
   claim @is_no_wider_than(old self) and (result or @has_widths_of(old self))
   claim if @frontier.expanded.has(pair) { @work_left() + Int(result) <= (old self).work_left() }
 

@@ -4,6 +4,8 @@ part of search
 
 spec fn Search.width_of(self, pair: Pair) -> Score { @cell(pair.low, pair.high).width() }
 
+pub spec fn Search.lower_of(self, pair: Pair) -> Score { @cell(pair.low, pair.high).lower }
+
 // This falls whenever a pair is expanded, or an expanded one is narrowed.
 pub spec fn Search.work_left(self) -> Int {
   opaque
@@ -63,6 +65,10 @@ spec fn Search.has_widths_of(self, earlier: Search) -> Bool {
 
 spec fn Search.is_no_wider_than(self, earlier: Search) -> Bool {
   every pair: Pair { @width_of(pair) <= earlier.width_of(pair) }
+}
+
+pub spec fn Search.is_no_lower_than(self, earlier: Search) -> Bool {
+  every pair: Pair { @lower_of(pair) >= earlier.lower_of(pair) }
 }
 
 // Whether only rounding keeps the bounds of the tracked pairs apart.

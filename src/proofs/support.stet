@@ -57,22 +57,12 @@ proof fn shared_floor_has_evidence(
   spec to_b = graph.sources[pair.high]
 
   require shared <= to_b.count(source => to_a.has(source)) * scale
-    or shared <= to_a.count(source => to_b.has(source)) * scale
   require floor.units * (to_a.size * to_b.size) * scale <= shared * decay.units
 
   claim has_evidence(graph, decay, budget, narrowed, pair, floor)
 
   spec fits = cost_of(graph, pair) <= budget
   diagonal_sum(to_a, to_b, (i, j) => counted(narrowed, fits, i, j), scale)
-  diagonal_sum(to_b, to_a, (i, j) => counted(narrowed, fits, i, j), scale)
-  support_is_mutual(
-    graph,
-    decay,
-    pair.low,
-    pair.high,
-    floor.units,
-    (i, j) => counted(narrowed, fits, i, j),
-  )
 }
 
 proof fn zero_has_evidence(

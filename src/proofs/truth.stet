@@ -471,23 +471,18 @@ pub proof fn shared_floor_encloses(
 ) {
   require graph.is_open(a, b)
   require shared <= graph.sources[b].count(source => graph.sources[a].has(source)) * scale
-    or shared <= graph.sources[a].count(source => graph.sources[b].has(source)) * scale
   require floor.units * (graph.sources[a].size * graph.sources[b].size) * scale
     <= shared * decay.units
   claim encloses(graph, decay, a, b, Bounds { lower: floor, upper: 1 })
 
   spec bounds = Bounds { lower: floor, upper: 1 }
-  spec is_counted_in_b =
-    shared <= graph.sources[b].count(source => graph.sources[a].has(source)) * scale
-  spec first = if is_counted_in_b { a } else { b }
-  spec second = if is_counted_in_b { b } else { a }
   prove every truth: Truth {
-    if truth.solves(graph, decay) { truth.is_within(first, second, bounds) }
+    if truth.solves(graph, decay) { truth.is_within(a, b, bounds) }
   } by {
-    shared_floor_within(truth, graph, decay, first, second, shared, floor)
+    shared_floor_within(truth, graph, decay, a, b, shared, floor)
   }
 
-  one_way_encloses(graph, decay, first, second, bounds)
+  one_way_encloses(graph, decay, a, b, bounds)
 }
 
 // Any bounds would pass if a slip in the definition left it with no solution. This shows that wrong

@@ -1,0 +1,55 @@
+// Why a ranking has the best nodes, and says of the graph what its scores do.
+
+part of ranking
+
+spec fn lower_of(scores: [Bounds], node: Int) -> Score {
+  if 0 <= node < scores.size { scores[node].lower } else { 0 }
+}
+
+spec fn goes_before(scores: [Bounds], first: Int, second: Int) -> Bool {
+  lower_of(scores, first) > lower_of(scores, second)
+    or (lower_of(scores, first) == lower_of(scores, second) and first < second)
+}
+
+// Whether this node is among the best, or else doesn't belong there.
+spec fn was_weighed(scores: [Bounds], node: Int, best: [Int], count: Int) -> Bool {
+  opaque
+  lower_of(scores, node) == 0
+    or best.has(node)
+    or best.count(other => goes_before(scores, other, node)) >= count
+}
+
+proof fn beaten_is_weighed(scores: [Bounds], node: Int, best: [Int], count: Int, to_beat: Score) {
+  require every other in best { other < node }
+  require to_beat == 0 or best.count(other => lower_of(scores, other) >= to_beat) >= count
+  claim lower_of(scores, node) > to_beat or was_weighed(scores, node, best, count)
+}
+
+pub proof fn ranking_is_right(
+  ranking: Ranking,
+  scores: [Bounds],
+  graph: Graph,
+  decay: Decay,
+  subject: Int,
+) {
+  require ranking.reports(scores, subject), scores.size == graph.sources.size
+  require every node, score in scores { is_right(graph, decay, subject, node, score) }
+  claim ranking.is_right_about(graph, decay, subject)
+}
+
+pub proof fn ranking_covers_shared_sources(
+  ranking: Ranking,
+  scores: [Bounds],
+  graph: Graph,
+  decay: Decay,
+  subject: Int,
+  count: Int,
+) {
+  require ranking.reports(scores, subject), scores.size == graph.sources.size
+  require ranking.has_best_of(scores, subject, count)
+  require every node, score in scores {
+    score.lower.units >= shared_figure(graph, decay, subject, node)
+  }
+
+  claim ranking.covers_shared_sources(graph, decay, subject, count)
+}
