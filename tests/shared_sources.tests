@@ -37,6 +37,21 @@ test "a loose tolerance hides no node that shares a source" {
   expect listed(answer) == [(2, 0.4), (1, 0.2)] and answer.ending == :precise
 }
 
+test "a ranking in a million nodes lists the shared sources' matches, with no pairs at all" {
+  graph = Graph.from_edges(1_000_000, overlapping)
+  answer = closest(graph, 0.8, 0, 10, Effort { max_pairs: 0, max_depth: 0 })
+  expect listed(answer) == [(2, 0.4), (1, 0.2)]
+  expect answer.pairs_expanded == 0 and answer.ending == :out_of_pairs
+}
+
+test "a ranking in a million nodes that runs out of pairs keeps the matches that it found" {
+  // Nodes 3 and 4 share no source, and two pairs give their score. Node 5 would take ten more.
+  edges = [(0, 1), (0, 2), (1, 3), (2, 4)] + List.filled_by(10, at => (6 + at, 5))
+  graph = Graph.from_edges(1_000_000, edges)
+  answer = closest(graph, 0.8, 3, 10, Effort { max_pairs: 9, max_depth: 0 })
+  expect listed(answer) == [(4, 0.64)] and answer.ending == :out_of_pairs
+}
+
 test "a node can be a shared source of its own, and a repeated edge is shared once" {
   graph = Graph.from_edges(2, [(0, 0), (0, 1), (0, 1)])
   expect listed(closest(graph, 0.8, 0, 10, Effort { tolerance: 1 })) == [(1, 0.8)]
