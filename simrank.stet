@@ -109,9 +109,7 @@ pub fn explain(
   claim terminates
   claim succeeds == (graph.has(a) and graph.has(b))
   claim if succeeds { result.value.is_right_about(graph, decay, a, b) }
-  claim if succeeds {
-    result.value.score.lower.units >= shared_figure(graph, decay, a, b)
-  }
+  claim if succeeds { result.value.covers_shared_sources(graph, decay, a, b) }
 
   claim if succeeds { result.value.has_right_shares(graph, decay, a, b) }
   claim if succeeds { result.value.misses_little(graph, decay, a, b, count) }

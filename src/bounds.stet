@@ -83,6 +83,7 @@ pub fn decayed_mean(total: Total, count: u64, decay: Decay) -> Bounds {
   proved require total.is_sum_of(count)
   claim is_decayed_mean(result, total.lower, total.upper, count, decay)
   claim is_tight_mean(result, total.lower, total.upper, count, decay)
+  claim total.lower * decay.units < (result.lower.units + 1) * count * scale
 
   Bounds {
     lower: Fraction.units(Int(u64(decayed(total.lower, decay, :floor)) / count)),

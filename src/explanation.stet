@@ -4,6 +4,7 @@ part proofs/explanation, proofs/shares
 
 import ./bounds { Bounds, Decay, Score, Total, decayed_mean, is_decayed_mean, scale }
 import ./digraph { Graph, by_identity }
+import ./figures { shared_figure }
 import ./truth {
   Truth, definition_at, encloses, is_right, is_supported, scaled_le, total_gains, total_in_range,
   total_scaled, true_scores,
@@ -44,6 +45,19 @@ pub spec fn Explanation.is_right_about(self, graph: Graph, decay: Decay, a: Int,
 
 spec fn Contribution.is_earned(self, pair_count: Int, decay: Decay) -> Bool {
   @share.lower.units * pair_count * scale <= @score.lower.units * decay.units
+}
+
+// Whether the score, and that of each listed pair, is given as at least its shared figure.
+pub spec fn Explanation.covers_shared_sources(
+  self,
+  graph: Graph,
+  decay: Decay,
+  a: Int,
+  b: Int,
+) -> Bool {
+  @score.lower.units >= shared_figure(graph, decay, a, b) and every part in @contributions {
+    part.score.lower.units >= shared_figure(graph, decay, part.source_of_a, part.source_of_b)
+  }
 }
 
 // Whether each listed pair truly gave what its share says, and all the others together gave at
@@ -180,6 +194,9 @@ pub fn explain(
   claim result.is_right_about(graph, decay, a, b) and result.is_orderly(count)
   claim result.score == score and result.has_right_shares(graph, decay, a, b)
   claim a == b or result.has_best_of(graph.sources[a], graph.sources[b], count, known)
+  claim every part in result.contributions {
+    known(u32(part.source_of_a), u32(part.source_of_b)) == part.score
+  }
 
   if a == b {
     return Explanation { score, contributions: [], rest_at_most: 0 }
@@ -190,7 +207,9 @@ pub fn explain(
   var best = List<NeighborPair>()
   for row, source_of_a in to_a {
     invariant every pair in best {
-      pair.is_right_about(graph, decay, a, b) and pair.score.lower > 0
+      pair.is_right_about(graph, decay, a, b)
+        and pair.score.lower > 0
+        and known(pair.source_of_a, pair.source_of_b) == pair.score
     }
 
     invariant were_weighed(to_a[..row], to_b, known, best, count)
@@ -239,6 +258,7 @@ pub fn explain_by_shared_sources(
   claim result.is_right_about(graph, decay, a, b) and result.is_orderly(count)
   claim result.score == score and result.has_right_shares(graph, decay, a, b)
   claim result.has_best_of(graph.sources[a], graph.sources[b], count, (i, j) => by_identity(i, j))
+  claim every part in result.contributions { part.score.lower == 1 }
 
   shared = graph.shared_sources(a, b)
   prove every source in shared { is_right(graph, decay, source, source, Bounds.exactly(1)) }

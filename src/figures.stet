@@ -4,11 +4,27 @@
 import parallel
 import ./bounds { Bounds, Decay, Fraction, Score, scale }
 import ./digraph { Graph, sharing_is_mutual }
-import ./truth { encloses, is_right, right_bounds_overlap, shared_floor_encloses }
+import ./truth {
+  diagonal_sum, encloses, is_right, right_bounds_overlap, scaled_le, shared_floor_encloses,
+}
+
+// Whether a lower bound that says anything says as much as the shared figure.
+pub spec fn is_zero_or_reaches_figure(
+  graph: Graph,
+  decay: Decay,
+  a: Int,
+  b: Int,
+  lower: Score,
+) -> Bool {
+  lower == 0 or lower.units >= shared_figure(graph, decay, a, b)
+}
 
 // In units, and rounded down.
 pub spec fn shared_figure(graph: Graph, decay: Decay, a: Int, b: Int) -> Int {
   opaque
+
+  claim result <= decay.units
+
   if not 0 <= a < graph.sources.size or not 0 <= b < graph.sources.size { return 0 }
   (to_a, to_b) = (graph.sources[a], graph.sources[b])
   if to_a.size == 0 or to_b.size == 0 { return 0 }
@@ -113,4 +129,31 @@ pub proof fn figure_fits(graph: Graph, decay: Decay, a: Int, b: Int, bounds: Bou
   if not graph.is_open(a, b) { return }
   spec figure = figure_of(graph, decay, u32(a), u32(b), shared)
   right_bounds_overlap(graph, decay, a, b, bounds, Bounds { lower: figure, upper: 1 })
+}
+
+// A mean of the neighbor pairs' lower bounds counts the shared sources among them.
+pub proof fn mean_reaches_figure(
+  graph: Graph,
+  decay: Decay,
+  a: Int,
+  b: Int,
+  lower: fn(u32, u32) -> Int,
+  mean: Score,
+) {
+  require graph.is_open(a, b)
+
+  spec to_a = graph.sources[a]
+  spec to_b = graph.sources[b]
+  spec total = to_b.sum(j => to_a.sum(i => lower(i, j)))
+
+  require every i in to_a {
+    every j in to_b { lower(i, j) >= 0 and (i != j or lower(i, j) == scale) }
+  }
+
+  require total * decay.units < (mean.units + 1) * (to_a.size * to_b.size) * scale
+
+  claim mean.units >= shared_figure(graph, decay, a, b)
+
+  diagonal_sum(to_a, to_b, lower, scale)
+  scaled_le(to_b.count(source => to_a.has(source)) * scale, total, decay.units)
 }

@@ -73,7 +73,7 @@ pub fn explain(
   require graph.has(a), graph.has(b)
 
   claim result.value.is_right_about(graph, decay, a, b) and result.value.is_orderly(count)
-  claim result.value.score.lower.units >= shared_figure(graph, decay, a, b) by {
+  claim result.value.covers_shared_sources(graph, decay, a, b) by {
     figure_is_mutual(graph, decay, a, b)
   }
 

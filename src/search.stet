@@ -9,7 +9,10 @@ import ./bounds {
   Bounds, Decay, Fraction, PairCount, Score, Total, decayed_mean, intersection, is_rounding, scale,
 }
 import ./digraph { Graph, Pair, are_below, by_identity, initial_bounds }
-import ./figures { figure_fits, figure_of, shared_figure }
+import ./figures {
+  figure_fits, figure_is_mutual, figure_of, is_zero_or_reaches_figure, mean_reaches_figure,
+  shared_figure,
+}
 import ./frontier { Frontier, cost_of }
 import ./truth {
   diagonal_sum, encloses, is_right, is_supported, scaled_le, support_grows, support_is_mutual,
@@ -30,6 +33,9 @@ pub type Search {
     is_right(@graph, @decay, pair.low, pair.high, bounds)
       and is_right(@graph, @decay, pair.high, pair.low, bounds)
   }
+  claim every pair, bounds in @narrowed {
+    is_zero_or_reaches_figure(@graph, @decay, pair.low, pair.high, bounds.lower)
+  }
 
 pub fn Search.new(graph: Graph, decay: Decay, max_pairs: PairCount) -> Search {
   Search { graph, decay, narrowed: Map(), frontier: Frontier.new(graph, max_pairs) }
@@ -40,6 +46,10 @@ pub fn Search.known(self, a: u32, b: u32) -> Bounds {
   require @graph.has(a), @graph.has(b)
 
   claim is_right(@graph, @decay, a, b, result)
+  claim is_zero_or_reaches_figure(@graph, @decay, a, b, result.lower) by {
+    figure_is_mutual(@graph, @decay, a, b)
+    figure_fits(@graph, @decay, a, b, result)
+  }
 
   initial = initial_bounds(@graph, @decay, a, b)
   if initial.width() == 0 { return initial }
@@ -159,6 +169,10 @@ fn Search.from_neighbors(self, a: u32, b: u32) -> Bounds {
     mean_encloses(@graph, @decay, a, b, (i, j) => @cell(i, j), result)
   }
 
+  claim result.lower.units >= shared_figure(@graph, @decay, a, b) by {
+    mean_reaches_figure(@graph, @decay, a, b, (i, j) => @cell(i, j).lower.units, result.lower)
+  }
+
   claim every widest: Score {
     if @has_neighbors_within(a, b, widest) { has_shrunk(result.width(), widest, @decay) }
   } by {
@@ -216,6 +230,7 @@ pub fn Search.narrow(edit self, pair: Pair, bounds: Bounds) -> Bool {
 
   proved require encloses(@graph, @decay, pair.low, pair.high, bounds)
   proved require bounds.lower == 0 or @supports(pair, bounds.lower)
+  proved require is_zero_or_reaches_figure(@graph, @decay, pair.low, pair.high, bounds.lower)
   claim @width_of(pair) <= bounds.width()
   claim @lower_of(pair) >= bounds.lower and @is_no_lower_than(old self)
   claim @is_no_wider_than(old self) and (result or @has_widths_of(old self))
