@@ -186,8 +186,20 @@ fn first_scores(search: Search, subject: u32, effort: Effort) -> List<Bounds> {
   proved require search.graph.has(subject)
   claim are_right(result, search.graph, search.decay, subject)
 
-  ceilings = score_ceilings(search.graph, search.decay, subject, effort.tolerance, effort.max_depth)
-  parallel.filled_by(ceilings.size, node => combined(search, subject, u32(node), ceilings[node]))
+  var scores =
+    score_ceilings(search.graph, search.decay, subject, effort.tolerance, effort.max_depth)
+  spec ceilings = scores
+  parallel.each_index(scores.size, node => {
+    invariant every done in 0..node {
+      is_right(search.graph, search.decay, subject, done, scores[done])
+    }
+
+    invariant every later in node..scores.size { scores[later] == ceilings[later] }
+
+    scores[node] = combined(search, subject, u32(node), scores[node])
+  })
+
+  scores
 }
 
 fn settle(edit search: Search, edit scores: List<Bounds>, edit rivals: Rivals, subject: u32) {
