@@ -65,7 +65,8 @@ pub fn score(
   questions.score(graph, decay, pair, effort)
 }
 
-// Lists up to `count` of the nodes that are most like this one, in a graph of any size.
+// Lists up to `count` of the nodes that are most like this one, in a graph of any size. However
+// little effort it gets, it does no worse than counting the sources that they share with it.
 pub fn closest(
   graph: Graph,
   decay: Decay,
