@@ -135,6 +135,11 @@ pub fn rank(scores: [Bounds], subject: u32, count: Size) -> Ranking {
   for at in reverse 0..matches.size {
     invariant matches.size == listed.size and rest_at_most >= others_at_most
 
+    // Stating this keeps the proof of the order of ties short.
+    invariant every k, found in matches {
+      found.node == listed[k] and found.score == scores[listed[k]]
+    }
+
     invariant every k in at..matches.size { matches[k].score.upper <= rest_at_most }
 
     score = matches[at].score
