@@ -1,6 +1,8 @@
 // A pair's shared figure is what the nodes that point to both give by themselves. It takes no
 // search to find, so it's the least that any question should say of the pair's score.
 
+part proofs/figures
+
 import parallel
 import ./bounds { Bounds, Decay, Fraction, Score, scale }
 import ./digraph { Graph, sharing_is_mutual }
@@ -44,6 +46,20 @@ pub fn figure_of(graph: Graph, decay: Decay, a: u32, b: u32, shared: Size) -> Sc
   Fraction.units(Int(u64(decay.units * shared) / graph.neighbor_pair_count(a, b)))
 }
 
+// Whether right bounds were raised to the pair's shared figure, and are otherwise as they were.
+pub spec fn is_raised(
+  graph: Graph,
+  decay: Decay,
+  a: Int,
+  b: Int,
+  before: Bounds,
+  after: Bounds,
+) -> Bool {
+  is_right(graph, decay, a, b, after)
+    and after.lower.units == max(before.lower.units, shared_figure(graph, decay, a, b))
+    and after.upper == before.upper
+}
+
 // Raises the subject's score against each node to their shared figure, in one pass over the edges.
 pub fn raise_to_figures(edit scores: [Bounds], graph: Graph, decay: Decay, subject: u32) {
   proved require graph.has(subject), scores.size == graph.sources.size
@@ -53,18 +69,12 @@ pub fn raise_to_figures(edit scores: [Bounds], graph: Graph, decay: Decay, subje
   }
 
   var is_source = List.filled(graph.node_count(), false)
-  for at, source in graph.sources[subject] {
-    invariant are_marks(is_source, graph, graph.sources[subject][..at])
-
-    is_source[source] = true
-  }
+  for source in graph.sources[subject] { is_source[source] = true }
 
   parallel.each_index(scores.size, node => {
     invariant every done in 0..node {
       is_raised(graph, decay, subject, done, (old scores)[done], scores[done])
     }
-
-    invariant every later in node..scores.size { scores[later] == (old scores)[later] }
 
     scores[node] = raised(graph, decay, subject, is_source, u32(node), scores[node])
   })
@@ -85,75 +95,6 @@ fn raised(
   proof figure_fits(graph, decay, a, b, score)
   if score.width() == 0 { return score }
   shared = graph.sources[b].count(source => points_to_a[source])
-  proof count_same(
-    graph.sources[b],
-    source => points_to_a[source],
-    source => graph.sources[a].has(source),
-  )
   if shared == 0 { return score }
   Bounds { ..score, lower: max(score.lower, figure_of(graph, decay, a, b, shared)) }
-}
-
-spec fn are_marks(marks: [Bool], graph: Graph, nodes: [u32]) -> Bool {
-  marks.size == graph.sources.size and every node: u32 {
-    if node < marks.size { marks[node] == nodes.has(node) }
-  }
-}
-
-pub spec fn is_raised(
-  graph: Graph,
-  decay: Decay,
-  a: Int,
-  b: Int,
-  before: Bounds,
-  after: Bounds,
-) -> Bool {
-  is_right(graph, decay, a, b, after)
-    and after.lower.units == max(before.lower.units, shared_figure(graph, decay, a, b))
-    and after.upper == before.upper
-}
-
-pub proof fn figure_is_mutual(graph: Graph, decay: Decay, a: Int, b: Int) {
-  require graph.has(a), graph.has(b)
-  claim shared_figure(graph, decay, a, b) == shared_figure(graph, decay, b, a)
-
-  sharing_is_mutual(graph.sources[a], graph.sources[b])
-}
-
-// The true score is at least the shared figure, and so is any right upper bound.
-pub proof fn figure_fits(graph: Graph, decay: Decay, a: Int, b: Int, bounds: Bounds) {
-  require graph.has(a), graph.has(b), is_right(graph, decay, a, b, bounds)
-  claim 0 <= shared_figure(graph, decay, a, b) <= bounds.upper.units
-
-  spec shared = graph.sources[b].count(source => graph.sources[a].has(source))
-  if not graph.is_open(a, b) { return }
-  spec figure = figure_of(graph, decay, u32(a), u32(b), shared)
-  right_bounds_overlap(graph, decay, a, b, bounds, Bounds { lower: figure, upper: 1 })
-}
-
-// A mean of the neighbor pairs' lower bounds counts the shared sources among them.
-pub proof fn mean_reaches_figure(
-  graph: Graph,
-  decay: Decay,
-  a: Int,
-  b: Int,
-  lower: fn(u32, u32) -> Int,
-  mean: Score,
-) {
-  require graph.is_open(a, b)
-
-  spec to_a = graph.sources[a]
-  spec to_b = graph.sources[b]
-  spec total = to_b.sum(j => to_a.sum(i => lower(i, j)))
-
-  require every i in to_a {
-    every j in to_b { lower(i, j) >= 0 and (i != j or lower(i, j) == scale) }
-  }
-
-  require total * decay.units < (mean.units + 1) * (to_a.size * to_b.size) * scale
-
-  claim mean.units >= shared_figure(graph, decay, a, b)
-
-  diagonal_sum(to_a, to_b, lower, scale)
-  scaled_le(to_b.count(source => to_a.has(source)) * scale, total, decay.units)
 }

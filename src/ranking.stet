@@ -179,7 +179,6 @@ fn best_nodes(scores: [Bounds], subject: u32, count: Size) -> List<Int> {
     invariant every done in 0..node { done == subject or was_weighed(scores, done, nodes, count) }
     invariant to_beat == 0 or nodes.count(other => lower_of(scores, other) >= to_beat) >= count
 
-    proof beaten_is_weighed(scores, node, nodes, count, to_beat)
     if node == subject or score.lower <= to_beat { continue }
     nodes.push(node)
     if nodes.size > 2 * count {

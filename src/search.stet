@@ -48,7 +48,6 @@ pub fn Search.known(self, a: u32, b: u32) -> Bounds {
   claim is_right(@graph, @decay, a, b, result)
   claim is_zero_or_reaches_figure(@graph, @decay, a, b, result.lower) by {
     figure_is_mutual(@graph, @decay, a, b)
-    figure_fits(@graph, @decay, a, b, result)
   }
 
   initial = initial_bounds(@graph, @decay, a, b)
@@ -139,9 +138,9 @@ fn Search.sweep(edit self) -> Bool {
 
   var has_changed = false
   for at in reverse 0..@frontier.expanded.size {
+    // Each change narrows some pair, and so leaves less work.
     invariant @work_left() + Int(has_changed) <= (old self).work_left()
     invariant @is_no_wider_than(old self) and (has_changed or @has_widths_of(old self))
-    invariant @is_no_lower_than(old self)
     invariant if @frontier.is_exhausted() {
       every done in @frontier.expanded[at..] { has_shrunk(@width_of(done), widest, @decay) }
     }

@@ -19,12 +19,6 @@ spec fn was_weighed(scores: [Bounds], node: Int, best: [Int], count: Int) -> Boo
     or best.count(other => goes_before(scores, other, node)) >= count
 }
 
-proof fn beaten_is_weighed(scores: [Bounds], node: Int, best: [Int], count: Int, to_beat: Score) {
-  require every other in best { other < node }
-  require to_beat == 0 or best.count(other => lower_of(scores, other) >= to_beat) >= count
-  claim lower_of(scores, node) > to_beat or was_weighed(scores, node, best, count)
-}
-
 pub proof fn ranking_is_right(
   ranking: Ranking,
   scores: [Bounds],
