@@ -176,6 +176,7 @@ fn best_nodes(scores: [Bounds], subject: u32, count: Size) -> List<Int> {
       0 <= other < node and other != subject and scores[other].lower > 0
     }
 
+    invariant has_ties_in_order(scores, nodes)
     invariant every done in 0..node { done == subject or was_weighed(scores, done, nodes, count) }
     invariant to_beat == 0 or nodes.count(other => lower_of(scores, other) >= to_beat) >= count
 
@@ -193,6 +194,7 @@ fn best_nodes(scores: [Bounds], subject: u32, count: Size) -> List<Int> {
 
 fn keep_best(edit nodes: List<Int>, scores: [Bounds], count: Size) {
   proved require nodes.all_distinct(node => node), every node in nodes { 0 <= node < scores.size }
+  proved require has_ties_in_order(scores, nodes)
   claim nodes.size == min(old nodes.size, count) and every node in nodes { (old nodes).has(node) }
   claim every at, node in nodes {
     every earlier in 0..at { goes_before(scores, nodes[earlier], node) }
@@ -202,7 +204,7 @@ fn keep_best(edit nodes: List<Int>, scores: [Bounds], count: Size) {
     if was_weighed(scores, node, old nodes, count) { was_weighed(scores, node, nodes, count) }
   }
 
-  nodes.sort_by(node => (-scores[node].lower.units, node))
+  nodes.sort_by_int(node => -scores[node].lower.units)
   nodes.truncate(count)
 }
 

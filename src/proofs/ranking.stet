@@ -11,6 +11,15 @@ spec fn goes_before(scores: [Bounds], first: Int, second: Int) -> Bool {
     or (lower_of(scores, first) == lower_of(scores, second) and first < second)
 }
 
+// The sort is stable, so it keeps this.
+spec fn has_ties_in_order(scores: [Bounds], nodes: [Int]) -> Bool {
+  every at, node in nodes {
+    every earlier in 0..at {
+      lower_of(scores, nodes[earlier]) != lower_of(scores, node) or nodes[earlier] < node
+    }
+  }
+}
+
 // Whether this node is among the best, or else doesn't belong there.
 spec fn was_weighed(scores: [Bounds], node: Int, best: [Int], count: Int) -> Bool {
   opaque
