@@ -18,6 +18,11 @@ None.
 10. A question keeps to `max_pairs` and `max_depth`, and ends without a panic.
 11. A question about a large graph never does worse than counting shared sources, however little
     effort I give it. README.md says what that means for a score and for a list.
+12. A true weighted score is never outside its bounds, nor above the limit on those left out.
+13. A node of weight 0 is never listed.
+14. Weights that are all 1 give the same answer as no weights.
+
+In a ranking with weights, rules 5, 6, 9 and 11 speak of weighted scores.
 
 ## Other rules
 - An edge that's given twice counts once.
@@ -43,3 +48,11 @@ None.
   its shared sources alone.
 - A tolerance that's finer than rounding allows can use up all of `max_pairs`. The ending is then
   `out_of_pairs`, although more pairs wouldn't make it precise.
+- In a ranking with weights, the rules above on what's listed, on ties and on the tolerance speak of
+  weighted scores. So a match whose weighted lower bound rounds down to zero isn't listed.
+- The tolerance is at most 1, with weights too.
+- A replacement of weights that names an unknown node changes none of them.
+- A question that names an unknown node, and also has weights for another number of nodes, fails for
+  the unknown node.
+- Popularity is worked out in floating point. A weight that's within a few parts in 10^15 of halfway
+  between two thousandths may be rounded to either.
