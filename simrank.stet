@@ -20,6 +20,7 @@ import ./src/matrix
 import ./src/questions { default_tolerance }
 import ./src/ranking
 import ./src/truth { is_right }
+import ./src/weighting
 
 pub type Fraction = bounds.Fraction
 pub type Score = bounds.Score
@@ -30,6 +31,8 @@ pub type NodeCount = digraph.NodeCount
 pub type UnknownNode = digraph.UnknownNode
 pub type Match = ranking.Match
 pub type Ranking = ranking.Ranking
+pub type Weight = weighting.Weight
+pub type Weights = weighting.Weights
 pub type Contribution = explanation.Contribution
 pub type Explanation = explanation.Explanation
 pub type PairCount = bounds.PairCount
