@@ -32,6 +32,7 @@ pub type UnknownNode = digraph.UnknownNode
 pub type Match = ranking.Match
 pub type Ranking = ranking.Ranking
 pub type Weight = weighting.Weight
+pub type Power = weighting.Power
 pub type Weights = weighting.Weights
 pub type Contribution = explanation.Contribution
 pub type Explanation = explanation.Explanation

@@ -1,9 +1,14 @@
 // How much each node counts for in a ranking.
 
 import ./bounds { Fraction }
-import ./digraph { NodeCount, UnknownNode }
+import ./digraph { Graph, NodeCount, UnknownNode }
 
-pub type Weight = Fraction where 0 <= it <= 1_000_000
+const max_weight = 1_000_000
+
+pub type Weight = Fraction where 0 <= it <= max_weight
+
+// How much popularity counts for, from not at all to in full.
+pub type Power = Fraction where 0 <= it <= 1
 
 // A weight for each node of a graph.
 pub type Weights { internal readonly values: List<Weight> }
@@ -20,6 +25,20 @@ pub fn Weights.uniform(node_count: NodeCount, weight: Weight) -> Weights {
   claim result.values.size == node_count and every value in result.values { value == weight }
 
   Weights { values: List.filled(node_count, weight) }
+}
+
+// Weighs each node by its number of sources, raised to the power and rounded to the nearest
+// thousandth. A node that has none weighs 0, and no node weighs over a million.
+pub fn Weights.by_popularity(graph: Graph, power: Power = 0.5) -> Weights {
+  claim result.values.size == graph.sources.size
+
+  Weights { values: graph.sources.map(sources => popularity(sources.size, power)) }
+}
+
+fn popularity(source_count: Size, power: Power) -> Weight {
+  if source_count == 0 { return 0 }
+  thousandths = (F64(source_count).pow(F64(power)) * 1000.0).round()
+  Fraction(0.001) * thousandths.to_int_clamped(0, max_weight * 1000)
 }
 
 pub fn Weights.node_count(self) -> Size { @values.size }

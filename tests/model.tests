@@ -28,6 +28,12 @@ pub fn Case.university() -> Case {
   Case { size: 5, edges: [(0, 1), (0, 2), (1, 3), (2, 4), (3, 0), (4, 2)], decay: 0.8 }
 }
 
+// Node 0 has four sources. Node 1's only source is one of them, as are three of node 2's four.
+pub fn Case.stray_citation() -> Case {
+  edges = [(3, 0), (4, 0), (5, 0), (6, 0), (3, 1), (3, 2), (4, 2), (5, 2), (7, 2)]
+  Case { size: 8, edges, decay: 0.8 }
+}
+
 pub fn Case.graph(self) -> Graph { Graph.from_edges(@size, @edges) }
 
 pub fn Case.pointing_to(self, node: Int) -> List<Int> {

@@ -1,6 +1,7 @@
 // Making, reading and replacing weights.
 
-import ../simrank { Fraction, UnknownNode, Weight, Weights }
+import ../simrank { Fraction, Graph, Power, UnknownNode, Weight, Weights }
+import ./model { Case }
 
 fn listed(weights: Weights) -> List<Weight> {
   List.filled_by(weights.node_count(), node => weights.get(node))
@@ -29,4 +30,22 @@ test "an unknown node's weight can't be read or replaced, and the others stay as
   expect weights.get(node) fails UnknownNode { node, node_count: 8 }
   expect weights.replace([(0, 2), (node, 2)]) fails UnknownNode { node, node_count: 8 }
   expect listed(weights) == listed(Weights.uniform(8, 1))
+}
+
+test "a power is from 0 to 1" {
+  expect Power.of(Fraction(each(-0.000000001, 1.000000001))) is none
+  expect Power.of(Fraction(each(0, 1))) is not none
+}
+
+test "popularity is the number of sources raised to a power, and 0 if there are none" {
+  graph = Case.stray_citation().graph()
+  expect listed(Weights.by_popularity(graph)) == [2, 1, 2, 0, 0, 0, 0, 0]
+  expect listed(Weights.by_popularity(graph, 0.75)) == [2.828, 1, 2.828, 0, 0, 0, 0, 0]
+  expect listed(Weights.by_popularity(graph, 1)) == [4, 1, 4, 0, 0, 0, 0, 0]
+  expect listed(Weights.by_popularity(graph, 0)) == [1, 1, 1, 0, 0, 0, 0, 0]
+}
+
+test "popularity counts a repeated edge once, and a node that points to itself" {
+  graph = Graph.from_edges(2, [(0, 1), (0, 1), (1, 1)])
+  expect listed(Weights.by_popularity(graph, 1)) == [0, 2]
 }
