@@ -17,10 +17,12 @@ pub const scale = 1_000_000_000
 pub data Bounds { lower: Score, upper: Score } where lower <= upper
 
 pub Bounds is Shown {
-  fn text(self) -> Text {
-    lower = @lower.text().without_trailing_zeros()
-    if @lower == @upper { lower } else { "{lower} to {@upper.text().without_trailing_zeros()}" }
-  }
+  fn text(self) -> Text { range_text(@lower, @upper) }
+}
+
+pub fn range_text(lower: Fraction, upper: Fraction) -> Text {
+  from = lower.text().without_trailing_zeros()
+  if lower == upper { from } else { "{from} to {upper.text().without_trailing_zeros()}" }
 }
 
 pub fn Bounds.exactly(score: Score) -> Bounds { Bounds { lower: score, upper: score } }

@@ -3,7 +3,7 @@
 import ./bounds { Fraction }
 import ./digraph { Graph, NodeCount, UnknownNode }
 
-const max_weight = 1_000_000
+pub const max_weight = 1_000_000
 
 pub type Weight = Fraction where 0 <= it <= max_weight
 

@@ -1,0 +1,47 @@
+// Bounds on a score times a weight. They're rounded outward, as a score's own bounds are.
+
+import ./bounds { Bounds, Fraction, range_text, scale }
+import ./weighting { Weight, max_weight }
+
+pub type WeightedScore = Fraction where 0 <= it <= max_weight
+
+// The true score times the weight is at least `lower` and at most `upper`.
+pub data WeightedBounds { lower: WeightedScore, upper: WeightedScore } where lower <= upper
+
+pub WeightedBounds is Shown {
+  fn text(self) -> Text { range_text(@lower, @upper) }
+}
+
+pub fn WeightedBounds.width(self) -> WeightedScore {
+  claim @lower + result == @upper
+
+  @upper - @lower
+}
+
+// Whether this weighted score is certainly the higher one. Bounds that only touch could hide a tie.
+pub fn WeightedBounds.is_ahead_of(self, other: WeightedBounds) -> Bool {
+  claim result == (@lower > other.upper)
+
+  @lower > other.upper
+}
+
+pub fn weigh(score: Bounds, weight: Weight) -> WeightedBounds {
+  claim is_product(result, score, weight)
+
+  if weight == 1 {
+    return WeightedBounds { lower: score.lower, upper: score.upper }
+  }
+
+  // Taking the weight's whole part separately keeps each product within 64 bits.
+  (whole, part) = (weight.units / scale, weight.units % scale)
+  WeightedBounds {
+    lower: score.lower * whole + Fraction.units(score.lower.units * part / scale),
+    upper: score.upper * whole + Fraction.units((score.upper.units * part).ceil_div(scale)),
+  }
+}
+
+// Whether these are the score's bounds times the weight, the lower rounded down and the upper up.
+pub spec fn is_product(weighted: WeightedBounds, score: Bounds, weight: Weight) -> Bool {
+  weighted.lower.units == score.lower.units * weight.units / scale
+    and weighted.upper.units == (score.upper.units * weight.units).ceil_div(scale)
+}
