@@ -20,7 +20,9 @@ import ./src/matrix
 import ./src/questions { default_tolerance }
 import ./src/ranking
 import ./src/truth { is_right }
-import ./src/weighting
+import ./src/weighted_bounds
+import ./src/weighted_ranking
+import ./src/weighting { checked_weights }
 
 pub type Fraction = bounds.Fraction
 pub type Score = bounds.Score
@@ -34,6 +36,11 @@ pub type Ranking = ranking.Ranking
 pub type Weight = weighting.Weight
 pub type Power = weighting.Power
 pub type Weights = weighting.Weights
+pub type WrongWeightCount = weighting.WrongWeightCount
+pub type WeightedScore = weighted_bounds.WeightedScore
+pub type WeightedBounds = weighted_bounds.WeightedBounds
+pub type WeightedMatch = weighted_ranking.WeightedMatch
+pub type WeightedRanking = weighted_ranking.WeightedRanking
 pub type Contribution = explanation.Contribution
 pub type Explanation = explanation.Explanation
 pub type PairCount = bounds.PairCount
@@ -204,6 +211,20 @@ pub fn AllPairs.closest(self, node: Int, count: Size) -> Ranking fails UnknownNo
 
   subject = checked_node(node, @graph.node_count())
   ranking.rank(@rows[subject], subject, count)
+}
+
+// Like `closest`, but ranks each node by its score times its weight.
+pub fn AllPairs.closest_by_weight(self, node: Int, count: Size, weights: Weights) -> WeightedRanking
+    fails UnknownNode | WrongWeightCount {
+  claim never panics
+  claim terminates
+  claim succeeds == (@graph.has(node) and weights.node_count() == @graph.node_count())
+  claim if succeeds { result.is_cautious() and result.is_orderly(count) }
+  claim if succeeds { result.reports(@rows[node], weights.values, node) }
+  claim if succeeds { result.has_best_of(@rows[node], weights.values, node, count) }
+
+  subject = checked_node(node, @graph.node_count())
+  ranking.rank_by_weight(@rows[subject], checked_weights(weights, @graph), subject, count)
 }
 
 // Gives a pair's score, with up to `count` of the neighbor pairs that contributed most to it.

@@ -6,6 +6,9 @@ import ./bounds { Bounds, Decay, Score }
 import ./digraph { Graph }
 import ./figures { shared_figure }
 import ./truth { encloses, is_right }
+import ./weighted_bounds { WeightedScore, weighted_at }
+import ./weighted_ranking { WeightedMatch, WeightedRanking }
+import ./weighting { Weight, max_weight, no_weights }
 
 pub data Match {
   node: Int,
@@ -127,97 +130,152 @@ pub fn rank(scores: [Bounds], subject: u32, count: Size) -> Ranking {
   claim result.is_cautious() and result.is_orderly(count)
   claim result.reports(scores, subject) and result.has_best_of(scores, subject, count)
 
-  listed = best_nodes(scores, subject, count)
-  others_at_most = highest_unlisted(scores, subject, listed)
+  unweighted(rank_by_weight(scores, no_weights, subject, count))
+}
 
-  var matches = listed.map(node => Match { node, score: scores[node], is_ahead_of_rest: false })
+// Drops the weighted bounds from a ranking in which every node weighs 1.
+pub fn unweighted(ranking: WeightedRanking) -> Ranking {
+  proved require ranking.others_at_most <= 1
+
+  Ranking {
+    matches: ranking.matches.map(found => Match {
+      node: found.node,
+      score: found.score,
+      is_ahead_of_rest: found.is_ahead_of_rest,
+    }),
+    others_at_most: ranking.others_at_most,
+  }
+}
+
+pub fn rank_by_weight(
+  scores: [Bounds],
+  weights: [Weight],
+  subject: u32,
+  count: Size,
+) -> WeightedRanking {
+  claim result.is_cautious() and result.is_orderly(count)
+  claim result.reports(scores, weights, subject)
+    and result.has_best_of(scores, weights, subject, count)
+
+  listed = best_nodes(scores, weights, subject, count)
+  others_at_most = highest_unlisted(scores, weights, subject, listed)
+
+  var matches = listed.map(node => WeightedMatch {
+    node,
+    score: scores[node],
+    weighted: weighted_at(scores, weights, node),
+    is_ahead_of_rest: false,
+  })
+
   var rest_at_most = others_at_most
   for at in reverse 0..matches.size {
     invariant matches.size == listed.size and rest_at_most >= others_at_most
 
     // Stating this keeps the proof of the order of ties short.
     invariant every k, found in matches {
-      found.node == listed[k] and found.score == scores[listed[k]]
+      found.node == listed[k]
+        and found.score == scores[listed[k]]
+        and found.weighted == weighted_at(scores, weights, listed[k])
     }
 
-    invariant every k in at..matches.size { matches[k].score.upper <= rest_at_most }
+    invariant every k in at..matches.size { matches[k].weighted.upper <= rest_at_most }
 
-    score = matches[at].score
-    matches[at].is_ahead_of_rest = score.is_ahead_of(Bounds.at_most(rest_at_most))
-    rest_at_most = max(rest_at_most, score.upper)
+    weighted = matches[at].weighted
+    matches[at].is_ahead_of_rest = weighted.lower > rest_at_most
+    rest_at_most = max(rest_at_most, weighted.upper)
   }
 
-  Ranking { matches, others_at_most }
+  WeightedRanking { matches, others_at_most }
 }
 
-fn best_nodes(scores: [Bounds], subject: u32, count: Size) -> List<Int> {
+fn best_nodes(scores: [Bounds], weights: [Weight], subject: u32, count: Size) -> List<Int> {
   claim result.size <= count
   claim every node in result {
-    0 <= node < scores.size and node != subject and scores[node].lower > 0
+    0 <= node < scores.size and node != subject and lower_of(scores, weights, node) > 0
   }
 
   claim every at, node in result {
     every earlier in 0..at {
-      result[earlier] != node and scores[result[earlier]].lower >= scores[node].lower
+      result[earlier] != node
+        and lower_of(scores, weights, result[earlier]) >= lower_of(scores, weights, node)
     }
   }
 
-  claim every node, score in scores {
-    if node != subject and not result.has(node) and score.lower > 0 {
-      result.size == count and every best in result { goes_before(scores, best, node) }
+  claim every node in 0..scores.size {
+    if node != subject and not result.has(node) and lower_of(scores, weights, node) > 0 {
+      result.size == count and every best in result { goes_before(scores, weights, best, node) }
     }
   }
 
   // Nearly every node may score above zero, so the list is cut back now and then, and from there on
   // a node has to beat the last one that was kept.
-  var nodes = List<Int>(), to_beat: Score = 0
-  for node, score in scores {
+  var nodes = List<Int>(), to_beat: WeightedScore = 0
+  for node in 0..scores.size {
     invariant nodes.all_distinct(other => other) and every other in nodes {
-      0 <= other < node and other != subject and scores[other].lower > 0
+      0 <= other < node and other != subject and lower_of(scores, weights, other) > 0
     }
 
-    invariant has_ties_in_order(scores, nodes)
-    invariant every done in 0..node { done == subject or was_weighed(scores, done, nodes, count) }
-    invariant to_beat == 0 or nodes.count(other => lower_of(scores, other) >= to_beat) >= count
+    invariant has_ties_in_order(scores, weights, nodes)
+    invariant every done in 0..node {
+      done == subject or was_considered(scores, weights, done, nodes, count)
+    }
 
-    if node == subject or score.lower <= to_beat { continue }
+    invariant to_beat == 0
+      or nodes.count(other => lower_of(scores, weights, other) >= to_beat) >= count
+
+    if node == subject or weighted_at(scores, weights, node).lower <= to_beat { continue }
     nodes.push(node)
     if nodes.size > 2 * count {
-      keep_best(edit nodes, scores, count)
-      to_beat = if nodes.last() is some(last) { scores[last].lower } else { 1 }
+      keep_best(edit nodes, scores, weights, count)
+      to_beat = if nodes.last() is some(last) {
+        weighted_at(scores, weights, last).lower
+      } else {
+        max_weight
+      }
     }
   }
 
-  keep_best(edit nodes, scores, count)
+  keep_best(edit nodes, scores, weights, count)
   nodes
 }
 
-fn keep_best(edit nodes: List<Int>, scores: [Bounds], count: Size) {
+fn keep_best(edit nodes: List<Int>, scores: [Bounds], weights: [Weight], count: Size) {
   proved require nodes.all_distinct(node => node), every node in nodes { 0 <= node < scores.size }
-  proved require has_ties_in_order(scores, nodes)
+  proved require has_ties_in_order(scores, weights, nodes)
   claim nodes.size == min(old nodes.size, count) and every node in nodes { (old nodes).has(node) }
   claim every at, node in nodes {
-    every earlier in 0..at { goes_before(scores, nodes[earlier], node) }
+    every earlier in 0..at { goes_before(scores, weights, nodes[earlier], node) }
   }
 
   claim every node in 0..scores.size {
-    if was_weighed(scores, node, old nodes, count) { was_weighed(scores, node, nodes, count) }
+    if was_considered(scores, weights, node, old nodes, count) {
+      was_considered(scores, weights, node, nodes, count)
+    }
   }
 
-  nodes.sort_by_int(node => -scores[node].lower.units)
+  nodes.sort_by_int(node => -weighted_at(scores, weights, node).lower.units)
   nodes.truncate(count)
 }
 
-fn highest_unlisted(scores: [Bounds], subject: u32, listed: [Int]) -> Score {
-  claim every node, score in scores { node == subject or listed.has(node) or score.upper <= result }
-  claim result == 0 or any node, score in scores {
-    node != subject and not listed.has(node) and score.upper == result
+fn highest_unlisted(
+  scores: [Bounds],
+  weights: [Weight],
+  subject: u32,
+  listed: [Int],
+) -> WeightedScore {
+  claim every node in 0..scores.size {
+    node == subject or listed.has(node) or weighted_at(scores, weights, node).upper <= result
+  }
+
+  claim result == 0 or any node in 0..scores.size {
+    node != subject and not listed.has(node) and weighted_at(scores, weights, node).upper == result
   }
 
   skipped = Set.of(listed)
-  var highest: Score = 0
-  for node, score in scores {
-    if score.upper > highest and node != subject and not skipped.has(node) { highest = score.upper }
+  var highest: WeightedScore = 0
+  for node in 0..scores.size {
+    upper = weighted_at(scores, weights, node).upper
+    if upper > highest and node != subject and not skipped.has(node) { highest = upper }
   }
 
   highest

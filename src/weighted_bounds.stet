@@ -1,7 +1,7 @@
 // Bounds on a score times a weight. They're rounded outward, as a score's own bounds are.
 
 import ./bounds { Bounds, Fraction, range_text, scale }
-import ./weighting { Weight, max_weight }
+import ./weighting { Weight, max_weight, weight_of }
 
 pub type WeightedScore = Fraction where 0 <= it <= max_weight
 
@@ -23,6 +23,13 @@ pub fn WeightedBounds.is_ahead_of(self, other: WeightedBounds) -> Bool {
   claim result == (@lower > other.upper)
 
   @lower > other.upper
+}
+
+// A node's weighted score, given the subject's score against each node.
+pub fn weighted_at(scores: [Bounds], weights: [Weight], node: Int) -> WeightedBounds {
+  proved require 0 <= node < scores.size
+
+  weigh(scores[node], weight_of(weights, node))
 }
 
 pub fn weigh(score: Bounds, weight: Weight) -> WeightedBounds {

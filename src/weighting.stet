@@ -11,7 +11,7 @@ pub type Weight = Fraction where 0 <= it <= max_weight
 pub type Power = Fraction where 0 <= it <= 1
 
 // A weight for each node of a graph.
-pub type Weights { internal readonly values: List<Weight> }
+pub type Weights { pub readonly values: List<Weight> }
 
 // The list has each node's weight, in the order of their numbers.
 pub fn Weights.from_list(values: [Weight]) -> Weights {
@@ -62,6 +62,27 @@ pub fn Weights.replace(edit self, changes: [(Int, Weight)]) fails UnknownNode {
 
     @values[node] = weight
   }
+}
+
+pub data WrongWeightCount { weight_count: Int, node_count: Int }
+
+pub WrongWeightCount is Shown {
+  fn text(self) -> Text {
+    weights = @weight_count.with_noun("weight", "weights")
+    "can't use {weights} in a graph of {@node_count.with_noun("node", "nodes")}"
+  }
+}
+
+// A ranking without weights is one in which every node weighs 1. That needs no list.
+pub const no_weights: [Weight] = []
+
+pub fn weight_of(weights: [Weight], node: Int) -> Weight { weights.get(node) else 1 }
+
+// The list to rank this graph's nodes by.
+pub fn checked_weights(weights: Weights, graph: Graph) -> [Weight] fails WrongWeightCount {
+  (weight_count, node_count) = (weights.node_count(), graph.node_count())
+  if weight_count != node_count { fail WrongWeightCount { weight_count, node_count } }
+  weights.values
 }
 
 // Whether each node has the last weight that the changes give it, or else the one that it had.

@@ -2,7 +2,9 @@
 // calls none of the package's code.
 
 import random
-import ../simrank { Bounds, Decay, Explanation, Graph, Ranking, Score }
+import ../simrank {
+  Bounds, Decay, Explanation, Fraction, Graph, Ranking, Score, Weight, WeightedRanking,
+}
 
 // The model is closer than this to the true scores, and this is far below one unit of a Score.
 pub const slack = 1e-12
@@ -101,6 +103,60 @@ pub fn expect_precise_ranking(ranking: Ranking, count: Size, tolerance: Score) {
   }
 
   expect ranking.matches.size == count or ranking.others_at_most <= tolerance
+}
+
+// Weights of every size, with many ties and zeros.
+pub fn random_weights(seed: u32, size: Size) -> List<Weight> {
+  var rng = random.new(seed)
+  choices: List<Weight> = [0, 0, 0.000000001, 0.001, 0.5, 1, 1, 2, 3.333333333, 1000, 1_000_000]
+  kinds = 1 + rng.below(choices.size)
+  List.filled_by(size, _ => choices[rng.below(kinds)])
+}
+
+// Checks all that a ranking with weights says against the subject's true scores.
+pub fn expect_true_weighted_ranking(
+  ranking: WeightedRanking,
+  scores: [F64],
+  weights: [Weight],
+  subject: Int,
+  count: Size,
+) {
+  // The model's error grows with the weight too.
+  least = List.filled_by(scores.size, node => (scores[node] - slack) * F64(weights[node]))
+  most = List.filled_by(scores.size, node => (scores[node] + slack) * F64(weights[node]))
+
+  expect ranking.matches.size <= count
+  expect ranking.matches.map(found => (-found.weighted.lower.units, found.node)).is_sorted()
+  var seen = Set.of([subject])
+  for found in ranking.matches {
+    expect not seen.has(found.node)
+    seen.add(found.node)
+
+    weight = weights[found.node]
+    expect weight > 0 and found.weighted.lower > 0 and is_within(scores[found.node], found.score)
+    expect weight.mul(found.score.lower, :floor) == found.weighted.lower
+    expect weight.mul(found.score.upper, :ceiling) == found.weighted.upper
+    expect F64(found.weighted.lower) <= most[found.node]
+      and least[found.node] <= F64(found.weighted.upper)
+
+    later = ranking.matches.filter(other => not seen.has(other.node))
+    expect found.is_ahead_of_rest
+      == (found.weighted.lower > ranking.others_at_most
+        and later.all(other => found.weighted.is_ahead_of(other.weighted)))
+  }
+
+  for other, score in least {
+    expect seen.has(other) or score <= F64(ranking.others_at_most)
+  }
+}
+
+// Whether the matches are narrow, and nothing left out beats one by over the tolerance.
+pub fn is_precise_by_weight(ranking: WeightedRanking, count: Size, tolerance: Fraction) -> Bool {
+  (ranking.matches.size == count or ranking.others_at_most <= tolerance)
+    and ranking.matches.all(
+      found => found.weighted.width() <= tolerance
+        and ranking.others_at_most <= found.weighted.lower + tolerance
+    )
 }
 
 // Checks all that an explanation of (a, b) says against the true scores.

@@ -2,30 +2,37 @@
 
 part of ranking
 
-spec fn lower_of(scores: [Bounds], node: Int) -> Score {
-  if 0 <= node < scores.size { scores[node].lower } else { 0 }
+spec fn lower_of(scores: [Bounds], weights: [Weight], node: Int) -> WeightedScore {
+  if 0 <= node < scores.size { weighted_at(scores, weights, node).lower } else { 0 }
 }
 
-spec fn goes_before(scores: [Bounds], first: Int, second: Int) -> Bool {
-  lower_of(scores, first) > lower_of(scores, second)
-    or (lower_of(scores, first) == lower_of(scores, second) and first < second)
+spec fn goes_before(scores: [Bounds], weights: [Weight], first: Int, second: Int) -> Bool {
+  lower_of(scores, weights, first) > lower_of(scores, weights, second)
+    or (lower_of(scores, weights, first) == lower_of(scores, weights, second) and first < second)
 }
 
 // The sort is stable, so it keeps this.
-spec fn has_ties_in_order(scores: [Bounds], nodes: [Int]) -> Bool {
+spec fn has_ties_in_order(scores: [Bounds], weights: [Weight], nodes: [Int]) -> Bool {
   every at, node in nodes {
     every earlier in 0..at {
-      lower_of(scores, nodes[earlier]) != lower_of(scores, node) or nodes[earlier] < node
+      lower_of(scores, weights, nodes[earlier]) != lower_of(scores, weights, node)
+        or nodes[earlier] < node
     }
   }
 }
 
 // Whether this node is among the best, or else doesn't belong there.
-spec fn was_weighed(scores: [Bounds], node: Int, best: [Int], count: Int) -> Bool {
+spec fn was_considered(
+  scores: [Bounds],
+  weights: [Weight],
+  node: Int,
+  best: [Int],
+  count: Int,
+) -> Bool {
   opaque
-  lower_of(scores, node) == 0
+  lower_of(scores, weights, node) == 0
     or best.has(node)
-    or best.count(other => goes_before(scores, other, node)) >= count
+    or best.count(other => goes_before(scores, weights, other, node)) >= count
 }
 
 pub proof fn ranking_is_right(
