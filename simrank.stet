@@ -108,6 +108,34 @@ pub fn closest(
   questions.closest(graph, decay, checked_node(node, graph.node_count()), count, effort)
 }
 
+// Like `closest`, but ranks each node by its score times its weight. The tolerance is then one for
+// weighted scores.
+pub fn closest_by_weight(
+  graph: Graph,
+  decay: Decay,
+  node: Int,
+  count: Size,
+  weights: Weights,
+  effort: Effort = Effort {},
+) -> Answer<WeightedRanking> fails UnknownNode | WrongWeightCount {
+  claim never panics
+  claim terminates
+  claim succeeds == (graph.has(node) and weights.node_count() == graph.node_count())
+  claim if succeeds {
+    result.value.is_cautious() and result.value.is_orderly(count)
+  }
+
+  claim if succeeds {
+    (result.ending == :precise) == result.value.is_precise(count, effort.tolerance)
+  }
+
+  claim if succeeds { result.pairs_expanded <= effort.max_pairs }
+  claim ceilings.step_back.calls.size <= effort.max_depth
+
+  subject = checked_node(node, graph.node_count())
+  questions.closest_by_weight(graph, decay, subject, count, checked_weights(weights, graph), effort)
+}
+
 // Like `score`, with up to `count` of the neighbor pairs that contributed most.
 pub fn explain(
   graph: Graph,

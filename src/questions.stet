@@ -6,12 +6,15 @@ import ./ceilings { score_ceilings }
 import ./digraph { Graph, Pair, are_below }
 import ./explanation { Explanation, best_miss_little }
 import ./figures { figure_is_mutual, raise_to_figures, shared_figure }
-import ./ranking { Ranking, rank, ranking_covers_shared_sources, ranking_is_right }
+import ./ranking { Ranking, rank_by_weight, unweighted }
 import ./rivals {
   Rivals, admitting_unsettles_none, are_narrowed, narrowing_unsettles_none, settled_is_precise,
 }
 import ./search { Search, converged_is_narrow, evidence_supports }
 import ./truth { encloses, is_right, right_bounds_overlap }
+import ./weighted_bounds { plain_tolerance }
+import ./weighted_ranking { WeightedRanking }
+import ./weighting { Weight, heaviest_other, no_weights }
 
 // How far apart a score's bounds may be, unless the caller says otherwise.
 pub const default_tolerance: Score = 0.0001
@@ -147,8 +150,6 @@ spec fn is_limited(search: Search, tolerance: Score) -> Bool {
   search.frontier.is_cut_short or is_rounding(tolerance, search.decay)
 }
 
-// Ceilings rule most nodes out. The rest become targets in batches, highest ceiling first, until
-// none is in doubt.
 pub fn closest(
   graph: Graph,
   decay: Decay,
@@ -164,9 +165,35 @@ pub fn closest(
   claim (result.ending == :precise) == result.value.is_precise(count, effort.tolerance)
   claim result.ending.has_cause(graph, decay, effort) and result.pairs_expanded <= effort.max_pairs
 
+  found = closest_by_weight(graph, decay, subject, count, no_weights, effort)
+  Answer {
+    value: unweighted(found.value),
+    ending: found.ending,
+    pairs_expanded: found.pairs_expanded,
+  }
+}
+
+// Ceilings rule most nodes out. The rest become targets in batches, highest weighted ceiling first,
+// until none is in doubt.
+pub fn closest_by_weight(
+  graph: Graph,
+  decay: Decay,
+  subject: u32,
+  count: Size,
+  weights: [Weight],
+  effort: Effort,
+) -> Answer<WeightedRanking> {
+  require graph.has(subject)
+
+  claim result.value.is_cautious() and result.value.is_orderly(count)
+  claim (result.ending == :precise) == result.value.is_precise(count, effort.tolerance)
+  claim result.pairs_expanded <= effort.max_pairs
+
+  // A weight magnifies the slack in its node's ceiling, so the heaviest says how far back to go.
+  slack = plain_tolerance(effort.tolerance, heaviest_other(weights, subject))
   var search = Search.new(graph, decay, effort.max_pairs)
-  var scores = first_scores(search, subject, effort)
-  var rivals = Rivals.new(scores, subject, count, effort.tolerance)
+  var scores = first_scores(search, subject, slack, effort.max_depth)
+  var rivals = Rivals.new(scores, weights, subject, count, effort.tolerance)
   settle(edit search, edit scores, edit rivals, subject)
 
   // The search passes over any node that the tolerance lets it, even one that shares a source.
@@ -174,20 +201,17 @@ pub fn closest(
   raise_to_figures(edit scores, graph, decay, subject)
   proof narrowing_unsettles_none(rivals, searched, scores)
 
-  ranking = rank(scores, subject, count)
-  proof ranking_is_right(ranking, scores, graph, decay, subject)
-  proof ranking_covers_shared_sources(ranking, scores, graph, decay, subject, count)
+  ranking = rank_by_weight(scores, weights, subject, count)
   proof settled_is_precise(rivals, scores, ranking)
   answer(ranking, ranking.meets(count, effort.tolerance), search)
 }
 
 // The subject's score against each node, before any pair is expanded.
-fn first_scores(search: Search, subject: u32, effort: Effort) -> List<Bounds> {
+fn first_scores(search: Search, subject: u32, tolerance: Score, max_depth: Size) -> List<Bounds> {
   proved require search.graph.has(subject)
   claim are_right(result, search.graph, search.decay, subject)
 
-  var scores =
-    score_ceilings(search.graph, search.decay, subject, effort.tolerance, effort.max_depth)
+  var scores = score_ceilings(search.graph, search.decay, subject, tolerance, max_depth)
   spec ceilings = scores
   parallel.each_index(scores.size, node => {
     invariant every done in 0..node {

@@ -118,13 +118,6 @@ pub spec fn Ranking.is_precise(self, count: Int, tolerance: Score) -> Bool {
   }
 }
 
-internal fn Ranking.meets(self, count: Size, tolerance: Score) -> Bool {
-  claim result == @is_precise(count, tolerance)
-
-  if @matches.size != count and @others_at_most > tolerance { return false }
-  @matches.all(found => max(found.score.upper, @others_at_most) <= found.score.lower + tolerance)
-}
-
 // Lists up to `count` matches, given the subject's score against each node.
 pub fn rank(scores: [Bounds], subject: u32, count: Size) -> Ranking {
   claim result.is_cautious() and result.is_orderly(count)

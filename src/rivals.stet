@@ -1,14 +1,18 @@
-// Tracks which nodes still need work before a list of closest matches is precise.
+// Tracks which nodes still need work before a list of closest matches is precise. All that
+// it compares are weighted scores.
 
 part proofs/rivals
 
 import ./bounds { Bounds, Score }
 import ./digraph { are_below }
-import ./ranking { Ranking }
+import ./weighted_bounds { WeightedBounds, WeightedScore, weighted_at }
+import ./weighted_ranking { WeightedRanking }
+import ./weighting { Weight }
 
 pub type Rivals {
   pub readonly node_count: ProofOnly<Size>,
   pub readonly subject: ProofOnly<u32>,
+  pub readonly weights: [Weight],
   pub readonly count: Size,
   pub readonly tolerance: Score,
   // The nodes that haven't been searched yet. The last has the highest upper bound, and of those
@@ -26,24 +30,34 @@ pub type Rivals {
   claim every node in @in_doubt { @admitted.has(node) }
 
 // `scores` has the subject's score against each node, and `count` matches are wanted.
-pub fn Rivals.new(scores: [Bounds], subject: u32, count: Size, tolerance: Score) -> Rivals {
+pub fn Rivals.new(
+  scores: [Bounds],
+  weights: [Weight],
+  subject: u32,
+  count: Size,
+  tolerance: Score,
+) -> Rivals {
+  from weights
   require scores.size < 1 << 32
 
   claim result.node_count == scores.size and result.subject == subject
-  claim result.count == count and result.tolerance == tolerance
+  claim result.weights == weights and result.count == count and result.tolerance == tolerance
   claim result.in_doubt.size == 0 and result.accounts_for(scores)
 
   var waiting = List<u32>()
-  for node, score in scores {
+  for node in 0..scores.size {
     invariant waiting.all_distinct(other => other) and every other in waiting { other < node }
 
-    if count > 0 and node != subject and score.width() > tolerance { waiting.push(u32(node)) }
+    if count > 0 and node != subject and weighted_at(scores, weights, node).width() > tolerance {
+      waiting.push(u32(node))
+    }
   }
 
-  waiting.sort_by(node => (scores[node].upper.units, -Int(node)))
+  waiting.sort_by(node => (weighted_at(scores, weights, node).upper.units, -Int(node)))
   Rivals {
     node_count: proof_only(scores.size),
     subject: proof_only(subject),
+    weights,
     count,
     tolerance,
     waiting,
@@ -78,21 +92,21 @@ pub fn Rivals.drop_settled(edit self, scores: [Bounds]) {
   proved require scores.size == @node_count, @accounts_for(scores)
   claim @accounts_for(scores) and @waiting.size <= old @waiting.size
   claim every node in @in_doubt {
-    (old @in_doubt).has(node) and scores[node].width() > @tolerance
+    (old @in_doubt).has(node) and weighted_at(scores, @weights, node).width() > @tolerance
   }
 
-  lowers = @admitted.map(node => scores[node].lower).sorted()
-  to_beat: Score = if 0 < @count <= lowers.size { lowers[lowers.size - @count] } else { 0 }
-  prove every score in scores {
+  lowers = @admitted.map(node => weighted_at(scores, @weights, node).lower).sorted()
+  to_beat: WeightedScore = if 0 < @count <= lowers.size { lowers[lowers.size - @count] } else { 0 }
+  prove every score: WeightedBounds {
     is_in_doubt(score, to_beat, @tolerance) or @is_settled(scores, score)
   } by {
     beaten_is_settled(self, scores, lowers, to_beat, score)
   }
 
-  @waiting.retain(node => is_in_doubt(scores[node], to_beat, @tolerance))
-  @in_doubt.retain(node => is_in_doubt(scores[node], to_beat, @tolerance))
+  @waiting.retain(node => is_in_doubt(weighted_at(scores, @weights, node), to_beat, @tolerance))
+  @in_doubt.retain(node => is_in_doubt(weighted_at(scores, @weights, node), to_beat, @tolerance))
 }
 
-fn is_in_doubt(score: Bounds, to_beat: Score, tolerance: Score) -> Bool {
+fn is_in_doubt(score: WeightedBounds, to_beat: WeightedScore, tolerance: Score) -> Bool {
   score.upper > max(score.lower, to_beat) + tolerance
 }

@@ -1,6 +1,6 @@
 // Bounds on a score times a weight. They're rounded outward, as a score's own bounds are.
 
-import ./bounds { Bounds, Fraction, range_text, scale }
+import ./bounds { Bounds, Fraction, Score, range_text, scale }
 import ./weighting { Weight, max_weight, weight_of }
 
 pub type WeightedScore = Fraction where 0 <= it <= max_weight
@@ -45,6 +45,11 @@ pub fn weigh(score: Bounds, weight: Weight) -> WeightedBounds {
     lower: score.lower * whole + Fraction.units(score.lower.units * part / scale),
     upper: score.upper * whole + Fraction.units((score.upper.units * part).ceil_div(scale)),
   }
+}
+
+// The width of a plain score that comes to the tolerance when it's multiplied by this weight.
+pub fn plain_tolerance(tolerance: Score, weight: Weight) -> Score {
+  if weight <= tolerance { 1 } else { Fraction.units(tolerance.units * scale / weight.units) }
 }
 
 // Whether these are the score's bounds times the weight, the lower rounded down and the upper up.

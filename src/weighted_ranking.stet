@@ -1,6 +1,6 @@
 // A ranking by weighted scores. Each rule of a Ranking holds here of the weighted bounds.
 
-import ./bounds { Bounds, Score }
+import ./bounds { Bounds, Fraction, Score }
 import ./weighted_bounds { WeightedBounds, WeightedScore, weighted_at }
 import ./weighting { Weight }
 
@@ -85,4 +85,20 @@ pub spec fn WeightedRanking.has_best_of(
         and not @lists(node)
         and weighted_at(scores, weights, node).upper == @others_at_most
     })
+}
+
+pub spec fn WeightedRanking.is_precise(self, count: Int, tolerance: Fraction) -> Bool {
+  (@matches.size == count or @others_at_most <= tolerance) and every found in @matches {
+    found.weighted.upper - found.weighted.lower <= tolerance
+      and @others_at_most - found.weighted.lower <= tolerance
+  }
+}
+
+internal fn WeightedRanking.meets(self, count: Size, tolerance: Score) -> Bool {
+  claim result == @is_precise(count, tolerance)
+
+  if @matches.size != count and @others_at_most > tolerance { return false }
+  @matches.all(
+    found => max(found.weighted.upper, @others_at_most) <= found.weighted.lower + tolerance
+  )
 }

@@ -78,6 +78,17 @@ pub const no_weights: [Weight] = []
 
 pub fn weight_of(weights: [Weight], node: Int) -> Weight { weights.get(node) else 1 }
 
+// The highest weight of any node but the subject.
+pub fn heaviest_other(weights: [Weight], subject: Int) -> Weight {
+  if weights.is_empty() { return 1 }
+  var heaviest: Weight = 0
+  for node, weight in weights {
+    if node != subject { heaviest = max(heaviest, weight) }
+  }
+
+  heaviest
+}
+
 // The list to rank this graph's nodes by.
 pub fn checked_weights(weights: Weights, graph: Graph) -> [Weight] fails WrongWeightCount {
   (weight_count, node_count) = (weights.node_count(), graph.node_count())

@@ -1,20 +1,29 @@
 // Ranking matches by their scores times their weights.
 
 import ../simrank {
-  Bounds, Fraction, UnknownNode, WeightedBounds, WeightedRanking, WeightedScore, Weights,
-  WrongWeightCount, all_pairs,
+  Answer, Effort, Graph, Weight, closest_by_weight, Bounds, Fraction, UnknownNode, WeightedBounds,
+  WeightedRanking, WeightedScore, Weights, WrongWeightCount, all_pairs,
 }
 import ./model { Case, expect_true_weighted_ranking, is_precise_by_weight, random_weights }
 
-// Ranks the matches of node 0, which scores 0.2 against node 1 and 0.15 against node 2.
+// Ranks the matches of node 0, which scores 0.2 against node 1 and 0.15 against node 2. Both kinds
+// of question have to agree.
 fn ranked(weights: Weights, count: Size = 10) -> WeightedRanking {
-  all_pairs(Case.stray_citation().graph(), 0.8).closest_by_weight(0, count, weights)
+  graph = Case.stray_citation().graph()
+  answer = closest_by_weight(graph, 0.8, 0, count, weights)
+  expect answer.ending == :precise
+  expect answer.value == all_pairs(graph, 0.8).closest_by_weight(0, count, weights)
+  answer.value
 }
 
 // Each match with its weighted score, which has to be exact.
 fn exact(ranking: WeightedRanking) -> List<(Int, WeightedScore)> {
   expect ranking.matches.all(found => found.weighted.width() == 0)
   ranking.matches.map(found => (found.node, found.weighted.lower))
+}
+
+fn heaviest_other(weights: [Weight], subject: Int) -> Fraction {
+  (weights[..subject] + weights[subject + 1..]).max() else 0
 }
 
 test "popularity puts a well-cited match before one with a stray citation" {
@@ -56,7 +65,8 @@ test "a node that's given two weights is ranked by the last" {
 }
 
 test "an unknown node is refused, and so are weights for another number of nodes" {
-  pairs = all_pairs(Case.stray_citation().graph(), 0.8)
+  graph = Case.stray_citation().graph()
+  pairs = all_pairs(graph, 0.8)
   weight_count = each(0, 7, 9)
   weights = Weights.from_list(List.filled(weight_count, 1))
   expect pairs.closest_by_weight(0, 10, weights) fails WrongWeightCount {
@@ -65,6 +75,15 @@ test "an unknown node is refused, and so are weights for another number of nodes
   }
 
   expect pairs.closest_by_weight(8, 10, weights) fails UnknownNode { node: 8, node_count: 8 }
+  expect closest_by_weight(graph, 0.8, 0, 10, weights) fails WrongWeightCount {
+    weight_count,
+    node_count: 8,
+  }
+
+  expect closest_by_weight(graph, 0.8, -1, 10, weights) fails UnknownNode {
+    node: -1,
+    node_count: 8,
+  }
 }
 
 expect "{WrongWeightCount { weight_count: 7, node_count: 8 }}"
@@ -77,15 +96,94 @@ test "after all pairs, a ranking agrees with the model, and its heaviest weight 
   weights = random_weights(seed, case.size)
   pairs = all_pairs(case.graph(), case.decay, each(0.2, 0.0001, 0))
   for node, row in case.scores() {
-    heaviest = List
-        .filled_by(case.size, other => if other == node { 0 } else { weights[other] })
-        .max()
-      else 0
-    margin = (Fraction(heaviest).mul(pairs.max_width(), :ceiling) else 0) + 0.000000001
+    margin = (heaviest_other(weights, node).mul(pairs.max_width(), :ceiling) else 0) + 0.000000001
     for count in [0, 1, 3, 20] {
       ranking = pairs.closest_by_weight(node, count, Weights.from_list(weights))
       expect_true_weighted_ranking(ranking, row, weights, node, count)
       expect is_precise_by_weight(ranking, count, margin)
+    }
+  }
+}
+
+test "with no pairs and no depth, shared figures are ranked by weight" {
+  graph = Case.stray_citation().graph()
+  effort = Effort { max_pairs: 0, max_depth: 0 }
+  answer = closest_by_weight(graph, 0.8, 0, 1, Weights.by_popularity(graph), effort)
+  expect answer.value.matches.map(found => (found.node, found.weighted.lower)) == [(2, 0.3)]
+  expect answer.pairs_expanded == 0
+}
+
+// Nodes 3 and 4 share no source, but their sources do.
+const cousins: List<(Int, Int)> = [(0, 1), (0, 2), (1, 3), (2, 4)]
+
+test "a node of weight 0 has no pairs spent on ranking it, but passes on evidence" {
+  graph = Graph.from_edges(5, cousins)
+  effort = Effort { max_pairs: 2, max_depth: 0 }
+  answer = closest_by_weight(graph, 0.8, 3, 10, Weights.from_list([0, 0, 0, 0, 1]), effort)
+  expect exact(answer.value) == [(4, 0.64)] and answer.ending == :precise
+}
+
+test "if every node weighs 0, no pair is expanded" {
+  effort = Effort { tolerance: each(0, 0.0001), max_depth: each(0, 100) }
+  graph = Case.stray_citation().graph()
+  expect closest_by_weight(graph, 0.8, 0, 10, Weights.uniform(8, 0), effort) == Answer {
+    value: WeightedRanking { matches: [], others_at_most: 0 },
+    ending: :precise,
+    pairs_expanded: 0,
+  }
+}
+
+test "a heavy node is found although its plain score is below the tolerance" {
+  graph =
+    Graph.from_edges(10_005, cousins + [(5, 10_004)] + List.filled_by(9999, at => (5 + at, 3)))
+  expect simrank.closest(graph, 0.8, 3, 10).value.matches
+      .map(found => (found.node, found.score.lower))
+    == [(10_004, 0.00008)]
+
+  var weights = Weights.uniform(10_005, 1)
+  weights.replace([(4, 1000)])
+  count = each(10, 1)
+  answer = closest_by_weight(graph, 0.8, 3, count, weights)
+  expect answer.value.matches.map(found => found.node) == [4, 10_004].first_items(count)
+  weighted = answer.value.matches[0].weighted
+  expect weighted.lower <= 0.064 <= weighted.upper and answer.ending == :precise
+}
+
+test "a large weight magnifies rounding, and a small one can round a match away" {
+  // Nodes 0 and 1 score 0.8 / 3.
+  graph = Graph.from_edges(5, [(2, 0), (3, 0), (4, 0), (2, 1)])
+  heavy = closest_by_weight(graph, 0.8, 0, 10, Weights.uniform(5, 1_000_000))
+  expect heavy.value.matches.map(found => (found.node, found.weighted))
+    == [(1, WeightedBounds { lower: 266_666.666, upper: 266_666.667 })]
+  expect heavy.ending == :out_of_digits
+
+  half = closest_by_weight(graph, 0.8, 0, 10, Weights.uniform(5, 0.5))
+  expect half.value.matches[0].weighted.lower == 0.133333333 and half.ending == :precise
+
+  light = closest_by_weight(graph, 0.8, 0, 10, Weights.uniform(5, 0.000000001))
+  expect light.value == WeightedRanking { matches: [], others_at_most: 0.000000001 }
+}
+
+test "a ranking by weight agrees with the model, however little effort it gets" (seed: u32) {
+  case = Case.small(seed)
+  (graph, weights) = (case.graph(), random_weights(seed, case.size))
+  effort = Effort {
+    tolerance: each(0, 0.0001, 1),
+    max_pairs: each(0, 20, 1000),
+    max_depth: each(0, 100),
+  }
+
+  for node, row in case.scores() {
+    for count in [0, 1, 3, 20] {
+      answer = closest_by_weight(graph, case.decay, node, count, Weights.from_list(weights), effort)
+      expect_true_weighted_ranking(answer.value, row, weights, node, count)
+      expect (answer.ending == :precise)
+        == is_precise_by_weight(answer.value, count, effort.tolerance)
+      if effort.max_pairs == 1000 { expect answer.ending != :out_of_pairs }
+      if answer.ending == :out_of_digits {
+        rounding = F64(heaviest_other(weights, node)) * 2e-9 / (1.0 - F64(case.decay))
+        expect F64(effort.tolerance) < rounding + 1e-9
+      }
     }
   }
 }

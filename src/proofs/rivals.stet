@@ -2,16 +2,16 @@
 
 part of rivals
 
-spec fn lower_of(scores: [Bounds], node: u32) -> Score {
-  if node < scores.size { scores[node].lower } else { 0 }
+spec fn Rivals.lower_of(self, scores: [Bounds], node: u32) -> WeightedScore {
+  if node < scores.size { weighted_at(scores, @weights, node).lower } else { 0 }
 }
 
 // How many admitted nodes are known to score at least this many units.
 spec fn Rivals.reaching(self, scores: [Bounds], units: Int) -> Int {
-  @admitted.count(node => lower_of(scores, node).units >= units)
+  @admitted.count(node => @lower_of(scores, node).units >= units)
 }
 
-spec fn Rivals.is_settled(self, scores: [Bounds], score: Bounds) -> Bool {
+spec fn Rivals.is_settled(self, scores: [Bounds], score: WeightedBounds) -> Bool {
   score.width() <= @tolerance or @reaching(scores, score.upper.units - @tolerance.units) >= @count
 }
 
@@ -19,7 +19,9 @@ pub spec fn Rivals.accounts_for(self, scores: [Bounds]) -> Bool {
   opaque
   every node: u32 {
     if node < scores.size and node != @subject {
-      @waiting.has(node) or @in_doubt.has(node) or @is_settled(scores, scores[node])
+      @waiting.has(node)
+        or @in_doubt.has(node)
+        or @is_settled(scores, weighted_at(scores, @weights, node))
     }
   }
 }
@@ -33,11 +35,11 @@ pub spec fn are_narrowed(before: [Bounds], after: [Bounds]) -> Bool {
 proof fn beaten_is_settled(
   rivals: Rivals,
   scores: [Bounds],
-  lowers: [Score],
-  to_beat: Score,
-  score: Bounds,
+  lowers: [WeightedScore],
+  to_beat: WeightedScore,
+  score: WeightedBounds,
 ) {
-  require is_permutation(lowers, rivals.admitted.map(node => lower_of(scores, node)))
+  require is_permutation(lowers, rivals.admitted.map(node => rivals.lower_of(scores, node)))
   require to_beat == 0
     or (rivals.count <= lowers.size
       and every lower in lowers[lowers.size - rivals.count..] { lower >= to_beat })
@@ -63,6 +65,7 @@ pub proof fn admitting_unsettles_none(
   require before.accounts_for(scores), before.waiting == after.waiting + batch
   require after.admitted == before.admitted + batch, after.in_doubt == before.in_doubt + batch
   require after.subject == before.subject,
+    after.weights == before.weights,
     after.count == before.count,
     after.tolerance == before.tolerance
   claim after.accounts_for(scores)
@@ -70,33 +73,43 @@ pub proof fn admitting_unsettles_none(
 
 // If `count` nodes reach a score, then either one was left out for better ones, or they are the
 // matches.
-proof fn matches_reach(rivals: Rivals, scores: [Bounds], ranking: Ranking, units: Int) {
-  require ranking.reports(scores, rivals.subject), ranking.matches.size <= rivals.count
-  require ranking.has_best_of(scores, rivals.subject, rivals.count)
+proof fn matches_reach(rivals: Rivals, scores: [Bounds], ranking: WeightedRanking, units: Int) {
+  require ranking.reports(scores, rivals.weights, rivals.subject),
+    ranking.matches.size <= rivals.count
+  require ranking.has_best_of(scores, rivals.weights, rivals.subject, rivals.count)
   require units > 0, rivals.reaching(scores, units) >= rivals.count
   claim ranking.matches.size == rivals.count
-  claim every found in ranking.matches { found.score.lower.units >= units }
+  claim every found in ranking.matches { found.weighted.lower.units >= units }
 
-  spec nodes = rivals.admitted.filter(node => lower_of(scores, node).units >= units)
+  spec nodes = rivals.admitted.filter(node => rivals.lower_of(scores, node).units >= units)
   if every node in nodes { ranking.lists(node) } {
     spec listed = ranking.matches.map(found => found.node)
     pigeonhole(nodes, node => Int(node), listed)
   }
 }
 
-pub proof fn settled_is_precise(rivals: Rivals, scores: [Bounds], ranking: Ranking) {
-  require ranking.reports(scores, rivals.subject), ranking.matches.size <= rivals.count
-  require ranking.has_best_of(scores, rivals.subject, rivals.count), scores.size < 1 << 32
+pub proof fn settled_is_precise(rivals: Rivals, scores: [Bounds], ranking: WeightedRanking) {
+  require ranking.reports(scores, rivals.weights, rivals.subject),
+    ranking.matches.size <= rivals.count
+  require ranking.has_best_of(scores, rivals.weights, rivals.subject, rivals.count),
+    scores.size < 1 << 32
   require rivals.accounts_for(scores), rivals.waiting.size == 0
   claim if rivals.in_doubt.size == 0 { ranking.is_precise(rivals.count, rivals.tolerance) }
 
   if rivals.in_doubt.size > 0 { return }
-  prove every node, score in scores {
-    if node != rivals.subject and score.width() > rivals.tolerance {
-      ranking.matches.size == rivals.count
-        and every found in ranking.matches { score.upper - found.score.lower <= rivals.tolerance }
+  prove every node in 0..scores.size {
+    if node != rivals.subject
+        and weighted_at(scores, rivals.weights, node).width() > rivals.tolerance {
+      ranking.matches.size == rivals.count and every found in ranking.matches {
+        weighted_at(scores, rivals.weights, node).upper - found.weighted.lower <= rivals.tolerance
+      }
     }
   } by {
-    matches_reach(rivals, scores, ranking, score.upper.units - rivals.tolerance.units)
+    matches_reach(
+      rivals,
+      scores,
+      ranking,
+      weighted_at(scores, rivals.weights, node).upper.units - rivals.tolerance.units,
+    )
   }
 }
