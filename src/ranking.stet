@@ -181,7 +181,8 @@ pub fn rank_by_weight(
   WeightedRanking { matches, others_at_most }
 }
 
-fn best_nodes(scores: [Bounds], weights: [Weight], subject: u32, count: Size) -> List<Int> {
+// This is inline so that a ranking without weights gets a loop that doesn't ask for them.
+inline fn best_nodes(scores: [Bounds], weights: [Weight], subject: u32, count: Size) -> List<Int> {
   claim result.size <= count
   claim every node in result {
     0 <= node < scores.size and node != subject and lower_of(scores, weights, node) > 0
@@ -246,7 +247,13 @@ fn keep_best(edit nodes: List<Int>, scores: [Bounds], weights: [Weight], count: 
     }
   }
 
-  nodes.sort_by_int(node => -weighted_at(scores, weights, node).lower.units)
+  // A sort that asked about weights at each comparison would slow a ranking that has none.
+  if weights.is_empty() {
+    nodes.sort_by_int(node => -scores[node].lower.units)
+  } else {
+    nodes.sort_by_int(node => -weighted_at(scores, weights, node).lower.units)
+  }
+
   nodes.truncate(count)
 }
 
@@ -264,11 +271,14 @@ fn highest_unlisted(
     node != subject and not listed.has(node) and weighted_at(scores, weights, node).upper == result
   }
 
-  skipped = Set.of(listed)
+  var is_listed = List.filled(scores.size, false)
+  for node in listed { is_listed[node] = true }
+
+  // With no branch in it, this loop runs on vectors.
   var highest: WeightedScore = 0
   for node in 0..scores.size {
     upper = weighted_at(scores, weights, node).upper
-    if upper > highest and node != subject and not skipped.has(node) { highest = upper }
+    highest = max(highest, if node == subject or is_listed[node] { 0 } else { upper })
   }
 
   highest

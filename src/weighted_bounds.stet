@@ -26,18 +26,19 @@ pub fn WeightedBounds.is_ahead_of(self, other: WeightedBounds) -> Bool {
 }
 
 // A node's weighted score, given the subject's score against each node.
-pub fn weighted_at(scores: [Bounds], weights: [Weight], node: Int) -> WeightedBounds {
+pub inline fn weighted_at(scores: [Bounds], weights: [Weight], node: Int) -> WeightedBounds {
   proved require 0 <= node < scores.size
 
-  weigh(scores[node], weight_of(weights, node))
+  score = scores[node]
+  if weights.is_empty() {
+    return WeightedBounds { lower: score.lower, upper: score.upper }
+  }
+
+  weigh(score, weight_of(weights, node))
 }
 
 pub fn weigh(score: Bounds, weight: Weight) -> WeightedBounds {
   claim is_product(result, score, weight)
-
-  if weight == 1 {
-    return WeightedBounds { lower: score.lower, upper: score.upper }
-  }
 
   // Taking the weight's whole part separately keeps each product within 64 bits.
   (whole, part) = (weight.units / scale, weight.units % scale)
