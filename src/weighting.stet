@@ -89,11 +89,12 @@ pub fn heaviest_other(weights: [Weight], subject: Int) -> Weight {
   heaviest
 }
 
-// The list to rank this graph's nodes by.
+// The list to rank this graph's nodes by. Weights that are all 1 give `no_weights`, so that they
+// get the very same answer, as quickly.
 pub fn checked_weights(weights: Weights, graph: Graph) -> [Weight] fails WrongWeightCount {
   (weight_count, node_count) = (weights.node_count(), graph.node_count())
   if weight_count != node_count { fail WrongWeightCount { weight_count, node_count } }
-  weights.values
+  if weights.values.all(weight => weight == 1) { no_weights } else { weights.values }
 }
 
 // Whether each node has the last weight that the changes give it, or else the one that it had.

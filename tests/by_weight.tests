@@ -1,8 +1,8 @@
 // Ranking matches by their scores times their weights.
 
 import ../simrank {
-  Answer, Effort, Graph, Weight, closest_by_weight, Bounds, Fraction, UnknownNode, WeightedBounds,
-  WeightedRanking, WeightedScore, Weights, WrongWeightCount, all_pairs,
+  Answer, Effort, Graph, Ranking, Weight, closest_by_weight, Bounds, Fraction, UnknownNode,
+  WeightedBounds, WeightedRanking, WeightedScore, Weights, WrongWeightCount, all_pairs,
 }
 import ./model { Case, expect_true_weighted_ranking, is_precise_by_weight, random_weights }
 
@@ -164,14 +164,14 @@ test "a large weight magnifies rounding, and a small one can round a match away"
   expect light.value == WeightedRanking { matches: [], others_at_most: 0.000000001 }
 }
 
+fn each_effort() -> Effort {
+  Effort { tolerance: each(0, 0.0001, 1), max_pairs: each(0, 20, 1000), max_depth: each(0, 100) }
+}
+
 test "a ranking by weight agrees with the model, however little effort it gets" (seed: u32) {
   case = Case.small(seed)
   (graph, weights) = (case.graph(), random_weights(seed, case.size))
-  effort = Effort {
-    tolerance: each(0, 0.0001, 1),
-    max_pairs: each(0, 20, 1000),
-    max_depth: each(0, 100),
-  }
+  effort = each_effort()
 
   for node, row in case.scores() {
     for count in [0, 1, 3, 20] {
@@ -186,4 +186,71 @@ test "a ranking by weight agrees with the model, however little effort it gets" 
       }
     }
   }
+}
+
+test "no ranking does worse than weighing shared sources, whatever the effort" (seed: u32) {
+  case = Case.small(seed)
+  (graph, weights, effort) = (case.graph(), random_weights(seed, case.size), each_effort())
+  for node in 0..case.size {
+    figures = List.filled_by(
+      case.size,
+      other => Int(i128(case.shared_figure(node, other)) * weights[other].units / 1_000_000_000),
+    )
+    for count in [1, 2, 20] {
+      answer = closest_by_weight(graph, case.decay, node, count, Weights.from_list(weights), effort)
+      matches = answer.value.matches
+      for found in matches { expect found.weighted.lower.units >= figures[found.node] }
+      for other, figure in figures {
+        if other == node or figure == 0 or matches.any(found => found.node == other) { continue }
+        expect matches.size == count
+        last = matches[count - 1]
+        expect (-last.weighted.lower.units, last.node) < (-figure, other)
+      }
+    }
+  }
+}
+
+fn expect_same(weighted: WeightedRanking, plain: Ranking) {
+  expect weighted.others_at_most == plain.others_at_most
+  expect weighted.matches.map(found => (found.node, found.score, found.is_ahead_of_rest))
+    == plain.matches.map(found => (found.node, found.score, found.is_ahead_of_rest))
+  for found in weighted.matches {
+    expect found.weighted == WeightedBounds { lower: found.score.lower, upper: found.score.upper }
+  }
+}
+
+test "weights of 1 give the same answer as none, whatever the subject itself weighs" (seed: u32) {
+  case = Case.small(seed)
+  (graph, effort) = (case.graph(), each_effort())
+  pairs = all_pairs(graph, case.decay, effort.tolerance)
+  for node in 0..case.size {
+    plain = simrank.closest(graph, case.decay, node, 3, effort)
+    for own in [Weight(1), 0, 1_000_000] {
+      var weights = Weights.uniform(case.size, 1)
+      weights.replace([(node, own)])
+      answer = closest_by_weight(graph, case.decay, node, 3, weights, effort)
+      expect_same(answer.value, plain.value)
+      expect answer.ending == plain.ending and answer.pairs_expanded == plain.pairs_expanded
+      expect_same(pairs.closest_by_weight(node, 3, weights), pairs.closest(node, 3))
+    }
+  }
+}
+
+test "heavy nodes that can't be matches are ruled out with no pairs" {
+  // Nodes 0 and 300 are in separate halves, where pairs multiply quickly.
+  half = Case.random(1, 300, 1500, 0.6).edges
+  graph = Graph.from_edges(600, half + half.map(edge => (edge.0 + 300, edge.1 + 300)))
+  weights = Weights.from_list(List.filled(300, Weight(0)) + List.filled(300, Weight(1000)))
+  answer = closest_by_weight(graph, 0.6, 0, 10, weights)
+  expect answer.value.matches.is_empty() and answer.ending == :precise
+  expect answer.pairs_expanded == 0
+}
+
+test "the largest counts and weights are accepted" {
+  case = Case.university()
+  most = 1 << 56
+  effort = Effort { tolerance: 0, max_pairs: 9_000_000_000, max_depth: most }
+  weights = List.filled(5, Weight(1_000_000))
+  answer = closest_by_weight(case.graph(), 0.8, 2, most, Weights.from_list(weights), effort)
+  expect_true_weighted_ranking(answer.value, case.scores()[2], weights, 2, most)
 }
