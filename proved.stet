@@ -1,6 +1,9 @@
 // Rules that compare two calls. This file is only here for its proofs.
 
-import ./simrank { AllPairs, Decay, Effort, Graph, explain, score }
+import ./simrank {
+  AllPairs, Decay, Effort, Graph, Ranking, WeightedRanking, Weights, closest, closest_by_weight,
+  explain, score,
+}
 
 pub proof fn swapping_keeps_a_score(graph: Graph, decay: Decay, a: Int, b: Int, effort: Effort) {
   claim if score(graph, decay, a, b, effort) returns answer {
@@ -25,4 +28,46 @@ pub proof fn explaining_keeps_a_score(
 
 pub proof fn swapping_keeps_a_stored_score(pairs: AllPairs, a: Int, b: Int) {
   claim if pairs.score(a, b) returns bounds { pairs.score(b, a) == bounds }
+}
+
+pub proof fn weights_of_one_keep_an_answer(
+  graph: Graph,
+  decay: Decay,
+  node: Int,
+  count: Size,
+  weights: Weights,
+  effort: Effort,
+) {
+  require every weight in weights.values { weight == 1 }
+  claim if closest_by_weight(graph, decay, node, count, weights, effort) returns weighted {
+    if closest(graph, decay, node, count, effort) returns plain {
+      are_alike(weighted.value, plain.value)
+        and weighted.ending == plain.ending
+        and weighted.pairs_expanded == plain.pairs_expanded
+    }
+  }
+}
+
+pub proof fn weights_of_one_keep_a_stored_ranking(
+  pairs: AllPairs,
+  node: Int,
+  count: Size,
+  weights: Weights,
+) {
+  require every weight in weights.values { weight == 1 }
+  claim if pairs.closest_by_weight(node, count, weights) returns weighted {
+    if pairs.closest(node, count) returns plain { are_alike(weighted, plain) }
+  }
+}
+
+spec fn are_alike(weighted: WeightedRanking, plain: Ranking) -> Bool {
+  weighted.others_at_most == plain.others_at_most
+    and weighted.matches.size == plain.matches.size
+    and every at, found in weighted.matches {
+      found.node == plain.matches[at].node
+        and found.score == plain.matches[at].score
+        and found.weighted.lower == found.score.lower
+        and found.weighted.upper == found.score.upper
+        and found.is_ahead_of_rest == plain.matches[at].is_ahead_of_rest
+    }
 }

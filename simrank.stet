@@ -20,9 +20,9 @@ import ./src/matrix
 import ./src/questions { default_tolerance }
 import ./src/ranking
 import ./src/truth { is_right }
-import ./src/weighted_bounds
-import ./src/weighted_ranking
-import ./src/weighting { checked_weights }
+import ./src/weighted_bounds { weighted_width }
+import ./src/weighted_ranking { narrow_is_precise, ranking_is_right }
+import ./src/weighting { checked_weights, heaviest_other }
 
 pub type Fraction = bounds.Fraction
 pub type Score = bounds.Score
@@ -126,7 +126,20 @@ pub fn closest_by_weight(
   }
 
   claim if succeeds {
-    (result.ending == :precise) == result.value.is_precise(count, effort.tolerance)
+    result.value.is_right_about(graph, decay, weights.values, node)
+  }
+
+  claim if succeeds { result.value.ignores_weightless(graph, weights.values, node) }
+  claim if succeeds {
+    result.value.covers_shared_sources(graph, decay, weights.values, node, count)
+  }
+
+  claim if succeeds {
+    (result.ending == :precise) == result.value.is_precise(count, effort.tolerance.units)
+  }
+
+  claim if succeeds {
+    result.ending.has_weighted_cause(graph, decay, weights.values, node, effort)
   }
 
   claim if succeeds { result.pairs_expanded <= effort.max_pairs }
@@ -250,9 +263,17 @@ pub fn AllPairs.closest_by_weight(self, node: Int, count: Size, weights: Weights
   claim if succeeds { result.is_cautious() and result.is_orderly(count) }
   claim if succeeds { result.reports(@rows[node], weights.values, node) }
   claim if succeeds { result.has_best_of(@rows[node], weights.values, node, count) }
+  claim if succeeds { result.is_right_about(@graph, @decay, weights.values, node) }
+  claim if succeeds { result.ignores_weightless(@graph, weights.values, node) }
+  claim if succeeds {
+    result.is_precise(count, weighted_width(@max_width(), heaviest_other(weights.values, node)))
+  }
 
   subject = checked_node(node, @graph.node_count())
-  ranking.rank_by_weight(@rows[subject], checked_weights(weights, @graph), subject, count)
+  ranked = ranking.rank_by_weight(@rows[subject], checked_weights(weights, @graph), subject, count)
+  proof ranking_is_right(ranked, @rows[subject], weights.values, @graph, @decay, subject)
+  proof narrow_is_precise(ranked, @rows[subject], weights.values, subject, count, @max_width())
+  ranked
 }
 
 // Gives a pair's score, with up to `count` of the neighbor pairs that contributed most to it.

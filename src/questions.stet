@@ -6,15 +6,15 @@ import ./ceilings { score_ceilings }
 import ./digraph { Graph, Pair, are_below }
 import ./explanation { Explanation, best_miss_little }
 import ./figures { figure_is_mutual, raise_to_figures, shared_figure }
-import ./ranking { Ranking, rank_by_weight, unweighted }
+import ./ranking { Ranking, rank_by_weight, unweighted, unweighted_is_right }
 import ./rivals {
   Rivals, admitting_unsettles_none, are_narrowed, narrowing_unsettles_none, settled_is_precise,
 }
 import ./search { Search, converged_is_narrow, evidence_supports }
 import ./truth { encloses, is_right, right_bounds_overlap }
-import ./weighted_bounds { plain_tolerance }
-import ./weighted_ranking { WeightedRanking }
-import ./weighting { Weight, heaviest_other, no_weights }
+import ./weighted_bounds { is_weighted_rounding, plain_tolerance, weighing_magnifies_rounding }
+import ./weighted_ranking { WeightedRanking, ranking_covers_shared_sources, ranking_is_right }
+import ./weighting { Weight, heaviest_other, no_weights, weight_of }
 
 // How far apart a score's bounds may be, unless the caller says otherwise.
 pub const default_tolerance: Score = 0.0001
@@ -42,6 +42,34 @@ pub spec fn Ending.has_cause(self, graph: Graph, decay: Decay, effort: Effort) -
     :precise => true
     :out_of_pairs => effort.max_pairs < graph.edge_count() * graph.edge_count()
     :out_of_digits => is_rounding(effort.tolerance, decay)
+  }
+}
+
+// The same for a ranking with weights, where a heavy node magnifies rounding.
+pub spec fn Ending.has_weighted_cause(
+  self,
+  graph: Graph,
+  decay: Decay,
+  weights: [Weight],
+  subject: Int,
+  effort: Effort,
+) -> Bool {
+  match self {
+    :out_of_digits => is_too_fine(effort.tolerance, graph, decay, weights, subject)
+    :precise | :out_of_pairs => @has_cause(graph, decay, effort)
+  }
+}
+
+// Whether rounding could keep the weighted bounds of some node but the subject wider than this.
+spec fn is_too_fine(
+  tolerance: Score,
+  graph: Graph,
+  decay: Decay,
+  weights: [Weight],
+  subject: Int,
+) -> Bool {
+  any node in 0..graph.sources.size {
+    node != subject and is_weighted_rounding(tolerance, decay, weight_of(weights, node))
   }
 }
 
@@ -166,6 +194,7 @@ pub fn closest(
   claim result.ending.has_cause(graph, decay, effort) and result.pairs_expanded <= effort.max_pairs
 
   found = closest_by_weight(graph, decay, subject, count, no_weights, effort)
+  proof unweighted_is_right(found.value, graph, decay, subject)
   Answer {
     value: unweighted(found.value),
     ending: found.ending,
@@ -186,7 +215,11 @@ pub fn closest_by_weight(
   require graph.has(subject)
 
   claim result.value.is_cautious() and result.value.is_orderly(count)
-  claim (result.ending == :precise) == result.value.is_precise(count, effort.tolerance)
+  claim result.value.is_right_about(graph, decay, weights, subject)
+  claim result.value.ignores_weightless(graph, weights, subject)
+  claim result.value.covers_shared_sources(graph, decay, weights, subject, count)
+  claim (result.ending == :precise) == result.value.is_precise(count, effort.tolerance.units)
+  claim result.ending.has_weighted_cause(graph, decay, weights, subject, effort)
   claim result.pairs_expanded <= effort.max_pairs
 
   // A weight magnifies the slack in its node's ceiling, so the heaviest says how far back to go.
@@ -202,6 +235,8 @@ pub fn closest_by_weight(
   proof narrowing_unsettles_none(rivals, searched, scores)
 
   ranking = rank_by_weight(scores, weights, subject, count)
+  proof ranking_is_right(ranking, scores, weights, graph, decay, subject)
+  proof ranking_covers_shared_sources(ranking, scores, weights, graph, decay, subject, count)
   proof settled_is_precise(rivals, scores, ranking)
   answer(ranking, ranking.meets(count, effort.tolerance), search)
 }
@@ -229,7 +264,7 @@ fn first_scores(search: Search, subject: u32, tolerance: Score, max_depth: Size)
 fn settle(edit search: Search, edit scores: List<Bounds>, edit rivals: Rivals, subject: u32) {
   proved require are_in_step(search, scores, rivals, subject), rivals.in_doubt.size == 0
   claim are_in_step(search, scores, rivals, subject) and rivals.waiting.size == 0
-  claim rivals.in_doubt.size == 0 or is_limited(search, rivals.tolerance)
+  claim rivals.in_doubt.size == 0 or is_ranking_limited(search, rivals)
 
   loop {
     decreases rivals.waiting.size
@@ -258,7 +293,7 @@ fn search_batch(
 
   claim are_in_step(search, scores, rivals, subject)
     and are_tracked(search, subject, rivals.in_doubt)
-  claim rivals.in_doubt.size == 0 or is_limited(search, rivals.tolerance)
+  claim rivals.in_doubt.size == 0 or is_ranking_limited(search, rivals)
   claim rivals.waiting.size <= (old rivals).waiting.size
 
   for at, node in batch {
@@ -281,7 +316,14 @@ fn search_batch(
     rivals.drop_settled(scores)
     if rivals.in_doubt.is_empty() { return }
 
-    proof converged_is_narrow(search, subject, rivals.in_doubt[0], rivals.tolerance)
+    spec doubted = rivals.in_doubt[0]
+    proof converged_is_narrow(search, subject, doubted, rivals.tolerance)
+    proof weighing_magnifies_rounding(
+      scores[doubted],
+      weight_of(rivals.weights, doubted),
+      search.decay,
+      rivals.tolerance,
+    )
     if not has_progressed { return }
     targets = rivals.in_doubt.map(node => Pair.of(subject, node))
     has_progressed = search.advance(targets, pause_at: search.frontier.budget)
@@ -295,6 +337,12 @@ fn update_scores(edit scores: List<Bounds>, search: Search, subject: u32, nodes:
   claim every node in nodes { scores[node].width() <= search.known(subject, node).width() }
 
   for node in nodes { scores[node] = combined(search, subject, node, scores[node]) }
+}
+
+// Like `is_limited`, for the rivals' weighted scores.
+spec fn is_ranking_limited(search: Search, rivals: Rivals) -> Bool {
+  search.frontier.is_cut_short
+    or is_too_fine(rivals.tolerance, search.graph, search.decay, rivals.weights, rivals.subject)
 }
 
 spec fn are_in_step(search: Search, scores: [Bounds], rivals: Rivals, subject: u32) -> Bool {

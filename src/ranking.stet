@@ -5,7 +5,7 @@ part proofs/ranking
 import ./bounds { Bounds, Decay, Score }
 import ./digraph { Graph }
 import ./figures { shared_figure }
-import ./truth { encloses, is_right }
+import ./truth { encloses, is_right, one_way_encloses }
 import ./weighted_bounds { WeightedScore, weighted_at }
 import ./weighted_ranking { WeightedMatch, WeightedRanking }
 import ./weighting { Weight, max_weight, no_weights }
@@ -254,7 +254,19 @@ fn keep_best(edit nodes: List<Int>, scores: [Bounds], weights: [Weight], count: 
     nodes.sort_by_int(node => -weighted_at(scores, weights, node).lower.units)
   }
 
+  spec sorted = nodes
+  prove every at, node in sorted {
+    every earlier in 0..at { goes_before(scores, weights, sorted[earlier], node) }
+  }
+
   nodes.truncate(count)
+  prove every node in 0..scores.size {
+    if was_considered(scores, weights, node, old nodes, count) {
+      was_considered(scores, weights, node, nodes, count)
+    }
+  } by {
+    cutting_forgets_none(scores, weights, node, old nodes, sorted, count)
+  }
 }
 
 fn highest_unlisted(
@@ -263,6 +275,7 @@ fn highest_unlisted(
   subject: u32,
   listed: [Int],
 ) -> WeightedScore {
+  proved require every node in listed { 0 <= node < scores.size }
   claim every node in 0..scores.size {
     node == subject or listed.has(node) or weighted_at(scores, weights, node).upper <= result
   }

@@ -5,9 +5,9 @@ part proofs/rivals
 
 import ./bounds { Bounds, Score }
 import ./digraph { are_below }
-import ./weighted_bounds { WeightedBounds, WeightedScore, weighted_at }
+import ./weighted_bounds { WeightedBounds, WeightedScore, weighing_keeps_order, weighted_at }
 import ./weighted_ranking { WeightedRanking }
-import ./weighting { Weight }
+import ./weighting { Weight, weight_of }
 
 pub type Rivals {
   pub readonly node_count: ProofOnly<Size>,

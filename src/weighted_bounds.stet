@@ -1,6 +1,10 @@
 // Bounds on a score times a weight. They're rounded outward, as a score's own bounds are.
 
-import ./bounds { Bounds, Fraction, Score, range_text, scale }
+part proofs/weighted_bounds
+
+import ./bounds { Bounds, Decay, Fraction, Score, is_rounding, range_text, scale }
+import ./digraph { Graph }
+import ./truth { Truth, encloses, scaled_le }
 import ./weighting { Weight, max_weight, weight_of }
 
 pub type WeightedScore = Fraction where 0 <= it <= max_weight
@@ -20,14 +24,16 @@ pub fn WeightedBounds.width(self) -> WeightedScore {
 
 // Whether this weighted score is certainly the higher one. Bounds that only touch could hide a tie.
 pub fn WeightedBounds.is_ahead_of(self, other: WeightedBounds) -> Bool {
-  claim result == (@lower > other.upper)
+  claim result == (@upper > other.upper and max(@lower, other.lower) > min(@upper, other.upper))
 
   @lower > other.upper
 }
 
 // A node's weighted score, given the subject's score against each node.
 pub inline fn weighted_at(scores: [Bounds], weights: [Weight], node: Int) -> WeightedBounds {
-  proved require 0 <= node < scores.size
+  require 0 <= node < scores.size
+
+  claim result == weigh(scores[node], weight_of(weights, node))
 
   score = scores[node]
   if weights.is_empty() {
@@ -57,4 +63,43 @@ pub fn plain_tolerance(tolerance: Score, weight: Weight) -> Score {
 pub spec fn is_product(weighted: WeightedBounds, score: Bounds, weight: Weight) -> Bool {
   weighted.lower.units == score.lower.units * weight.units / scale
     and weighted.upper.units == (score.upper.units * weight.units).ceil_div(scale)
+}
+
+// Whether the true score of (a, b), times the weight, is within the bounds.
+pub spec fn encloses_weighted(
+  graph: Graph,
+  decay: Decay,
+  a: Int,
+  b: Int,
+  weight: Weight,
+  bounds: WeightedBounds,
+) -> Bool {
+  opaque
+  every truth: Truth {
+    if truth.solves(graph, decay) { is_weighted_within(truth, a, b, weight, bounds) }
+  }
+}
+
+spec fn is_weighted_within(
+  truth: Truth,
+  a: Int,
+  b: Int,
+  weight: Weight,
+  bounds: WeightedBounds,
+) -> Bool {
+  bounds.lower.units * scale * truth.denominator
+    <= truth.at(a, b) * weight.units
+    <= bounds.upper.units * scale * truth.denominator
+}
+
+// Whether rounding alone could keep weighted bounds this far apart. That's below the weight times
+// 0.000000002 / (1 - decay), plus 0.000000001 for rounding the product, which a weight of 1
+// doesn't.
+pub spec fn is_weighted_rounding(width: Score, decay: Decay, weight: Weight) -> Bool {
+  weight > 0 and (width.units - Int(weight != 1)) * (scale - decay.units) < 2 * weight.units
+}
+
+// The most units that weighing can make of this width: the product rounded up, and one more.
+pub spec fn weighted_width(width: Score, weight: Weight) -> Int {
+  (width.units * weight.units).ceil_div(scale) + 1
 }

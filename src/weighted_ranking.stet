@@ -1,8 +1,16 @@
 // A ranking by weighted scores. Each rule of a Ranking holds here of the weighted bounds.
 
-import ./bounds { Bounds, Fraction, Score }
-import ./weighted_bounds { WeightedBounds, WeightedScore, weighted_at }
-import ./weighting { Weight }
+part proofs/weighted_ranking
+
+import ./bounds { Bounds, Decay, Score, scale }
+import ./digraph { Graph }
+import ./figures { shared_figure }
+import ./truth { is_right, scaled_le }
+import ./weighted_bounds {
+  WeightedBounds, WeightedScore, encloses_weighted, is_product, product_encloses,
+  weighing_magnifies_width, weighted_at, weighted_width,
+}
+import ./weighting { Weight, heaviest_other, weight_of }
 
 pub data WeightedMatch {
   node: Int,
@@ -34,6 +42,84 @@ pub spec fn WeightedRanking.is_cautious(self) -> Bool {
       }
     }
   }
+}
+
+// Whether each match has right plain bounds, and weighted ones that are those times its weight, and
+// whether every true weighted score but the subject's is within what's said of it.
+pub spec fn WeightedRanking.is_right_about(
+  self,
+  graph: Graph,
+  decay: Decay,
+  weights: [Weight],
+  subject: Int,
+) -> Bool {
+  rest = WeightedBounds { lower: 0, upper: @others_at_most }
+  (every found in @matches {
+    graph.has(found.node)
+      and found.node != subject
+      and is_right(graph, decay, subject, found.node, found.score)
+      and is_product(found.weighted, found.score, weight_of(weights, found.node))
+      and encloses_weighted(
+        graph,
+        decay,
+        subject,
+        found.node,
+        weight_of(weights, found.node),
+        found.weighted,
+      )
+  })
+    and every node in 0..graph.sources.size {
+      node == subject
+        or @lists(node)
+        or encloses_weighted(graph, decay, subject, node, weight_of(weights, node), rest)
+    }
+}
+
+// Whether no node of weight 0 is listed, and the limit on those left out is owed to one that weighs
+// at least as much as the limit.
+pub spec fn WeightedRanking.ignores_weightless(
+  self,
+  graph: Graph,
+  weights: [Weight],
+  subject: Int,
+) -> Bool {
+  (every found in @matches { weight_of(weights, found.node) > 0 })
+    and (@others_at_most == 0 or any node in 0..graph.sources.size {
+      node != subject and not @lists(node) and @others_at_most <= weight_of(weights, node)
+    })
+}
+
+pub spec fn WeightedRanking.covers_shared_sources(
+  self,
+  graph: Graph,
+  decay: Decay,
+  weights: [Weight],
+  subject: Int,
+  count: Int,
+) -> Bool {
+  (every found in @matches {
+    found.weighted.lower.units >= weighted_figure(graph, decay, weights, subject, found.node)
+  })
+    and every node in 0..graph.sources.size {
+      if node != subject
+          and not @lists(node)
+          and weighted_figure(graph, decay, weights, subject, node) > 0 {
+        @matches.size == count and every found in @matches {
+          found.outranks(node, weighted_figure(graph, decay, weights, subject, node))
+        }
+      }
+    }
+}
+
+// A node's shared figure times its weight, in units, and rounded down.
+spec fn weighted_figure(
+  graph: Graph,
+  decay: Decay,
+  weights: [Weight],
+  subject: Int,
+  node: Int,
+) -> Int {
+  shared_figure(graph, decay, subject, node) * weight_of(weights, node).units / scale
 }
 
 spec fn WeightedMatch.outranks(self, node: Int, units: Int) -> Bool {
@@ -87,15 +173,16 @@ pub spec fn WeightedRanking.has_best_of(
     })
 }
 
-pub spec fn WeightedRanking.is_precise(self, count: Int, tolerance: Fraction) -> Bool {
-  (@matches.size == count or @others_at_most <= tolerance) and every found in @matches {
-    found.weighted.upper - found.weighted.lower <= tolerance
-      and @others_at_most - found.weighted.lower <= tolerance
+// The tolerance is in units.
+pub spec fn WeightedRanking.is_precise(self, count: Int, tolerance: Int) -> Bool {
+  (@matches.size == count or @others_at_most.units <= tolerance) and every found in @matches {
+    found.weighted.upper.units - found.weighted.lower.units <= tolerance
+      and @others_at_most.units - found.weighted.lower.units <= tolerance
   }
 }
 
 internal fn WeightedRanking.meets(self, count: Size, tolerance: Score) -> Bool {
-  claim result == @is_precise(count, tolerance)
+  claim result == @is_precise(count, tolerance.units)
 
   if @matches.size != count and @others_at_most > tolerance { return false }
   @matches.all(

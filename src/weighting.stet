@@ -31,6 +31,9 @@ pub fn Weights.uniform(node_count: NodeCount, weight: Weight) -> Weights {
 // thousandth. A node that has none weighs 0, and no node weighs over a million.
 pub fn Weights.by_popularity(graph: Graph, power: Power = 0.5) -> Weights {
   claim result.values.size == graph.sources.size
+  claim every node, sources in graph.sources {
+    if sources.size == 0 { result.values[node] == 0 }
+  }
 
   Weights { values: graph.sources.map(sources => popularity(sources.size, power)) }
 }
@@ -80,6 +83,11 @@ pub fn weight_of(weights: [Weight], node: Int) -> Weight { weights.get(node) els
 
 // The highest weight of any node but the subject.
 pub fn heaviest_other(weights: [Weight], subject: Int) -> Weight {
+  claim every node, weight in weights { node == subject or weight <= result }
+  claim weights.size == 0
+    or result == 0
+    or any node, weight in weights { node != subject and weight == result }
+
   if weights.is_empty() { return 1 }
   var heaviest: Weight = 0
   for node, weight in weights {
@@ -92,6 +100,10 @@ pub fn heaviest_other(weights: [Weight], subject: Int) -> Weight {
 // The list to rank this graph's nodes by. Weights that are all 1 give `no_weights`, so that they
 // get the very same answer, as quickly.
 pub fn checked_weights(weights: Weights, graph: Graph) -> [Weight] fails WrongWeightCount {
+  claim if succeeds {
+    every node: Int { weight_of(result, node) == weight_of(weights.values, node) }
+  }
+
   (weight_count, node_count) = (weights.node_count(), graph.node_count())
   if weight_count != node_count { fail WrongWeightCount { weight_count, node_count } }
   if weights.values.all(weight => weight == 1) { no_weights } else { weights.values }

@@ -3,6 +3,7 @@
 part of ranking
 
 spec fn lower_of(scores: [Bounds], weights: [Weight], node: Int) -> WeightedScore {
+  opaque
   if 0 <= node < scores.size { weighted_at(scores, weights, node).lower } else { 0 }
 }
 
@@ -35,31 +36,50 @@ spec fn was_considered(
     or best.count(other => goes_before(scores, weights, other, node)) >= count
 }
 
-pub proof fn ranking_is_right(
-  ranking: Ranking,
+// A node that's cut from a sorted list, or comes after one that is, comes after all that are kept.
+proof fn cutting_forgets_none(
   scores: [Bounds],
-  graph: Graph,
-  decay: Decay,
-  subject: Int,
+  weights: [Weight],
+  node: Int,
+  before: [Int],
+  sorted: [Int],
+  count: Size,
 ) {
-  require ranking.reports(scores, subject), scores.size == graph.sources.size
-  require every node, score in scores { is_right(graph, decay, subject, node, score) }
-  claim ranking.is_right_about(graph, decay, subject)
-}
-
-pub proof fn ranking_covers_shared_sources(
-  ranking: Ranking,
-  scores: [Bounds],
-  graph: Graph,
-  decay: Decay,
-  subject: Int,
-  count: Int,
-) {
-  require ranking.reports(scores, subject), scores.size == graph.sources.size
-  require ranking.has_best_of(scores, subject, count)
-  require every node, score in scores {
-    score.lower.units >= shared_figure(graph, decay, subject, node)
+  require is_permutation(sorted, before)
+  require every at, other in sorted {
+    every earlier in 0..at { goes_before(scores, weights, sorted[earlier], other) }
   }
 
-  claim ranking.covers_shared_sources(graph, decay, subject, count)
+  spec kept = sorted[..min(count, sorted.size)]
+  claim if was_considered(scores, weights, node, before, count) {
+    was_considered(scores, weights, node, kept, count)
+  }
+
+  prove sorted.count(other => goes_before(scores, weights, other, node))
+    == before.count(other => goes_before(scores, weights, other, node))
+  if sorted.size <= count or kept.has(node) { return }
+  if every other in kept { goes_before(scores, weights, other, node) } {
+    prove kept.count(other => goes_before(scores, weights, other, node)) == count
+  } else {
+    prove every other in sorted[count..] { goes_before(scores, weights, node, other) }
+    prove sorted[count..].count(other => goes_before(scores, weights, other, node)) == 0
+  }
+}
+
+pub proof fn unweighted_is_right(
+  ranking: WeightedRanking,
+  graph: Graph,
+  decay: Decay,
+  subject: Int,
+) {
+  require graph.has(subject), ranking.others_at_most <= 1
+  require ranking.is_right_about(graph, decay, no_weights, subject)
+  claim unweighted(ranking).is_right_about(graph, decay, subject)
+
+  spec rest = Bounds.at_most(ranking.others_at_most)
+  prove every node in 0..graph.sources.size {
+    if node != subject and not ranking.lists(node) { encloses(graph, decay, subject, node, rest) }
+  } by {
+    one_way_encloses(graph, decay, subject, node, rest)
+  }
 }

@@ -54,6 +54,16 @@ proof fn beaten_is_settled(
 pub proof fn narrowing_unsettles_none(rivals: Rivals, before: [Bounds], after: [Bounds]) {
   require rivals.accounts_for(before), are_narrowed(before, after)
   claim rivals.accounts_for(after)
+
+  prove every node in 0..after.size {
+    weighted_at(before, rivals.weights, node).lower
+        <= weighted_at(after, rivals.weights, node).lower
+      and weighted_at(after, rivals.weights, node).upper
+        <= weighted_at(before, rivals.weights, node).upper
+  } by {
+    weighing_keeps_order(before[node], after[node], weight_of(rivals.weights, node))
+    weighing_keeps_order(after[node], before[node], weight_of(rivals.weights, node))
+  }
 }
 
 pub proof fn admitting_unsettles_none(
@@ -94,7 +104,7 @@ pub proof fn settled_is_precise(rivals: Rivals, scores: [Bounds], ranking: Weigh
   require ranking.has_best_of(scores, rivals.weights, rivals.subject, rivals.count),
     scores.size < 1 << 32
   require rivals.accounts_for(scores), rivals.waiting.size == 0
-  claim if rivals.in_doubt.size == 0 { ranking.is_precise(rivals.count, rivals.tolerance) }
+  claim if rivals.in_doubt.size == 0 { ranking.is_precise(rivals.count, rivals.tolerance.units) }
 
   if rivals.in_doubt.size > 0 { return }
   prove every node in 0..scores.size {

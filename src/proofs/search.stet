@@ -123,4 +123,6 @@ pub proof fn converged_is_narrow(search: Search, a: u32, b: u32, tolerance: Scor
   claim if search.has_converged() {
     search.known(a, b).width() <= tolerance or is_rounding(tolerance, search.decay)
   }
+
+  claim if search.has_converged() { is_rounding(search.known(a, b).width(), search.decay) }
 }
