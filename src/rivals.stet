@@ -1,13 +1,13 @@
-// Tracks which nodes still need work before a list of closest matches is precise. All that
-// it compares are weighted scores.
+// Tracks which nodes still need work before a list of closest matches is precise. It goes by
+// weighted scores throughout.
 
 part proofs/rivals
 
 import ./bounds { Bounds, Score }
 import ./digraph { are_below }
-import ./weighted_bounds { WeightedBounds, WeightedScore, weighing_keeps_order, weighted_at }
+import ./weighted_bounds { WeightedBounds, WeightedScore, weighted_at }
 import ./weighted_ranking { WeightedRanking }
-import ./weighting { Weight, weight_of }
+import ./weighting { Weight }
 
 pub type Rivals {
   pub readonly node_count: ProofOnly<Size>,

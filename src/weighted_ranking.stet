@@ -5,7 +5,7 @@ part proofs/weighted_ranking
 import ./bounds { Bounds, Decay, Score, scale }
 import ./digraph { Graph }
 import ./figures { shared_figure }
-import ./truth { is_right, scaled_le }
+import ./truth { is_right }
 import ./weighted_bounds {
   WeightedBounds, WeightedScore, encloses_weighted, is_product, product_encloses,
   weighing_magnifies_width, weighted_at, weighted_width,

@@ -58,12 +58,8 @@ proof fn cutting_forgets_none(
   prove sorted.count(other => goes_before(scores, weights, other, node))
     == before.count(other => goes_before(scores, weights, other, node))
   if sorted.size <= count or kept.has(node) { return }
-  if every other in kept { goes_before(scores, weights, other, node) } {
-    prove kept.count(other => goes_before(scores, weights, other, node)) == count
-  } else {
-    prove every other in sorted[count..] { goes_before(scores, weights, node, other) }
-    prove sorted[count..].count(other => goes_before(scores, weights, other, node)) == 0
-  }
+  if every other in kept { goes_before(scores, weights, other, node) } { return }
+  prove sorted[count..].count(other => goes_before(scores, weights, other, node)) == 0
 }
 
 pub proof fn unweighted_is_right(

@@ -60,9 +60,6 @@ pub proof fn narrowing_unsettles_none(rivals: Rivals, before: [Bounds], after: [
         <= weighted_at(after, rivals.weights, node).lower
       and weighted_at(after, rivals.weights, node).upper
         <= weighted_at(before, rivals.weights, node).upper
-  } by {
-    weighing_keeps_order(before[node], after[node], weight_of(rivals.weights, node))
-    weighing_keeps_order(after[node], before[node], weight_of(rivals.weights, node))
   }
 }
 

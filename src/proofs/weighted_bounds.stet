@@ -18,20 +18,13 @@ pub proof fn product_encloses(
   prove every truth: Truth {
     if truth.solves(graph, decay) { is_weighted_within(truth, a, b, weight, wider) }
   } by {
+    // Both ends are multiplied by the weight, and then rounded outward.
     prove truth.is_within(a, b, score) and truth.denominator > 0
     scaled_le(score.lower.units * truth.denominator, truth.at(a, b), weight.units)
     scaled_le(truth.at(a, b), score.upper.units * truth.denominator, weight.units)
     scaled_le(wider.lower.units * scale, score.lower.units * weight.units, truth.denominator)
     scaled_le(score.upper.units * weight.units, wider.upper.units * scale, truth.denominator)
   }
-}
-
-pub proof fn weighing_keeps_order(first: Bounds, second: Bounds, weight: Weight) {
-  claim if first.lower <= second.lower { weigh(first, weight).lower <= weigh(second, weight).lower }
-  claim if first.upper <= second.upper { weigh(first, weight).upper <= weigh(second, weight).upper }
-
-  scaled_le(first.lower.units, second.lower.units, weight.units)
-  scaled_le(first.upper.units, second.upper.units, weight.units)
 }
 
 pub proof fn weighing_magnifies_rounding(
@@ -61,7 +54,4 @@ pub proof fn weighing_magnifies_width(
 ) {
   require score.width() <= width, weight <= heaviest
   claim weigh(score, weight).width().units <= weighted_width(width, heaviest)
-
-  scaled_le(score.width().units, width.units, weight.units)
-  scaled_le(weight.units, heaviest.units, width.units)
 }

@@ -65,12 +65,6 @@ pub proof fn ranking_covers_shared_sources(
   prove every node in 0..scores.size {
     weighted_at(scores, weights, node).lower.units
       >= weighted_figure(graph, decay, weights, subject, node)
-  } by {
-    scaled_le(
-      shared_figure(graph, decay, subject, node),
-      scores[node].lower.units,
-      weight_of(weights, node).units,
-    )
   }
 }
 
