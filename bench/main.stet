@@ -1,7 +1,7 @@
 // Times the package on random graphs, and on graphs with hubs and no cycles, as citations have.
 
 import random
-import simrank { Graph }
+import simrank { Graph, Weights }
 
 const edges_per_node = 5
 
@@ -38,12 +38,19 @@ fn time_graphs(title: Str, edges_for: fn(Size) -> List<(Int, Int)>) {
   }
 
   large = Graph.from_edges(1_000_000, edges_for(1_000_000))
+  popularity = Weights.by_popularity(large)
   for node in [1, 1000, 100_000] {
     var best = node + 1
     timed("closest to {node}", () => {
       answer = simrank.closest(large, 0.8, node, 3)
       if answer.value.matches.first() is some(found) { best = found.node }
       scores = answer.value.matches.map(found => found.score)
+      "{scores}, {answer.ending}, {answer.pairs_expanded} pairs"
+    })
+
+    timed("closest to {node} by popularity", () => {
+      answer = simrank.closest_by_weight(large, 0.8, node, 3, popularity)
+      scores = answer.value.matches.map(found => found.weighted)
       "{scores}, {answer.ending}, {answer.pairs_expanded} pairs"
     })
 

@@ -10,7 +10,7 @@ cd "$project"
 stet new . tool empty
 stet add "$package" local/simrank
 cat > src/main.stet <<'END'
-import local/simrank { Graph }
+import local/simrank { Graph, Weights }
 
 fn main() { Console.print("{all_agree()}") }
 
@@ -28,7 +28,12 @@ fn all_agree() -> Bool {
     pairs.closest(3, 0).others_at_most,
     pairs.explain(3, 4, 0).rest_at_most,
   ]
+
+  var weights = Weights.by_popularity(graph)
+  weights.replace([(4, 10)])
   uppers.all(upper => upper == 0.64)
+    and simrank.closest_by_weight(graph, 0.8, 3, 0, weights).value.others_at_most == 6.4
+    and pairs.closest_by_weight(3, 0, weights).others_at_most == 6.4
 }
 END
 
