@@ -272,7 +272,16 @@ pub fn AllPairs.closest_by_weight(self, node: Int, count: Size, weights: Weights
   subject = checked_node(node, @graph.node_count())
   ranked = ranking.rank_by_weight(@rows[subject], checked_weights(weights, @graph), subject, count)
   proof ranking_is_right(ranked, @rows[subject], weights.values, @graph, @decay, subject)
-  proof narrow_is_precise(ranked, @rows[subject], weights.values, subject, count, @max_width())
+  spec heaviest = heaviest_other(weights.values, subject)
+  proof narrow_is_precise(
+    ranked,
+    @rows[subject],
+    weights.values,
+    subject,
+    count,
+    @max_width(),
+    heaviest,
+  )
   ranked
 }
 

@@ -6,7 +6,7 @@ import ./bounds { Bounds, Decay, Score }
 import ./digraph { Graph }
 import ./figures { shared_figure }
 import ./truth { encloses, is_right, one_way_encloses }
-import ./weighted_bounds { WeightedScore, weighted_at }
+import ./weighted_bounds { WeightedScore, weigh_node, weighted_at }
 import ./weighted_ranking { WeightedMatch, WeightedRanking }
 import ./weighting { Weight, max_weight, no_weights }
 
@@ -156,7 +156,7 @@ pub fn rank_by_weight(
   var matches = listed.map(node => WeightedMatch {
     node,
     score: scores[node],
-    weighted: weighted_at(scores, weights, node),
+    weighted: weigh_node(scores, weights, node),
     is_ahead_of_rest: false,
   })
 
@@ -217,12 +217,12 @@ inline fn best_nodes(scores: [Bounds], weights: [Weight], subject: u32, count: S
     invariant to_beat == 0
       or nodes.count(other => lower_of(scores, weights, other) >= to_beat) >= count
 
-    if node == subject or weighted_at(scores, weights, node).lower <= to_beat { continue }
+    if node == subject or weigh_node(scores, weights, node).lower <= to_beat { continue }
     nodes.push(node)
     if nodes.size > 2 * count {
       keep_best(edit nodes, scores, weights, count)
       to_beat = if nodes.last() is some(last) {
-        weighted_at(scores, weights, last).lower
+        weigh_node(scores, weights, last).lower
       } else {
         max_weight
       }
@@ -251,7 +251,7 @@ fn keep_best(edit nodes: List<Int>, scores: [Bounds], weights: [Weight], count: 
   if weights.is_empty() {
     nodes.sort_by_int(node => -scores[node].lower.units)
   } else {
-    nodes.sort_by_int(node => -weighted_at(scores, weights, node).lower.units)
+    nodes.sort_by_int(node => -weigh_node(scores, weights, node).lower.units)
   }
 
   spec sorted = nodes
@@ -290,7 +290,7 @@ fn highest_unlisted(
   // With no branch in it, this loop runs on vectors.
   var highest: WeightedScore = 0
   for node in 0..scores.size {
-    upper = weighted_at(scores, weights, node).upper
+    upper = weigh_node(scores, weights, node).upper
     highest = max(highest, if node == subject or is_listed[node] { 0 } else { upper })
   }
 

@@ -5,7 +5,7 @@ part proofs/rivals
 
 import ./bounds { Bounds, Score }
 import ./digraph { are_below }
-import ./weighted_bounds { WeightedBounds, WeightedScore, weighted_at }
+import ./weighted_bounds { WeightedBounds, WeightedScore, weigh_node, weighted_at }
 import ./weighted_ranking { WeightedRanking }
 import ./weighting { Weight }
 
@@ -48,12 +48,12 @@ pub fn Rivals.new(
   for node in 0..scores.size {
     invariant waiting.all_distinct(other => other) and every other in waiting { other < node }
 
-    if count > 0 and node != subject and weighted_at(scores, weights, node).width() > tolerance {
+    if count > 0 and node != subject and weigh_node(scores, weights, node).width() > tolerance {
       waiting.push(u32(node))
     }
   }
 
-  waiting.sort_by(node => (weighted_at(scores, weights, node).upper.units, -Int(node)))
+  waiting.sort_by(node => (weigh_node(scores, weights, node).upper.units, -Int(node)))
   Rivals {
     node_count: proof_only(scores.size),
     subject: proof_only(subject),
@@ -95,7 +95,7 @@ pub fn Rivals.drop_settled(edit self, scores: [Bounds]) {
     (old @in_doubt).has(node) and weighted_at(scores, @weights, node).width() > @tolerance
   }
 
-  lowers = @admitted.map(node => weighted_at(scores, @weights, node).lower).sorted()
+  lowers = @admitted.map(node => weigh_node(scores, @weights, node).lower).sorted()
   to_beat: WeightedScore = if 0 < @count <= lowers.size { lowers[lowers.size - @count] } else { 0 }
   prove every score: WeightedBounds {
     is_in_doubt(score, to_beat, @tolerance) or @is_settled(scores, score)
@@ -103,8 +103,8 @@ pub fn Rivals.drop_settled(edit self, scores: [Bounds]) {
     beaten_is_settled(self, scores, lowers, to_beat, score)
   }
 
-  @waiting.retain(node => is_in_doubt(weighted_at(scores, @weights, node), to_beat, @tolerance))
-  @in_doubt.retain(node => is_in_doubt(weighted_at(scores, @weights, node), to_beat, @tolerance))
+  @waiting.retain(node => is_in_doubt(weigh_node(scores, @weights, node), to_beat, @tolerance))
+  @in_doubt.retain(node => is_in_doubt(weigh_node(scores, @weights, node), to_beat, @tolerance))
 }
 
 fn is_in_doubt(score: WeightedBounds, to_beat: WeightedScore, tolerance: Score) -> Bool {

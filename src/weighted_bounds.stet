@@ -30,17 +30,24 @@ pub fn WeightedBounds.is_ahead_of(self, other: WeightedBounds) -> Bool {
 }
 
 // A node's weighted score, given the subject's score against each node.
-pub inline fn weighted_at(scores: [Bounds], weights: [Weight], node: Int) -> WeightedBounds {
+pub spec fn weighted_at(scores: [Bounds], weights: [Weight], node: Int) -> WeightedBounds {
   require 0 <= node < scores.size
 
-  claim result == weigh(scores[node], weight_of(weights, node))
+  weigh(scores[node], weight_of(weights, node))
+}
+
+// Works that out, at next to no cost if there are no weights.
+pub inline fn weigh_node(scores: [Bounds], weights: [Weight], node: Int) -> WeightedBounds {
+  require 0 <= node < scores.size
+
+  claim result == weighted_at(scores, weights, node)
 
   score = scores[node]
   if weights.is_empty() {
     return WeightedBounds { lower: score.lower, upper: score.upper }
   }
 
-  weigh(score, weight_of(weights, node))
+  weigh(score, weights.get(node) else 1)
 }
 
 pub fn weigh(score: Bounds, weight: Weight) -> WeightedBounds {

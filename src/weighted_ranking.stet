@@ -10,7 +10,7 @@ import ./weighted_bounds {
   WeightedBounds, WeightedScore, encloses_weighted, is_product, product_encloses,
   weighing_magnifies_width, weighted_at, weighted_width,
 }
-import ./weighting { Weight, heaviest_other, weight_of }
+import ./weighting { Weight, weight_of }
 
 pub data WeightedMatch {
   node: Int,

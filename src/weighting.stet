@@ -79,10 +79,8 @@ pub WrongWeightCount is Shown {
 // A ranking without weights is one in which every node weighs 1. That needs no list.
 pub const no_weights: [Weight] = []
 
-pub fn weight_of(weights: [Weight], node: Int) -> Weight {
-  claim every at, weight in weights { at != node or result == weight }
-
-  weights.get(node) else 1
+pub spec fn weight_of(weights: [Weight], node: Int) -> Weight {
+  if 0 <= node < weights.size { weights[node] } else { 1 }
 }
 
 // The highest weight of any node but the subject.

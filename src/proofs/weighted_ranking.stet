@@ -75,13 +75,14 @@ pub proof fn narrow_is_precise(
   subject: Int,
   count: Int,
   width: Score,
+  heaviest: Weight,
 ) {
   require ranking.reports(scores, weights, subject),
     ranking.has_best_of(scores, weights, subject, count)
   require weights.size == scores.size, every score in scores { score.width() <= width }
-  claim ranking.is_precise(count, weighted_width(width, heaviest_other(weights, subject)))
+  require every node, weight in weights { node == subject or weight <= heaviest }
+  claim ranking.is_precise(count, weighted_width(width, heaviest))
 
-  spec heaviest = heaviest_other(weights, subject)
   prove every node in 0..scores.size {
     if node != subject {
       weighted_at(scores, weights, node).width().units <= weighted_width(width, heaviest)
