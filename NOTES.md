@@ -21,8 +21,15 @@ None.
 12. A true weighted score is never outside its bounds, nor above the limit on those left out.
 13. A node of weight 0 is never listed.
 14. Weights that are all 1 give the same answer as no weights.
+15. No score, share or limit in a shortened answer has more places than I asked for.
+16. Shortening never changes what's listed, or its order.
+17. Shortening to nine places changes nothing.
 
 In a ranking with weights, rules 5, 6, 9 and 11 speak of weighted scores.
+
+Rules 9 and 11 speak of the answer that a question gave, and the others hold after shortening too.
+So lower bounds are shortened downward, and upper bounds and limits upward, and a match stops being
+declared ahead once its shortened bounds overlap those of the rest.
 
 ## Other rules
 - An edge that's given twice counts once.
@@ -56,3 +63,7 @@ In a ranking with weights, rules 5, 6, 9 and 11 speak of weighted scores.
   the unknown node.
 - Popularity is worked out in floating point. A weight that's within a few parts in 10^15 of halfway
   between two thousandths may be rounded to either.
+- The rules above on what's listed and on ties go by the numbers before shortening. A shortened list
+  may have lower bounds of 0, and equal ones that aren't in the order of their nodes.
+- Shortening never declares a match ahead that wasn't. If I build or reorder a ranking myself so
+  that it breaks rule 5, shortening withdraws those declarations, even at nine places.
