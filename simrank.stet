@@ -17,6 +17,7 @@ import ./src/digraph { Pair, checked_node }
 import ./src/explanation
 import ./src/figures { shared_figure }
 import ./src/matrix
+import ./src/places
 import ./src/questions { default_tolerance }
 import ./src/ranking
 import ./src/truth { is_right }
@@ -28,6 +29,7 @@ pub type Fraction = bounds.Fraction
 pub type Score = bounds.Score
 pub type Decay = bounds.Decay
 pub type Bounds = bounds.Bounds
+pub type Places = places.Places
 pub type Graph = digraph.Graph
 pub type NodeCount = digraph.NodeCount
 pub type UnknownNode = digraph.UnknownNode

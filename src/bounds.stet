@@ -3,6 +3,8 @@
 // All arithmetic is on whole billionths. Lower bounds are rounded down and upper bounds up, so
 // rounding can widen the bounds but never move them off the true score.
 
+import ./places { Places, is_rounded_down, is_rounded_up }
+
 pub type Fraction = Decimal(9)
 pub type Score = Fraction where 0 <= it <= 1
 
@@ -48,6 +50,22 @@ pub fn Bounds.is_ahead_of(self, other: Bounds) -> Bool {
 
 pub spec fn Bounds.overlaps(self, other: Bounds) -> Bool {
   max(@lower, other.lower) <= min(@upper, other.upper)
+}
+
+// Rounds outward to that many decimal places, so the true score is still within the bounds.
+pub fn Bounds.shortened(self, places: Places) -> Bounds {
+  claim never panics
+  claim terminates
+  claim result.shortens(self, places)
+
+  Bounds {
+    lower: @lower.round(places, :floor) else never,
+    upper: @upper.round(places, :ceiling) else never,
+  }
+}
+
+pub spec fn Bounds.shortens(self, full: Bounds, places: Places) -> Bool {
+  is_rounded_down(@lower, full.lower, places) and is_rounded_up(@upper, full.upper, places)
 }
 
 // Combines two bounds on the same score.

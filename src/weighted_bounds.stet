@@ -4,6 +4,7 @@ part proofs/weighted_bounds
 
 import ./bounds { Bounds, Decay, Fraction, Score, is_rounding, range_text, scale }
 import ./digraph { Graph }
+import ./places { Places, is_rounded_down, is_rounded_up }
 import ./truth { Truth, encloses, scaled_le }
 import ./weighting { Weight, max_weight, weight_of }
 
@@ -27,6 +28,22 @@ pub fn WeightedBounds.is_ahead_of(self, other: WeightedBounds) -> Bool {
   claim result == (@upper > other.upper and max(@lower, other.lower) > min(@upper, other.upper))
 
   @lower > other.upper
+}
+
+// Rounds outward to that many decimal places, as `Bounds.shortened` does.
+pub fn WeightedBounds.shortened(self, places: Places) -> WeightedBounds {
+  claim never panics
+  claim terminates
+  claim result.shortens(self, places)
+
+  WeightedBounds {
+    lower: @lower.round(places, :floor) else never,
+    upper: @upper.round(places, :ceiling) else never,
+  }
+}
+
+pub spec fn WeightedBounds.shortens(self, full: WeightedBounds, places: Places) -> Bool {
+  is_rounded_down(@lower, full.lower, places) and is_rounded_up(@upper, full.upper, places)
 }
 
 // A node's weighted score, given the subject's score against each node.

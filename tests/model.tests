@@ -216,3 +216,15 @@ pub fn expect_mirrored(why: Explanation, swapped: Explanation) {
   expect why.contributions.map(part => (part.source_of_a, part.source_of_b, part.share))
     == swapped.contributions.map(part => (part.source_of_b, part.source_of_a, part.share))
 }
+
+// A number with its later digits struck out.
+pub fn trimmed_down(number: Fraction, places: Int) -> Fraction {
+  digits = number.text()
+  Fraction.read(digits[..digits.size - 9 + places] + "0".repeat(9 - places)) else never
+}
+
+// The same, with one added in the last place if that lost anything.
+pub fn trimmed_up(number: Fraction, places: Int) -> Fraction {
+  trimmed = trimmed_down(number, places)
+  if trimmed == number { number } else { trimmed + Fraction.units(Int(10).pow(9 - places)) }
+}
