@@ -5,8 +5,9 @@ part proofs/ranking
 import ./bounds { Bounds, Decay, Score }
 import ./digraph { Graph }
 import ./figures { shared_figure }
+import ./places { Places }
 import ./truth { encloses, is_right, one_way_encloses }
-import ./weighted_bounds { WeightedScore, weigh_node, weighted_at }
+import ./weighted_bounds { WeightedBounds, WeightedScore, weigh_node, weighted_at }
 import ./weighted_ranking { WeightedMatch, WeightedRanking }
 import ./weighting { Weight, max_weight, no_weights }
 
@@ -23,6 +24,15 @@ pub data Ranking {
   matches: List<Match>,
   // No node that's left out scores more than this, apart from the one that was asked about.
   others_at_most: Score,
+}
+
+// The same matches in the same order, with every number rounded outward to that many decimal
+// places. A match is no longer ahead of the rest if its bounds now overlap theirs.
+pub fn Ranking.shortened(self, places: Places) -> Ranking {
+  claim never panics
+  claim terminates
+
+  unweighted(weighted_by_one(self).shortened(places))
 }
 
 pub spec fn Ranking.lists(self, node: Int) -> Bool {
@@ -134,6 +144,18 @@ pub fn unweighted(ranking: WeightedRanking) -> Ranking {
     matches: ranking.matches.map(found => Match {
       node: found.node,
       score: found.score,
+      is_ahead_of_rest: found.is_ahead_of_rest,
+    }),
+    others_at_most: ranking.others_at_most,
+  }
+}
+
+fn weighted_by_one(ranking: Ranking) -> WeightedRanking {
+  WeightedRanking {
+    matches: ranking.matches.map(found => WeightedMatch {
+      node: found.node,
+      score: found.score,
+      weighted: WeightedBounds { lower: found.score.lower, upper: found.score.upper },
       is_ahead_of_rest: found.is_ahead_of_rest,
     }),
     others_at_most: ranking.others_at_most,

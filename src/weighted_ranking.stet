@@ -5,6 +5,7 @@ part proofs/weighted_ranking
 import ./bounds { Bounds, Decay, Score, scale }
 import ./digraph { Graph }
 import ./figures { shared_figure }
+import ./places { Places }
 import ./truth { is_right }
 import ./weighted_bounds {
   WeightedBounds, WeightedScore, encloses_weighted, is_product, product_encloses,
@@ -16,7 +17,7 @@ pub data WeightedMatch {
   node: Int,
   // Its plain score, which no weight changes.
   score: Bounds,
-  // That score times the match's own weight.
+  // That score times the match's own weight. Shortening rounds each of the two by itself.
   weighted: WeightedBounds,
   // Whether its weighted score is certainly ahead of every later match's, and of every node's that
   // isn't listed.
@@ -24,10 +25,34 @@ pub data WeightedMatch {
 }
 
 pub data WeightedRanking {
-  // These are in falling order of their weighted lower bounds, each of which is above zero.
+  // These are in falling order of their weighted lower bounds, each of which is above zero until
+  // it's shortened.
   matches: List<WeightedMatch>,
   // No node that's left out has a higher weighted score, apart from the one that was asked about.
   others_at_most: WeightedScore,
+}
+
+// The same matches in the same order, with every number rounded outward to that many decimal
+// places. A match is no longer ahead of the rest if its bounds now overlap theirs.
+pub fn WeightedRanking.shortened(self, places: Places) -> WeightedRanking {
+  claim never panics
+  claim terminates
+
+  others_at_most = @others_at_most.round(places, :ceiling) else never
+  var matches = @matches.map(found => WeightedMatch {
+    ..found,
+    score: found.score.shortened(places),
+    weighted: found.weighted.shortened(places),
+  })
+
+  var rest_at_most = others_at_most
+  for at in reverse 0..matches.size {
+    weighted = matches[at].weighted
+    if weighted.lower <= rest_at_most { matches[at].is_ahead_of_rest = false }
+    rest_at_most = max(rest_at_most, weighted.upper)
+  }
+
+  WeightedRanking { matches, others_at_most }
 }
 
 pub spec fn WeightedRanking.lists(self, node: Int) -> Bool {

@@ -3,7 +3,8 @@
 
 import random
 import ../simrank {
-  Bounds, Decay, Explanation, Fraction, Graph, Ranking, Score, Weight, WeightedRanking,
+  Bounds, Decay, Explanation, Fraction, Graph, Match, Ranking, Score, Weight, WeightedBounds,
+  WeightedMatch, WeightedRanking,
 }
 
 // The model is closer than this to the true scores, and this is far below one unit of a Score.
@@ -225,6 +226,44 @@ pub fn trimmed_down(number: Fraction, places: Int) -> Fraction {
 
 // The same, with one added in the last place if that lost anything.
 pub fn trimmed_up(number: Fraction, places: Int) -> Fraction {
-  trimmed = trimmed_down(number, places)
-  if trimmed == number { number } else { trimmed + Fraction.units(Int(10).pow(9 - places)) }
+  below = trimmed_down(number, places)
+  if below == number { number } else { below + Fraction.units(Int(10).pow(9 - places)) }
+}
+
+pub fn trimmed(bounds: Bounds, places: Int) -> Bounds {
+  Bounds { lower: trimmed_down(bounds.lower, places), upper: trimmed_up(bounds.upper, places) }
+}
+
+// Trims each number, and declares a match ahead just when the trimmed numbers show it.
+pub fn trimmed_ranking(ranking: Ranking, places: Int) -> Ranking {
+  others_at_most = trimmed_up(ranking.others_at_most, places)
+  matches = List.filled_by(ranking.matches.size, at => {
+    score = trimmed(ranking.matches[at].score, places)
+    is_ahead_of_rest = score.lower > others_at_most
+      and ranking.matches[at + 1..].all(
+        later => score.lower > trimmed_up(later.score.upper, places)
+      )
+    Match { node: ranking.matches[at].node, score, is_ahead_of_rest }
+  })
+
+  Ranking { matches, others_at_most }
+}
+
+pub fn trimmed_weighted_ranking(ranking: WeightedRanking, places: Int) -> WeightedRanking {
+  others_at_most = trimmed_up(ranking.others_at_most, places)
+  matches = List.filled_by(ranking.matches.size, at => {
+    found = ranking.matches[at]
+    lower = trimmed_down(found.weighted.lower, places)
+    WeightedMatch {
+      node: found.node,
+      score: trimmed(found.score, places),
+      weighted: WeightedBounds { lower, upper: trimmed_up(found.weighted.upper, places) },
+      is_ahead_of_rest: lower > others_at_most
+        and ranking.matches[at + 1..].all(
+          later => lower > trimmed_up(later.weighted.upper, places)
+        ),
+    }
+  })
+
+  WeightedRanking { matches, others_at_most }
 }

@@ -1,9 +1,13 @@
 // Shortening answers to fewer decimal places.
 
 import ../simrank {
-  Bounds, Fraction, Graph, Places, Score, WeightedBounds, WeightedScore, all_pairs,
+  Bounds, Effort, Graph, Match, Places, Ranking, Score, WeightedBounds, WeightedMatch,
+  WeightedRanking, WeightedScore, Weights, all_pairs, closest, closest_by_weight,
 }
-import ./model { trimmed_down, trimmed_up }
+import ./model {
+  Case, random_weights, trimmed, trimmed_down, trimmed_ranking, trimmed_up,
+  trimmed_weighted_ranking,
+}
 
 // Nodes 3 and 4 share no source, but their sources do.
 fn cousins() -> Graph { Graph.from_edges(5, [(0, 1), (0, 2), (1, 3), (2, 4)]) }
@@ -44,10 +48,98 @@ test "shortened bounds agree with trimming their digits" (draw: u64) {
 
   lower = Score.units(units % 1_000_000_000)
   upper: Score = each(lower, 1)
-  expect Bounds { lower, upper }.shortened(places)
-    == Bounds { lower: trimmed_down(lower, places), upper: trimmed_up(upper, places) }
+  score = Bounds { lower, upper }
+  expect score.shortened(places) == trimmed(score, places)
 
   heavy = WeightedScore.units(units)
   expect WeightedBounds { lower: heavy, upper: heavy }.shortened(places)
     == WeightedBounds { lower: trimmed_down(heavy, places), upper: trimmed_up(heavy, places) }
+}
+
+// Ranks the matches of node 0 at a decay of 0.8. Both kinds of question have to agree.
+fn ranked(graph: Graph, count: Size) -> Ranking {
+  ranking = closest(graph, 0.8, 0, count).value
+  expect ranking == all_pairs(graph, 0.8).closest(0, count)
+  ranking
+}
+
+// Node 0 scores 0.8 against node 1, and a third of that against node 3.
+fn siblings() -> Graph {
+  Graph.from_edges(6, [(2, 0), (2, 1), (2, 3), (4, 3), (5, 3)])
+}
+
+test "an empty ranking stays empty, with a limit of 0" {
+  expect ranked(cousins(), 10).shortened(0) == Ranking { matches: [], others_at_most: 0 }
+}
+
+test "a limit is rounded up, and a match that still clears it stays ahead" {
+  (places, limit) = each((Places(9), Score(0.266666667)), (2, 0.27), (1, 0.3))
+  expect ranked(siblings(), 1).shortened(places) == Ranking {
+    matches: [Match { node: 1, score: Bounds.exactly(0.8), is_ahead_of_rest: true }],
+    others_at_most: limit,
+  }
+}
+
+test "a weighted limit is rounded up too" {
+  weights = Weights.uniform(6, 10)
+  ranking = closest_by_weight(siblings(), 0.8, 0, 1, weights).value
+  expect ranking == all_pairs(siblings(), 0.8).closest_by_weight(0, 1, weights)
+
+  (score, weighted) = (Bounds.exactly(0.8), WeightedBounds { lower: 8, upper: 8 })
+  expect ranking.shortened(1) == WeightedRanking {
+    matches: [WeightedMatch { node: 1, score, weighted, is_ahead_of_rest: true }],
+    others_at_most: 2.7,
+  }
+
+  expect ranking.others_at_most == 2.66666667
+}
+
+test "a weighted score is shortened from its own value, and not from the shortened score" {
+  graph = Graph.from_edges(5, [(2, 0), (3, 0), (4, 0), (2, 1)])
+  effort = Effort { max_pairs: 0, max_depth: 0 }
+  ranking = closest_by_weight(graph, 0.7, 0, 10, Weights.uniform(5, 10), effort).value
+  expect ranking.shortened(2).matches.map(found => "{found.node}: {found.score}, {found.weighted}")
+    == ["1: 0.23 to 0.7, 2.33 to 7"]
+  expect ranking.matches.map(found => "{found.node}: {found.score}, {found.weighted}")
+    == ["1: 0.233333333 to 0.7, 2.33333333 to 7"]
+}
+
+fn verdicts(ranking: Ranking) -> List<Text> {
+  ranking.matches.map(found => "{found.node}: {found.score}, {found.is_ahead_of_rest}")
+}
+
+test "a match is no longer ahead once its bounds touch a later match's, or the limit" {
+  graph = Case.stray_citation().graph()
+  expect verdicts(ranked(graph, 10).shortened(2)) == ["1: 0.2, true", "2: 0.15, true"]
+  expect verdicts(ranked(graph, 10).shortened(1)) == ["1: 0.2, false", "2: 0.1 to 0.2, true"]
+  expect verdicts(ranked(graph, 1).shortened(1)) == ["1: 0.2, false"]
+}
+
+test "matches keep their places although their bounds look equal and begin at 0" {
+  graph = Graph.from_edges(5, [(3, 0), (3, 1), (4, 1), (3, 2)])
+  expect verdicts(ranked(graph, 10).shortened(0)) == ["2: 0 to 1, false", "1: 0 to 1, false"]
+}
+
+test "a caller's own ranking gains no declaration, and keeps none that its bounds deny" {
+  tie = Match { node: 1, score: Bounds.exactly(0.4), is_ahead_of_rest: false }
+  filtered = Ranking { matches: [tie], others_at_most: 0 }
+  expect filtered.shortened(each(1, 9)) == filtered
+
+  reversed = Ranking { matches: ranked(siblings(), 10).matches.reversed(), others_at_most: 0 }
+  expect reversed.shortened(9).matches.map(found => found.is_ahead_of_rest) == [false, true]
+}
+
+test "a shortened ranking agrees with the model, with weights or without" (seed: u32) {
+  case = Case.small(seed)
+  (graph, weights) = (case.graph(), Weights.from_list(random_weights(seed, case.size)))
+  (effort, count) = (Effort { max_pairs: each(0, 1000) }, each(0, 2, 20))
+  for node in 0..case.size {
+    plain = closest(graph, case.decay, node, count, effort).value
+    weighted = closest_by_weight(graph, case.decay, node, count, weights, effort).value
+    expect plain.shortened(9) == plain and weighted.shortened(9) == weighted
+    for places in 0..=9 {
+      expect plain.shortened(places) == trimmed_ranking(plain, places)
+      expect weighted.shortened(places) == trimmed_weighted_ranking(weighted, places)
+    }
+  }
 }
