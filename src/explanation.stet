@@ -5,6 +5,7 @@ part proofs/explanation, proofs/shares
 import ./bounds { Bounds, Decay, Score, Total, decayed_mean, is_decayed_mean, scale }
 import ./digraph { Graph, by_identity }
 import ./figures { shared_figure }
+import ./places { Places }
 import ./truth {
   Truth, definition_at, encloses, is_right, is_supported, scaled_le, total_gains, total_in_range,
   total_scaled, true_scores,
@@ -27,6 +28,23 @@ pub data Explanation {
   contributions: List<Contribution>,
   // The most that the neighbor pairs that aren't listed add up to.
   rest_at_most: Score,
+}
+
+// The same contributions in the same order, with every number rounded outward to that many decimal
+// places.
+pub fn Explanation.shortened(self, places: Places) -> Explanation {
+  claim never panics
+  claim terminates
+
+  Explanation {
+    score: @score.shortened(places),
+    contributions: @contributions.map(part => Contribution {
+      ..part,
+      score: part.score.shortened(places),
+      share: part.share.shortened(places),
+    }),
+    rest_at_most: @rest_at_most.round(places, :ceiling) else never,
+  }
 }
 
 // Whether the score's bounds are right, and each contribution is a real neighbor pair with right

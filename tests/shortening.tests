@@ -1,11 +1,12 @@
 // Shortening answers to fewer decimal places.
 
 import ../simrank {
-  Bounds, Effort, Graph, Match, Places, Ranking, Score, WeightedBounds, WeightedMatch,
-  WeightedRanking, WeightedScore, Weights, all_pairs, closest, closest_by_weight,
+  Bounds, Contribution, Effort, Explanation, Graph, Match, Places, Ranking, Score, WeightedBounds,
+  WeightedMatch, WeightedRanking, WeightedScore, Weights, all_pairs, closest, closest_by_weight,
+  explain,
 }
 import ./model {
-  Case, random_weights, trimmed, trimmed_down, trimmed_ranking, trimmed_up,
+  Case, is_within, random_weights, trimmed, trimmed_down, trimmed_ranking, trimmed_up,
   trimmed_weighted_ranking,
 }
 
@@ -140,6 +141,40 @@ test "a shortened ranking agrees with the model, with weights or without" (seed:
     for places in 0..=9 {
       expect plain.shortened(places) == trimmed_ranking(plain, places)
       expect weighted.shortened(places) == trimmed_weighted_ranking(weighted, places)
+    }
+  }
+}
+
+test "an explanation that already fits is unchanged" {
+  graph = cousins()
+  why = each(explain(graph, 0.8, 3, 4, 10).value, all_pairs(graph, 0.8).explain(3, 4, 10))
+  (score, share) = (Bounds.exactly(0.8), Bounds.exactly(0.64))
+  expect why.shortened(2) == why
+    and why == Explanation {
+      score: share,
+      contributions: [Contribution { source_of_a: 1, source_of_b: 2, score, share }],
+      rest_at_most: 0,
+    }
+}
+
+test "a shortened explanation lists the same pairs, and still bounds the true scores" (seed: u32) {
+  case = Case.small(seed)
+  (graph, scores) = (case.graph(), case.scores())
+  (effort, count) = (Effort { max_pairs: each(0, 1000) }, each(1, 20))
+  a = Int(seed) % case.size
+  for b in 0..case.size {
+    why = explain(graph, case.decay, a, b, count, effort).value
+    expect why.shortened(9) == why
+    for places in 0..=9 {
+      short = why.shortened(places)
+      expect short.score == trimmed(why.score, places) and is_within(scores[a][b], short.score)
+      expect short.rest_at_most == trimmed_up(why.rest_at_most, places)
+      expect short.contributions == why.contributions.map(part => Contribution {
+        source_of_a: part.source_of_a,
+        source_of_b: part.source_of_b,
+        score: trimmed(part.score, places),
+        share: trimmed(part.share, places),
+      })
     }
   }
 }
