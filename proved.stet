@@ -1,8 +1,8 @@
 // Rules that compare two calls. This file is only here for its proofs.
 
 import ./simrank {
-  AllPairs, Decay, Effort, Graph, Ranking, WeightedRanking, Weights, closest, closest_by_weight,
-  explain, score,
+  AllPairs, Bounds, Decay, Effort, Explanation, Graph, Places, Ranking, WeightedBounds,
+  WeightedRanking, Weights, closest, closest_by_weight, explain, score,
 }
 
 pub proof fn swapping_keeps_a_score(graph: Graph, decay: Decay, a: Int, b: Int, effort: Effort) {
@@ -60,6 +60,15 @@ pub proof fn weights_of_one_keep_a_stored_ranking(
   }
 }
 
+pub proof fn weights_of_one_keep_a_shortened_ranking(
+  weighted: WeightedRanking,
+  plain: Ranking,
+  places: Places,
+) {
+  require are_alike(weighted, plain)
+  claim are_alike(weighted.shortened(places), plain.shortened(places))
+}
+
 spec fn are_alike(weighted: WeightedRanking, plain: Ranking) -> Bool {
   weighted.others_at_most == plain.others_at_most
     and weighted.matches.size == plain.matches.size
@@ -70,4 +79,18 @@ spec fn are_alike(weighted: WeightedRanking, plain: Ranking) -> Bool {
         and found.weighted.upper == found.score.upper
         and found.is_ahead_of_rest == plain.matches[at].is_ahead_of_rest
     }
+}
+
+// Every ranking that a question gives is cautious.
+pub proof fn nine_places_change_nothing(
+  score: Bounds,
+  weighted_score: WeightedBounds,
+  ranking: Ranking,
+  weighted_ranking: WeightedRanking,
+  why: Explanation,
+) {
+  claim score.shortened(9) == score and weighted_score.shortened(9) == weighted_score
+  claim if ranking.is_cautious() { ranking.shortened(9) == ranking }
+  claim if weighted_ranking.is_cautious() { weighted_ranking.shortened(9) == weighted_ranking }
+  claim why.shortened(9) == why
 }

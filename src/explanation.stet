@@ -5,7 +5,7 @@ part proofs/explanation, proofs/shares
 import ./bounds { Bounds, Decay, Score, Total, decayed_mean, is_decayed_mean, scale }
 import ./digraph { Graph, by_identity }
 import ./figures { shared_figure }
-import ./places { Places }
+import ./places { Places, is_rounded_up }
 import ./truth {
   Truth, definition_at, encloses, is_right, is_supported, scaled_le, total_gains, total_in_range,
   total_scaled, true_scores,
@@ -35,6 +35,7 @@ pub data Explanation {
 pub fn Explanation.shortened(self, places: Places) -> Explanation {
   claim never panics
   claim terminates
+  claim result.shortens(self, places)
 
   Explanation {
     score: @score.shortened(places),
@@ -45,6 +46,19 @@ pub fn Explanation.shortened(self, places: Places) -> Explanation {
     }),
     rest_at_most: @rest_at_most.round(places, :ceiling) else never,
   }
+}
+
+// Whether it lists the same pairs in the same order, with each number shortened from its own value.
+pub spec fn Explanation.shortens(self, full: Explanation, places: Places) -> Bool {
+  @score.shortens(full.score, places)
+    and is_rounded_up(@rest_at_most, full.rest_at_most, places)
+    and @contributions.size == full.contributions.size
+    and every at, part in @contributions {
+      part.source_of_a == full.contributions[at].source_of_a
+        and part.source_of_b == full.contributions[at].source_of_b
+        and part.score.shortens(full.contributions[at].score, places)
+        and part.share.shortens(full.contributions[at].share, places)
+    }
 }
 
 // Whether the score's bounds are right, and each contribution is a real neighbor pair with right

@@ -5,7 +5,7 @@ part proofs/ranking
 import ./bounds { Bounds, Decay, Score }
 import ./digraph { Graph }
 import ./figures { shared_figure }
-import ./places { Places }
+import ./places { Places, is_rounded_up }
 import ./truth { encloses, is_right, one_way_encloses }
 import ./weighted_bounds { WeightedBounds, WeightedScore, weigh_node, weighted_at }
 import ./weighted_ranking { WeightedMatch, WeightedRanking }
@@ -31,8 +31,30 @@ pub data Ranking {
 pub fn Ranking.shortened(self, places: Places) -> Ranking {
   claim never panics
   claim terminates
+  claim result.shortens(self, places) and result.is_cautious()
+  claim every at, found in result.matches {
+    found.is_ahead_of_rest == (@matches[at].is_ahead_of_rest and result.clears_rest(at))
+  }
 
   unweighted(weighted_by_one(self).shortened(places))
+}
+
+// Whether it lists the same nodes in the same order, with each number shortened from its own value.
+pub spec fn Ranking.shortens(self, full: Ranking, places: Places) -> Bool {
+  is_rounded_up(@others_at_most, full.others_at_most, places)
+    and @matches.size == full.matches.size
+    and every at, found in @matches {
+      found.node == full.matches[at].node and found.score.shortens(full.matches[at].score, places)
+    }
+}
+
+// Whether this match's bounds are wholly above the later ones', and above the limit.
+pub spec fn Ranking.clears_rest(self, at: Int) -> Bool {
+  0 <= at < @matches.size
+    and @matches[at].score.lower > @others_at_most
+    and every later in at + 1..@matches.size {
+      @matches[at].score.lower > @matches[later].score.upper
+    }
 }
 
 pub spec fn Ranking.lists(self, node: Int) -> Bool {

@@ -5,7 +5,7 @@ part proofs/weighted_ranking
 import ./bounds { Bounds, Decay, Score, scale }
 import ./digraph { Graph }
 import ./figures { shared_figure }
-import ./places { Places }
+import ./places { Places, is_rounded_up }
 import ./truth { is_right }
 import ./weighted_bounds {
   WeightedBounds, WeightedScore, encloses_weighted, is_product, product_encloses,
@@ -37,6 +37,10 @@ pub data WeightedRanking {
 pub fn WeightedRanking.shortened(self, places: Places) -> WeightedRanking {
   claim never panics
   claim terminates
+  claim result.shortens(self, places) and result.is_cautious()
+  claim every at, found in result.matches {
+    found.is_ahead_of_rest == (@matches[at].is_ahead_of_rest and result.clears_rest(at))
+  }
 
   others_at_most = @others_at_most.round(places, :ceiling) else never
   var matches = @matches.map(found => WeightedMatch {
@@ -45,14 +49,46 @@ pub fn WeightedRanking.shortened(self, places: Places) -> WeightedRanking {
     weighted: found.weighted.shortened(places),
   })
 
+  spec rounded = WeightedRanking { matches, others_at_most }
   var rest_at_most = others_at_most
   for at in reverse 0..matches.size {
+    invariant matches.size == rounded.matches.size and every k, found in matches {
+      found.weighted == rounded.matches[k].weighted
+        and found.is_ahead_of_rest
+          == (@matches[k].is_ahead_of_rest and (k < at or rounded.clears_rest(k)))
+    }
+
+    invariant rest_at_most >= others_at_most
+      and every k in at..matches.size { rounded.matches[k].weighted.upper <= rest_at_most }
+    invariant rest_at_most == others_at_most
+      or any k in at..matches.size { rounded.matches[k].weighted.upper == rest_at_most }
+
     weighted = matches[at].weighted
     if weighted.lower <= rest_at_most { matches[at].is_ahead_of_rest = false }
     rest_at_most = max(rest_at_most, weighted.upper)
   }
 
   WeightedRanking { matches, others_at_most }
+}
+
+// Whether it lists the same nodes in the same order, with each number shortened from its own value.
+pub spec fn WeightedRanking.shortens(self, full: WeightedRanking, places: Places) -> Bool {
+  is_rounded_up(@others_at_most, full.others_at_most, places)
+    and @matches.size == full.matches.size
+    and every at, found in @matches {
+      found.node == full.matches[at].node
+        and found.score.shortens(full.matches[at].score, places)
+        and found.weighted.shortens(full.matches[at].weighted, places)
+    }
+}
+
+// Whether this match's weighted bounds are wholly above the later ones', and above the limit.
+pub spec fn WeightedRanking.clears_rest(self, at: Int) -> Bool {
+  0 <= at < @matches.size
+    and @matches[at].weighted.lower > @others_at_most
+    and every later in at + 1..@matches.size {
+      @matches[at].weighted.lower > @matches[later].weighted.upper
+    }
 }
 
 pub spec fn WeightedRanking.lists(self, node: Int) -> Bool {
