@@ -302,3 +302,59 @@ pub proof fn best_miss_little(
     }
   }
 }
+
+pub proof fn shortening_keeps_shares(
+  graph: Graph,
+  decay: Decay,
+  a: Int,
+  b: Int,
+  count: Int,
+  full: Explanation,
+  short: Explanation,
+  places: Places,
+) {
+  require short.shortens(full, places), full.has_right_shares(graph, decay, a, b)
+  claim short.has_right_shares(graph, decay, a, b)
+  claim if full.misses_little(graph, decay, a, b, count) {
+    short.misses_little(graph, decay, a, b, count)
+  }
+
+  if not graph.is_open(a, b) { return }
+  spec (to_a, to_b) = (graph.sources[a], graph.sources[b])
+  prove every i: Int {
+    every j: Int {
+      lists(short.contributions, i, j) == lists(full.contributions, i, j)
+    }
+  }
+
+  prove every truth: Truth {
+    if truth.solves(graph, decay) { short.bounds_shares(truth, decay, to_a, to_b) }
+  } by {
+    spec divisor = truth.divisor(to_a, to_b)
+    prove full.bounds_shares(truth, decay, to_a, to_b) and divisor > 0
+    scaled_le(full.rest_at_most.units, short.rest_at_most.units, divisor)
+    prove every at, part in short.contributions {
+      part.share.lower.units * divisor
+        <= decay.units * truth.at(part.source_of_a, part.source_of_b)
+        <= part.share.upper.units * divisor
+    } by {
+      scaled_le(part.share.lower.units, full.contributions[at].share.lower.units, divisor)
+      scaled_le(full.contributions[at].share.upper.units, part.share.upper.units, divisor)
+    }
+  }
+
+  if not full.misses_little(graph, decay, a, b, count) { return }
+  prove every truth: Truth {
+    every i in to_a {
+      every j in to_b {
+        if truth.solves(graph, decay) and not lists(short.contributions, i, j) {
+          short.makes_up_for(truth, decay, truth.divisor(to_a, to_b), count, truth.at(i, j))
+        }
+      }
+    }
+  } by {
+    spec divisor = truth.divisor(to_a, to_b)
+    prove full.makes_up_for(truth, decay, divisor, count, truth.at(i, j)) and divisor > 0
+    scaled_le(full.score.width().units, short.score.width().units, divisor)
+  }
+}
