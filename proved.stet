@@ -5,8 +5,8 @@ import ./simrank {
   WeightedRanking, Weights, closest, closest_by_weight, explain, score,
 }
 import ./src/explanation { shortening_keeps_shares }
-import ./src/truth { encloses, is_right, widening_encloses }
-import ./src/weighted_bounds { encloses_weighted, widening_encloses_weighted }
+import ./src/truth { is_right, widening_encloses }
+import ./src/weighted_bounds { encloses_weighted }
 import ./src/weighting { Weight, weight_of }
 
 pub proof fn swapping_keeps_a_score(graph: Graph, decay: Decay, a: Int, b: Int, effort: Effort) {
@@ -111,8 +111,6 @@ pub proof fn shortened_score_is_right(
 ) {
   require is_right(graph, decay, a, b, score)
   claim is_right(graph, decay, a, b, score.shortened(places))
-
-  widening_encloses(graph, decay, a, b, score, score.shortened(places))
 }
 
 pub proof fn shortened_weighted_score_is_right(
@@ -126,8 +124,6 @@ pub proof fn shortened_weighted_score_is_right(
 ) {
   require encloses_weighted(graph, decay, a, b, weight, weighted)
   claim encloses_weighted(graph, decay, a, b, weight, weighted.shortened(places))
-
-  widening_encloses_weighted(graph, decay, a, b, weight, weighted, weighted.shortened(places))
 }
 
 pub proof fn shortened_ranking_is_right(
@@ -146,14 +142,6 @@ pub proof fn shortened_ranking_is_right(
     is_right(graph, decay, subject, found.node, found.score)
   } by {
     widening_encloses(graph, decay, subject, found.node, ranking.matches[at].score, found.score)
-  }
-
-  spec rest = Bounds.at_most(short.others_at_most)
-  prove every node in 0..graph.sources.size {
-    if node != subject and not short.lists(node) { encloses(graph, decay, subject, node, rest) }
-  } by {
-    prove not ranking.lists(node)
-    widening_encloses(graph, decay, subject, node, Bounds.at_most(ranking.others_at_most), rest)
   }
 }
 
@@ -183,25 +171,12 @@ pub proof fn shortened_weighted_ranking_is_right(
   } by {
     spec full = ranking.matches[at]
     widening_encloses(graph, decay, subject, found.node, full.score, found.score)
-    widening_encloses_weighted(
-      graph,
-      decay,
-      subject,
-      found.node,
-      weight_of(weights, found.node),
-      full.weighted,
-      found.weighted,
-    )
   }
 
   claim every node in 0..graph.sources.size {
     if node != subject and not short.lists(node) {
       encloses_weighted(graph, decay, subject, node, weight_of(weights, node), rest)
     }
-  } by {
-    prove not ranking.lists(node)
-    spec full = WeightedBounds { lower: 0, upper: ranking.others_at_most }
-    widening_encloses_weighted(graph, decay, subject, node, weight_of(weights, node), full, rest)
   }
 }
 

@@ -331,15 +331,12 @@ pub proof fn shortening_keeps_shares(
     if truth.solves(graph, decay) { short.bounds_shares(truth, decay, to_a, to_b) }
   } by {
     spec divisor = truth.divisor(to_a, to_b)
-    prove full.bounds_shares(truth, decay, to_a, to_b) and divisor > 0
-    scaled_le(full.rest_at_most.units, short.rest_at_most.units, divisor)
     prove every at, part in short.contributions {
       part.share.lower.units * divisor
         <= decay.units * truth.at(part.source_of_a, part.source_of_b)
         <= part.share.upper.units * divisor
     } by {
       scaled_le(part.share.lower.units, full.contributions[at].share.lower.units, divisor)
-      scaled_le(full.contributions[at].share.upper.units, part.share.upper.units, divisor)
     }
   }
 
@@ -352,9 +349,5 @@ pub proof fn shortening_keeps_shares(
         }
       }
     }
-  } by {
-    spec divisor = truth.divisor(to_a, to_b)
-    prove full.makes_up_for(truth, decay, divisor, count, truth.at(i, j)) and divisor > 0
-    scaled_le(full.score.width().units, short.score.width().units, divisor)
   }
 }

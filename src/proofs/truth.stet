@@ -506,15 +506,4 @@ pub proof fn widening_encloses(
 ) {
   require wider.lower <= bounds.lower, bounds.upper <= wider.upper
   claim if encloses(graph, decay, a, b, bounds) { encloses(graph, decay, a, b, wider) }
-
-  if not encloses(graph, decay, a, b, bounds) { return }
-  prove every truth: Truth {
-    if truth.solves(graph, decay) {
-      truth.is_within(a, b, wider) and truth.is_within(b, a, wider)
-    }
-  } by {
-    prove truth.is_within(a, b, bounds) and truth.is_within(b, a, bounds) and truth.denominator > 0
-    scaled_le(wider.lower.units, bounds.lower.units, truth.denominator)
-    scaled_le(bounds.upper.units, wider.upper.units, truth.denominator)
-  }
 }

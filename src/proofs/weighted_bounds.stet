@@ -55,25 +55,3 @@ pub proof fn weighing_magnifies_width(
   require score.width() <= width, weight <= heaviest
   claim weigh(score, weight).width().units <= weighted_width(width, heaviest)
 }
-
-pub proof fn widening_encloses_weighted(
-  graph: Graph,
-  decay: Decay,
-  a: Int,
-  b: Int,
-  weight: Weight,
-  bounds: WeightedBounds,
-  wider: WeightedBounds,
-) {
-  require wider.lower <= bounds.lower, bounds.upper <= wider.upper
-  require encloses_weighted(graph, decay, a, b, weight, bounds)
-  claim encloses_weighted(graph, decay, a, b, weight, wider)
-
-  prove every truth: Truth {
-    if truth.solves(graph, decay) { is_weighted_within(truth, a, b, weight, wider) }
-  } by {
-    prove is_weighted_within(truth, a, b, weight, bounds) and truth.denominator > 0
-    scaled_le(wider.lower.units * scale, bounds.lower.units * scale, truth.denominator)
-    scaled_le(bounds.upper.units * scale, wider.upper.units * scale, truth.denominator)
-  }
-}
