@@ -27,6 +27,9 @@ fn all_agree() -> Bool {
     pairs.score(3, 4).upper,
     pairs.closest(3, 0).others_at_most,
     pairs.explain(3, 4, 0).rest_at_most,
+    pairs.score(3, 4).shortened(2).upper,
+    pairs.closest(3, 0).shortened(2).others_at_most,
+    pairs.explain(3, 4, 0).shortened(2).rest_at_most,
   ]
 
   var weights = Weights.by_popularity(graph)
@@ -34,6 +37,7 @@ fn all_agree() -> Bool {
   uppers.all(upper => upper == 0.64)
     and simrank.closest_by_weight(graph, 0.8, 3, 0, weights).value.others_at_most == 6.4
     and pairs.closest_by_weight(3, 0, weights).others_at_most == 6.4
+    and pairs.closest_by_weight(3, 0, weights).shortened(0).others_at_most == 7
 }
 END
 
