@@ -37,6 +37,17 @@ pub fn Case.stray_citation() -> Case {
   Case { size: 8, edges, decay: 0.8 }
 }
 
+// Articles that are numbered oldest first, and each cites the two before it.
+pub fn Case.citation_chain(size: Size, decay: Decay) -> Case {
+  edges = List.filled_by(size - 1, at => (at + 1, at)) + List.filled_by(size - 2, at => (at + 2, at))
+  Case { size, edges, decay }
+}
+
+// The same graph, in which each node is called `names[node]`.
+pub fn Case.renamed(self, names: [Int]) -> Case {
+  Case { ..self, edges: @edges.map(edge => (names[edge.0], names[edge.1])) }
+}
+
 pub fn Case.graph(self) -> Graph { Graph.from_edges(@size, @edges) }
 
 pub fn Case.pointing_to(self, node: Int) -> List<Int> {
