@@ -48,6 +48,13 @@ pub fn Case.renamed(self, names: [Int]) -> Case {
   Case { ..self, edges: @edges.map(edge => (names[edge.0], names[edge.1])) }
 }
 
+// A new name for each node.
+pub fn shuffled_names(seed: u32, size: Size) -> List<Int> {
+  var rng = random.new(seed), names = List.filled_by(size, node => node)
+  rng.shuffle(edit names)
+  names
+}
+
 pub fn Case.graph(self) -> Graph { Graph.from_edges(@size, @edges) }
 
 pub fn Case.pointing_to(self, node: Int) -> List<Int> {
