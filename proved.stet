@@ -5,7 +5,9 @@ import ./simrank {
   WeightedRanking, Weights, closest, closest_by_weight, explain, score,
 }
 import ./src/explanation { shortening_keeps_shares }
-import ./src/truth { is_right, widening_encloses }
+import ./src/truth {
+  is_right, renumbered_is_right, renumbered_solves, true_scores, widening_encloses,
+}
 import ./src/weighted_bounds { encloses_weighted }
 import ./src/weighting { Weight, weight_of }
 
@@ -32,6 +34,29 @@ pub proof fn explaining_keeps_a_score(
 
 pub proof fn swapping_keeps_a_stored_score(pairs: AllPairs, a: Int, b: Int) {
   claim if pairs.score(a, b) returns bounds { pairs.score(b, a) == bounds }
+}
+
+// Node `order[a]` of the graph is node `a` of the renumbered one.
+pub proof fn renumbering_keeps_a_true_score(
+  graph: Graph,
+  renumbered: Graph,
+  order: [u32],
+  decay: Decay,
+  a: Size,
+  b: Size,
+  bounds: Bounds,
+) {
+  require renumbered.renumbers(graph, order), a < order.size, b < order.size
+
+  spec truth = true_scores(graph, decay)
+  claim truth.renumbered(order).solves(renumbered, decay)
+  claim truth.renumbered(order).at(a, b) == truth.at(order[a], order[b])
+  claim if is_right(renumbered, decay, a, b, bounds) {
+    is_right(graph, decay, order[a], order[b], bounds)
+  }
+
+  renumbered_solves(truth, truth.renumbered(order), graph, renumbered, order, decay)
+  renumbered_is_right(graph, renumbered, order, decay, a, b, bounds)
 }
 
 pub proof fn weights_of_one_keep_an_answer(

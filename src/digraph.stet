@@ -87,6 +87,49 @@ proof fn rising_are_distinct(nodes: [u32]) {
   if nodes.size > 1 { rising_are_distinct(nodes[..nodes.size - 1]) }
 }
 
+// Whether the list has each of its own positions once, and so can give nodes new numbers.
+pub spec fn is_order(nodes: [u32]) -> Bool {
+  are_below(nodes, nodes.size) and nodes.all_distinct(node => node)
+}
+
+// Whether this is the original graph, with each node numbered by its position in the order.
+pub spec fn Graph.renumbers(self, original: Graph, order: [u32]) -> Bool {
+  is_order(order)
+    and order.size == original.sources.size
+    and order.size == @sources.size
+    and every to in 0..order.size {
+      every from: u32 {
+        if from < order.size {
+          @sources[to].has(from) == original.sources[order[to]].has(order[from])
+        }
+      }
+    }
+}
+
+// Numbers each node by its position in the order. `numbers` has those positions.
+internal fn Graph.renumbered(self, order: [u32], numbers: [u32]) -> Graph {
+  proved require order.size == @sources.size, are_positions(numbers, order)
+  claim result.renumbers(self, order)
+
+  sources = order.map(node => rising(@sources[node].map(source => numbers[source])))
+  Graph { sources, size: @size }
+}
+
+// Where each node is in the order. It searches for each, so it's only for a small graph.
+pub fn positions_in(order: [u32]) -> List<u32> {
+  proved require is_order(order), order.size < 1 << 32
+  claim are_positions(result, order)
+
+  proof pigeonhole_in_range(order, node => Int(node), 0, order.size)
+  List.filled_by(order.size, node => u32(order.find(u32(node)) else never))
+}
+
+pub spec fn are_positions(numbers: [u32], order: [u32]) -> Bool {
+  is_order(order)
+    and numbers.size == order.size
+    and every node, number in numbers { number < order.size and order[number] == node }
+}
+
 pub fn Graph.node_count(self) -> NodeCount { @sources.size }
 
 pub spec fn Graph.edge_count(self) -> Int { @sources.sum(nodes => nodes.size) }

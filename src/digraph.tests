@@ -3,6 +3,14 @@ test "a repeated edge counts once, and the order of edges doesn't matter" {
   expect graph.sources == [[], [0, 2], [2]]
 }
 
+test "renumbering gives each node its position in the order" {
+  order: List<u32> = [2, 0, 1]
+  graph = Graph.from_edges(3, [(0, 1), (2, 1), (2, 2)])
+  expect positions_in(order) == [1, 2, 0]
+  expect graph.renumbered(order, positions_in(order))
+    == Graph.from_edges(3, [(1, 2), (0, 2), (0, 0)])
+}
+
 test "both ends of an edge have to be nodes" {
   node = each(-1, 3, 1 << 32, Int.min_value())
   edge = each((0, node), (node, 0))

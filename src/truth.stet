@@ -1,6 +1,6 @@
 // What the true scores are, and what it means for bounds to be right. Only proofs use this.
 
-part proofs/solution, proofs/truth
+part proofs/renumbering, proofs/solution, proofs/truth
 
 import ./bounds { Bounds, Decay, Score, is_decayed_mean, is_tight_mean, scale }
 import ./digraph { Graph, are_below }

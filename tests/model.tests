@@ -39,7 +39,8 @@ pub fn Case.stray_citation() -> Case {
 
 // Articles that are numbered oldest first, and each cites the two before it.
 pub fn Case.citation_chain(size: Size, decay: Decay) -> Case {
-  edges = List.filled_by(size - 1, at => (at + 1, at)) + List.filled_by(size - 2, at => (at + 2, at))
+  edges =
+    List.filled_by(size - 1, at => (at + 1, at)) + List.filled_by(size - 2, at => (at + 2, at))
   Case { size, edges, decay }
 }
 
