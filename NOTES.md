@@ -24,6 +24,7 @@ None.
 15. No score, share or limit in a shortened answer has more places than I asked for.
 16. Shortening never changes what's listed, or its order.
 17. Shortening to nine places changes nothing.
+18. Renumbering my nodes never changes a true score, and it stays within the bounds that I'm given.
 
 In a ranking with weights, rules 5, 6, 9 and 11 speak of weighted scores.
 
@@ -49,6 +50,7 @@ declared ahead once its shortened bounds overlap those of the rest.
   lowest numbers.
 - Bounds that only touch count as overlapping.
 - A node's score against itself has no contributions.
+- In a graph with cycles, renumbering may move the bounds that `all_pairs` gives.
 - `all_pairs` doesn't narrow a pair that has over nine billion neighbor pairs, and `max_width()`
   shows that. It takes a graph of more than 94,868 nodes.
 - A pair that has more neighbor pairs than `max_pairs` isn't expanded in part, and is explained by

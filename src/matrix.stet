@@ -9,10 +9,11 @@ import ./bounds {
   Bounds, Decay, Score, Total, decayed_mean, intersection, is_decayed_mean, is_rounding,
   is_tight_mean, max_pair_count,
 }
-import ./digraph { Graph, are_below, initial_bounds }
+import ./digraph { Graph, are_below, are_positions, initial_bounds, positions_in }
+import ./ordering { sources_first }
 import ./truth {
   encloses, intersection_is_right, is_right, has_shrunk, mean_encloses, mean_shrinks,
-  right_bounds_overlap,
+  renumbered_is_right, right_bounds_overlap,
 }
 
 // Whether the rows have right bounds for every pair, and the same ones both ways around.
@@ -34,6 +35,45 @@ pub spec fn is_small(graph: Graph) -> Bool {
 // Returns a row of bounds for each node. They are narrowed to the tolerance, or else as far as
 // rounding allows.
 pub fn solve(graph: Graph, decay: Decay, tolerance: Score) -> List<List<Bounds>> {
+  claim are_right(result, graph, decay)
+  claim if is_small(graph) {
+    max_width(result) <= tolerance or is_rounding(max_width(result), decay)
+  }
+
+  // A sweep goes by node number, so with sources first, it takes just one if there are no cycles.
+  // Renumbering is faster than sweeping out of order, which would jump about in memory.
+  order = sources_first(graph)
+  numbers = positions_in(order)
+  renumbered = graph.renumbered(order, numbers)
+  rows = solve_by_number(renumbered, decay, tolerance)
+  spec solved = rows
+  restored = rearranged(rows, numbers)
+  proof rearranged_are_right(solved, restored, graph, renumbered, decay, order, numbers)
+  prove max_width(restored) <= max_width(solved)
+  restored
+}
+
+// Gives each pair the bounds that its nodes' numbers have. Each old row is freed as it's used,
+// since a second matrix would double the memory.
+fn rearranged(take rows: List<List<Bounds>>, numbers: [u32]) -> List<List<Bounds>> {
+  proved require are_below(numbers, rows.size), numbers.all_distinct(number => number)
+  proved require every row in rows { row.size == rows.size }
+  claim is_rearranged(result, old rows, numbers) and result.size == numbers.size
+
+  var moved = List<List<Bounds>>()
+  for at, a in numbers {
+    invariant is_rearranged(moved, old rows, numbers) and moved.size == at
+    invariant rows.size == old rows.size
+    invariant every later in at..numbers.size { rows[numbers[later]] == (old rows)[numbers[later]] }
+
+    row = replace(edit rows[a], [])
+    moved.push(numbers.map(b => row[b]))
+  }
+
+  moved
+}
+
+fn solve_by_number(graph: Graph, decay: Decay, tolerance: Score) -> List<List<Bounds>> {
   claim are_right(result, graph, decay)
   claim if is_small(graph) {
     max_width(result) <= tolerance or is_rounding(max_width(result), decay)

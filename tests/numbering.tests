@@ -9,7 +9,7 @@ fn holds(bounds: Bounds, expected: F64) -> Bool {
 }
 
 test "a chain of citations is scored in one sweep, however it's numbered" {
-  size = 200
+  size = 600
   (first, step) = each((0, 1), (size - 1, size - 1), (0, 7919))
   names = List.filled_by(size, node => (first + node * step) % size)
   pairs = all_pairs(Case.citation_chain(size, 0.95).renamed(names).graph(), 0.95)

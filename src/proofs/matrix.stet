@@ -80,3 +80,31 @@ proof fn stuck_at_rounding(rows: [List<Bounds>], graph: Graph, decay: Decay, wid
 
   claim is_rounding(widest, decay)
 }
+
+spec fn is_rearranged(moved: [List<Bounds>], rows: [List<Bounds>], numbers: [u32]) -> Bool {
+  moved.size <= numbers.size and every a, row in moved {
+    row.size == numbers.size
+      and every b, bounds in row { bounds == cell(rows, numbers[a], numbers[b]) }
+  }
+}
+
+proof fn rearranged_are_right(
+  rows: [List<Bounds>],
+  moved: [List<Bounds>],
+  graph: Graph,
+  renumbered: Graph,
+  decay: Decay,
+  order: [u32],
+  numbers: [u32],
+) {
+  require renumbered.renumbers(graph, order), are_positions(numbers, order)
+  require are_right(rows, renumbered, decay)
+  require is_rearranged(moved, rows, numbers), moved.size == numbers.size
+  claim are_right(moved, graph, decay)
+
+  prove every a in 0..moved.size {
+    every b in 0..moved.size { is_right(graph, decay, a, b, moved[a][b]) }
+  } by {
+    renumbered_is_right(graph, renumbered, order, decay, numbers[a], numbers[b], moved[a][b])
+  }
+}
