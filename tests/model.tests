@@ -44,6 +44,15 @@ pub fn Case.citation_chain(size: Size, decay: Decay) -> Case {
   Case { size, edges, decay }
 }
 
+// Each node points to both of its neighbors.
+pub fn Case.ring(size: Size, decay: Decay) -> Case {
+  Case { size, edges: List.filled_by(size, node => (node, (node + 1) % size)), decay }.both_ways()
+}
+
+pub fn Case.both_ways(self) -> Case {
+  Case { ..self, edges: @edges + @edges.map(edge => (edge.1, edge.0)) }
+}
+
 // The same graph, in which each node is called `names[node]`.
 pub fn Case.renamed(self, names: [Int]) -> Case {
   Case { ..self, edges: @edges.map(edge => (names[edge.0], names[edge.1])) }
@@ -93,6 +102,11 @@ pub fn Case.shared_figure(self, a: Int, b: Int) -> Int {
 
 pub fn is_within(score: F64, bounds: Bounds) -> Bool {
   F64(bounds.lower) - slack <= score <= F64(bounds.upper) + slack
+}
+
+// Whether the bounds hold a score that's only given to ten places.
+pub fn holds(bounds: Bounds, score: F64) -> Bool {
+  F64(bounds.lower) - 1e-10 <= score <= F64(bounds.upper) + 1e-10
 }
 
 // Checks all that a ranking says, however wide its bounds, against the subject's true scores.

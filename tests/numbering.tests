@@ -1,12 +1,7 @@
 // A node's number is only its name.
 
-import ../simrank { Bounds, Score, all_pairs, closest, score }
-import ./model { Case, expect_true_ranking, is_within, shuffled_names }
-
-// Whether the bounds hold a score that's given to ten places.
-fn holds(bounds: Bounds, expected: F64) -> Bool {
-  F64(bounds.lower) - 1e-10 <= expected <= F64(bounds.upper) + 1e-10
-}
+import ../simrank { Score, all_pairs, closest, score }
+import ./model { Case, expect_true_ranking, holds, is_within, shuffled_names }
 
 test "a chain of citations is scored in one sweep, however it's numbered" {
   size = 600
