@@ -12,10 +12,12 @@ pub type Frontier {
   pub readonly graph: read Graph,
   // Expanding a pair costs its number of neighbor pairs, and the total may not pass the budget.
   pub readonly budget: PairCount,
-  spent: PairCount = 0,
+  pub readonly spent: PairCount = 0,
   pub readonly expanded: List<Pair> = [],
   // Whether some pair was passed over for lack of budget.
   pub readonly is_cut_short: Bool = false,
+  // The total weight of the pairs that were offered and haven't been expanded.
+  pub readonly waiting_weight: F64 = 0.0,
   seen: Map<Pair, Status> = Map(),
   // A pair is queued again each time that its weight grows.
   queue: Heap<Offer> = Heap(),
@@ -60,6 +62,7 @@ pub fn Frontier.offer(edit self, pair: Pair, added: F64) {
 
   if edit @seen.get_or_insert(pair, :waiting(0.0)) is :waiting(weight) {
     weight += added
+    @waiting_weight += added
     @queue.push(Offer { pair, weight_per_cost: weight / F64(cost) }, is_better)
   }
 }
@@ -98,6 +101,7 @@ pub fn Frontier.grow(edit self, decay: Decay, pause_at: i128) -> Bool {
     }
 
     @spent += Int(cost)
+    @waiting_weight -= weight
     @seen[pair] = :expanded
     @expanded.push(pair)
     passed_on = weight * F64(decay) / F64(cost)

@@ -165,7 +165,8 @@ fn narrow_target(edit search: Search, pair: Pair, tolerance: Score, pause_at: i1
   while search.known(pair.low, pair.high).width() > tolerance {
     decreases search.work_left()
 
-    if search.advance([pair], pause_at) { continue }
+    is_within_reach = search.known(pair.low, pair.high).width() <= tolerance + search.reach
+    if search.advance([pair], pause_at, is_within_reach) { continue }
 
     // With no pause or budget in the way, only rounding can have stopped it.
     proof converged_is_narrow(search, pair.low, pair.high, tolerance)
@@ -326,7 +327,8 @@ fn search_batch(
     )
     if not has_progressed { return }
     targets = rivals.in_doubt.map(node => Pair.of(subject, node))
-    has_progressed = search.advance(targets, pause_at: search.frontier.budget)
+    is_within_reach = rivals.could_settle(scores, search.reach)
+    has_progressed = search.advance(targets, pause_at: search.frontier.budget, is_within_reach)
   }
 }
 

@@ -5,7 +5,7 @@ part proofs/rivals
 
 import ./bounds { Bounds, Score }
 import ./digraph { are_below }
-import ./weighted_bounds { WeightedBounds, WeightedScore, weigh_node, weighted_at }
+import ./weighted_bounds { WeightedBounds, WeightedScore, weigh, weigh_node, weighted_at }
 import ./weighted_ranking { WeightedRanking }
 import ./weighting { Weight }
 
@@ -96,7 +96,7 @@ pub fn Rivals.drop_settled(edit self, scores: [Bounds]) {
   }
 
   lowers = @admitted.map(node => weigh_node(scores, @weights, node).lower).sorted()
-  to_beat: WeightedScore = if 0 < @count <= lowers.size { lowers[lowers.size - @count] } else { 0 }
+  to_beat = last_place(lowers, @count)
   prove every score: WeightedBounds {
     is_in_doubt(score, to_beat, @tolerance) or @is_settled(scores, score)
   } by {
@@ -105,6 +105,28 @@ pub fn Rivals.drop_settled(edit self, scores: [Bounds]) {
 
   @waiting.retain(node => is_in_doubt(weigh_node(scores, @weights, node), to_beat, @tolerance))
   @in_doubt.retain(node => is_in_doubt(weigh_node(scores, @weights, node), to_beat, @tolerance))
+}
+
+// Whether every rival in doubt might be settled if each plain score got narrower by up to `gain`.
+pub fn Rivals.could_settle(self, scores: [Bounds], gain: Score) -> Bool {
+  proved require scores.size == @node_count
+
+  lowers = @admitted.map(node => @at_best(scores, node, gain).lower).sorted()
+  to_beat = last_place(lowers, @count)
+  @in_doubt.all(node => not is_in_doubt(@at_best(scores, node, gain), to_beat, @tolerance))
+}
+
+// The gain could come at either end of a node's bounds, so this moves both.
+fn Rivals.at_best(self, scores: [Bounds], node: u32, gain: Score) -> WeightedBounds {
+  require node < scores.size
+
+  lower = min(scores[node].lower + gain, scores[node].upper)
+  weigh(Bounds { lower, upper: max(scores[node].upper - gain, lower) }, @weights.get(node) else 1)
+}
+
+// The score that takes the last of `count` places, or 0 if there's room for more.
+fn last_place(rising: [WeightedScore], count: Size) -> WeightedScore {
+  if 0 < count <= rising.size { rising[rising.size - count] } else { 0 }
 }
 
 fn is_in_doubt(score: WeightedBounds, to_beat: WeightedScore, tolerance: Score) -> Bool {

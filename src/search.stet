@@ -24,6 +24,8 @@ pub type Search {
   pub readonly decay: Decay,
   narrowed: Map<Pair, Bounds>,
   pub readonly frontier: Frontier,
+  // An estimate of how much narrower a target could get from more sweeps, with no more pairs.
+  pub readonly reach: Score = 0,
 }
   claim identical(@frontier.graph, @graph) and @frontier.is_thorough()
   claim every pair, bounds in @narrowed {
@@ -87,31 +89,62 @@ pub fn Search.add_target(edit self, pair: Pair) {
   _ = @narrow(pair, Bounds { lower: floor, upper: 1 })
 }
 
-// Expands more pairs, and then sweeps for as long as that does much for the targets. Returns false
-// once there's nothing more to learn from `pause_at` neighbor pairs, or the budget if that's less.
-pub fn Search.advance(edit self, targets: [Pair], pause_at: i128) -> Bool {
+// Expands more pairs and narrows the targets. Returns false once there's nothing more to learn from
+// `pause_at` neighbor pairs, or the budget if that's less.
+//
+// If the caller's goal is within `reach`, it tries sweeps alone first, since at a high decay it
+// takes many of them to show whether more pairs are needed. That's not worth it before the last
+// doubling.
+pub fn Search.advance(edit self, targets: [Pair], pause_at: i128, is_within_reach: Bool) -> Bool {
   proved require @can_target(targets)
   claim @work_left() + Int(result) <= (old self).work_left()
   claim @tracks_all_of(old self) and @is_no_lower_than(old self)
   claim result or @frontier.is_cut_short or pause_at < @frontier.budget or @has_converged()
 
-  var has_progressed = @frontier.grow(@decay, pause_at)
-  proof growing_is_work(old self, self)
+  if is_within_reach and 2 * @frontier.spent < pause_at and @refine(targets) { return true }
+
+  spec before = self
+  has_grown = @frontier.grow(@decay, pause_at)
+  proof growing_is_work(before, self)
+  @refine(targets) or has_grown
+}
+
+// Sweeps for as long as that does much for the targets, and returns whether any pair changed.
+fn Search.refine(edit self, targets: [Pair]) -> Bool {
+  proved require @can_target(targets)
+  claim @work_left() + Int(result) <= (old self).work_left()
+  claim @tracks_all_of(old self) and @is_no_lower_than(old self)
+  claim if not result and @frontier.is_exhausted() { @has_converged() }
+
+  var has_changed = false
   loop {
     decreases @total_width(targets).units
-    invariant @work_left() + Int(has_progressed) <= (old self).work_left()
+    invariant @work_left() + Int(has_changed) <= (old self).work_left()
     invariant @tracks_all_of(old self) and @is_no_lower_than(old self)
-    invariant has_progressed
-      or @frontier.is_cut_short
-      or pause_at < @frontier.budget
-      or @frontier.is_exhausted()
 
     width_before = @total_width(targets)
-    if @sweep() { has_progressed = true }
-    if (width_before - @total_width(targets)) <= width_before.div(64, :floor) {
-      return has_progressed
+    largest_gain = @sweep()
+    if largest_gain > 0 { has_changed = true }
+    width = @total_width(targets)
+    if width_before - width <= width_before.div(64, :floor) {
+      @reach = @estimate_reach(width, width_before - width, largest_gain)
+      return has_changed
     }
   }
+}
+
+// Takes the targets' total width, what the last sweep took off it, and the most that it took off
+// any one pair. Each sweep gains at most the decay times the largest gain of the one before.
+//
+// The largest gain is often at a pair that hardly matters. So if the pairs that are waiting account
+// for most of the width, this goes by the targets' own gain. If they don't, evidence may be on its
+// way that hasn't moved the targets at all yet.
+fn Search.estimate_reach(self, width: Fraction, own_gain: Fraction, largest_gain: Score) -> Score {
+  proved require own_gain >= 0
+
+  is_accounted_for = @frontier.waiting_weight >= F64(width) / 2.0
+  gain: Score = if is_accounted_for { min(own_gain, largest_gain) } else { largest_gain }
+  Fraction.units(min(gain.units * @decay.units / (scale - @decay.units), scale))
 }
 
 pub spec fn Search.can_target(self, pairs: [Pair]) -> Bool {
@@ -125,22 +158,22 @@ fn Search.total_width(self, pairs: [Pair]) -> Fraction {
   pairs.sum(pair => @known(pair.low, pair.high).width())
 }
 
-// Narrows each expanded pair once, and returns whether any changed. The newest go first, so that
+// Narrows each expanded pair once, and returns the largest gain. The newest go first, so that
 // what's learned far away reaches the targets in the same sweep.
-fn Search.sweep(edit self) -> Bool {
-  claim @work_left() + Int(result) <= (old self).work_left()
+fn Search.sweep(edit self) -> Score {
+  claim @work_left() + Int(result > 0) <= (old self).work_left()
   claim @is_no_wider_than(old self) and @is_no_lower_than(old self)
 
   spec widest = (old self).widest(old @frontier.expanded)
-  claim if not result and @frontier.is_exhausted() { @has_converged() } by {
+  claim if result == 0 and @frontier.is_exhausted() { @has_converged() } by {
     stuck_at_rounding(self, widest)
   }
 
-  var has_changed = false
+  var largest_gain: Score = 0
   for at in reverse 0..@frontier.expanded.size {
     // Each change narrows some pair, and so leaves less work.
-    invariant @work_left() + Int(has_changed) <= (old self).work_left()
-    invariant @is_no_wider_than(old self) and (has_changed or @has_widths_of(old self))
+    invariant @work_left() + Int(largest_gain > 0) <= (old self).work_left()
+    invariant @is_no_wider_than(old self) and (largest_gain > 0 or @has_widths_of(old self))
     invariant if @frontier.is_exhausted() {
       every done in @frontier.expanded[at..] { has_shrunk(@width_of(done), widest, @decay) }
     }
@@ -153,10 +186,10 @@ fn Search.sweep(edit self) -> Bool {
     }
 
     proof mean_has_evidence(self, pair, mean.lower)
-    if @narrow(pair, mean) { has_changed = true }
+    largest_gain = max(largest_gain, @narrow(pair, mean))
   }
 
-  has_changed
+  largest_gain
 }
 
 // Applies SimRank's equation to what's known of a pair's neighbor pairs.
@@ -223,8 +256,8 @@ spec fn Search.cell(self, a: u32, b: u32) -> Bounds {
   if @graph.has(a) and @graph.has(b) { @known(a, b) } else { Bounds.at_most(1) }
 }
 
-// Returns whether these bounds told us anything new.
-pub fn Search.narrow(edit self, pair: Pair, bounds: Bounds) -> Bool {
+// Returns the gain, which is how much narrower these bounds made the pair's.
+pub fn Search.narrow(edit self, pair: Pair, bounds: Bounds) -> Score {
   require @graph.has(pair.high)
 
   proved require encloses(@graph, @decay, pair.low, pair.high, bounds)
@@ -232,8 +265,8 @@ pub fn Search.narrow(edit self, pair: Pair, bounds: Bounds) -> Bool {
   proved require is_zero_or_reaches_figure(@graph, @decay, pair.low, pair.high, bounds.lower)
   claim @width_of(pair) <= bounds.width()
   claim @lower_of(pair) >= bounds.lower and @is_no_lower_than(old self)
-  claim @is_no_wider_than(old self) and (result or @has_widths_of(old self))
-  claim if @frontier.expanded.has(pair) { @work_left() + Int(result) <= (old self).work_left() }
+  claim @is_no_wider_than(old self) and (result > 0 or @has_widths_of(old self))
+  claim if @frontier.expanded.has(pair) { @work_left() + Int(result > 0) <= (old self).work_left() }
 
   before = @known(pair.low, pair.high)
   proof right_bounds_overlap(@graph, @decay, pair.low, pair.high, before, bounds)
@@ -249,5 +282,5 @@ pub fn Search.narrow(edit self, pair: Pair, bounds: Bounds) -> Bool {
     after,
   )
   proof narrowing_is_work(old self, self, @frontier.expanded)
-  after != before
+  before.width() - after.width()
 }
