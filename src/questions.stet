@@ -227,13 +227,9 @@ pub fn closest_by_weight(
   slack = plain_tolerance(effort.tolerance, heaviest_other(weights, subject))
   var search = Search.new(graph, decay, effort.max_pairs)
   var scores = first_scores(search, subject, slack, effort.max_depth)
+  raise_to_figures(edit scores, graph, decay, subject)
   var rivals = Rivals.new(scores, weights, subject, count, effort.tolerance)
   settle(edit search, edit scores, edit rivals, subject)
-
-  // The search passes over any node that the tolerance lets it, even one that shares a source.
-  spec searched = scores
-  raise_to_figures(edit scores, graph, decay, subject)
-  proof narrowing_unsettles_none(rivals, searched, scores)
 
   ranking = rank_by_weight(scores, weights, subject, count)
   proof ranking_is_right(ranking, scores, weights, graph, decay, subject)
@@ -266,10 +262,11 @@ fn settle(edit search: Search, edit scores: List<Bounds>, edit rivals: Rivals, s
   proved require are_in_step(search, scores, rivals, subject), rivals.in_doubt.size == 0
   claim are_in_step(search, scores, rivals, subject) and rivals.waiting.size == 0
   claim rivals.in_doubt.size == 0 or is_ranking_limited(search, rivals)
+  claim are_narrowed(old scores, scores)
 
   loop {
     decreases rivals.waiting.size
-    invariant are_tracked(search, subject, rivals.in_doubt)
+    invariant are_tracked(search, subject, rivals.in_doubt) and are_narrowed(old scores, scores)
 
     spec before = rivals
     batch = rivals.admit_batch() else return
@@ -295,7 +292,7 @@ fn search_batch(
   claim are_in_step(search, scores, rivals, subject)
     and are_tracked(search, subject, rivals.in_doubt)
   claim rivals.in_doubt.size == 0 or is_ranking_limited(search, rivals)
-  claim rivals.waiting.size <= (old rivals).waiting.size
+  claim rivals.waiting.size <= (old rivals).waiting.size and are_narrowed(old scores, scores)
 
   for at, node in batch {
     invariant search.tracks_all_of(old search) and are_tracked(search, subject, batch[..at])
@@ -308,7 +305,7 @@ fn search_batch(
   loop {
     decreases search.work_left() + Int(has_progressed)
     invariant are_in_step(search, scores, rivals, subject)
-    invariant are_tracked(search, subject, rivals.in_doubt)
+    invariant are_tracked(search, subject, rivals.in_doubt) and are_narrowed(old scores, scores)
     invariant has_progressed or search.frontier.is_cut_short or search.has_converged()
 
     spec before = scores

@@ -5,6 +5,7 @@ part proofs/rivals
 
 import ./bounds { Bounds, Score }
 import ./digraph { are_below }
+import ./ranking { rank_by_weight }
 import ./weighted_bounds { WeightedBounds, WeightedScore, weigh, weigh_node, weighted_at }
 import ./weighted_ranking { WeightedRanking }
 import ./weighting { Weight }
@@ -18,6 +19,9 @@ pub type Rivals {
   // The nodes that haven't been searched yet. The last has the highest upper bound, and of those
   // that tie, the lowest number.
   pub readonly waiting: List<u32>,
+  // The best matches by their shared figures, until they're admitted. They can beat a rival without
+  // being searched, which saves narrowing one that only has a high upper bound.
+  leaders: List<u32>,
   pub readonly admitted: List<u32> = [],
   // The admitted nodes that aren't settled.
   pub readonly in_doubt: List<u32> = [],
@@ -28,6 +32,8 @@ pub type Rivals {
   claim (@waiting + @admitted).all_distinct(node => node)
   claim not @waiting.has(@subject) and not @admitted.has(@subject)
   claim every node in @in_doubt { @admitted.has(node) }
+  claim are_below(@leaders, @node_count) and not @leaders.has(@subject)
+  claim @contenders().all_distinct(node => node)
 
 // `scores` has the subject's score against each node, and `count` matches are wanted.
 pub fn Rivals.new(
@@ -44,16 +50,19 @@ pub fn Rivals.new(
   claim result.weights == weights and result.count == count and result.tolerance == tolerance
   claim result.in_doubt.size == 0 and result.accounts_for(scores)
 
+  // A node may wait although its bounds are narrow. It then fills a place in the first batch that
+  // would go to a node which the others are likely to beat.
   var waiting = List<u32>()
   for node in 0..scores.size {
     invariant waiting.all_distinct(other => other) and every other in waiting { other < node }
 
-    if count > 0 and node != subject and weigh_node(scores, weights, node).width() > tolerance {
+    if count > 0 and node != subject and weigh_node(scores, weights, node).upper > tolerance {
       waiting.push(u32(node))
     }
   }
 
   waiting.sort_by(node => (weigh_node(scores, weights, node).upper.units, -Int(node)))
+  best = rank_by_weight(scores, weights, subject, count)
   Rivals {
     node_count: proof_only(scores.size),
     subject: proof_only(subject),
@@ -61,6 +70,7 @@ pub fn Rivals.new(
     count,
     tolerance,
     waiting,
+    leaders: best.matches.map(found => u32(found.node)),
   }
 }
 
@@ -74,6 +84,7 @@ pub fn Rivals.admit_batch(edit self) -> List<u32>? {
     old @waiting == @waiting + batch
       and @admitted == old @admitted + batch
       and @in_doubt == old @in_doubt + batch
+      and @has_contenders_of(old self)
   } else {
     @waiting.size == 0 and identical(self, old self)
   }
@@ -81,6 +92,8 @@ pub fn Rivals.admit_batch(edit self) -> List<u32>? {
   if @waiting.is_empty() { return none }
   size = min(max(@count, @admitted.size), @waiting.size)
   batch = @waiting.split_off(@waiting.size - size)
+  newcomers = Set.of(batch)
+  @leaders.retain(node => not newcomers.has(node))
   @admitted.extend(batch)
   @in_doubt.extend(batch)
   batch
@@ -95,7 +108,7 @@ pub fn Rivals.drop_settled(edit self, scores: [Bounds]) {
     (old @in_doubt).has(node) and weighted_at(scores, @weights, node).width() > @tolerance
   }
 
-  lowers = @admitted.map(node => weigh_node(scores, @weights, node).lower).sorted()
+  lowers = (@leaders + @admitted).map(node => weigh_node(scores, @weights, node).lower).sorted()
   to_beat = last_place(lowers, @count)
   prove every score: WeightedBounds {
     is_in_doubt(score, to_beat, @tolerance) or @is_settled(scores, score)
@@ -111,7 +124,7 @@ pub fn Rivals.drop_settled(edit self, scores: [Bounds]) {
 pub fn Rivals.could_settle(self, scores: [Bounds], gain: Score) -> Bool {
   proved require scores.size == @node_count
 
-  lowers = @admitted.map(node => @at_best(scores, node, gain).lower).sorted()
+  lowers = (@leaders + @admitted).map(node => @at_best(scores, node, gain).lower).sorted()
   to_beat = last_place(lowers, @count)
   @in_doubt.all(node => not is_in_doubt(@at_best(scores, node, gain), to_beat, @tolerance))
 }

@@ -6,9 +6,15 @@ spec fn Rivals.lower_of(self, scores: [Bounds], node: u32) -> WeightedScore {
   if node < scores.size { weighted_at(scores, @weights, node).lower } else { 0 }
 }
 
-// How many admitted nodes are known to score at least this many units.
+spec fn Rivals.contenders(self) -> [u32] { @leaders + @admitted }
+
+pub spec fn Rivals.has_contenders_of(self, earlier: Rivals) -> Bool {
+  every node in earlier.contenders() { @contenders().has(node) }
+}
+
+// How many of the contenders are known to score at least this many units.
 spec fn Rivals.reaching(self, scores: [Bounds], units: Int) -> Int {
-  @admitted.count(node => @lower_of(scores, node).units >= units)
+  @contenders().count(node => @lower_of(scores, node).units >= units)
 }
 
 spec fn Rivals.is_settled(self, scores: [Bounds], score: WeightedBounds) -> Bool {
@@ -39,7 +45,7 @@ proof fn beaten_is_settled(
   to_beat: WeightedScore,
   score: WeightedBounds,
 ) {
-  require is_permutation(lowers, rivals.admitted.map(node => rivals.lower_of(scores, node)))
+  require is_permutation(lowers, rivals.contenders().map(node => rivals.lower_of(scores, node)))
   require to_beat == 0
     or (rivals.count <= lowers.size
       and every lower in lowers[lowers.size - rivals.count..] { lower >= to_beat })
@@ -70,12 +76,22 @@ pub proof fn admitting_unsettles_none(
   scores: [Bounds],
 ) {
   require before.accounts_for(scores), before.waiting == after.waiting + batch
-  require after.admitted == before.admitted + batch, after.in_doubt == before.in_doubt + batch
+  require after.has_contenders_of(before), after.in_doubt == before.in_doubt + batch
   require after.subject == before.subject,
     after.weights == before.weights,
     after.count == before.count,
     after.tolerance == before.tolerance
   claim after.accounts_for(scores)
+
+  prove every units: Int {
+    before.reaching(scores, units) <= after.reaching(scores, units)
+  } by {
+    pigeonhole(
+      before.contenders().filter(node => before.lower_of(scores, node).units >= units),
+      node => node,
+      after.contenders().filter(node => after.lower_of(scores, node).units >= units),
+    )
+  }
 }
 
 // If `count` nodes reach a score, then either one was left out for better ones, or they are the
@@ -88,7 +104,7 @@ proof fn matches_reach(rivals: Rivals, scores: [Bounds], ranking: WeightedRankin
   claim ranking.matches.size == rivals.count
   claim every found in ranking.matches { found.weighted.lower.units >= units }
 
-  spec nodes = rivals.admitted.filter(node => rivals.lower_of(scores, node).units >= units)
+  spec nodes = rivals.contenders().filter(node => rivals.lower_of(scores, node).units >= units)
   if every node in nodes { ranking.lists(node) } {
     spec listed = ranking.matches.map(found => found.node)
     pigeonhole(nodes, node => Int(node), listed)
