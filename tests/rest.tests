@@ -1,0 +1,49 @@
+// The limit on what the neighbor pairs that an explanation leaves out gave together.
+
+import ../simrank { Bounds, Effort, Explanation, Graph, all_pairs, explain }
+import ./model { is_within }
+
+fn listed(why: Explanation) -> List<(Int, Int)> {
+  why.contributions.map(part => (part.source_of_a, part.source_of_b))
+}
+
+// Explains a pair at a decay of 0.8, in a large graph and after all pairs.
+fn each_explanation(graph: Graph, a: Int, b: Int, count: Size = 10) -> Explanation {
+  each(explain(graph, 0.8, a, b, count).value, all_pairs(graph, 0.8).explain(a, b, count))
+}
+
+const triangle: List<(Int, Int)> = [(0, 0), (0, 1), (1, 2), (2, 0)]
+
+test "there's no rest when the only neighbor pair is listed" {
+  why = each_explanation(Graph.from_edges(3, triangle), 1, 2)
+  expect is_within(40.0 / 89.0, why.score) and listed(why) == [(0, 1)]
+  expect why.rest_at_most == 0 and why.shortened(2).rest_at_most == 0
+}
+
+test "there's no rest then, even if the question runs out of pairs" {
+  answer =
+    explain(Graph.from_edges(3, triangle), 0.8, 1, 2, 10, Effort { max_pairs: 3, max_depth: 0 })
+  why = answer.value
+  expect answer.ending == :out_of_pairs and listed(why) == [(0, 1)]
+  expect is_within(40.0 / 89.0, why.contributions[0].share)
+  expect why.rest_at_most == 0 and why.shortened(2).rest_at_most == 0
+}
+
+test "there's no rest when each pair that's left out has a node with no incoming edges" {
+  graph = Graph.from_edges(6, [(2, 0), (2, 1), (2, 3), (4, 3), (5, 3), (2, 4), (5, 4)])
+  why = each_explanation(graph, 0, 3)
+  expect why.score == Bounds { lower: 0.266666666, upper: 0.266666667 } and listed(why) == [(2, 2)]
+  expect why.shortened(each(9, 2, 0)).rest_at_most == 0
+}
+
+test "there's a rest just when the count leaves out a shared source" {
+  graph = Graph.from_edges(5, [(0, 3), (0, 4), (1, 3), (1, 4), (2, 3), (2, 4)])
+  full = each_explanation(graph, 3, 4)
+  expect full.contributions.map(part => part.share)
+    == List.filled(3, Bounds { lower: 0.088888888, upper: 0.088888889 })
+  expect full.rest_at_most == 0
+
+  short = each_explanation(graph, 3, 4, count: 2)
+  expect 0.088888889 <= short.rest_at_most <= 0.088888891
+    and short.shortened(2).rest_at_most == 0.09
+}
