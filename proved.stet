@@ -110,6 +110,17 @@ spec fn are_alike(weighted: WeightedRanking, plain: Ranking) -> Bool {
     }
 }
 
+pub proof fn shortening_invents_no_rest(
+  graph: Graph,
+  a: Int,
+  b: Int,
+  why: Explanation,
+  places: Places,
+) {
+  claim if why.rest_at_most == 0 { why.shortened(places).rest_at_most == 0 }
+  claim if why.invents_no_rest(graph, a, b) { why.shortened(places).invents_no_rest(graph, a, b) }
+}
+
 // Every ranking that a question gives is cautious.
 pub proof fn nine_places_change_nothing(
   score: Bounds,

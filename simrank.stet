@@ -167,6 +167,7 @@ pub fn explain(
   claim if succeeds { result.value.covers_shared_sources(graph, decay, a, b) }
 
   claim if succeeds { result.value.has_right_shares(graph, decay, a, b) }
+  claim if succeeds { result.value.invents_no_rest(graph, a, b) }
   claim if succeeds { result.value.misses_little(graph, decay, a, b, count) }
   claim if succeeds { result.value.is_orderly(count) }
   claim if succeeds {
@@ -300,6 +301,7 @@ pub fn AllPairs.explain(self, a: Int, b: Int, count: Size) -> Explanation fails 
     result.score == @rows[a][b] and result.has_right_shares(@graph, @decay, a, b)
   }
 
+  claim if succeeds { result.invents_no_rest(@graph, a, b) }
   claim if succeeds and a != b {
     result.has_best_of(@graph.sources[a], @graph.sources[b], count, (i, j) => @rows[i][j])
   }

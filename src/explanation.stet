@@ -103,6 +103,17 @@ pub spec fn Explanation.has_right_shares(self, graph: Graph, decay: Decay, a: In
   }
 }
 
+// Whether the limit on the rest is 0 if no neighbor pair is left out, or only ones that score 0 by
+// definition.
+pub spec fn Explanation.invents_no_rest(self, graph: Graph, a: Int, b: Int) -> Bool {
+  if not graph.is_open(a, b) { return @rest_at_most == 0 }
+  @rest_at_most == 0 or any i in graph.sources[a] {
+    any j in graph.sources[b] {
+      not lists(@contributions, i, j) and (i == j or graph.is_open(i, j))
+    }
+  }
+}
+
 // A neighbor pair gives `decay.units * truth.at(i, j) / divisor` units.
 spec fn Explanation.bounds_shares(
   self,

@@ -109,6 +109,7 @@ pub fn explain(
   }
 
   claim result.value.has_right_shares(graph, decay, a, b)
+  claim result.value.invents_no_rest(graph, a, b)
   claim result.value.misses_little(graph, decay, a, b, count)
   claim (result.ending == :precise) == (result.value.score.width() <= effort.tolerance)
   claim result.ending.has_cause(graph, decay, effort)

@@ -215,6 +215,12 @@ pub fn expect_true_explanation(why: Explanation, case: Case, scores: [List<F64>]
   }
 
   expect rest <= F64(why.rest_at_most) + slack
+  could_give = to_a.any(i => to_b.any(j => {
+    not seen.has((i, j))
+      and (i == j or not (case.pointing_to(i).is_empty() or case.pointing_to(j).is_empty()))
+  }))
+
+  expect could_give or why.rest_at_most == 0
   expect why.contributions.map(part => -part.share.lower.units).is_sorted()
 }
 
