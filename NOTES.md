@@ -25,6 +25,7 @@ None.
 16. Shortening never changes what's listed, or its order.
 17. Shortening to nine places changes nothing.
 18. Renumbering my nodes never changes a true score, and it stays within the bounds that I'm given.
+19. An explanation that lists every neighbor pair says that the rest gave exactly 0.
 
 In a ranking with weights, rules 5, 6, 9 and 11 speak of weighted scores.
 

@@ -302,6 +302,10 @@ pub fn AllPairs.explain(self, a: Int, b: Int, count: Size) -> Explanation fails 
   }
 
   claim if succeeds { result.invents_no_rest(@graph, a, b) }
+  claim if succeeds and result.rest_at_most > 0 {
+    result.leaves_out_a_chance(@graph.sources[a], @graph.sources[b], (i, j) => @rows[i][j])
+  }
+
   claim if succeeds and a != b {
     result.has_best_of(@graph.sources[a], @graph.sources[b], count, (i, j) => @rows[i][j])
   }

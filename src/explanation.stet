@@ -2,13 +2,13 @@
 
 part proofs/explanation, proofs/shares
 
-import ./bounds { Bounds, Decay, Score, Total, decayed_mean, is_decayed_mean, scale }
+import ./bounds { Bounds, Decay, Fraction, Score, Total, decayed_mean, is_decayed_mean, scale }
 import ./digraph { Graph, by_identity }
 import ./figures { shared_figure }
 import ./places { Places, is_rounded_up }
 import ./truth {
-  Truth, definition_at, encloses, is_right, is_supported, scaled_le, total_gains, total_in_range,
-  total_scaled, true_scores,
+  Truth, definition_at, encloses, initial_bounds_enclose, is_right, is_supported, scaled_le,
+  total_gains, total_in_range, total_scaled, true_scores,
 }
 
 // A neighbor pair of (a, b): `source_of_a` points to a, and `source_of_b` points to b.
@@ -26,7 +26,8 @@ pub data Explanation {
   // These are in falling order of their lower bounds, and each is known to score above zero. A
   // node's score against itself is 1 by definition, so it has none.
   contributions: List<Contribution>,
-  // The most that the neighbor pairs that aren't listed add up to.
+  // The most that the neighbor pairs that aren't listed add up to. It's 0 if there are none, or if
+  // each is known to score 0.
   rest_at_most: Score,
 }
 
@@ -110,6 +111,20 @@ pub spec fn Explanation.invents_no_rest(self, graph: Graph, a: Int, b: Int) -> B
   @rest_at_most == 0 or any i in graph.sources[a] {
     any j in graph.sources[b] {
       not lists(@contributions, i, j) and (i == j or graph.is_open(i, j))
+    }
+  }
+}
+
+// Whether some neighbor pair that's left out isn't known to score 0.
+pub spec fn Explanation.leaves_out_a_chance(
+  self,
+  to_a: [u32],
+  to_b: [u32],
+  known: fn(u32, u32) -> Bounds?,
+) -> Bool {
+  any i in to_a {
+    any j in to_b {
+      not lists(@contributions, i, j) and known(i, j) is some(score) and score.upper > 0
     }
   }
 }
@@ -237,6 +252,9 @@ pub fn explain(
   claim result.is_right_about(graph, decay, a, b) and result.is_orderly(count)
   claim result.score == score and result.has_right_shares(graph, decay, a, b)
   claim a == b or result.has_best_of(graph.sources[a], graph.sources[b], count, known)
+  claim result.invents_no_rest(graph, a, b)
+  claim result.rest_at_most == 0
+    or result.leaves_out_a_chance(graph.sources[a], graph.sources[b], known)
   claim every part in result.contributions {
     known(u32(part.source_of_a), u32(part.source_of_b)) == part.score
   }
@@ -248,6 +266,10 @@ pub fn explain(
   to_a = graph.sources[a]
   to_b = graph.sources[b]
   var best = List<NeighborPair>()
+
+  // How many pairs may score above zero.
+  var chance_count: i128 = 0
+  spec var chances: [(u32, u32)] = []
   for row, source_of_a in to_a {
     invariant every pair in best {
       pair.is_right_about(graph, decay, a, b)
@@ -256,6 +278,8 @@ pub fn explain(
     }
 
     invariant were_weighed(to_a[..row], to_b, known, best, count)
+    invariant chance_count == chances.size <= row * to_b.size
+    invariant are_chances(chances, known, (i, j) => to_a[..row].has(i) and to_b.has(j))
 
     for column, source_of_b in to_b {
       invariant are_distinct(best) and every pair in best {
@@ -265,14 +289,37 @@ pub fn explain(
 
       invariant were_weighed(to_a[..row], to_b, known, best, count)
       invariant were_weighed([source_of_a], to_b[..column], known, best, count)
+      invariant chance_count == chances.size <= row * to_b.size + column
+      invariant are_chances(
+        chances,
+        known,
+        (i, j) => (to_a[..row].has(i) and to_b.has(j))
+          or (i == source_of_a and to_b[..column].has(j)),
+      )
 
       bounds = known(source_of_a, source_of_b) else never
+      if bounds.upper > 0 {
+        chance_count += 1
+        spec chances += [(source_of_a, source_of_b)]
+      }
+
       weigh(edit best, NeighborPair { source_of_a, source_of_b, score: bounds }, count, a < b)
     }
   }
 
   keep_best(edit best, count, a < b)
-  why = apportion(graph, decay, a, b, score, best)
+  proof all_chances_are_listed(best, chances)
+  why = apportion(graph, decay, a, b, score, best, has_rest: chance_count > best.size)
+  spec missed = chances.find_where(pair => not has_pair(best, pair.0, pair.1))
+  prove if missed is not none {
+    why.invents_no_rest(graph, a, b) and why.leaves_out_a_chance(to_a, to_b, known)
+  } by {
+    spec (i, j) = chances[missed else 0]
+    prove to_a.has(i) and to_b.has(j) and not lists(why.contributions, i, j)
+    prove known(i, j) is some(bounds) and bounds.upper > 0
+    prove i == j or graph.is_open(i, j)
+  }
+
   prove every i in to_a {
     every j in to_b {
       if not lists(why.contributions, i, j) and known(i, j) is some(bounds) and bounds.lower > 0 {
@@ -302,6 +349,7 @@ pub fn explain_by_shared_sources(
   claim result.score == score and result.has_right_shares(graph, decay, a, b)
   claim result.has_best_of(graph.sources[a], graph.sources[b], count, (i, j) => by_identity(i, j))
   claim every part in result.contributions { part.score.lower == 1 }
+  claim result.invents_no_rest(graph, a, b)
 
   shared = graph.shared_sources(a, b)
   prove every source in shared { is_right(graph, decay, source, source, Bounds.exactly(1)) }
@@ -312,7 +360,38 @@ pub fn explain_by_shared_sources(
     score: Bounds.exactly(1),
   })
 
-  apportion(graph, decay, a, b, score, listed)
+  has_rest = shared.size > count or has_open_neighbors(graph, a, b)
+  prove every i in graph.sources[a] {
+    every j in graph.sources[b] {
+      i == j or graph.is_open(i, j) or encloses(graph, decay, i, j, Bounds.exactly(0))
+    }
+  } by {
+    initial_bounds_enclose(graph, decay, i, j)
+  }
+
+  why = apportion(graph, decay, a, b, score, listed, has_rest)
+  prove every part in why.contributions { part.source_of_a == part.source_of_b }
+  prove if shared.size > count { why.invents_no_rest(graph, a, b) } by {
+    spec missed = shared[count]
+    prove graph.sources[a].has(missed) and graph.sources[b].has(missed)
+    prove not lists(why.contributions, missed, missed)
+  }
+
+  why
+}
+
+// Whether some neighbor pair is of two different nodes that both have sources. Either the first or
+// the second pair of such nodes settles that, so it's quick for two hubs.
+fn has_open_neighbors(graph: Graph, a: u32, b: u32) -> Bool {
+  require graph.has(a), graph.has(b)
+
+  claim result == any i in graph.sources[a] {
+    any j in graph.sources[b] { graph.is_open(i, j) }
+  }
+
+  firsts = graph.sources[a].filter(node => not graph.sources[node].is_empty())
+  seconds = graph.sources[b].filter(node => not graph.sources[node].is_empty())
+  firsts.any(i => seconds.any(j => i != j))
 }
 
 // Adds a pair to the best so far, which are cut back now and then to save memory.
@@ -350,7 +429,8 @@ fn keep_best(edit pairs: List<NeighborPair>, count: Size, is_a_lower: Bool) {
   pairs.truncate(count)
 }
 
-// Works out each listed pair's share of the score of (a, b).
+// Works out each listed pair's share of the score of (a, b). `has_rest` says whether any other pair
+// may score above zero.
 fn apportion(
   graph: Graph,
   decay: Decay,
@@ -358,10 +438,18 @@ fn apportion(
   b: u32,
   score: Bounds,
   listed: [NeighborPair],
+  has_rest: Bool,
 ) -> Explanation {
   proved require graph.has(a), graph.has(b), a != b, is_right(graph, decay, a, b, score)
   proved require are_distinct(listed),
     every pair in listed { pair.is_right_about(graph, decay, a, b) }
+  proved require has_rest or every i in graph.sources[a] {
+    every j in graph.sources[b] {
+      has_pair(listed, i, j) or encloses(graph, decay, i, j, Bounds.exactly(0))
+    }
+  }
+
+  claim has_rest or result.rest_at_most == 0
   claim result.is_right_about(graph, decay, a, b) and result.has_right_shares(graph, decay, a, b)
   claim result.score == score and result.contributions.size == listed.size
   claim every at, part in result.contributions {
@@ -380,21 +468,22 @@ fn apportion(
 
   proof parts_are_distinct(contributions, listed)
   proof shares_fit(true_scores(graph, decay), graph, decay, a, b, score, contributions)
-  rest_at_most = score.upper - contributions.sum(part => part.share.lower)
+  unassigned = score.upper - contributions.sum(part => part.share.lower)
   spec loose = contributions
 
   // The whole can be better known than its parts, and a share can't exceed what the others leave.
   for edit part in contributions {
-    part.share.upper = min(part.share.upper, part.share.lower + rest_at_most)
+    part.share.upper = min(part.share.upper, part.share.lower + unassigned)
   }
 
-  why = Explanation { score, contributions, rest_at_most }
+  // With no rest, what's unassigned is only the width of the listed shares.
+  why = Explanation { score, contributions, rest_at_most: if has_rest { unassigned } else { 0 } }
   prove every truth: Truth {
     if truth.solves(graph, decay) {
       why.bounds_shares(truth, decay, graph.sources[a], graph.sources[b])
     }
   } by {
-    tightened_shares_hold(truth, graph, decay, a, b, loose, why)
+    tightened_shares_hold(truth, graph, decay, a, b, loose, unassigned, why)
   }
 
   why

@@ -47,3 +47,19 @@ test "there's a rest just when the count leaves out a shared source" {
   expect 0.088888889 <= short.rest_at_most <= 0.088888891
     and short.shortened(2).rest_at_most == 0.09
 }
+
+test "there's no rest when a pair that's left out has been found to score 0" {
+  // Nodes 2, 3 and 4 all have sources, but no two have the same one.
+  graph = Graph.from_edges(8, [(2, 0), (2, 1), (3, 1), (4, 1), (5, 2), (6, 3), (7, 4)])
+  why = each_explanation(graph, 0, 1)
+  expect why.score.width() > 0 and listed(why) == [(2, 2)] and why.rest_at_most == 0
+}
+
+test "a pair with too many neighbor pairs has a rest just when one that's left out could score" {
+  edges = [(2, 0), (2, 1), (3, 1), (4, 1), (5, 2)]
+  effort = Effort { max_pairs: 2 }
+  expect explain(Graph.from_edges(6, edges), 0.8, 0, 1, 1, effort).value.rest_at_most == 0
+  expect explain(Graph.from_edges(6, edges), 0.8, 0, 1, 0, effort).value.rest_at_most > 0.26
+  expect explain(Graph.from_edges(6, edges + [(5, 3)]), 0.8, 0, 1, 1, effort).value.rest_at_most
+    > 0.21
+}

@@ -42,3 +42,32 @@ proof fn left_out(weighed: NeighborPair, best: [NeighborPair], count: Int) {
     best.size == count and every pair in best { pair.score.lower >= weighed.score.lower }
   }
 }
+
+spec fn has_pair(pairs: [NeighborPair], i: u32, j: u32) -> Bool {
+  any pair in pairs { pair.source_of_a == i and pair.source_of_b == j }
+}
+
+// Whether these are the pairs so far that may score above zero, each once.
+spec fn are_chances(
+  chances: [(u32, u32)],
+  known: fn(u32, u32) -> Bounds?,
+  is_done: fn(u32, u32) -> Bool,
+) -> Bool {
+  chances.all_distinct(pair => pair) and every i: u32 {
+    every j: u32 {
+      chances.has((i, j)) == (is_done(i, j) and known(i, j) is some(score) and score.upper > 0)
+    }
+  }
+}
+
+// Counting the pairs that may score above zero shows whether any of them is left out.
+proof fn all_chances_are_listed(listed: [NeighborPair], chances: [(u32, u32)]) {
+  require are_distinct(listed), chances.all_distinct(pair => pair)
+  require every pair in listed { chances.has(pair.sources()) }
+  claim (chances.size <= listed.size) == every pair in chances { has_pair(listed, pair.0, pair.1) }
+
+  pigeonhole(listed, pair => pair.sources(), chances)
+  if every pair in chances { has_pair(listed, pair.0, pair.1) } {
+    pigeonhole(chances, pair => pair, listed.map(pair => pair.sources()))
+  }
+}

@@ -179,6 +179,7 @@ proof fn tightened_shares_hold(
   a: Int,
   b: Int,
   loose: [Contribution],
+  unassigned: Fraction,
   why: Explanation,
 ) {
   require truth.solves(graph, decay),
@@ -186,14 +187,19 @@ proof fn tightened_shares_hold(
     0 <= b < graph.sources.size,
     a != b
   require encloses(graph, decay, a, b, why.score), are_parts_of(loose, graph, decay, a, b)
-  require why.rest_at_most.units
-    == why.score.upper.units - loose.sum(part => part.share.lower.units)
+  require unassigned.units == why.score.upper.units - loose.sum(part => part.share.lower.units)
+  require why.rest_at_most == unassigned or every i in graph.sources[a] {
+    every j in graph.sources[b] {
+      lists(loose, i, j) or encloses(graph, decay, i, j, Bounds.exactly(0))
+    }
+  }
+
   require why.contributions.size == loose.size,
     every at, part in why.contributions {
       part.source_of_a == loose[at].source_of_a
         and part.source_of_b == loose[at].source_of_b
         and part.share.lower == loose[at].share.lower
-        and part.share.upper == min(loose[at].share.upper, part.share.lower + why.rest_at_most)
+        and part.share.upper == min(loose[at].share.upper, part.share.lower + unassigned)
     }
 
   claim why.bounds_shares(truth, decay, graph.sources[a], graph.sources[b])
@@ -207,6 +213,10 @@ proof fn tightened_shares_hold(
   }
 
   prove rest_of(truth, why.contributions, to_a, to_b) == rest_of(truth, loose, to_a, to_b)
+  prove if why.rest_at_most != unassigned { rest_of(truth, loose, to_a, to_b) == 0 } by {
+    total_in_range(to_a, to_b, (i, j) => unlisted(truth, loose, i, j), 0)
+  }
+
   prove every at, part in why.contributions {
     part.share.lower.units * divisor
       <= decay.units * true_score(truth, part)
