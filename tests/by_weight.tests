@@ -164,6 +164,18 @@ test "a large weight magnifies rounding, and a small one can round a match away"
   expect light.value == WeightedRanking { matches: [], others_at_most: 0.000000001 }
 }
 
+test "small weights hide a match, until the tolerance or the weights are scaled" {
+  graph = Graph.from_edges(5, cousins)
+  weights = Weights.uniform(5, 0.0001)
+  coarse = closest_by_weight(graph, 0.8, 3, 10, weights)
+  expect coarse.value == WeightedRanking { matches: [], others_at_most: 0.000064 }
+  expect coarse.ending == :precise
+
+  fine = closest_by_weight(graph, 0.8, 3, 10, weights, Effort { tolerance: 0.00000001 }).value
+  expect exact(fine) == [(4, 0.000064)] and fine.matches[0].score == Bounds.exactly(0.64)
+  expect exact(closest_by_weight(graph, 0.8, 3, 10, Weights.uniform(5, 1)).value) == [(4, 0.64)]
+}
+
 fn each_effort() -> Effort {
   Effort { tolerance: each(0, 0.0001, 1), max_pairs: each(0, 20, 1000), max_depth: each(0, 100) }
 }
