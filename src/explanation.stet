@@ -373,7 +373,6 @@ pub fn explain_by_shared_sources(
   prove every part in why.contributions { part.source_of_a == part.source_of_b }
   prove if shared.size > count { why.invents_no_rest(graph, a, b) } by {
     spec missed = shared[count]
-    prove graph.sources[a].has(missed) and graph.sources[b].has(missed)
     prove not lists(why.contributions, missed, missed)
   }
 

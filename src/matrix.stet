@@ -49,7 +49,6 @@ pub fn solve(graph: Graph, decay: Decay, tolerance: Score) -> List<List<Bounds>>
   spec solved = rows
   restored = rearranged(rows, numbers)
   proof rearranged_are_right(solved, restored, graph, renumbered, decay, order, numbers)
-  prove max_width(restored) <= max_width(solved)
   restored
 }
 
@@ -62,8 +61,6 @@ fn rearranged(take rows: List<List<Bounds>>, numbers: [u32]) -> List<List<Bounds
 
   var moved = List<List<Bounds>>()
   for at, a in numbers {
-    invariant is_rearranged(moved, old rows, numbers) and moved.size == at
-    invariant rows.size == old rows.size
     invariant every later in at..numbers.size { rows[numbers[later]] == (old rows)[numbers[later]] }
 
     row = replace(edit rows[a], [])

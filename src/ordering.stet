@@ -37,11 +37,7 @@ fn stop_awaiting(edit awaited: List<List<u32>>, listed: u32, targets: [u32]) {
   proved require are_below(targets, awaited.size)
   claim have_dropped(old awaited, awaited, listed, targets)
 
-  for at, target in targets {
-    invariant have_dropped(old awaited, awaited, listed, targets[..at])
-
-    awaited[target].retain(source => source != listed)
-  }
+  for target in targets { awaited[target].retain(source => source != listed) }
 }
 
 // Whether no list has gained a source, and those of the targets don't have this one.

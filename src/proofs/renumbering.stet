@@ -21,8 +21,6 @@ proof fn sources_are_reordered(graph: Graph, other: Graph, order: [u32], a: Int)
   claim other.sources[a].size == graph.sources[order[a]].size
 
   pigeonhole_in_range(order, node => Int(node), 0, order.size)
-  prove nodes.all_distinct(node => node)
-  prove every node in nodes { graph.sources[order[a]].has(node) }
   prove every node in graph.sources[order[a]] { nodes.has(node) } by {
     spec at = order.find(node) else 0
     prove other.sources[a].has(u32.wrap(at))
@@ -58,9 +56,7 @@ proof fn renumbered_total(
 
   sources_are_reordered(graph, other, order, a)
   sources_are_reordered(graph, other, order, b)
-  spec (firsts, seconds) = (nodes_at(order, other.sources[a]), nodes_at(order, other.sources[b]))
   total_is_renamed(truth, moved, order, other.sources[a], other.sources[b])
-  total_ignores_order(truth, firsts, seconds, to_a, to_b)
 }
 
 proof fn total_is_renamed(truth: Truth, moved: Truth, order: [u32], firsts: [u32], seconds: [u32]) {
@@ -75,30 +71,8 @@ proof fn total_is_renamed(truth: Truth, moved: Truth, order: [u32], firsts: [u32
 
   if seconds.last() is some(last) {
     total_is_renamed(truth, moved, order, firsts, seconds[..seconds.size - 1])
-    prove nodes_at(order, seconds)
-      == nodes_at(order, seconds[..seconds.size - 1]) + [node_at(order, last)]
     sum_same(firsts, i => moved.at(i, last), i => truth.at(node_at(order, i), node_at(order, last)))
   }
-}
-
-proof fn total_ignores_order(
-  truth: Truth,
-  firsts: [u32],
-  seconds: [u32],
-  to_a: [u32],
-  to_b: [u32],
-) {
-  require is_permutation(firsts, to_a), is_permutation(seconds, to_b)
-  claim truth.total(firsts, seconds) == truth.total(to_a, to_b)
-
-  prove every j in seconds {
-    firsts.sum(i => truth.at(i, j)) == to_a.sum(i => truth.at(i, j))
-  } by {
-    permutation_sum(firsts, to_a, i => truth.at(i, j))
-  }
-
-  sum_same(seconds, j => firsts.sum(i => truth.at(i, j)), j => to_a.sum(i => truth.at(i, j)))
-  permutation_sum(seconds, to_b, j => to_a.sum(i => truth.at(i, j)))
 }
 
 pub proof fn renumbered_solves(
@@ -118,15 +92,10 @@ pub proof fn renumbered_solves(
   }
 
   prove every a in 0..order.size {
-    every b in 0..order.size { moved.at(a, b) == truth.at(order[a], order[b]) }
-  }
-
-  prove every a in 0..order.size {
     every b in 0..order.size {
       0 <= moved.at(a, b) <= scale * moved.denominator and moved.holds_at(other, decay, a, b)
     }
   } by {
-    definition_at(truth, graph, decay, order[a], order[b])
     renumbered_total(truth, moved, graph, other, order, a, b)
   }
 }
