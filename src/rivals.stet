@@ -50,28 +50,48 @@ pub fn Rivals.new(
   claim result.weights == weights and result.count == count and result.tolerance == tolerance
   claim result.in_doubt.size == 0 and result.accounts_for(scores)
 
-  // A node may wait although its bounds are narrow. It then fills a place in the first batch that
-  // would go to a node which the others are likely to beat.
-  var waiting = List<u32>()
-  for node in 0..scores.size {
-    invariant waiting.all_distinct(other => other) and every other in waiting { other < node }
-
-    if count > 0 and node != subject and weigh_node(scores, weights, node).upper > tolerance {
-      waiting.push(u32(node))
-    }
-  }
-
-  waiting.sort_by(node => (weigh_node(scores, weights, node).upper.units, -Int(node)))
-  best = rank_by_weight(scores, weights, subject, count)
   Rivals {
     node_count: proof_only(scores.size),
     subject: proof_only(subject),
     weights,
     count,
     tolerance,
-    waiting,
-    leaders: best.matches.map(found => u32(found.node)),
+    waiting: if count > 0 { by_promise(scores, weights, subject, tolerance) } else { [] },
+    leaders: best_so_far(scores, weights, subject, count),
   }
+}
+
+// The nodes that may score above the tolerance, with the most promising last. That includes those
+// whose bounds are already narrow, or else the first batch would fill up with nodes that they beat.
+fn by_promise(scores: [Bounds], weights: [Weight], subject: u32, tolerance: Score) -> List<u32> {
+  require scores.size < 1 << 32
+
+  claim are_others(result, scores.size, subject) and result.size <= scores.size
+  claim every node: u32 {
+    if node < scores.size and node != subject {
+      result.has(node) or weighted_at(scores, weights, node).width() <= tolerance
+    }
+  }
+
+  var nodes = List<u32>()
+  for node in 0..scores.size {
+    invariant nodes.all_distinct(other => other) and every other in nodes { other < node }
+
+    if node != subject and weigh_node(scores, weights, node).upper > tolerance {
+      nodes.push(u32(node))
+    }
+  }
+
+  nodes.sort_by(node => (weigh_node(scores, weights, node).upper.units, -Int(node)))
+  nodes
+}
+
+fn best_so_far(scores: [Bounds], weights: [Weight], subject: u32, count: Size) -> List<u32> {
+  require scores.size < 1 << 32
+
+  claim are_others(result, scores.size, subject)
+
+  rank_by_weight(scores, weights, subject, count).matches.map(found => u32(found.node))
 }
 
 // Admits the most promising nodes, if any are left. Batches double, so there are few of them.
@@ -108,7 +128,23 @@ pub fn Rivals.drop_settled(edit self, scores: [Bounds]) {
     (old @in_doubt).has(node) and weighted_at(scores, @weights, node).width() > @tolerance
   }
 
-  lowers = (@leaders + @admitted).map(node => weigh_node(scores, @weights, node).lower).sorted()
+  to_beat = @score_to_beat(scores)
+  spec before = self
+  @waiting.retain(node => is_in_doubt(weigh_node(scores, @weights, node), to_beat, @tolerance))
+  @in_doubt.retain(node => is_in_doubt(weigh_node(scores, @weights, node), to_beat, @tolerance))
+  proof dropping_unsettles_none(before, self, scores, to_beat)
+}
+
+fn Rivals.score_to_beat(self, scores: [Bounds]) -> WeightedScore {
+  proved require scores.size == @node_count
+  claim @settles_beaten(scores, result)
+
+  contenders = @leaders + @admitted
+  var lowers = contenders.map(node => weigh_node(scores, @weights, node).lower)
+
+  // Stating this keeps the proof short enough for an importer to find again.
+  prove lowers == @contenders().map(node => @lower_of(scores, node))
+  lowers.sort()
   to_beat = last_place(lowers, @count)
   prove every score: WeightedBounds {
     is_in_doubt(score, to_beat, @tolerance) or @is_settled(scores, score)
@@ -116,8 +152,7 @@ pub fn Rivals.drop_settled(edit self, scores: [Bounds]) {
     beaten_is_settled(self, scores, lowers, to_beat, score)
   }
 
-  @waiting.retain(node => is_in_doubt(weigh_node(scores, @weights, node), to_beat, @tolerance))
-  @in_doubt.retain(node => is_in_doubt(weigh_node(scores, @weights, node), to_beat, @tolerance))
+  to_beat
 }
 
 // Whether every rival in doubt might be settled if each plain score got narrower by up to `gain`.

@@ -143,8 +143,8 @@ fn Search.estimate_reach(self, width: Fraction, own_gain: Fraction, largest_gain
   proved require own_gain >= 0
 
   is_accounted_for = @frontier.waiting_weight >= F64(width) / 2.0
-  gain: Score = if is_accounted_for { min(own_gain, largest_gain) } else { largest_gain }
-  Fraction.units(min(gain.units * @decay.units / (scale - @decay.units), scale))
+  gain = if is_accounted_for { min(own_gain.units, largest_gain.units) } else { largest_gain.units }
+  Fraction.units(min(gain * @decay.units / (scale - @decay.units), scale))
 }
 
 pub spec fn Search.can_target(self, pairs: [Pair]) -> Bool {

@@ -6,6 +6,10 @@ spec fn Rivals.lower_of(self, scores: [Bounds], node: u32) -> WeightedScore {
   if node < scores.size { weighted_at(scores, @weights, node).lower } else { 0 }
 }
 
+spec fn are_others(nodes: [u32], node_count: Int, subject: u32) -> Bool {
+  are_below(nodes, node_count) and not nodes.has(subject) and nodes.all_distinct(node => node)
+}
+
 spec fn Rivals.contenders(self) -> [u32] { @leaders + @admitted }
 
 pub spec fn Rivals.has_contenders_of(self, earlier: Rivals) -> Bool {
@@ -55,6 +59,40 @@ proof fn beaten_is_settled(
   if to_beat == 0 or to_beat.units < units { return }
   spec cut = lowers.size - rivals.count
   prove lowers[cut..].count(lower => lower.units >= units) == rivals.count
+}
+
+spec fn Rivals.settles_beaten(self, scores: [Bounds], to_beat: WeightedScore) -> Bool {
+  opaque
+  every score: WeightedBounds {
+    is_in_doubt(score, to_beat, @tolerance) or @is_settled(scores, score)
+  }
+}
+
+proof fn dropping_unsettles_none(
+  before: Rivals,
+  after: Rivals,
+  scores: [Bounds],
+  to_beat: WeightedScore,
+) {
+  require before.accounts_for(scores), before.settles_beaten(scores, to_beat)
+  require identical(after.leaders, before.leaders), identical(after.admitted, before.admitted)
+  require after.subject == before.subject,
+    identical(after.weights, before.weights),
+    after.count == before.count,
+    after.tolerance == before.tolerance
+  require every node: u32 {
+    if node < scores.size
+        and is_in_doubt(weighted_at(scores, before.weights, node), to_beat, before.tolerance) {
+      after.waiting.has(node) == before.waiting.has(node)
+        and after.in_doubt.has(node) == before.in_doubt.has(node)
+    }
+  }
+
+  claim after.accounts_for(scores)
+
+  prove every units: Int {
+    after.reaching(scores, units) == before.reaching(scores, units)
+  }
 }
 
 pub proof fn narrowing_unsettles_none(rivals: Rivals, before: [Bounds], after: [Bounds]) {
