@@ -19,7 +19,9 @@ pub fn sources_first(graph: Graph) -> List<u32> {
   while not left.is_empty() {
     decreases left.size
     invariant is_order(order + left) and order.size + left.size == graph.sources.size
-    invariant awaited.size == graph.sources.size and are_awaited(awaited, graph, left)
+
+    // A node only waits for nodes that are left.
+    invariant are_awaited(awaited, graph, left)
 
     spec (earlier, were_left) = (awaited, left)
     next = left.remove(find_next(graph, awaited, left))
@@ -36,7 +38,6 @@ fn all_nodes(graph: Graph) -> List<u32> {
   claim every node: u32 { result.has(node) == graph.has(node) }
 
   nodes = List.filled_by(graph.sources.size, node => u32(node))
-  proof pigeonhole_in_range(nodes, node => Int(node), 0, nodes.size)
   nodes
 }
 

@@ -71,7 +71,6 @@ proof fn total_is_renamed(truth: Truth, moved: Truth, order: [u32], firsts: [u32
 
   if seconds.last() is some(last) {
     total_is_renamed(truth, moved, order, firsts, seconds[..seconds.size - 1])
-    sum_same(firsts, i => moved.at(i, last), i => truth.at(node_at(order, i), node_at(order, last)))
   }
 }
 

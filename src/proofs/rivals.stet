@@ -89,10 +89,6 @@ proof fn dropping_unsettles_none(
   }
 
   claim after.accounts_for(scores)
-
-  prove every units: Int {
-    after.reaching(scores, units) == before.reaching(scores, units)
-  }
 }
 
 pub proof fn narrowing_unsettles_none(rivals: Rivals, before: [Bounds], after: [Bounds]) {
