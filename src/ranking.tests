@@ -1,18 +1,17 @@
-fn between(lower: Score, upper: Score) -> Bounds { Bounds { lower, upper } }
+import ../tests/asking { verdicts }
 
-fn verdicts(ranking: Ranking) -> List<(Int, Bool)> {
-  ranking.matches.map(found => (found.node, found.is_ahead_of_rest))
-}
+fn between(lower: Score, upper: Score) -> Bounds { Bounds { lower, upper } }
 
 test "matches whose bounds are apart are each ahead of the rest" {
   ranking = rank([between(0.1, 0.2), between(1, 1), between(0.5, 0.6), between(0, 0)], 1, 9)
-  expect verdicts(ranking) == [(2, true), (0, true)] and ranking.others_at_most == 0
+  expect verdicts(ranking) == ["2: 0.5 to 0.6, true", "0: 0.1 to 0.2, true"]
+    and ranking.others_at_most == 0
 }
 
 test "a tie is listed by node number, and neither is ahead" {
   scores = [between(1, 1), between(0.4, 0.4), between(0.4, 0.4)]
-  expect verdicts(rank(scores, 0, 2)) == [(1, false), (2, true)]
-  expect verdicts(rank(scores, 0, 1)) == [(1, false)]
+  expect verdicts(rank(scores, 0, 2)) == ["1: 0.4, false", "2: 0.4, true"]
+  expect verdicts(rank(scores, 0, 1)) == ["1: 0.4, false"]
 }
 
 test "the matches are the first of all nodes in order, however often the list is cut back" (

@@ -1,20 +1,11 @@
 // Ranking matches by their scores times their weights.
 
 import ../simrank {
-  Answer, Effort, Graph, Ranking, Weight, closest_by_weight, Bounds, Fraction, UnknownNode,
-  WeightedBounds, WeightedRanking, WeightedScore, Weights, WrongWeightCount, all_pairs,
+  Answer, Bounds, Effort, Fraction, Graph, Ranking, UnknownNode, Weight, WeightedBounds,
+  WeightedRanking, WeightedScore, Weights, WrongWeightCount, all_pairs, closest_by_weight,
 }
+import ./asking { ranked_by_weight }
 import ./model { Case, expect_true_weighted_ranking, is_precise_by_weight, random_weights }
-
-// Ranks the matches of node 0, which scores 0.2 against node 1 and 0.15 against node 2. Both kinds
-// of question have to agree.
-fn ranked(weights: Weights, count: Size = 10) -> WeightedRanking {
-  graph = Case.stray_citation().graph()
-  answer = closest_by_weight(graph, 0.8, 0, count, weights)
-  expect answer.ending == :precise
-  expect answer.value == all_pairs(graph, 0.8).closest_by_weight(0, count, weights)
-  answer.value
-}
 
 // Each match with its weighted score, which has to be exact.
 fn exact(ranking: WeightedRanking) -> List<(Int, WeightedScore)> {
@@ -28,40 +19,46 @@ fn heaviest_other(weights: [Weight], subject: Int) -> Fraction {
 
 test "popularity puts a well-cited match before one with a stray citation" {
   graph = Case.stray_citation().graph()
-  ranking = ranked(Weights.by_popularity(graph))
+  ranking = ranked_by_weight(graph, 0, Weights.by_popularity(graph))
   expect exact(ranking) == [(2, 0.3), (1, 0.2)]
   expect ranking.matches.map(found => found.score) == [Bounds.exactly(0.15), Bounds.exactly(0.2)]
   expect ranking.matches.all(found => found.is_ahead_of_rest)
 
-  expect exact(ranked(Weights.by_popularity(graph, 0.75))) == [(2, 0.4242), (1, 0.2)]
-  expect exact(ranked(Weights.by_popularity(graph, 1))) == [(2, 0.6), (1, 0.2)]
-  expect exact(ranked(Weights.by_popularity(graph, 0))) == [(1, 0.2), (2, 0.15)]
+  expect exact(ranked_by_weight(graph, 0, Weights.by_popularity(graph, 0.75)))
+    == [(2, 0.4242), (1, 0.2)]
+  expect exact(ranked_by_weight(graph, 0, Weights.by_popularity(graph, 1))) == [(2, 0.6), (1, 0.2)]
+  expect exact(ranked_by_weight(graph, 0, Weights.by_popularity(graph, 0))) == [(1, 0.2), (2, 0.15)]
 }
 
 test "a node of weight 0 isn't listed, and adds nothing to the limit on those left out" {
+  graph = Case.stray_citation().graph()
   var weights = Weights.uniform(8, 1)
   weights.replace([(1, 0), (0, each(1, 0))])
-  ranking = ranked(weights, each(1, 10))
+  ranking = ranked_by_weight(graph, 0, weights, count: each(1, 10))
   expect exact(ranking) == [(2, 0.15)]
   expect ranking.matches[0].is_ahead_of_rest and ranking.others_at_most == 0
-  expect ranked(Weights.uniform(8, 0)) == WeightedRanking { matches: [], others_at_most: 0 }
+  expect ranked_by_weight(graph, 0, Weights.uniform(8, 0))
+    == WeightedRanking { matches: [], others_at_most: 0 }
 }
 
 test "weighted scores that tie go by node number, and may be far above 1" {
+  graph = Case.stray_citation().graph()
   var weights = Weights.from_list([1, 3, 4, 1, 1, 1, 1, 1])
-  expect exact(ranked(weights)) == [(1, 0.6), (2, 0.6)]
-  expect not ranked(weights).matches[0].is_ahead_of_rest
-  expect exact(ranked(weights, 1)) == [(1, 0.6)] and ranked(weights, 1).others_at_most == 0.6
+  expect exact(ranked_by_weight(graph, 0, weights)) == [(1, 0.6), (2, 0.6)]
+  expect not ranked_by_weight(graph, 0, weights).matches[0].is_ahead_of_rest
+  expect exact(ranked_by_weight(graph, 0, weights, count: 1)) == [(1, 0.6)]
+    and ranked_by_weight(graph, 0, weights, count: 1).others_at_most == 0.6
 
   weights.replace([(2, 1_000_000)])
-  expect exact(ranked(weights)) == [(2, 150_000), (1, 0.6)]
-  expect ranked(weights, 0).others_at_most == 150_000
+  expect exact(ranked_by_weight(graph, 0, weights)) == [(2, 150_000), (1, 0.6)]
+  expect ranked_by_weight(graph, 0, weights, count: 0).others_at_most == 150_000
 }
 
 test "a node that's given two weights is ranked by the last" {
+  graph = Case.stray_citation().graph()
   var weights = Weights.uniform(8, 1)
   weights.replace([(1, 0), (1, 5)])
-  expect weights.get(1) == 5 and exact(ranked(weights)) == [(1, 1), (2, 0.15)]
+  expect weights.get(1) == 5 and exact(ranked_by_weight(graph, 0, weights)) == [(1, 1), (2, 0.15)]
 }
 
 test "an unknown node is refused, and so are weights for another number of nodes" {

@@ -31,7 +31,8 @@ pub fn Case.university() -> Case {
   Case { size: 5, edges: [(0, 1), (0, 2), (1, 3), (2, 4), (3, 0), (4, 2)], decay: 0.8 }
 }
 
-// Node 0 has four sources. Node 1's only source is one of them, as are three of node 2's four.
+// Node 0 has four sources. Node 1's only source is one of them, as are three of node 2's four. So
+// node 0 scores 0.2 against node 1, and 0.15 against node 2.
 pub fn Case.stray_citation() -> Case {
   edges = [(3, 0), (4, 0), (5, 0), (6, 0), (3, 1), (3, 2), (4, 2), (5, 2), (7, 2)]
   Case { size: 8, edges, decay: 0.8 }

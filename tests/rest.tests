@@ -1,15 +1,11 @@
 // The limit on what the neighbor pairs that an explanation leaves out gave together.
 
-import ../simrank { Bounds, Effort, Explanation, Graph, all_pairs, explain }
+import ../simrank { Bounds, Effort, Explanation, Graph, explain }
+import ./asking { each_explanation }
 import ./model { is_within }
 
 fn listed(why: Explanation) -> List<(Int, Int)> {
   why.contributions.map(part => (part.source_of_a, part.source_of_b))
-}
-
-// Explains a pair at a decay of 0.8, in a large graph and after all pairs.
-fn each_explanation(graph: Graph, a: Int, b: Int, count: Size = 10) -> Explanation {
-  each(explain(graph, 0.8, a, b, count).value, all_pairs(graph, 0.8).explain(a, b, count))
 }
 
 const triangle: List<(Int, Int)> = [(0, 0), (0, 1), (1, 2), (2, 0)]

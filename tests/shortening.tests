@@ -5,6 +5,7 @@ import ../simrank {
   WeightedMatch, WeightedRanking, WeightedScore, Weights, all_pairs, closest, closest_by_weight,
   explain,
 }
+import ./asking { ranked, verdicts }
 import ./model {
   Case, is_within, random_weights, trimmed, trimmed_down, trimmed_ranking, trimmed_up,
   trimmed_weighted_ranking,
@@ -57,25 +58,18 @@ test "shortened bounds agree with trimming their digits" (draw: u64) {
     == WeightedBounds { lower: trimmed_down(heavy, places), upper: trimmed_up(heavy, places) }
 }
 
-// Ranks the matches of node 0 at a decay of 0.8. Both kinds of question have to agree.
-fn ranked(graph: Graph, count: Size) -> Ranking {
-  ranking = closest(graph, 0.8, 0, count).value
-  expect ranking == all_pairs(graph, 0.8).closest(0, count)
-  ranking
-}
-
 // Node 0 scores 0.8 against node 1, and a third of that against node 3.
 fn siblings() -> Graph {
   Graph.from_edges(6, [(2, 0), (2, 1), (2, 3), (4, 3), (5, 3)])
 }
 
 test "an empty ranking stays empty, with a limit of 0" {
-  expect ranked(cousins(), 10).shortened(0) == Ranking { matches: [], others_at_most: 0 }
+  expect ranked(cousins(), 0).shortened(0) == Ranking { matches: [], others_at_most: 0 }
 }
 
 test "a limit is rounded up, and a match that still clears it stays ahead" {
   (places, limit) = each((Places(9), Score(0.266666667)), (2, 0.27), (1, 0.3))
-  expect ranked(siblings(), 1).shortened(places) == Ranking {
+  expect ranked(siblings(), 0, count: 1).shortened(places) == Ranking {
     matches: [Match { node: 1, score: Bounds.exactly(0.8), is_ahead_of_rest: true }],
     others_at_most: limit,
   }
@@ -105,20 +99,16 @@ test "a weighted score is shortened from its own value, and not from the shorten
     == ["1: 0.233333333 to 0.7, 2.33333333 to 7"]
 }
 
-fn verdicts(ranking: Ranking) -> List<Text> {
-  ranking.matches.map(found => "{found.node}: {found.score}, {found.is_ahead_of_rest}")
-}
-
 test "a match is no longer ahead once its bounds touch a later match's, or the limit" {
   graph = Case.stray_citation().graph()
-  expect verdicts(ranked(graph, 10).shortened(2)) == ["1: 0.2, true", "2: 0.15, true"]
-  expect verdicts(ranked(graph, 10).shortened(1)) == ["1: 0.2, false", "2: 0.1 to 0.2, true"]
-  expect verdicts(ranked(graph, 1).shortened(1)) == ["1: 0.2, false"]
+  expect verdicts(ranked(graph, 0).shortened(2)) == ["1: 0.2, true", "2: 0.15, true"]
+  expect verdicts(ranked(graph, 0).shortened(1)) == ["1: 0.2, false", "2: 0.1 to 0.2, true"]
+  expect verdicts(ranked(graph, 0, count: 1).shortened(1)) == ["1: 0.2, false"]
 }
 
 test "matches keep their places although their bounds look equal and begin at 0" {
   graph = Graph.from_edges(5, [(3, 0), (3, 1), (4, 1), (3, 2)])
-  expect verdicts(ranked(graph, 10).shortened(0)) == ["2: 0 to 1, false", "1: 0 to 1, false"]
+  expect verdicts(ranked(graph, 0).shortened(0)) == ["2: 0 to 1, false", "1: 0 to 1, false"]
 }
 
 test "a caller's own ranking gains no declaration, and keeps none that its bounds deny" {
@@ -126,7 +116,7 @@ test "a caller's own ranking gains no declaration, and keeps none that its bound
   filtered = Ranking { matches: [tie], others_at_most: 0 }
   expect filtered.shortened(each(1, 9)) == filtered
 
-  reversed = Ranking { matches: ranked(siblings(), 10).matches.reversed(), others_at_most: 0 }
+  reversed = Ranking { matches: ranked(siblings(), 0).matches.reversed(), others_at_most: 0 }
   expect reversed.shortened(9).matches.map(found => found.is_ahead_of_rest) == [false, true]
 }
 
