@@ -1,8 +1,9 @@
-import ../tests/model { Case, slack }
+import ../tests/graphs { Case }
+import ../tests/model { slack, true_scores }
 
 test "no score is above its ceiling, however few steps are taken" (seed: u32) {
   case = Case.small(seed)
-  for node, row in case.scores() {
+  for node, row in true_scores(case) {
     for max_depth in [0, 1, 2, 5, 100] {
       ceilings = score_ceilings(case.graph(), case.decay, u32(node), 0.0001, max_depth)
       for other, score in row { expect score <= F64(ceilings[other].upper) + slack }

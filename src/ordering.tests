@@ -1,5 +1,5 @@
 import random
-import ../tests/model { Case, shuffled_names }
+import ../tests/graphs { Case, shuffled_names }
 
 // The edges that the order has backward. Evidence needs another sweep each time that it crosses
 // one.

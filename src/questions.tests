@@ -1,4 +1,4 @@
-import ../tests/model { Case }
+import ../tests/graphs { Case }
 
 test "a pair that needs no search takes in no more pairs than the graph's size" (seed: u32) {
   case = Case.random(seed, 40, each(80, 200, 600), 0.6)

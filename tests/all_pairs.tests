@@ -1,8 +1,10 @@
 import ../simrank { Bounds, Graph, Score, TooManyNodes, UnknownNode, all_pairs }
-import ./model {
-  Case, expect_best_listed, expect_mirrored, expect_precise_ranking, expect_true_explanation,
-  expect_true_ranking, is_within,
+import ./checks {
+  as_weighted, expect_best_listed, expect_mirrored, expect_true_explanation, expect_true_ranking,
+  is_within, meets_tolerance,
 }
+import ./graphs { Case }
+import ./model { pointing_to, true_scores }
 
 test "the scores are those in Jeh and Widom's paper" {
   pairs = all_pairs(Case.university().graph(), 0.8, tolerance: 0.000001)
@@ -20,7 +22,7 @@ test "the scores are those in Jeh and Widom's paper" {
 }
 
 test "two articles are related although nothing cites both" {
-  pairs = all_pairs(Graph.from_edges(5, [(0, 1), (0, 2), (1, 3), (2, 4)]), 0.8)
+  pairs = all_pairs(Case.cousins().graph(), 0.8)
   expect pairs.score(3, 4) == Bounds.exactly(0.64)
 }
 
@@ -30,14 +32,14 @@ test "every pair's bounds are narrow, symmetric and around the model's score" (s
   pairs = all_pairs(case.graph(), case.decay, tolerance)
   expect F64(pairs.max_width()) <= max(F64(tolerance), 2e-9 / (1.0 - F64(case.decay)))
 
-  for a, row in case.scores() {
+  for a, row in true_scores(case) {
     for b, expected in row {
       score = pairs.score(a, b)
       expect is_within(expected, score) and score.width() <= pairs.max_width()
       expect score == pairs.score(b, a)
       if a == b {
         expect score == Bounds.exactly(1)
-      } else if case.pointing_to(a).is_empty() {
+      } else if pointing_to(case, a).is_empty() {
         expect score == Bounds.exactly(0)
       }
     }
@@ -65,11 +67,11 @@ test "the closest matches agree with the model" (seed: u32) {
   case = Case.small(seed)
   tolerance: Score = each(0.2, 0.0001)
   pairs = all_pairs(case.graph(), case.decay, tolerance)
-  for node, row in case.scores() {
+  for node, row in true_scores(case) {
     for count in [0, 1, 3, 20] {
       ranking = pairs.closest(node, count)
       expect_true_ranking(ranking, row, node, count)
-      expect_precise_ranking(ranking, count, tolerance)
+      expect meets_tolerance(as_weighted(ranking), count, tolerance)
     }
   }
 }
@@ -86,7 +88,7 @@ test "an explanation puts a shared source before sources that are only alike" {
 
 test "explanations agree with the model, and a short one begins the full one" (seed: u32) {
   case = Case.small(seed)
-  scores = case.scores()
+  scores = true_scores(case)
   pairs = all_pairs(case.graph(), case.decay)
   for a in 0..case.size {
     for b in 0..case.size {

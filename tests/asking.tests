@@ -1,8 +1,9 @@
-// Ways to ask a question both in a large graph and after all pairs. The decay is 0.8.
+// How the tests ask questions and read the answers. There are two kinds of question: in a large
+// graph, and after all pairs. These ask both at a decay of 0.8.
 
 import ../simrank {
-  Explanation, Graph, Ranking, WeightedRanking, Weights, all_pairs, closest, closest_by_weight,
-  explain,
+  Effort, Explanation, Graph, Ranking, WeightedRanking, Weights, all_pairs, closest,
+  closest_by_weight, explain,
 }
 
 // Both kinds of question have to agree.
@@ -28,6 +29,15 @@ pub fn ranked_by_weight(
 // The test runs once for each kind of question.
 pub fn each_explanation(graph: Graph, a: Int, b: Int, count: Size = 10) -> Explanation {
   each(explain(graph, 0.8, a, b, count).value, all_pairs(graph, 0.8).explain(a, b, count))
+}
+
+// From no effort at all to enough for any small case.
+pub fn each_effort() -> Effort {
+  Effort {
+    tolerance: each(0, 0.0001, 0.1, 1),
+    max_pairs: each(0, 20, 1000),
+    max_depth: each(0, 100),
+  }
 }
 
 // Each match, and whether it's ahead of the rest.

@@ -1,11 +1,13 @@
 // Ranking matches by their scores times their weights.
 
 import ../simrank {
-  Answer, Bounds, Effort, Fraction, Graph, Ranking, UnknownNode, Weight, WeightedBounds,
-  WeightedRanking, WeightedScore, Weights, WrongWeightCount, all_pairs, closest_by_weight,
+  Answer, Bounds, Effort, Fraction, Graph, UnknownNode, Weight, WeightedBounds, WeightedRanking,
+  WeightedScore, Weights, WrongWeightCount, all_pairs, closest_by_weight,
 }
-import ./asking { ranked_by_weight }
-import ./model { Case, expect_true_weighted_ranking, is_precise_by_weight, random_weights }
+import ./asking { each_effort, ranked_by_weight }
+import ./checks { as_weighted, expect_true_weighted_ranking, meets_tolerance }
+import ./graphs { Case, random_weights }
+import ./model { shared_figure, true_scores }
 
 // Each match with its weighted score, which has to be exact.
 fn exact(ranking: WeightedRanking) -> List<(Int, WeightedScore)> {
@@ -92,12 +94,12 @@ test "after all pairs, a ranking agrees with the model, and its heaviest weight 
   case = Case.small(seed)
   weights = random_weights(seed, case.size)
   pairs = all_pairs(case.graph(), case.decay, each(0.2, 0.0001, 0))
-  for node, row in case.scores() {
+  for node, row in true_scores(case) {
     margin = (heaviest_other(weights, node).mul(pairs.max_width(), :ceiling) else 0) + 0.000000001
     for count in [0, 1, 3, 20] {
       ranking = pairs.closest_by_weight(node, count, Weights.from_list(weights))
       expect_true_weighted_ranking(ranking, row, weights, node, count)
-      expect is_precise_by_weight(ranking, count, margin)
+      expect meets_tolerance(ranking, count, margin)
     }
   }
 }
@@ -110,11 +112,8 @@ test "with no pairs and no depth, shared figures are ranked by weight" {
   expect answer.pairs_expanded == 0
 }
 
-// Nodes 3 and 4 share no source, but their sources do.
-const cousins: List<(Int, Int)> = [(0, 1), (0, 2), (1, 3), (2, 4)]
-
 test "a node of weight 0 has no pairs spent on ranking it, but passes on evidence" {
-  graph = Graph.from_edges(5, cousins)
+  graph = Case.cousins().graph()
   effort = Effort { max_pairs: 2, max_depth: 0 }
   answer = closest_by_weight(graph, 0.8, 3, 10, Weights.from_list([0, 0, 0, 0, 1]), effort)
   expect exact(answer.value) == [(4, 0.64)] and answer.ending == :precise
@@ -131,8 +130,8 @@ test "if every node weighs 0, no pair is expanded" {
 }
 
 test "a heavy node is found although its plain score is below the tolerance" {
-  graph =
-    Graph.from_edges(10_005, cousins + [(5, 10_004)] + List.filled_by(9999, at => (5 + at, 3)))
+  edges = Case.cousins().edges + [(5, 10_004)] + List.filled_by(9999, at => (5 + at, 3))
+  graph = Graph.from_edges(10_005, edges)
   expect simrank.closest(graph, 0.8, 3, 10).value.matches
       .map(found => (found.node, found.score.lower))
     == [(10_004, 0.00008)]
@@ -162,7 +161,7 @@ test "a large weight magnifies rounding, and a small one can round a match away"
 }
 
 test "small weights hide a match, until the tolerance or the weights are scaled" {
-  graph = Graph.from_edges(5, cousins)
+  graph = Case.cousins().graph()
   weights = Weights.uniform(5, 0.0001)
   coarse = closest_by_weight(graph, 0.8, 3, 10, weights)
   expect coarse.value == WeightedRanking { matches: [], others_at_most: 0.000064 }
@@ -173,21 +172,16 @@ test "small weights hide a match, until the tolerance or the weights are scaled"
   expect exact(closest_by_weight(graph, 0.8, 3, 10, Weights.uniform(5, 1)).value) == [(4, 0.64)]
 }
 
-fn each_effort() -> Effort {
-  Effort { tolerance: each(0, 0.0001, 1), max_pairs: each(0, 20, 1000), max_depth: each(0, 100) }
-}
-
 test "a ranking by weight agrees with the model, however little effort it gets" (seed: u32) {
   case = Case.small(seed)
   (graph, weights) = (case.graph(), random_weights(seed, case.size))
   effort = each_effort()
 
-  for node, row in case.scores() {
+  for node, row in true_scores(case) {
     for count in [0, 1, 3, 20] {
       answer = closest_by_weight(graph, case.decay, node, count, Weights.from_list(weights), effort)
       expect_true_weighted_ranking(answer.value, row, weights, node, count)
-      expect (answer.ending == :precise)
-        == is_precise_by_weight(answer.value, count, effort.tolerance)
+      expect (answer.ending == :precise) == meets_tolerance(answer.value, count, effort.tolerance)
       if effort.max_pairs == 1000 { expect answer.ending != :out_of_pairs }
       if answer.ending == :out_of_digits {
         rounding = F64(heaviest_other(weights, node)) * 2e-9 / (1.0 - F64(case.decay))
@@ -203,7 +197,7 @@ test "no ranking does worse than weighing shared sources, whatever the effort" (
   for node in 0..case.size {
     figures = List.filled_by(
       case.size,
-      other => Int(i128(case.shared_figure(node, other)) * weights[other].units / 1_000_000_000),
+      other => Int(i128(shared_figure(case, node, other)) * weights[other].units / 1_000_000_000),
     )
     for count in [1, 2, 20] {
       answer = closest_by_weight(graph, case.decay, node, count, Weights.from_list(weights), effort)
@@ -219,15 +213,6 @@ test "no ranking does worse than weighing shared sources, whatever the effort" (
   }
 }
 
-fn expect_same(weighted: WeightedRanking, plain: Ranking) {
-  expect weighted.others_at_most == plain.others_at_most
-  expect weighted.matches.map(found => (found.node, found.score, found.is_ahead_of_rest))
-    == plain.matches.map(found => (found.node, found.score, found.is_ahead_of_rest))
-  for found in weighted.matches {
-    expect found.weighted == WeightedBounds { lower: found.score.lower, upper: found.score.upper }
-  }
-}
-
 test "weights of 1 give the same answer as none, whatever the subject itself weighs" (seed: u32) {
   case = Case.small(seed)
   (graph, effort) = (case.graph(), each_effort())
@@ -238,17 +223,15 @@ test "weights of 1 give the same answer as none, whatever the subject itself wei
       var weights = Weights.uniform(case.size, 1)
       weights.replace([(node, own)])
       answer = closest_by_weight(graph, case.decay, node, 3, weights, effort)
-      expect_same(answer.value, plain.value)
+      expect answer.value == as_weighted(plain.value)
       expect answer.ending == plain.ending and answer.pairs_expanded == plain.pairs_expanded
-      expect_same(pairs.closest_by_weight(node, 3, weights), pairs.closest(node, 3))
+      expect pairs.closest_by_weight(node, 3, weights) == as_weighted(pairs.closest(node, 3))
     }
   }
 }
 
 test "heavy nodes that can't be matches are ruled out with no pairs" {
-  // Nodes 0 and 300 are in separate halves, where pairs multiply quickly.
-  half = Case.random(1, 300, 1500, 0.6).edges
-  graph = Graph.from_edges(600, half + half.map(edge => (edge.0 + 300, edge.1 + 300)))
+  graph = Case.two_halves().graph()
   weights = Weights.from_list(List.filled(300, Weight(0)) + List.filled(300, Weight(1000)))
   answer = closest_by_weight(graph, 0.6, 0, 10, weights)
   expect answer.value.matches.is_empty() and answer.ending == :precise
@@ -261,5 +244,5 @@ test "the largest counts and weights are accepted" {
   effort = Effort { tolerance: 0, max_pairs: 9_000_000_000, max_depth: most }
   weights = List.filled(5, Weight(1_000_000))
   answer = closest_by_weight(case.graph(), 0.8, 2, most, Weights.from_list(weights), effort)
-  expect_true_weighted_ranking(answer.value, case.scores()[2], weights, 2, most)
+  expect_true_weighted_ranking(answer.value, true_scores(case)[2], weights, 2, most)
 }

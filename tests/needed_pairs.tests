@@ -4,7 +4,8 @@ import random
 import ../simrank {
   Answer, Decay, Effort, Weight, Weights, closest, closest_by_weight, explain, score,
 }
-import ./model { Case, holds }
+import ./checks { holds }
+import ./graphs { Case }
 
 test "a top ten in a ring takes few pairs at a high decay, with weights or without" {
   set_time_limit(60s)

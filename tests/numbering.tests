@@ -1,7 +1,9 @@
 // A node's number is only its name.
 
 import ../simrank { Score, all_pairs, closest, score }
-import ./model { Case, expect_true_ranking, holds, is_within, shuffled_names }
+import ./checks { expect_true_ranking, holds, is_within }
+import ./graphs { Case, shuffled_names }
+import ./model { true_scores }
 
 test "a chain of citations is scored in one sweep, however it's numbered" {
   size = 600
@@ -36,7 +38,7 @@ test "a true score stays within its bounds when the nodes are renumbered" (seed:
   names = shuffled_names(seed, case.size)
   graph = case.renamed(names).graph()
   pairs = all_pairs(graph, case.decay)
-  for a, row in case.scores() {
+  for a, row in true_scores(case) {
     var by_name = List.filled(case.size, 0.0)
     for b, expected in row {
       expect is_within(expected, pairs.score(names[a], names[b]))

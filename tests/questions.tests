@@ -2,16 +2,18 @@ import random
 import ../simrank {
   Answer, Bounds, Effort, Ending, Graph, Score, UnknownNode, all_pairs, closest, explain, score,
 }
-import ./model {
-  Case, expect_best_listed, expect_mirrored, expect_precise_ranking, expect_true_explanation,
-  expect_true_ranking, is_within,
+import ./checks {
+  as_weighted, expect_best_listed, expect_mirrored, expect_true_explanation, expect_true_ranking,
+  is_within, meets_tolerance,
 }
+import ./graphs { Case }
+import ./model { true_scores }
 
 test "a score is symmetric and around the model's, however little effort it gets" (seed: u32) {
   case = Case.small(seed)
   graph = case.graph()
   effort = Effort { max_pairs: each(0, 5, 40, 1_000_000) }
-  for a, row in case.scores() {
+  for a, row in true_scores(case) {
     for b in 0..=a {
       answer = score(graph, case.decay, a, b, effort)
       expect is_within(row[b], answer.value)
@@ -86,9 +88,7 @@ test "the bounds are useful even where pairs multiply too fast to expand" {
 }
 
 test "a generous max_pairs isn't used up on a score that needs none" {
-  // Nodes 0 and 300 are in separate halves, where pairs multiply quickly.
-  half = Case.random(1, 300, 1500, 0.6).edges
-  graph = Graph.from_edges(600, half + half.map(edge => (edge.0 + 300, edge.1 + 300)))
+  graph = Case.two_halves().graph()
   answer = score(graph, 0.6, 0, 300, Effort { max_pairs: each(0, 9_000_000_000) })
   expect answer.ending == :precise and answer.pairs_expanded <= 3600  // The graph's size.
 }
@@ -116,12 +116,14 @@ test "a closest that's precise with no pairs expands none, whatever it's allowed
 test "the closest matches agree with the model, however little effort they get" (seed: u32) {
   case = Case.small(seed)
   effort = Effort { max_pairs: each(0, 20, 1_000_000), max_depth: each(1, 100) }
-  for node, row in case.scores() {
+  for node, row in true_scores(case) {
     for count in [0, 1, 3, 20] {
       answer = closest(case.graph(), case.decay, node, count, effort)
       expect_true_ranking(answer.value, row, node, count)
       if effort.max_pairs == 1_000_000 { expect answer.ending == :precise }
-      if answer.ending == :precise { expect_precise_ranking(answer.value, count, 0.0001) }
+      if answer.ending == :precise {
+        expect meets_tolerance(as_weighted(answer.value), count, 0.0001)
+      }
     }
   }
 }
@@ -160,7 +162,7 @@ test "nodes that can't be among the closest aren't expanded" {
 
 test "explanations agree with the model, however little effort they get" (seed: u32) {
   case = Case.small(seed)
-  (graph, scores) = (case.graph(), case.scores())
+  (graph, scores) = (case.graph(), true_scores(case))
   effort = Effort { max_pairs: each(0, 10, 1_000_000) }
   for a in 0..case.size {
     for b in 0..=a {
@@ -176,7 +178,7 @@ test "explanations agree with the model, however little effort they get" (seed: 
 
 test "an explanation lists the pairs that gave most, and ends as its score does" (seed: u32) {
   case = Case.small(seed)
-  (graph, scores) = (case.graph(), case.scores())
+  (graph, scores) = (case.graph(), true_scores(case))
   effort = Effort { tolerance: each(0.0001, 0.1), max_pairs: each(3, 30, 1_000_000) }
   for a in 0..case.size {
     for count in [0, 1, 2, 81] {
@@ -235,7 +237,7 @@ test "two hubs with ten billion neighbor pairs are scored and explained" {
 
 test "answers are right in graphs that a search can only partly expand" {
   case = Case.random(7, 40, each(45, 80, 200), each(0.6, 0.9))
-  (graph, scores) = (case.graph(), case.scores())
+  (graph, scores) = (case.graph(), true_scores(case))
   effort = Effort { tolerance: each(0, 0.01), max_pairs: 300 }
   for node, row in scores {
     ranking = closest(graph, case.decay, node, 4, effort).value
@@ -250,8 +252,7 @@ test "answers are right in graphs that a search can only partly expand" {
 
 test "a ranking that runs out of pairs still lists nearly the best matches" {
   // With every edge both ways, walks often meet twice, so the ceilings are loose.
-  edges = Case.random(3, 200, 500, 0.8).edges
-  graph = Graph.from_edges(200, edges + edges.map(edge => (edge.1, edge.0)))
+  graph = Case.random(3, 200, 500, 0.8).both_ways().graph()
   pairs = all_pairs(graph, 0.8)
   for node in 0..20 {
     answer = closest(graph, 0.8, node, 3, Effort { max_pairs: 5000 })
@@ -268,11 +269,16 @@ test "the largest counts and limits are accepted" {
   case = Case.university()
   most = 1 << 56
   effort = Effort { tolerance: 0, max_pairs: 9_000_000_000, max_depth: most }
-  expect_true_ranking(closest(case.graph(), 0.8, 2, most, effort).value, case.scores()[2], 2, most)
+  expect_true_ranking(
+    closest(case.graph(), 0.8, 2, most, effort).value,
+    true_scores(case)[2],
+    2,
+    most,
+  )
   expect_true_explanation(
     explain(case.graph(), 0.8, 1, 2, most, effort).value,
     case,
-    case.scores(),
+    true_scores(case),
     1,
     2,
   )

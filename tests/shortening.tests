@@ -6,13 +6,9 @@ import ../simrank {
   explain,
 }
 import ./asking { ranked, verdicts }
-import ./model {
-  Case, is_within, random_weights, trimmed, trimmed_down, trimmed_ranking, trimmed_up,
-  trimmed_weighted_ranking,
-}
-
-// Nodes 3 and 4 share no source, but their sources do.
-fn cousins() -> Graph { Graph.from_edges(5, [(0, 1), (0, 2), (1, 3), (2, 4)]) }
+import ./checks { as_weighted, is_within }
+import ./graphs { Case, random_weights }
+import ./model { trimmed, trimmed_down, trimmed_ranking, trimmed_up, true_scores }
 
 test "a number of places is from 0 to 9" {
   expect Places.of(each(-1, 10)) is none
@@ -30,7 +26,7 @@ test "bounds are rounded outward, and the original is left as it was" {
 }
 
 test "an exact score stays exact if it fits, as 0 and 1 always do" {
-  graph = cousins()
+  graph = Case.cousins().graph()
   for (a, b, places, text) in [
     (3, 4, Places(2), "0.64"),
     (3, 4, 5, "0.64"),
@@ -64,7 +60,8 @@ fn siblings() -> Graph {
 }
 
 test "an empty ranking stays empty, with a limit of 0" {
-  expect ranked(cousins(), 0).shortened(0) == Ranking { matches: [], others_at_most: 0 }
+  expect ranked(Case.cousins().graph(), 0).shortened(0)
+    == Ranking { matches: [], others_at_most: 0 }
 }
 
 test "a limit is rounded up, and a match that still clears it stays ahead" {
@@ -129,14 +126,14 @@ test "a shortened ranking agrees with the model, with weights or without" (seed:
     weighted = closest_by_weight(graph, case.decay, node, count, weights, effort).value
     expect plain.shortened(9) == plain and weighted.shortened(9) == weighted
     for places in 0..=9 {
-      expect plain.shortened(places) == trimmed_ranking(plain, places)
-      expect weighted.shortened(places) == trimmed_weighted_ranking(weighted, places)
+      expect as_weighted(plain.shortened(places)) == trimmed_ranking(as_weighted(plain), places)
+      expect weighted.shortened(places) == trimmed_ranking(weighted, places)
     }
   }
 }
 
 test "an explanation that already fits is unchanged" {
-  graph = cousins()
+  graph = Case.cousins().graph()
   why = each(explain(graph, 0.8, 3, 4, 10).value, all_pairs(graph, 0.8).explain(3, 4, 10))
   (score, share) = (Bounds.exactly(0.8), Bounds.exactly(0.64))
   expect why.shortened(2) == why
@@ -149,7 +146,7 @@ test "an explanation that already fits is unchanged" {
 
 test "a shortened explanation lists the same pairs, and still bounds the true scores" (seed: u32) {
   case = Case.small(seed)
-  (graph, scores) = (case.graph(), case.scores())
+  (graph, scores) = (case.graph(), true_scores(case))
   (effort, count) = (Effort { max_pairs: each(0, 1000) }, each(1, 20))
   a = Int(seed) % case.size
   for b in 0..case.size {
