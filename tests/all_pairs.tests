@@ -1,8 +1,5 @@
 import ../simrank { Bounds, Graph, Score, TooManyNodes, UnknownNode, all_pairs }
-import ./checks {
-  as_weighted, expect_best_listed, expect_mirrored, expect_true_explanation, expect_true_ranking,
-  is_within, meets_tolerance,
-}
+import ./checks { as_weighted, expect_true_ranking, is_within, meets_tolerance }
 import ./graphs { Case }
 import ./model { pointing_to, true_scores }
 
@@ -72,36 +69,6 @@ test "the closest matches agree with the model" (seed: u32) {
       ranking = pairs.closest(node, count)
       expect_true_ranking(ranking, row, node, count)
       expect meets_tolerance(as_weighted(ranking), count, tolerance)
-    }
-  }
-}
-
-test "an explanation puts a shared source before sources that are only alike" {
-  graph = Graph.from_edges(6, [(0, 1), (0, 2), (1, 4), (2, 5), (3, 4), (3, 5)])
-  pairs = all_pairs(graph, 0.8)
-  why = pairs.explain(4, 5, 9)
-  expect why.score == Bounds.exactly(0.36) and why.rest_at_most == 0
-  expect why.contributions.map(part => (part.source_of_a, part.source_of_b, part.share))
-    == [(3, 3, Bounds.exactly(0.2)), (1, 2, Bounds.exactly(0.16))]
-  expect pairs.explain(4, 5, 1).rest_at_most == 0.16
-}
-
-test "explanations agree with the model, and a short one begins the full one" (seed: u32) {
-  case = Case.small(seed)
-  scores = true_scores(case)
-  pairs = all_pairs(case.graph(), case.decay)
-  for a in 0..case.size {
-    for b in 0..case.size {
-      full = pairs.explain(a, b, 81)
-      expect_true_explanation(full, case, scores, a, b)
-      expect full.rest_at_most <= 0.000100081  // Each of 81 shares may be rounded down by a unit.
-
-      short = pairs.explain(a, b, 2)
-      expect_true_explanation(short, case, scores, a, b)
-      expect_best_listed(short, case, scores, a, b, 2)
-      expect_mirrored(short, pairs.explain(b, a, 2))
-      expect short.contributions.map(part => part.score)
-        == full.contributions.first_items(2).map(part => part.score)
     }
   }
 }

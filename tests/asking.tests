@@ -2,7 +2,7 @@
 // graph, and after all pairs. These ask both at a decay of 0.8.
 
 import ../simrank {
-  Effort, Explanation, Graph, Ranking, WeightedRanking, Weights, all_pairs, closest,
+  Effort, Explanation, Graph, Ranking, WeightedRanking, WeightedScore, Weights, all_pairs, closest,
   closest_by_weight, explain,
 }
 
@@ -43,4 +43,10 @@ pub fn each_effort() -> Effort {
 // Each match, and whether it's ahead of the rest.
 pub fn verdicts(ranking: Ranking) -> List<Text> {
   ranking.matches.map(found => "{found.node}: {found.score}, {found.is_ahead_of_rest}")
+}
+
+// Each match with its weighted score, which has to be exact.
+pub fn exact_matches(ranking: WeightedRanking) -> List<(Int, WeightedScore)> {
+  expect ranking.matches.all(found => found.weighted.width() == 0)
+  ranking.matches.map(found => (found.node, found.weighted.lower))
 }

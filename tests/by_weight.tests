@@ -1,19 +1,13 @@
 // Ranking matches by their scores times their weights.
 
 import ../simrank {
-  Answer, Bounds, Effort, Fraction, Graph, UnknownNode, Weight, WeightedBounds, WeightedRanking,
-  WeightedScore, Weights, WrongWeightCount, all_pairs, closest_by_weight,
+  Bounds, Effort, Fraction, Graph, UnknownNode, Weight, WeightedBounds, WeightedRanking, Weights,
+  WrongWeightCount, all_pairs, closest_by_weight,
 }
-import ./asking { each_effort, ranked_by_weight }
+import ./asking { each_effort, exact_matches, ranked_by_weight }
 import ./checks { as_weighted, expect_true_weighted_ranking, meets_tolerance }
 import ./graphs { Case, random_weights }
 import ./model { shared_figure, true_scores }
-
-// Each match with its weighted score, which has to be exact.
-fn exact(ranking: WeightedRanking) -> List<(Int, WeightedScore)> {
-  expect ranking.matches.all(found => found.weighted.width() == 0)
-  ranking.matches.map(found => (found.node, found.weighted.lower))
-}
 
 fn heaviest_other(weights: [Weight], subject: Int) -> Fraction {
   (weights[..subject] + weights[subject + 1..]).max() else 0
@@ -22,14 +16,16 @@ fn heaviest_other(weights: [Weight], subject: Int) -> Fraction {
 test "popularity puts a well-cited match before one with a stray citation" {
   graph = Case.stray_citation().graph()
   ranking = ranked_by_weight(graph, 0, Weights.by_popularity(graph))
-  expect exact(ranking) == [(2, 0.3), (1, 0.2)]
+  expect exact_matches(ranking) == [(2, 0.3), (1, 0.2)]
   expect ranking.matches.map(found => found.score) == [Bounds.exactly(0.15), Bounds.exactly(0.2)]
   expect ranking.matches.all(found => found.is_ahead_of_rest)
 
-  expect exact(ranked_by_weight(graph, 0, Weights.by_popularity(graph, 0.75)))
+  expect exact_matches(ranked_by_weight(graph, 0, Weights.by_popularity(graph, 0.75)))
     == [(2, 0.4242), (1, 0.2)]
-  expect exact(ranked_by_weight(graph, 0, Weights.by_popularity(graph, 1))) == [(2, 0.6), (1, 0.2)]
-  expect exact(ranked_by_weight(graph, 0, Weights.by_popularity(graph, 0))) == [(1, 0.2), (2, 0.15)]
+  expect exact_matches(ranked_by_weight(graph, 0, Weights.by_popularity(graph, 1)))
+    == [(2, 0.6), (1, 0.2)]
+  expect exact_matches(ranked_by_weight(graph, 0, Weights.by_popularity(graph, 0)))
+    == [(1, 0.2), (2, 0.15)]
 }
 
 test "a node of weight 0 isn't listed, and adds nothing to the limit on those left out" {
@@ -37,7 +33,7 @@ test "a node of weight 0 isn't listed, and adds nothing to the limit on those le
   var weights = Weights.uniform(8, 1)
   weights.replace([(1, 0), (0, each(1, 0))])
   ranking = ranked_by_weight(graph, 0, weights, count: each(1, 10))
-  expect exact(ranking) == [(2, 0.15)]
+  expect exact_matches(ranking) == [(2, 0.15)]
   expect ranking.matches[0].is_ahead_of_rest and ranking.others_at_most == 0
   expect ranked_by_weight(graph, 0, Weights.uniform(8, 0))
     == WeightedRanking { matches: [], others_at_most: 0 }
@@ -46,13 +42,13 @@ test "a node of weight 0 isn't listed, and adds nothing to the limit on those le
 test "weighted scores that tie go by node number, and may be far above 1" {
   graph = Case.stray_citation().graph()
   var weights = Weights.from_list([1, 3, 4, 1, 1, 1, 1, 1])
-  expect exact(ranked_by_weight(graph, 0, weights)) == [(1, 0.6), (2, 0.6)]
+  expect exact_matches(ranked_by_weight(graph, 0, weights)) == [(1, 0.6), (2, 0.6)]
   expect not ranked_by_weight(graph, 0, weights).matches[0].is_ahead_of_rest
-  expect exact(ranked_by_weight(graph, 0, weights, count: 1)) == [(1, 0.6)]
+  expect exact_matches(ranked_by_weight(graph, 0, weights, count: 1)) == [(1, 0.6)]
     and ranked_by_weight(graph, 0, weights, count: 1).others_at_most == 0.6
 
   weights.replace([(2, 1_000_000)])
-  expect exact(ranked_by_weight(graph, 0, weights)) == [(2, 150_000), (1, 0.6)]
+  expect exact_matches(ranked_by_weight(graph, 0, weights)) == [(2, 150_000), (1, 0.6)]
   expect ranked_by_weight(graph, 0, weights, count: 0).others_at_most == 150_000
 }
 
@@ -60,7 +56,8 @@ test "a node that's given two weights is ranked by the last" {
   graph = Case.stray_citation().graph()
   var weights = Weights.uniform(8, 1)
   weights.replace([(1, 0), (1, 5)])
-  expect weights.get(1) == 5 and exact(ranked_by_weight(graph, 0, weights)) == [(1, 1), (2, 0.15)]
+  expect weights.get(1) == 5
+    and exact_matches(ranked_by_weight(graph, 0, weights)) == [(1, 1), (2, 0.15)]
 }
 
 test "an unknown node is refused, and so are weights for another number of nodes" {
@@ -112,23 +109,6 @@ test "with no pairs and no depth, shared figures are ranked by weight" {
   expect answer.pairs_expanded == 0
 }
 
-test "a node of weight 0 has no pairs spent on ranking it, but passes on evidence" {
-  graph = Case.cousins().graph()
-  effort = Effort { max_pairs: 2, max_depth: 0 }
-  answer = closest_by_weight(graph, 0.8, 3, 10, Weights.from_list([0, 0, 0, 0, 1]), effort)
-  expect exact(answer.value) == [(4, 0.64)] and answer.ending == :precise
-}
-
-test "if every node weighs 0, no pair is expanded" {
-  effort = Effort { tolerance: each(0, 0.0001), max_depth: each(0, 100) }
-  graph = Case.stray_citation().graph()
-  expect closest_by_weight(graph, 0.8, 0, 10, Weights.uniform(8, 0), effort) == Answer {
-    value: WeightedRanking { matches: [], others_at_most: 0 },
-    ending: :precise,
-    pairs_expanded: 0,
-  }
-}
-
 test "a heavy node is found although its plain score is below the tolerance" {
   edges = Case.cousins().edges + [(5, 10_004)] + List.filled_by(9999, at => (5 + at, 3))
   graph = Graph.from_edges(10_005, edges)
@@ -168,8 +148,9 @@ test "small weights hide a match, until the tolerance or the weights are scaled"
   expect coarse.ending == :precise
 
   fine = closest_by_weight(graph, 0.8, 3, 10, weights, Effort { tolerance: 0.00000001 }).value
-  expect exact(fine) == [(4, 0.000064)] and fine.matches[0].score == Bounds.exactly(0.64)
-  expect exact(closest_by_weight(graph, 0.8, 3, 10, Weights.uniform(5, 1)).value) == [(4, 0.64)]
+  expect exact_matches(fine) == [(4, 0.000064)] and fine.matches[0].score == Bounds.exactly(0.64)
+  expect exact_matches(closest_by_weight(graph, 0.8, 3, 10, Weights.uniform(5, 1)).value)
+    == [(4, 0.64)]
 }
 
 test "a ranking by weight agrees with the model, however little effort it gets" (seed: u32) {
@@ -228,14 +209,6 @@ test "weights of 1 give the same answer as none, whatever the subject itself wei
       expect pairs.closest_by_weight(node, 3, weights) == as_weighted(pairs.closest(node, 3))
     }
   }
-}
-
-test "heavy nodes that can't be matches are ruled out with no pairs" {
-  graph = Case.two_halves().graph()
-  weights = Weights.from_list(List.filled(300, Weight(0)) + List.filled(300, Weight(1000)))
-  answer = closest_by_weight(graph, 0.6, 0, 10, weights)
-  expect answer.value.matches.is_empty() and answer.ending == :precise
-  expect answer.pairs_expanded == 0
 }
 
 test "the largest counts and weights are accepted" {

@@ -44,6 +44,12 @@ pub fn Case.stray_citation() -> Case {
   Case { size: 8, edges, decay: 0.8 }
 }
 
+// Two chains of the given length, which start from one node and end at nodes 0 and 1.
+pub fn Case.two_chains(length: Size, decay: Decay) -> Case {
+  edges = List.filled_by(2 * length, node => (min(node + 2, 2 * length), node))
+  Case { size: 2 * length + 1, edges, decay }
+}
+
 // Articles that are numbered oldest first, and each cites the two before it.
 pub fn Case.citation_chain(size: Size, decay: Decay) -> Case {
   edges =

@@ -2,10 +2,81 @@
 
 import random
 import ../simrank {
-  Answer, Decay, Effort, Weight, Weights, closest, closest_by_weight, explain, score,
+  Answer, Bounds, Decay, Effort, Graph, Score, Weight, WeightedRanking, Weights, closest,
+  closest_by_weight, explain, score,
 }
+import ./asking { exact_matches }
 import ./checks { holds }
 import ./graphs { Case }
+
+test "a search stops once distant evidence can't matter" {
+  answer = score(Case.two_chains(10_000, 0.5).graph(), 0.5, 0, 1)
+  expect answer.ending == :precise and answer.pairs_expanded <= 26  // It needs 13.
+}
+
+test "a generous max_pairs isn't used up on a score that needs none" {
+  graph = Case.two_halves().graph()
+  answer = score(graph, 0.6, 0, 300, Effort { max_pairs: each(0, 9_000_000_000) })
+  expect answer.ending == :precise and answer.pairs_expanded <= 3600  // The graph's size.
+}
+
+test "two hubs aren't expanded if their shared sources settle the question" {
+  edges = List.filled_by(300, at => (2 + at, 0)) + List.filled_by(300, at => (152 + at, 1))
+  graph = Graph.from_edges(452, edges)
+  expect score(graph, 0.6, 0, 1).pairs_expanded == 0
+  expect explain(graph, 0.6, 0, 1, 3).pairs_expanded == 0
+  expect closest(graph, 0.6, 0, 3).pairs_expanded == 0
+}
+
+test "a closest that's precise with no pairs expands none, whatever it's allowed" (seed: u32) {
+  case = Case.small(seed)
+  graph = case.graph()
+  tolerance: Score = each(0.0001, 0.1)
+  for node in 0..case.size {
+    answer = closest(graph, case.decay, node, case.size, Effort { tolerance, max_pairs: 0 })
+    if answer.ending == :precise {
+      expect closest(graph, case.decay, node, case.size, Effort { tolerance }) == answer
+    }
+  }
+}
+
+test "nodes that can't be among the closest aren't expanded" {
+  // In this binary tree, leaf 1023 has one sibling, two cousins and 1,020 more distant relatives.
+  tree = Graph.from_edges(2047, List.filled_by(2046, at => (at / 2, at + 1)))
+  answer = closest(tree, 0.5, 1023, 3)
+  expect answer.value.matches.map(found => (found.node, found.score, found.is_ahead_of_rest)) == [
+    (1024, Bounds.exactly(0.5), true),
+    (1025, Bounds.exactly(0.25), false),
+    (1026, Bounds.exactly(0.25), true),
+  ]
+
+  expect answer.value.others_at_most == 0.125 and answer.pairs_expanded == 4
+}
+
+test "a node of weight 0 has no pairs spent on ranking it, but passes on evidence" {
+  graph = Case.cousins().graph()
+  effort = Effort { max_pairs: 2, max_depth: 0 }
+  answer = closest_by_weight(graph, 0.8, 3, 10, Weights.from_list([0, 0, 0, 0, 1]), effort)
+  expect exact_matches(answer.value) == [(4, 0.64)] and answer.ending == :precise
+}
+
+test "if every node weighs 0, no pair is expanded" {
+  effort = Effort { tolerance: each(0, 0.0001), max_depth: each(0, 100) }
+  graph = Case.stray_citation().graph()
+  expect closest_by_weight(graph, 0.8, 0, 10, Weights.uniform(8, 0), effort) == Answer {
+    value: WeightedRanking { matches: [], others_at_most: 0 },
+    ending: :precise,
+    pairs_expanded: 0,
+  }
+}
+
+test "heavy nodes that can't be matches are ruled out with no pairs" {
+  graph = Case.two_halves().graph()
+  weights = Weights.from_list(List.filled(300, Weight(0)) + List.filled(300, Weight(1000)))
+  answer = closest_by_weight(graph, 0.6, 0, 10, weights)
+  expect answer.value.matches.is_empty() and answer.ending == :precise
+  expect answer.pairs_expanded == 0
+}
 
 test "a top ten in a ring takes few pairs at a high decay, with weights or without" {
   set_time_limit(60s)

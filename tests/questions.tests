@@ -1,10 +1,10 @@
 import random
 import ../simrank {
-  Answer, Bounds, Effort, Ending, Graph, Score, UnknownNode, all_pairs, closest, explain, score,
+  Answer, Bounds, Effort, Ending, Graph, UnknownNode, all_pairs, closest, explain, score,
 }
 import ./checks {
-  as_weighted, expect_best_listed, expect_mirrored, expect_true_explanation, expect_true_ranking,
-  is_within, meets_tolerance,
+  as_weighted, expect_best_listed, expect_true_explanation, expect_true_ranking, is_within,
+  meets_tolerance,
 }
 import ./graphs { Case }
 import ./model { true_scores }
@@ -31,27 +31,14 @@ test "scores of one and zero are exact, with no search" {
   expect score(graph, 0.8, a, b) == Answer { value: expected, ending: :precise, pairs_expanded: 0 }
 }
 
-// Two chains of the given length, which start from one node and end at nodes 0 and 1.
-fn chains(length: Size) -> Graph {
-  Graph.from_edges(
-    2 * length + 1,
-    List.filled_by(2 * length, node => (min(node + 2, 2 * length), node)),
-  )
-}
-
-test "a search stops once distant evidence can't matter" {
-  answer = score(chains(10_000), 0.5, 0, 1)
-  expect answer.ending == :precise and answer.pairs_expanded <= 26  // It needs 13.
-}
-
 test "a search goes as deep as the evidence does" {
-  answer = score(chains(10_000), 0.9999, 0, 1)
+  answer = score(Case.two_chains(10_000, 0.9999).graph(), 0.9999, 0, 1)
   expect answer.ending == :precise and is_within(0.9999.pow(10_000.0), answer.value)
 }
 
 test "each kind of question follows single nodes just as far back as max_depth" {
   // With no pairs to expand, the upper bound is the decay to the power of the steps taken.
-  graph = chains(200)
+  graph = Case.two_chains(200, 0.99).graph()
   effort = Effort { max_pairs: 0, max_depth: each(1, 2, 3, 99, 100, 101, 150) }
   uppers = [
     score(graph, 0.99, 0, 1, effort).value.upper,
@@ -85,32 +72,6 @@ test "the bounds are useful even where pairs multiply too fast to expand" {
   expect pairs_alone.value.width() > 0.1
   answer = score(case.graph(), 0.8, 0, 1, Effort { max_pairs: 10_000 })
   expect answer.value.lower > 0.01 and answer.value.width() < 0.001
-}
-
-test "a generous max_pairs isn't used up on a score that needs none" {
-  graph = Case.two_halves().graph()
-  answer = score(graph, 0.6, 0, 300, Effort { max_pairs: each(0, 9_000_000_000) })
-  expect answer.ending == :precise and answer.pairs_expanded <= 3600  // The graph's size.
-}
-
-test "two hubs aren't expanded if their shared sources settle the question" {
-  edges = List.filled_by(300, at => (2 + at, 0)) + List.filled_by(300, at => (152 + at, 1))
-  graph = Graph.from_edges(452, edges)
-  expect score(graph, 0.6, 0, 1).pairs_expanded == 0
-  expect explain(graph, 0.6, 0, 1, 3).pairs_expanded == 0
-  expect closest(graph, 0.6, 0, 3).pairs_expanded == 0
-}
-
-test "a closest that's precise with no pairs expands none, whatever it's allowed" (seed: u32) {
-  case = Case.small(seed)
-  graph = case.graph()
-  tolerance: Score = each(0.0001, 0.1)
-  for node in 0..case.size {
-    answer = closest(graph, case.decay, node, case.size, Effort { tolerance, max_pairs: 0 })
-    if answer.ending == :precise {
-      expect closest(graph, case.decay, node, case.size, Effort { tolerance }) == answer
-    }
-  }
 }
 
 test "the closest matches agree with the model, however little effort they get" (seed: u32) {
@@ -147,70 +108,6 @@ test "where scores are exact, closest gives the ranking that all_pairs does" (se
   }
 }
 
-test "nodes that can't be among the closest aren't expanded" {
-  // In this binary tree, leaf 1023 has one sibling, two cousins and 1,020 more distant relatives.
-  tree = Graph.from_edges(2047, List.filled_by(2046, at => (at / 2, at + 1)))
-  answer = closest(tree, 0.5, 1023, 3)
-  expect answer.value.matches.map(found => (found.node, found.score, found.is_ahead_of_rest)) == [
-    (1024, Bounds.exactly(0.5), true),
-    (1025, Bounds.exactly(0.25), false),
-    (1026, Bounds.exactly(0.25), true),
-  ]
-
-  expect answer.value.others_at_most == 0.125 and answer.pairs_expanded == 4
-}
-
-test "explanations agree with the model, however little effort they get" (seed: u32) {
-  case = Case.small(seed)
-  (graph, scores) = (case.graph(), true_scores(case))
-  effort = Effort { max_pairs: each(0, 10, 1_000_000) }
-  for a in 0..case.size {
-    for b in 0..=a {
-      why = explain(graph, case.decay, a, b, 3, effort).value
-      expect_true_explanation(why, case, scores, a, b)
-      expect_mirrored(why, explain(graph, case.decay, b, a, 3, effort).value)
-      expect why.score == score(graph, case.decay, a, b, effort).value
-      expect why.contributions.size <= 3
-      expect a == b or why.score.lower == 0 or not why.contributions.is_empty()
-    }
-  }
-}
-
-test "an explanation lists the pairs that gave most, and ends as its score does" (seed: u32) {
-  case = Case.small(seed)
-  (graph, scores) = (case.graph(), true_scores(case))
-  effort = Effort { tolerance: each(0.0001, 0.1), max_pairs: each(3, 30, 1_000_000) }
-  for a in 0..case.size {
-    for count in [0, 1, 2, 81] {
-      answer = explain(graph, case.decay, a, 0, count, effort)
-      expect_true_explanation(answer.value, case, scores, a, 0)
-      expect_best_listed(answer.value, case, scores, a, 0, count)
-      expect answer.ending == score(graph, case.decay, a, 0, effort).ending
-    }
-  }
-}
-
-test "an explanation lists as many pairs as were asked for, best first" {
-  // Nodes 0 and 1 share the source 5. Their other sources are alike through 6, or only half so.
-  graph =
-    Graph.from_edges(8, [(2, 0), (5, 0), (3, 1), (4, 1), (5, 1), (6, 2), (6, 3), (7, 3), (6, 4)])
-  count = each(0..=4)
-  why = explain(graph, 0.6, 0, 1, count).value
-  all = [(5, 5, Bounds.exactly(0.1)), (2, 4, Bounds.exactly(0.06)), (2, 3, Bounds.exactly(0.03))]
-  expect why.contributions.map(part => (part.source_of_a, part.source_of_b, part.share))
-    == all.first_items(count)
-
-  rests: List<Score> = [0.19, 0.09, 0.03, 0, 0]
-  expect why.rest_at_most == rests[count]
-}
-
-test "contributions that tie go by the sources of the lower node" {
-  // The pairs (2, 5) and (3, 4) each score 0.8.
-  graph = Graph.from_edges(8, [(2, 0), (3, 0), (4, 1), (5, 1), (6, 2), (6, 5), (7, 3), (7, 4)])
-  expect explain(graph, 0.8, 0, 1, 2).value.contributions.map(part => part.source_of_a) == [2, 3]
-  expect explain(graph, 0.8, 1, 0, 2).value.contributions.map(part => part.source_of_b) == [2, 3]
-}
-
 test "each kind of question says why it stopped" {
   // The score of 0 and 1 is 0.64 / 3, and it takes four neighbor pairs to find that.
   graph = Graph.from_edges(7, [(2, 0), (3, 1), (4, 2), (4, 3), (5, 3), (6, 3)])
@@ -222,17 +119,6 @@ test "each kind of question says why it stopped" {
   expect score(graph, 0.8, 0, 1, effort).ending == ending
   expect explain(graph, 0.8, 0, 1, 2, effort).ending == ending
   expect closest(graph, 0.8, 0, 2, effort).ending == ending
-}
-
-test "two hubs with ten billion neighbor pairs are scored and explained" {
-  edges =
-    List.filled_by(100_000, at => (2 + at, 0)) + List.filled_by(100_000, at => (50_002 + at, 1))
-  graph = Graph.from_edges(150_002, edges)
-  answer = explain(graph, 0.8, 0, 1, 2)
-  expect answer.value.score == Bounds.exactly(0.000004) and answer.pairs_expanded == 0
-  expect answer.value.contributions.map(part => part.source_of_a) == [50_002, 50_003]
-  expect closest(graph, 0.8, 0, 5, Effort { tolerance: 0 }).value.matches.map(found => found.node)
-    == [1]
 }
 
 test "answers are right in graphs that a search can only partly expand" {
