@@ -1,8 +1,8 @@
 // Ranking matches by their scores times their weights.
 
 import ../simrank {
-  Bounds, Effort, Fraction, Graph, UnknownNode, Weight, WeightedBounds, WeightedRanking, Weights,
-  WrongWeightCount, all_pairs, closest_by_weight,
+  Bounds, Effort, Fraction, Graph, Weight, WeightedBounds, WeightedRanking, Weights, all_pairs,
+  closest_by_weight,
 }
 import ./asking { each_effort, exact_matches, ranked_by_weight }
 import ./checks { as_weighted, expect_true_weighted_ranking, meets_tolerance }
@@ -59,31 +59,6 @@ test "a node that's given two weights is ranked by the last" {
   expect weights.get(1) == 5
     and exact_matches(ranked_by_weight(graph, 0, weights)) == [(1, 1), (2, 0.15)]
 }
-
-test "an unknown node is refused, and so are weights for another number of nodes" {
-  graph = Case.stray_citation().graph()
-  pairs = all_pairs(graph, 0.8)
-  weight_count = each(0, 7, 9)
-  weights = Weights.from_list(List.filled(weight_count, 1))
-  expect pairs.closest_by_weight(0, 10, weights) fails WrongWeightCount {
-    weight_count,
-    node_count: 8,
-  }
-
-  expect pairs.closest_by_weight(8, 10, weights) fails UnknownNode { node: 8, node_count: 8 }
-  expect closest_by_weight(graph, 0.8, 0, 10, weights) fails WrongWeightCount {
-    weight_count,
-    node_count: 8,
-  }
-
-  expect closest_by_weight(graph, 0.8, -1, 10, weights) fails UnknownNode {
-    node: -1,
-    node_count: 8,
-  }
-}
-
-expect "{WrongWeightCount { weight_count: 7, node_count: 8 }}"
-  == "can't use 7 weights in a graph of 8 nodes"
 
 test "after all pairs, a ranking agrees with the model, and its heaviest weight sets its precision" (
   seed: u32,

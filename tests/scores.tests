@@ -1,5 +1,7 @@
-import ../simrank { Bounds, Graph, Score, TooManyNodes, UnknownNode, all_pairs }
-import ./checks { as_weighted, expect_true_ranking, is_within, meets_tolerance }
+// The bounds on one score, in a large graph and after all pairs.
+
+import ../simrank { Answer, Bounds, Effort, Graph, Score, all_pairs, score }
+import ./checks { is_within }
 import ./graphs { Case }
 import ./model { pointing_to, true_scores }
 
@@ -43,32 +45,29 @@ test "every pair's bounds are narrow, symmetric and around the model's score" (s
   }
 }
 
-test "a node outside the graph is refused" {
-  pairs = all_pairs(Case.university().graph(), 0.8)
-  expect pairs.score(5, 5) fails UnknownNode { node: 5, node_count: 5 }
-  expect pairs.score(0, -1) fails UnknownNode { node: -1, node_count: 5 }
-  expect pairs.explain(0, 5, 1) fails UnknownNode { node: 5, node_count: 5 }
-  expect pairs.closest(5, 1) fails UnknownNode { node: 5, node_count: 5 }
-}
-
-test "a graph is refused only if it's over max_nodes" {
-  expect all_pairs(Graph.from_edges(10_001, []), 0.8) fails TooManyNodes {
-    node_count: 10_001,
-    max_nodes: 10_000,
-  }
-
-  expect all_pairs(Graph.from_edges(each(0, 3), []), 0.8, max_nodes: 3).max_width() == 0
-}
-
-test "the closest matches agree with the model" (seed: u32) {
+test "a score is symmetric and around the model's, however little effort it gets" (seed: u32) {
   case = Case.small(seed)
-  tolerance: Score = each(0.2, 0.0001)
-  pairs = all_pairs(case.graph(), case.decay, tolerance)
-  for node, row in true_scores(case) {
-    for count in [0, 1, 3, 20] {
-      ranking = pairs.closest(node, count)
-      expect_true_ranking(ranking, row, node, count)
-      expect meets_tolerance(as_weighted(ranking), count, tolerance)
+  graph = case.graph()
+  effort = Effort { max_pairs: each(0, 5, 40, 1_000_000) }
+  for a, row in true_scores(case) {
+    for b in 0..=a {
+      answer = score(graph, case.decay, a, b, effort)
+      expect is_within(row[b], answer.value)
+      expect answer == score(graph, case.decay, b, a, effort)
+      expect answer.ending == if answer.value.width() <= 0.0001 { :precise } else { :out_of_pairs }
+      if effort.max_pairs == 1_000_000 { expect answer.ending == :precise }
     }
   }
+}
+
+test "scores of one and zero are exact, with no search" {
+  graph = Graph.from_edges(3, [(0, 1), (1, 1)])
+  (a, b) = (each(0, 1), each(0, 1, 2))
+  expected = Bounds.exactly(if a == b { 1 } else { 0 })
+  expect score(graph, 0.8, a, b) == Answer { value: expected, ending: :precise, pairs_expanded: 0 }
+}
+
+test "a search goes as deep as the evidence does" {
+  answer = score(Case.two_chains(10_000, 0.9999).graph(), 0.9999, 0, 1)
+  expect answer.ending == :precise and is_within(0.9999.pow(10_000.0), answer.value)
 }

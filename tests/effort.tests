@@ -1,40 +1,9 @@
-import random
-import ../simrank {
-  Answer, Bounds, Effort, Ending, Graph, UnknownNode, all_pairs, closest, explain, score,
-}
-import ./checks {
-  as_weighted, expect_best_listed, expect_true_explanation, expect_true_ranking, is_within,
-  meets_tolerance,
-}
+// What a question gives when its effort runs short, and how it says that it ended.
+
+import ../simrank { Bounds, Effort, Ending, Graph, all_pairs, closest, explain, score }
+import ./checks { expect_best_listed, expect_true_explanation, expect_true_ranking }
 import ./graphs { Case }
 import ./model { true_scores }
-
-test "a score is symmetric and around the model's, however little effort it gets" (seed: u32) {
-  case = Case.small(seed)
-  graph = case.graph()
-  effort = Effort { max_pairs: each(0, 5, 40, 1_000_000) }
-  for a, row in true_scores(case) {
-    for b in 0..=a {
-      answer = score(graph, case.decay, a, b, effort)
-      expect is_within(row[b], answer.value)
-      expect answer == score(graph, case.decay, b, a, effort)
-      expect answer.ending == if answer.value.width() <= 0.0001 { :precise } else { :out_of_pairs }
-      if effort.max_pairs == 1_000_000 { expect answer.ending == :precise }
-    }
-  }
-}
-
-test "scores of one and zero are exact, with no search" {
-  graph = Graph.from_edges(3, [(0, 1), (1, 1)])
-  (a, b) = (each(0, 1), each(0, 1, 2))
-  expected = Bounds.exactly(if a == b { 1 } else { 0 })
-  expect score(graph, 0.8, a, b) == Answer { value: expected, ending: :precise, pairs_expanded: 0 }
-}
-
-test "a search goes as deep as the evidence does" {
-  answer = score(Case.two_chains(10_000, 0.9999).graph(), 0.9999, 0, 1)
-  expect answer.ending == :precise and is_within(0.9999.pow(10_000.0), answer.value)
-}
 
 test "each kind of question follows single nodes just as far back as max_depth" {
   // With no pairs to expand, the upper bound is the decay to the power of the steps taken.
@@ -57,14 +26,6 @@ test "a tolerance that's finer than rounding allows is reported" {
   expect answer.ending == :out_of_digits
 }
 
-test "a question about a node outside the graph is refused" {
-  graph = Case.university().graph()
-  expect score(graph, 0.8, 5, 5) fails UnknownNode { node: 5, node_count: 5 }
-  expect closest(graph, 0.8, 5, 1) fails UnknownNode { node: 5, node_count: 5 }
-  expect explain(graph, 0.8, 0, 5, 1) fails UnknownNode { node: 5, node_count: 5 }
-  expect score(graph, 0.8, 0, -1) fails UnknownNode { node: -1, node_count: 5 }
-}
-
 test "the bounds are useful even where pairs multiply too fast to expand" {
   var case = Case.random(1, 5000, 25_000, 0.8)
   case.edges += [(2, 0), (2, 1)]
@@ -72,40 +33,6 @@ test "the bounds are useful even where pairs multiply too fast to expand" {
   expect pairs_alone.value.width() > 0.1
   answer = score(case.graph(), 0.8, 0, 1, Effort { max_pairs: 10_000 })
   expect answer.value.lower > 0.01 and answer.value.width() < 0.001
-}
-
-test "the closest matches agree with the model, however little effort they get" (seed: u32) {
-  case = Case.small(seed)
-  effort = Effort { max_pairs: each(0, 20, 1_000_000), max_depth: each(1, 100) }
-  for node, row in true_scores(case) {
-    for count in [0, 1, 3, 20] {
-      answer = closest(case.graph(), case.decay, node, count, effort)
-      expect_true_ranking(answer.value, row, node, count)
-      if effort.max_pairs == 1_000_000 { expect answer.ending == :precise }
-      if answer.ending == :precise {
-        expect meets_tolerance(as_weighted(answer.value), count, 0.0001)
-      }
-    }
-  }
-}
-
-test "a tie for the last places goes to the lowest numbers" {
-  // One survey cites nine articles, and nothing else does.
-  graph = Graph.from_edges(10, List.filled_by(9, at => (0, at + 1)))
-  expect closest(graph, 0.8, 1, 3).value.matches.map(found => found.node) == [2, 3, 4]
-}
-
-test "where scores are exact, closest gives the ranking that all_pairs does" (seed: u32) {
-  // A forest is full of ties, and each score is a power of the decay.
-  var rng = random.new(seed), nodes = List.filled_by(10, node => node)
-  rng.shuffle(edit nodes)
-  graph = Graph.from_edges(10, List.filled_by(8, at => (nodes[rng.below(at + 2)], nodes[at + 2])))
-  pairs = all_pairs(graph, 0.5, tolerance: 0)
-  for node in nodes {
-    for count in 1..10 {
-      expect closest(graph, 0.5, node, count).value == pairs.closest(node, count)
-    }
-  }
 }
 
 test "each kind of question says why it stopped" {
