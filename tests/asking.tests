@@ -45,6 +45,12 @@ pub fn verdicts(ranking: Ranking) -> List<Text> {
   ranking.matches.map(found => "{found.node}: {found.score}, {found.is_ahead_of_rest}")
 }
 
+pub fn weighted_verdicts(ranking: WeightedRanking) -> List<Text> {
+  ranking.matches.map(
+    found => "{found.node}: {found.score}, {found.weighted}, {found.is_ahead_of_rest}"
+  )
+}
+
 // Each match with its weighted score, which has to be exact.
 pub fn exact_matches(ranking: WeightedRanking) -> List<(Int, WeightedScore)> {
   expect ranking.matches.all(found => found.weighted.width() == 0)

@@ -28,6 +28,13 @@ test "popularity puts a well-cited match before one with a stray citation" {
     == [(1, 0.2), (2, 0.15)]
 }
 
+test "at a power of 1, a match that's cited twice counts double" {
+  graph = Case.seven_articles().graph()
+  ranking = ranked_by_weight(graph, 3, Weights.by_popularity(graph, 1))
+  expect exact_matches(ranking) == [(1, 1.44), (2, 0.64)]
+  expect ranking.matches.map(found => found.score) == [Bounds.exactly(0.72), Bounds.exactly(0.64)]
+}
+
 test "a node of weight 0 isn't listed, and adds nothing to the limit on those left out" {
   graph = Case.stray_citation().graph()
   var weights = Weights.uniform(8, 1)

@@ -1,6 +1,7 @@
 // What a question gives when its effort runs short, and how it says that it ended.
 
 import ../simrank { Bounds, Effort, Ending, Graph, all_pairs, closest, explain, score }
+import ./asking { verdicts }
 import ./checks { expect_best_listed, expect_true_explanation, expect_true_ranking }
 import ./graphs { Case }
 import ./model { true_scores }
@@ -76,6 +77,15 @@ test "a ranking that runs out of pairs still lists nearly the best matches" {
       expect F64(pairs.score(node, found.node).lower) >= 0.9 * F64(best[at].score.upper)
     }
   }
+}
+
+test "two well-cited articles lose their match if their own pair takes the whole of max_pairs" {
+  // Node 0 is a survey of 60 articles. Half of them cite node 1, and the others cite node 2.
+  edges = List.filled_by(60, at => (0, 3 + at)) + List.filled_by(60, at => (3 + at, 1 + at % 2))
+  graph = Graph.from_edges(63, edges)
+  lost = closest(graph, 0.8, 1, 10, Effort { max_pairs: 900 })
+  expect lost.value.matches.is_empty() and lost.ending == :out_of_pairs
+  expect verdicts(closest(graph, 0.8, 1, 10, Effort { max_pairs: 1800 }).value) == ["2: 0.64, true"]
 }
 
 test "the largest counts and limits are accepted" {

@@ -93,6 +93,26 @@ test "contributions that tie go by the sources of the lower node" {
   expect explain(graph, 0.8, 1, 0, 2).value.contributions.map(part => part.source_of_b) == [2, 3]
 }
 
+test "one source can be in several of an explanation's pairs" {
+  why = each_explanation(Case.seven_articles().graph(), 1, 2)
+  expect listed_pairs(why) == [(4, 4), (5, 4)] and why.rest_at_most == 0
+  expect why.contributions.map(part => "{part.share}") == ["0.4", "0.32"]
+}
+
+test "a pair can contribute to its own score" {
+  graph = Graph.from_edges(2, [(0, 0), (0, 1), (1, 0), (1, 1)])
+  why = each_explanation(graph, 0, 1)
+  expect is_within(2.0 / 3.0, why.score) and listed_pairs(why) == [(0, 0), (1, 1), (0, 1), (1, 0)]
+
+  short = why.shortened(2)
+  expect "{short.score}" == "0.66 to 0.67" and short.rest_at_most == 0
+  expect short.contributions.map(part => "{part.share}")
+    == ["0.2", "0.2", "0.13 to 0.14", "0.13 to 0.14"]
+
+  three = each_explanation(graph, 0, 1, count: 3)
+  expect listed_pairs(three) == [(0, 0), (1, 1), (0, 1)] and three.shortened(2).rest_at_most == 0.14
+}
+
 test "two hubs with ten billion neighbor pairs are scored and explained" {
   edges =
     List.filled_by(100_000, at => (2 + at, 0)) + List.filled_by(100_000, at => (50_002 + at, 1))

@@ -44,6 +44,12 @@ pub fn Case.stray_citation() -> Case {
   Case { size: 8, edges, decay: 0.8 }
 }
 
+// They're numbered oldest first. Articles 4 and 5 both cite 1, and they cite 2 and 3 in turn.
+pub fn Case.seven_articles() -> Case {
+  edges = [(6, 5), (6, 4), (5, 3), (4, 2), (5, 1), (4, 1), (3, 0), (2, 0)]
+  Case { size: 7, edges, decay: 0.8 }
+}
+
 // Two chains of the given length, which start from one node and end at nodes 0 and 1.
 pub fn Case.two_chains(length: Size, decay: Decay) -> Case {
   edges = List.filled_by(2 * length, node => (min(node + 2, 2 * length), node))

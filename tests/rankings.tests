@@ -1,7 +1,8 @@
 // Ranking a node's matches without weights.
 
 import random
-import ../simrank { Effort, Graph, Score, all_pairs, closest }
+import ../simrank { Decay, Effort, Graph, Score, all_pairs, closest }
+import ./asking { ranked, verdicts }
 import ./checks { as_weighted, expect_true_ranking, meets_tolerance }
 import ./graphs { Case }
 import ./model { true_scores }
@@ -51,4 +52,18 @@ test "where scores are exact, closest gives the ranking that all_pairs does" (se
       expect closest(graph, 0.5, node, count).value == pairs.closest(node, count)
     }
   }
+}
+
+test "at the lowest decay, a sibling is ahead of the rest until it's shortened" {
+  (graph, decay) = (Graph.from_edges(3, [(0, 1), (0, 2)]), Decay(0.000000001))
+  ranking = each(
+    closest(graph, decay, 1, 10, Effort { tolerance: 0 }).value,
+    all_pairs(graph, decay, tolerance: 0).closest(1, 10),
+  )
+  expect verdicts(ranking) == ["2: 0.000000001, true"]
+  expect verdicts(ranking.shortened(8)) == ["2: 0 to 0.00000001, false"]
+}
+
+test "of two matches that tie, only the later is ahead of the rest" {
+  expect verdicts(ranked(Case.seven_articles().graph(), 1)) == ["2: 0.72, false", "3: 0.72, true"]
 }

@@ -1,7 +1,7 @@
 // The calls that fail, and what they say.
 
 import ../simrank {
-  Graph, TooManyNodes, UnknownNode, Weights, WrongWeightCount, all_pairs, closest,
+  Decay, Fraction, Graph, TooManyNodes, UnknownNode, Weights, WrongWeightCount, all_pairs, closest,
   closest_by_weight, explain, score,
 }
 import ./graphs { Case }
@@ -55,3 +55,21 @@ test "an unknown node is refused, and so are weights for another number of nodes
 
 expect "{WrongWeightCount { weight_count: 7, node_count: 8 }}"
   == "can't use 7 weights in a graph of 8 nodes"
+
+fn refusal<E: Shown>(call: fn() fails E) -> Text {
+  call() catch e { return "{e}" }
+  "no refusal"
+}
+
+test "a refusal says what was wrong" {
+  (one, two, four) = (Graph.from_edges(1, []), Graph.from_edges(2, []), Graph.from_edges(4, []))
+  expect refusal(() => { _ = score(one, 0.8, 0, 1) }) == "there's no node 1 in a graph of 1 node"
+  expect refusal(() => {
+    _ = closest_by_weight(two, 0.8, 0, 10, Weights.from_list([1]))
+  }) == "can't use 1 weight in a graph of 2 nodes"
+
+  expect refusal(() => { _ = all_pairs(four, 0.8, max_nodes: 3) })
+    == "can't score all pairs of 4 nodes, since max_nodes is 3"
+}
+
+test "a decay of 0 or 1 is refused" { expect Decay.of(Fraction(each(0, 1))) is none }

@@ -1,6 +1,8 @@
 // The bounds on one score, in a large graph and after all pairs.
 
-import ../simrank { Answer, Bounds, Effort, Graph, Score, all_pairs, score }
+import ../simrank {
+  Answer, Bounds, Decay, Effort, Graph, Score, all_pairs, closest, explain, score,
+}
 import ./checks { is_within }
 import ./graphs { Case }
 import ./model { pointing_to, true_scores }
@@ -70,4 +72,24 @@ test "scores of one and zero are exact, with no search" {
 test "a search goes as deep as the evidence does" {
   answer = score(Case.two_chains(10_000, 0.9999).graph(), 0.9999, 0, 1)
   expect answer.ending == :precise and is_within(0.9999.pow(10_000.0), answer.value)
+}
+
+test "at the highest decay, two siblings score exactly that" {
+  (graph, decay) = (Graph.from_edges(3, [(0, 1), (0, 2)]), Decay(0.999999999))
+  bounds = each(score(graph, decay, 1, 2).value, all_pairs(graph, decay).score(1, 2))
+  expect bounds == Bounds.exactly(decay) and "{bounds.shortened(8)}" == "0.99999999 to 1"
+}
+
+test "two nodes that only point to each other score 0, to within the tolerance" {
+  graph = Graph.from_edges(2, [(0, 1), (1, 0)])
+  pairs = all_pairs(graph, 0.8)
+  (answer, top_ten) = (score(graph, 0.8, 0, 1), closest(graph, 0.8, 0, 10))
+  expect answer.ending == :precise and top_ten.ending == :precise
+
+  (bounds, ranking, why) = each(
+    (answer.value, top_ten.value, explain(graph, 0.8, 0, 1, 10).value),
+    (pairs.score(0, 1), pairs.closest(0, 10), pairs.explain(0, 1, 10)),
+  )
+  expect bounds.lower == 0 and bounds.upper <= 0.0001 and ranking.matches.is_empty()
+  expect why.contributions.is_empty() and why.rest_at_most == bounds.upper
 }

@@ -5,7 +5,7 @@ import ../simrank {
   WeightedMatch, WeightedRanking, WeightedScore, Weights, all_pairs, closest, closest_by_weight,
   explain,
 }
-import ./asking { ranked, verdicts }
+import ./asking { ranked, ranked_by_weight, verdicts, weighted_verdicts }
 import ./checks { as_weighted, is_within }
 import ./graphs { Case, random_weights }
 import ./model { trimmed, trimmed_down, trimmed_ranking, trimmed_up, true_scores }
@@ -101,6 +101,14 @@ test "a match is no longer ahead once its bounds touch a later match's, or the l
   expect verdicts(ranked(graph, 0).shortened(2)) == ["1: 0.2, true", "2: 0.15, true"]
   expect verdicts(ranked(graph, 0).shortened(1)) == ["1: 0.2, false", "2: 0.1 to 0.2, true"]
   expect verdicts(ranked(graph, 0, count: 1).shortened(1)) == ["1: 0.2, false"]
+}
+
+test "a match that leads narrowly by weight keeps its place, but is no longer ahead" {
+  graph = Graph.from_edges(4, [(3, 0), (3, 1), (3, 2)])
+  ranking = ranked_by_weight(graph, 0, Weights.from_list([1, 2, 2.01, 0]))
+  expect weighted_verdicts(ranking) == ["2: 0.8, 1.608, true", "1: 0.8, 1.6, true"]
+  expect weighted_verdicts(ranking.shortened(2))
+    == ["2: 0.8, 1.6 to 1.61, false", "1: 0.8, 1.6, true"]
 }
 
 test "matches keep their places although their bounds look equal and begin at 0" {
