@@ -3,5 +3,5 @@
 # The program is built here, since `stet test` wouldn't optimize it as a script of its own.
 set -eu
 mkdir -p tmp
-stet build test/numbering/main.stet -o tmp/numbering
+stet build tests/numbering_times.stet -o tmp/numbering
 tmp/numbering
