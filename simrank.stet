@@ -20,6 +20,7 @@ import ./src/matrix
 import ./src/places
 import ./src/questions { default_tolerance }
 import ./src/ranking
+import ./src/selection
 import ./src/truth { is_right }
 import ./src/weighted_bounds { weighted_width }
 import ./src/weighted_ranking { narrow_is_precise, ranking_is_right }
@@ -254,7 +255,7 @@ pub fn AllPairs.closest(self, node: Int, count: Size) -> Ranking fails UnknownNo
   claim if succeeds { result.is_precise(count, @max_width()) }
 
   subject = checked_node(node, @graph.node_count())
-  ranking.rank(@rows[subject], subject, count)
+  selection.rank(@rows[subject], subject, count)
 }
 
 // Like `closest`, but ranks each node by its score times its weight.
@@ -273,7 +274,8 @@ pub fn AllPairs.closest_by_weight(self, node: Int, count: Size, weights: Weights
   }
 
   subject = checked_node(node, @graph.node_count())
-  ranked = ranking.rank_by_weight(@rows[subject], checked_weights(weights, @graph), subject, count)
+  ranked =
+    selection.rank_by_weight(@rows[subject], checked_weights(weights, @graph), subject, count)
   proof ranking_is_right(ranked, @rows[subject], weights.values, @graph, @decay, subject)
   spec heaviest = heaviest_other(weights.values, subject)
   proof narrow_is_precise(

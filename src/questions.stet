@@ -6,11 +6,12 @@ import ./ceilings { score_ceilings }
 import ./digraph { Graph, Pair, are_below }
 import ./explanation { Explanation, best_miss_little }
 import ./figures { figure_is_mutual, raise_to_figures, shared_figure }
-import ./ranking { Ranking, rank_by_weight, unweighted, unweighted_is_right }
+import ./ranking { Ranking }
 import ./rivals {
   Rivals, admitting_unsettles_none, are_narrowed, narrowing_unsettles_none, settled_is_precise,
 }
 import ./search { Search, converged_is_narrow, evidence_supports }
+import ./selection { rank_by_weight, unweighted, unweighted_is_right }
 import ./truth { encloses, is_right, right_bounds_overlap }
 import ./weighted_bounds { is_weighted_rounding, plain_tolerance, weighing_magnifies_rounding }
 import ./weighted_ranking { WeightedRanking, ranking_covers_shared_sources, ranking_is_right }

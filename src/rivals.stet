@@ -5,7 +5,7 @@ part proofs/rivals
 
 import ./bounds { Bounds, Score }
 import ./digraph { are_below }
-import ./ranking { rank_by_weight }
+import ./selection { rank_by_weight }
 import ./weighted_bounds { WeightedBounds, WeightedScore, weigh, weigh_node, weighted_at }
 import ./weighted_ranking { WeightedRanking }
 import ./weighting { Weight }

@@ -1,3 +1,4 @@
+import ./bounds { Score }
 import ../tests/asking { verdicts }
 
 fn between(lower: Score, upper: Score) -> Bounds { Bounds { lower, upper } }

@@ -1,6 +1,6 @@
 // Why a ranking has the best nodes, and says of the graph what its scores do.
 
-part of ranking
+part of selection
 
 spec fn lower_of(scores: [Bounds], weights: [Weight], node: Int) -> WeightedScore {
   opaque
