@@ -3,11 +3,10 @@
 import ./bounds { Bounds, Decay, Score }
 import ./digraph { Graph }
 import ./figures { shared_figure }
+import ./leads { withdraw_unsure_leads }
 import ./places { Places, is_rounded_up }
-import ./selection { unweighted }
 import ./truth { encloses, is_right }
-import ./weighted_bounds { WeightedBounds }
-import ./weighted_ranking { WeightedMatch, WeightedRanking }
+import ./weighted_bounds { weigh_by_one }
 
 pub data Match {
   node: Int,
@@ -34,7 +33,15 @@ pub fn Ranking.shortened(self, places: Places) -> Ranking {
     found.is_ahead_of_rest == (@matches[at].is_ahead_of_rest and result.clears_rest(at))
   }
 
-  unweighted(weighted_by_one(self).shortened(places))
+  others_at_most: Score = @others_at_most.round(places, :ceiling) else never
+  var matches = @matches.map(found => Match { ..found, score: found.score.shortened(places) })
+  withdraw_unsure_leads(
+    edit matches,
+    others_at_most,
+    found => weigh_by_one(found.score),
+    found => Match { ..found, is_ahead_of_rest: false },
+  )
+  Ranking { matches, others_at_most }
 }
 
 // Whether it lists the same nodes in the same order, with each number shortened from its own value.
@@ -62,10 +69,7 @@ pub spec fn Ranking.lists(self, node: Int) -> Bool {
 // Whether each match that's declared ahead has its bounds wholly above those of all the rest.
 pub spec fn Ranking.is_cautious(self) -> Bool {
   every at, found in @matches {
-    if found.is_ahead_of_rest {
-      found.score.lower > @others_at_most
-        and every later in at + 1..@matches.size { found.score.lower > @matches[later].score.upper }
-    }
+    if found.is_ahead_of_rest { @clears_rest(at) }
   }
 }
 
@@ -145,17 +149,5 @@ pub spec fn Ranking.is_precise(self, count: Int, tolerance: Score) -> Bool {
   (@matches.size == count or @others_at_most <= tolerance) and every found in @matches {
     found.score.upper - found.score.lower <= tolerance
       and @others_at_most - found.score.lower <= tolerance
-  }
-}
-
-fn weighted_by_one(ranking: Ranking) -> WeightedRanking {
-  WeightedRanking {
-    matches: ranking.matches.map(found => WeightedMatch {
-      node: found.node,
-      score: found.score,
-      weighted: WeightedBounds { lower: found.score.lower, upper: found.score.upper },
-      is_ahead_of_rest: found.is_ahead_of_rest,
-    }),
-    others_at_most: ranking.others_at_most,
   }
 }

@@ -4,6 +4,7 @@ part proofs/selection
 
 import ./bounds { Bounds, Decay }
 import ./digraph { Graph }
+import ./leads { withdraw_unsure_leads }
 import ./ranking { Match, Ranking }
 import ./truth { encloses, one_way_encloses }
 import ./weighted_bounds { WeightedScore, weigh_node, weighted_at }
@@ -49,27 +50,15 @@ pub fn rank_by_weight(
     node,
     score: scores[node],
     weighted: weigh_node(scores, weights, node),
-    is_ahead_of_rest: false,
+    is_ahead_of_rest: true,
   })
 
-  var rest_at_most = others_at_most
-  for at in reverse 0..matches.size {
-    invariant matches.size == listed.size and rest_at_most >= others_at_most
-
-    // Stating this keeps the proof of the order of ties short.
-    invariant every k, found in matches {
-      found.node == listed[k]
-        and found.score == scores[listed[k]]
-        and found.weighted == weighted_at(scores, weights, listed[k])
-    }
-
-    invariant every k in at..matches.size { matches[k].weighted.upper <= rest_at_most }
-
-    weighted = matches[at].weighted
-    matches[at].is_ahead_of_rest = weighted.lower > rest_at_most
-    rest_at_most = max(rest_at_most, weighted.upper)
-  }
-
+  withdraw_unsure_leads(
+    edit matches,
+    others_at_most,
+    found => found.weighted,
+    found => WeightedMatch { ..found, is_ahead_of_rest: false },
+  )
   WeightedRanking { matches, others_at_most }
 }
 

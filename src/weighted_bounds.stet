@@ -60,9 +60,7 @@ pub inline fn weigh_node(scores: [Bounds], weights: [Weight], node: Int) -> Weig
   claim result == weighted_at(scores, weights, node)
 
   score = scores[node]
-  if weights.is_empty() {
-    return WeightedBounds { lower: score.lower, upper: score.upper }
-  }
+  if weights.is_empty() { return weigh_by_one(score) }
 
   weigh(score, weights.get(node) else 1)
 }
@@ -76,6 +74,11 @@ pub fn weigh(score: Bounds, weight: Weight) -> WeightedBounds {
     lower: score.lower * whole + Fraction.units(score.lower.units * part / scale),
     upper: score.upper * whole + Fraction.units((score.upper.units * part).ceil_div(scale)),
   }
+}
+
+// Like `weigh` with a weight of 1, but with no arithmetic.
+pub fn weigh_by_one(score: Bounds) -> WeightedBounds {
+  WeightedBounds { lower: score.lower, upper: score.upper }
 }
 
 // The width of a plain score that comes to the tolerance when it's multiplied by this weight.

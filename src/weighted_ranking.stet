@@ -5,6 +5,7 @@ part proofs/weighted_ranking
 import ./bounds { Bounds, Decay, Score, scale }
 import ./digraph { Graph }
 import ./figures { shared_figure }
+import ./leads { withdraw_unsure_leads }
 import ./places { Places, is_rounded_up }
 import ./truth { is_right }
 import ./weighted_bounds {
@@ -49,25 +50,12 @@ pub fn WeightedRanking.shortened(self, places: Places) -> WeightedRanking {
     weighted: found.weighted.shortened(places),
   })
 
-  spec rounded = WeightedRanking { matches, others_at_most }
-  var rest_at_most = others_at_most
-  for at in reverse 0..matches.size {
-    invariant matches.size == rounded.matches.size and every k, found in matches {
-      found.weighted == rounded.matches[k].weighted
-        and found.is_ahead_of_rest
-          == (@matches[k].is_ahead_of_rest and (k < at or rounded.clears_rest(k)))
-    }
-
-    invariant rest_at_most >= others_at_most
-      and every k in at..matches.size { rounded.matches[k].weighted.upper <= rest_at_most }
-    invariant rest_at_most == others_at_most
-      or any k in at..matches.size { rounded.matches[k].weighted.upper == rest_at_most }
-
-    weighted = matches[at].weighted
-    if weighted.lower <= rest_at_most { matches[at].is_ahead_of_rest = false }
-    rest_at_most = max(rest_at_most, weighted.upper)
-  }
-
+  withdraw_unsure_leads(
+    edit matches,
+    others_at_most,
+    found => found.weighted,
+    found => WeightedMatch { ..found, is_ahead_of_rest: false },
+  )
   WeightedRanking { matches, others_at_most }
 }
 
@@ -95,13 +83,10 @@ pub spec fn WeightedRanking.lists(self, node: Int) -> Bool {
   any found in @matches { found.node == node }
 }
 
+// Whether each match that's declared ahead has its bounds wholly above those of all the rest.
 pub spec fn WeightedRanking.is_cautious(self) -> Bool {
   every at, found in @matches {
-    if found.is_ahead_of_rest {
-      found.weighted.lower > @others_at_most and every later in at + 1..@matches.size {
-        found.weighted.lower > @matches[later].weighted.upper
-      }
-    }
+    if found.is_ahead_of_rest { @clears_rest(at) }
   }
 }
 
