@@ -24,7 +24,7 @@ import ./src/selection
 import ./src/truth { is_right }
 import ./src/weighted_bounds { weighted_width }
 import ./src/weighted_ranking { narrow_is_precise, ranking_is_right }
-import ./src/weighting { checked_weights, heaviest_other }
+import ./src/weighting { Weighting }
 
 pub type Fraction = bounds.Fraction
 pub type Score = bounds.Score
@@ -149,7 +149,14 @@ pub fn closest_by_weight(
   claim ceilings.step_back.calls.size <= effort.max_depth
 
   subject = checked_node(node, graph.node_count())
-  questions.closest_by_weight(graph, decay, subject, count, checked_weights(weights, graph), effort)
+  questions.closest_by_weight(
+    graph,
+    decay,
+    subject,
+    count,
+    Weighting.checked(weights, graph),
+    effort,
+  )
 }
 
 // Like `score`, with up to `count` of the neighbor pairs that contributed most.
@@ -269,15 +276,16 @@ pub fn AllPairs.closest_by_weight(self, node: Int, count: Size, weights: Weights
   claim if succeeds { result.has_best_of(@rows[node], weights.values, node, count) }
   claim if succeeds { result.is_right_about(@graph, @decay, weights.values, node) }
   claim if succeeds { result.ignores_weightless(@graph, weights.values, node) }
+
+  spec heaviest = Weighting.by_node(weights.values).heaviest_other(node)
   claim if succeeds {
-    result.is_precise(count, weighted_width(@max_width(), heaviest_other(weights.values, node)))
+    result.is_precise(count, weighted_width(@max_width(), heaviest))
   }
 
   subject = checked_node(node, @graph.node_count())
   ranked =
-    selection.rank_by_weight(@rows[subject], checked_weights(weights, @graph), subject, count)
+    selection.rank_by_weight(@rows[subject], Weighting.checked(weights, @graph), subject, count)
   proof ranking_is_right(ranked, @rows[subject], weights.values, @graph, @decay, subject)
-  spec heaviest = heaviest_other(weights.values, subject)
   proof narrow_is_precise(
     ranked,
     @rows[subject],

@@ -15,7 +15,7 @@ import ./selection { rank_by_weight, unweighted, unweighted_is_right }
 import ./truth { encloses, is_right, right_bounds_overlap }
 import ./weighted_bounds { is_weighted_rounding, plain_tolerance, weighing_magnifies_rounding }
 import ./weighted_ranking { WeightedRanking, ranking_covers_shared_sources, ranking_is_right }
-import ./weighting { Weight, heaviest_other, no_weights, weight_of }
+import ./weighting { Weight, Weighting, weight_of }
 
 // How far apart a score's bounds may be, unless the caller says otherwise.
 pub const default_tolerance: Score = 0.0001
@@ -196,7 +196,7 @@ pub fn closest(
   claim (result.ending == :precise) == result.value.is_precise(count, effort.tolerance)
   claim result.ending.has_cause(graph, decay, effort) and result.pairs_expanded <= effort.max_pairs
 
-  found = closest_by_weight(graph, decay, subject, count, no_weights, effort)
+  found = closest_by_weight(graph, decay, subject, count, :unweighted, effort)
   proof unweighted_is_right(found.value, graph, decay, subject)
   Answer {
     value: unweighted(found.value),
@@ -212,30 +212,39 @@ pub fn closest_by_weight(
   decay: Decay,
   subject: u32,
   count: Size,
-  weights: [Weight],
+  weighting: Weighting,
   effort: Effort,
 ) -> Answer<WeightedRanking> {
   require graph.has(subject)
 
+  proved require weighting.covers(graph.sources.size)
   claim result.value.is_cautious() and result.value.is_orderly(count)
-  claim result.value.is_right_about(graph, decay, weights, subject)
-  claim result.value.ignores_weightless(graph, weights, subject)
-  claim result.value.covers_shared_sources(graph, decay, weights, subject, count)
+  claim result.value.is_right_about(graph, decay, weighting.given(), subject)
+  claim result.value.ignores_weightless(graph, weighting.given(), subject)
+  claim result.value.covers_shared_sources(graph, decay, weighting.given(), subject, count)
   claim (result.ending == :precise) == result.value.is_precise(count, effort.tolerance.units)
-  claim result.ending.has_weighted_cause(graph, decay, weights, subject, effort)
+  claim result.ending.has_weighted_cause(graph, decay, weighting.given(), subject, effort)
   claim result.pairs_expanded <= effort.max_pairs
 
   // A weight magnifies the slack in its node's ceiling, so the heaviest says how far back to go.
-  slack = plain_tolerance(effort.tolerance, heaviest_other(weights, subject))
+  slack = plain_tolerance(effort.tolerance, weighting.heaviest_other(subject))
   var search = Search.new(graph, decay, effort.max_pairs)
   var scores = first_scores(search, subject, slack, effort.max_depth)
   raise_to_figures(edit scores, graph, decay, subject)
-  var rivals = Rivals.new(scores, weights, subject, count, effort.tolerance)
+  var rivals = Rivals.new(scores, weighting, subject, count, effort.tolerance)
   settle(edit search, edit scores, edit rivals, subject)
 
-  ranking = rank_by_weight(scores, weights, subject, count)
-  proof ranking_is_right(ranking, scores, weights, graph, decay, subject)
-  proof ranking_covers_shared_sources(ranking, scores, weights, graph, decay, subject, count)
+  ranking = rank_by_weight(scores, weighting, subject, count)
+  proof ranking_is_right(ranking, scores, weighting.given(), graph, decay, subject)
+  proof ranking_covers_shared_sources(
+    ranking,
+    scores,
+    weighting.given(),
+    graph,
+    decay,
+    subject,
+    count,
+  )
   proof settled_is_precise(rivals, scores, ranking)
   answer(ranking, ranking.meets(count, effort.tolerance), search)
 }
@@ -320,7 +329,7 @@ fn search_batch(
     proof converged_is_narrow(search, subject, doubted, rivals.tolerance)
     proof weighing_magnifies_rounding(
       scores[doubted],
-      weight_of(rivals.weights, doubted),
+      weight_of(rivals.weighting.given(), doubted),
       search.decay,
       rivals.tolerance,
     )
@@ -343,7 +352,13 @@ fn update_scores(edit scores: List<Bounds>, search: Search, subject: u32, nodes:
 // Like `is_limited`, for the rivals' weighted scores.
 spec fn is_ranking_limited(search: Search, rivals: Rivals) -> Bool {
   search.frontier.is_cut_short
-    or is_too_fine(rivals.tolerance, search.graph, search.decay, rivals.weights, rivals.subject)
+    or is_too_fine(
+      rivals.tolerance,
+      search.graph,
+      search.decay,
+      rivals.weighting.given(),
+      rivals.subject,
+    )
 }
 
 spec fn are_in_step(search: Search, scores: [Bounds], rivals: Rivals, subject: u32) -> Bool {

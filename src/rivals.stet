@@ -6,14 +6,14 @@ part proofs/rivals
 import ./bounds { Bounds, Score }
 import ./digraph { are_below }
 import ./selection { rank_by_weight }
-import ./weighted_bounds { WeightedBounds, WeightedScore, weigh, weigh_node, weighted_at }
+import ./weighted_bounds { WeightedBounds, WeightedScore, weighted_at }
 import ./weighted_ranking { WeightedRanking }
-import ./weighting { Weight }
+import ./weighting { Weighting }
 
 pub type Rivals {
   pub readonly node_count: ProofOnly<Size>,
   pub readonly subject: ProofOnly<u32>,
-  pub readonly weights: [Weight],
+  pub readonly weighting: Weighting,
   pub readonly count: Size,
   pub readonly tolerance: Score,
   // The nodes that haven't been searched yet. The last has the highest upper bound, and of those
@@ -26,6 +26,7 @@ pub type Rivals {
   // The admitted nodes that aren't settled.
   pub readonly in_doubt: List<u32> = [],
 }
+  claim @weighting.covers(@node_count)
   claim are_below(@waiting, @node_count) and are_below(@admitted, @node_count)
   claim are_below(@in_doubt, @node_count) and @waiting.size + @in_doubt.size <= @node_count
   claim @count > 0 or @waiting.size == 0
@@ -38,38 +39,40 @@ pub type Rivals {
 // `scores` has the subject's score against each node, and `count` matches are wanted.
 pub fn Rivals.new(
   scores: [Bounds],
-  weights: [Weight],
+  weighting: Weighting,
   subject: u32,
   count: Size,
   tolerance: Score,
 ) -> Rivals {
-  from weights
+  from weighting
   require scores.size < 1 << 32
 
+  proved require weighting.covers(scores.size)
   claim result.node_count == scores.size and result.subject == subject
-  claim result.weights == weights and result.count == count and result.tolerance == tolerance
+  claim result.weighting == weighting and result.count == count and result.tolerance == tolerance
   claim result.in_doubt.size == 0 and result.accounts_for(scores)
 
   Rivals {
     node_count: proof_only(scores.size),
     subject: proof_only(subject),
-    weights,
+    weighting,
     count,
     tolerance,
-    waiting: if count > 0 { by_promise(scores, weights, subject, tolerance) } else { [] },
-    leaders: best_so_far(scores, weights, subject, count),
+    waiting: if count > 0 { by_promise(scores, weighting, subject, tolerance) } else { [] },
+    leaders: best_so_far(scores, weighting, subject, count),
   }
 }
 
 // The nodes that may score above the tolerance, with the most promising last. That includes those
 // whose bounds are already narrow, or else the first batch would fill up with nodes that they beat.
-fn by_promise(scores: [Bounds], weights: [Weight], subject: u32, tolerance: Score) -> List<u32> {
+fn by_promise(scores: [Bounds], weighting: Weighting, subject: u32, tolerance: Score) -> List<u32> {
   require scores.size < 1 << 32
 
+  proved require weighting.covers(scores.size)
   claim are_others(result, scores.size, subject) and result.size <= scores.size
   claim every node: u32 {
     if node < scores.size and node != subject {
-      result.has(node) or weighted_at(scores, weights, node).width() <= tolerance
+      result.has(node) or weighted_at(scores, weighting.given(), node).width() <= tolerance
     }
   }
 
@@ -77,21 +80,22 @@ fn by_promise(scores: [Bounds], weights: [Weight], subject: u32, tolerance: Scor
   for node in 0..scores.size {
     invariant nodes.all_distinct(other => other) and every other in nodes { other < node }
 
-    if node != subject and weigh_node(scores, weights, node).upper > tolerance {
+    if node != subject and weighting.apply(node, scores[node]).upper > tolerance {
       nodes.push(u32(node))
     }
   }
 
-  nodes.sort_by(node => (weigh_node(scores, weights, node).upper.units, -Int(node)))
+  nodes.sort_by(node => (weighting.apply(node, scores[node]).upper.units, -Int(node)))
   nodes
 }
 
-fn best_so_far(scores: [Bounds], weights: [Weight], subject: u32, count: Size) -> List<u32> {
+fn best_so_far(scores: [Bounds], weighting: Weighting, subject: u32, count: Size) -> List<u32> {
   require scores.size < 1 << 32
 
+  proved require weighting.covers(scores.size)
   claim are_others(result, scores.size, subject)
 
-  rank_by_weight(scores, weights, subject, count).matches.map(found => u32(found.node))
+  rank_by_weight(scores, weighting, subject, count).matches.map(found => u32(found.node))
 }
 
 // Admits the most promising nodes, if any are left. Batches double, so there are few of them.
@@ -125,13 +129,13 @@ pub fn Rivals.drop_settled(edit self, scores: [Bounds]) {
   proved require scores.size == @node_count, @accounts_for(scores)
   claim @accounts_for(scores) and @waiting.size <= old @waiting.size
   claim every node in @in_doubt {
-    (old @in_doubt).has(node) and weighted_at(scores, @weights, node).width() > @tolerance
+    (old @in_doubt).has(node) and weighted_at(scores, @weighting.given(), node).width() > @tolerance
   }
 
   to_beat = @score_to_beat(scores)
   spec before = self
-  @waiting.retain(node => is_in_doubt(weigh_node(scores, @weights, node), to_beat, @tolerance))
-  @in_doubt.retain(node => is_in_doubt(weigh_node(scores, @weights, node), to_beat, @tolerance))
+  @waiting.retain(node => is_in_doubt(@weighting.apply(node, scores[node]), to_beat, @tolerance))
+  @in_doubt.retain(node => is_in_doubt(@weighting.apply(node, scores[node]), to_beat, @tolerance))
   proof dropping_unsettles_none(before, self, scores, to_beat)
 }
 
@@ -140,7 +144,7 @@ fn Rivals.score_to_beat(self, scores: [Bounds]) -> WeightedScore {
   claim @settles_beaten(scores, result)
 
   contenders = @leaders + @admitted
-  var lowers = contenders.map(node => weigh_node(scores, @weights, node).lower)
+  var lowers = contenders.map(node => @weighting.apply(node, scores[node]).lower)
 
   // Stating this keeps the proof short enough for an importer to find again.
   prove lowers == @contenders().map(node => @lower_of(scores, node))
@@ -166,10 +170,10 @@ pub fn Rivals.could_settle(self, scores: [Bounds], gain: Score) -> Bool {
 
 // The gain could come at either end of a node's bounds, so this moves both.
 fn Rivals.at_best(self, scores: [Bounds], node: u32, gain: Score) -> WeightedBounds {
-  require node < scores.size
+  proved require node < scores.size, scores.size == @node_count
 
   lower = min(scores[node].lower + gain, scores[node].upper)
-  weigh(Bounds { lower, upper: max(scores[node].upper - gain, lower) }, @weights.get(node) else 1)
+  @weighting.apply(node, Bounds { lower, upper: max(scores[node].upper - gain, lower) })
 }
 
 // The score that takes the last of `count` places, or 0 if there's room for more.

@@ -7,16 +7,16 @@ import ./digraph { Graph }
 import ./leads { withdraw_unsure_leads }
 import ./ranking { Match, Ranking }
 import ./truth { encloses, one_way_encloses }
-import ./weighted_bounds { WeightedScore, weigh_node, weighted_at }
+import ./weighted_bounds { WeightedScore, weighted_at }
 import ./weighted_ranking { WeightedMatch, WeightedRanking }
-import ./weighting { Weight, max_weight, no_weights }
+import ./weighting { Weighting, max_weight }
 
 // Lists up to `count` matches, given the subject's score against each node.
 pub fn rank(scores: [Bounds], subject: u32, count: Size) -> Ranking {
   claim result.is_cautious() and result.is_orderly(count)
   claim result.reports(scores, subject) and result.has_best_of(scores, subject, count)
 
-  unweighted(rank_by_weight(scores, no_weights, subject, count))
+  unweighted(rank_by_weight(scores, :unweighted, subject, count))
 }
 
 // Drops the weighted bounds from a ranking in which every node weighs 1.
@@ -35,21 +35,22 @@ pub fn unweighted(ranking: WeightedRanking) -> Ranking {
 
 pub fn rank_by_weight(
   scores: [Bounds],
-  weights: [Weight],
+  weighting: Weighting,
   subject: u32,
   count: Size,
 ) -> WeightedRanking {
+  proved require weighting.covers(scores.size)
   claim result.is_cautious() and result.is_orderly(count)
-  claim result.reports(scores, weights, subject)
-    and result.has_best_of(scores, weights, subject, count)
+  claim result.reports(scores, weighting.given(), subject)
+    and result.has_best_of(scores, weighting.given(), subject, count)
 
-  listed = best_nodes(scores, weights, subject, count)
-  others_at_most = highest_unlisted(scores, weights, subject, listed)
+  listed = best_candidates(scores, weighting, subject, count)
+  others_at_most = highest_unlisted(scores, weighting, subject, listed)
 
-  var matches = listed.map(node => WeightedMatch {
-    node,
-    score: scores[node],
-    weighted: weigh_node(scores, weights, node),
+  var matches = listed.map(best => WeightedMatch {
+    node: best.node,
+    score: scores[best.node],
+    weighted: weighting.apply(best.node, scores[best.node]),
     is_ahead_of_rest: true,
   })
 
@@ -62,116 +63,93 @@ pub fn rank_by_weight(
   WeightedRanking { matches, others_at_most }
 }
 
+// A node, and the lower bound on its weighted score.
+data Candidate { node: Size, lower: WeightedScore }
+
 // This is inline so that a ranking without weights gets a loop that doesn't ask for them.
-inline fn best_nodes(scores: [Bounds], weights: [Weight], subject: u32, count: Size) -> List<Int> {
-  claim result.size <= count
-  claim every node in result {
-    0 <= node < scores.size and node != subject and lower_of(scores, weights, node) > 0
-  }
-
-  claim every at, node in result {
-    every earlier in 0..at {
-      result[earlier] != node
-        and lower_of(scores, weights, result[earlier]) >= lower_of(scores, weights, node)
-    }
-  }
-
+inline fn best_candidates(
+  scores: [Bounds],
+  weighting: Weighting,
+  subject: u32,
+  count: Size,
+) -> List<Candidate> {
+  proved require weighting.covers(scores.size)
+  claim result.size <= count and are_best_first(result)
+  claim are_candidates(result, scores, weighting, subject)
   claim every node in 0..scores.size {
-    if node != subject and not result.has(node) and lower_of(scores, weights, node) > 0 {
-      result.size == count and every best in result { goes_before(scores, weights, best, node) }
-    }
+    node == subject or candidate_at(scores, weighting, node).was_considered(result, count)
   }
 
   // Nearly every node may score above zero, so the list is cut back now and then, and from there on
   // a node has to beat the last one that was kept.
-  var nodes = List<Int>(), to_beat: WeightedScore = 0
-  for node in 0..scores.size {
-    invariant nodes.all_distinct(other => other) and every other in nodes {
-      0 <= other < node and other != subject and lower_of(scores, weights, other) > 0
-    }
-
-    invariant has_ties_in_order(scores, weights, nodes)
+  var best = List<Candidate>(), to_beat: WeightedScore = 0
+  for node, score in scores {
+    invariant are_candidates(best, scores, weighting, subject) and has_ties_in_order(best)
+    invariant every other in best { other.node < node }
     invariant every done in 0..node {
-      done == subject or was_considered(scores, weights, done, nodes, count)
+      done == subject or candidate_at(scores, weighting, done).was_considered(best, count)
     }
 
-    invariant to_beat == 0
-      or nodes.count(other => lower_of(scores, weights, other) >= to_beat) >= count
+    invariant to_beat == 0 or best.count(other => other.lower >= to_beat) >= count
 
-    if node == subject or weigh_node(scores, weights, node).lower <= to_beat { continue }
-    nodes.push(node)
-    if nodes.size > 2 * count {
-      keep_best(edit nodes, scores, weights, count)
-      to_beat = if nodes.last() is some(last) {
-        weigh_node(scores, weights, last).lower
-      } else {
-        max_weight
-      }
+    lower = weighting.apply(node, score).lower
+    if node == subject or lower <= to_beat { continue }
+    best.push(Candidate { node, lower })
+    if best.size > 2 * count {
+      keep_best(edit best, count)
+      to_beat = best.last()?.lower else max_weight
     }
   }
 
-  keep_best(edit nodes, scores, weights, count)
-  nodes
+  keep_best(edit best, count)
+  best
 }
 
-fn keep_best(edit nodes: List<Int>, scores: [Bounds], weights: [Weight], count: Size) {
-  proved require nodes.all_distinct(node => node), every node in nodes { 0 <= node < scores.size }
-  proved require has_ties_in_order(scores, weights, nodes)
-  claim nodes.size == min(old nodes.size, count) and every node in nodes { (old nodes).has(node) }
-  claim every at, node in nodes {
-    every earlier in 0..at { goes_before(scores, weights, nodes[earlier], node) }
+fn keep_best(edit best: List<Candidate>, count: Size) {
+  proved require has_ties_in_order(best)
+  claim best.size == min(old best.size, count) and are_best_first(best)
+  claim every kept in best { (old best).has(kept) }
+  claim every other: Candidate {
+    if other.was_considered(old best, count) { other.was_considered(best, count) }
   }
 
-  claim every node in 0..scores.size {
-    if was_considered(scores, weights, node, old nodes, count) {
-      was_considered(scores, weights, node, nodes, count)
-    }
-  }
-
-  // A sort that asked about weights at each comparison would slow a ranking that has none.
-  if weights.is_empty() {
-    nodes.sort_by_int(node => -scores[node].lower.units)
-  } else {
-    nodes.sort_by_int(node => -weigh_node(scores, weights, node).lower.units)
-  }
-
-  spec sorted = nodes
-  prove every at, node in sorted {
-    every earlier in 0..at { goes_before(scores, weights, sorted[earlier], node) }
-  }
-
-  nodes.truncate(count)
-  prove every node in 0..scores.size {
-    if was_considered(scores, weights, node, old nodes, count) {
-      was_considered(scores, weights, node, nodes, count)
-    }
+  best.sort_by_int(candidate => -candidate.lower.units)
+  spec sorted = best
+  prove are_best_first(sorted)
+  best.truncate(count)
+  prove every other: Candidate {
+    if other.was_considered(old best, count) { other.was_considered(best, count) }
   } by {
-    cutting_forgets_none(scores, weights, node, old nodes, sorted, count)
+    cutting_forgets_none(other, old best, sorted, count)
   }
 }
 
 fn highest_unlisted(
   scores: [Bounds],
-  weights: [Weight],
+  weighting: Weighting,
   subject: u32,
-  listed: [Int],
+  listed: [Candidate],
 ) -> WeightedScore {
-  proved require every node in listed { 0 <= node < scores.size }
+  proved require weighting.covers(scores.size), every best in listed { best.node < scores.size }
   claim every node in 0..scores.size {
-    node == subject or listed.has(node) or weighted_at(scores, weights, node).upper <= result
+    node == subject
+      or has_node(listed, node)
+      or weighted_at(scores, weighting.given(), node).upper <= result
   }
 
   claim result == 0 or any node in 0..scores.size {
-    node != subject and not listed.has(node) and weighted_at(scores, weights, node).upper == result
+    node != subject
+      and not has_node(listed, node)
+      and weighted_at(scores, weighting.given(), node).upper == result
   }
 
   var is_listed = List.filled(scores.size, false)
-  for node in listed { is_listed[node] = true }
+  for best in listed { is_listed[best.node] = true }
 
   // With no branch in it, this loop runs on vectors.
   var highest: WeightedScore = 0
   for node in 0..scores.size {
-    upper = weigh_node(scores, weights, node).upper
+    upper = weighting.apply(node, scores[node]).upper
     highest = max(highest, if node == subject or is_listed[node] { 0 } else { upper })
   }
 

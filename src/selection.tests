@@ -42,7 +42,7 @@ test "a precise ranking has narrow matches, and leaves out nothing that could be
     (between(0.5, 0.6), between(0, 0.7), 1, Score(0.2)),  // So does a node that could beat it.
     (between(0.5, 0.6), between(0, 0.3), 2, Score(0.3)),  // So does one that there's room for.
   )
-  ranking = rank_by_weight([between(1, 1), best, next], no_weights, 0, count)
+  ranking = rank_by_weight([between(1, 1), best, next], :unweighted, 0, count)
   expect ranking.meets(count, least_tolerance)
   expect not ranking.meets(count, least_tolerance - 0.000000001)
 }

@@ -53,18 +53,6 @@ pub spec fn weighted_at(scores: [Bounds], weights: [Weight], node: Int) -> Weigh
   weigh(scores[node], weight_of(weights, node))
 }
 
-// Works that out, at next to no cost if there are no weights.
-pub inline fn weigh_node(scores: [Bounds], weights: [Weight], node: Int) -> WeightedBounds {
-  require 0 <= node < scores.size
-
-  claim result == weighted_at(scores, weights, node)
-
-  score = scores[node]
-  if weights.is_empty() { return weigh_by_one(score) }
-
-  weigh(score, weights.get(node) else 1)
-}
-
 pub fn weigh(score: Bounds, weight: Weight) -> WeightedBounds {
   claim is_product(result, score, weight)
 

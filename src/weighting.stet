@@ -1,7 +1,8 @@
 // How much each node counts for in a ranking.
 
-import ./bounds { Fraction }
+import ./bounds { Bounds, Fraction }
 import ./digraph { Graph, NodeCount, UnknownNode }
+import ./weighted_bounds { WeightedBounds, weigh, weigh_by_one }
 
 pub const max_weight = 1_000_000
 
@@ -67,50 +68,6 @@ pub fn Weights.replace(edit self, changes: [(Int, Weight)]) fails UnknownNode {
   }
 }
 
-pub data WrongWeightCount { weight_count: Int, node_count: Int }
-
-pub WrongWeightCount is Shown {
-  fn text(self) -> Text {
-    weights = @weight_count.with_noun("weight", "weights")
-    "can't use {weights} in a graph of {@node_count.with_noun("node", "nodes")}"
-  }
-}
-
-// A ranking without weights is one in which every node weighs 1. That needs no list.
-pub const no_weights: [Weight] = []
-
-pub spec fn weight_of(weights: [Weight], node: Int) -> Weight {
-  if 0 <= node < weights.size { weights[node] } else { 1 }
-}
-
-// The highest weight of any node but the subject.
-pub fn heaviest_other(weights: [Weight], subject: Int) -> Weight {
-  claim every node, weight in weights { node == subject or weight <= result }
-  claim weights.size == 0
-    or result == 0
-    or any node, weight in weights { node != subject and weight == result }
-
-  if weights.is_empty() { return 1 }
-  var heaviest: Weight = 0
-  for node, weight in weights {
-    if node != subject { heaviest = max(heaviest, weight) }
-  }
-
-  heaviest
-}
-
-// The list to rank this graph's nodes by. Weights that are all 1 give `no_weights`, so that they
-// get the very same answer, as quickly.
-pub fn checked_weights(weights: Weights, graph: Graph) -> [Weight] fails WrongWeightCount {
-  claim if succeeds {
-    every node: Int { weight_of(result, node) == weight_of(weights.values, node) }
-  }
-
-  (weight_count, node_count) = (weights.node_count(), graph.node_count())
-  if weight_count != node_count { fail WrongWeightCount { weight_count, node_count } }
-  if weights.values.all(weight => weight == 1) { no_weights } else { weights.values }
-}
-
 // Whether each node has the last weight that the changes give it, or else the one that it had.
 spec fn are_replaced(before: [Weight], changes: [(Int, Weight)], after: [Weight]) -> Bool {
   after.size == before.size
@@ -120,4 +77,81 @@ spec fn are_replaced(before: [Weight], changes: [(Int, Weight)], after: [Weight]
 spec fn last_given(changes: [(Int, Weight)], node: Int, otherwise: Weight) -> Weight {
   last = changes.last() else return otherwise
   if last.0 == node { last.1 } else { last_given(changes[..changes.size - 1], node, otherwise) }
+}
+
+pub data WrongWeightCount { weight_count: Int, node_count: Int }
+
+pub WrongWeightCount is Shown {
+  fn text(self) -> Text {
+    weights = @weight_count.with_noun("weight", "weights")
+    "can't use {weights} in a graph of {@node_count.with_noun("node", "nodes")}"
+  }
+}
+
+// What a ranking goes by. If it's `unweighted`, every node weighs 1.
+pub type Weighting = unweighted | by_node([Weight])
+
+// Weights that are all 1 give `unweighted`, so that they get the very same answer as none, and as
+// quickly.
+pub fn Weighting.checked(weights: Weights, graph: Graph) -> Weighting fails WrongWeightCount {
+  from weights
+  claim if succeeds { result.covers(graph.sources.size) }
+  claim if succeeds {
+    every node: Int {
+      weight_of(result.given(), node) == weight_of(weights.values, node)
+    }
+  }
+
+  (weight_count, node_count) = (weights.node_count(), graph.node_count())
+  if weight_count != node_count { fail WrongWeightCount { weight_count, node_count } }
+  if weights.values.all(weight => weight == 1) { :unweighted } else { :by_node(weights.values) }
+}
+
+// Whether it can weigh that many nodes.
+pub fn Weighting.covers(self, node_count: Int) -> Bool {
+  match self {
+    :unweighted => true
+    :by_node(weights) => node_count <= weights.size
+  }
+}
+
+// Multiplies a node's score by its weight, at next to no cost if there are no weights.
+pub inline fn Weighting.apply(self, node: Size, score: Bounds) -> WeightedBounds {
+  require @covers(node + 1)
+
+  claim result == weigh(score, weight_of(@given(), node))
+
+  match self {
+    :unweighted => weigh_by_one(score)
+    :by_node(weights) => weigh(score, weights[node])
+  }
+}
+
+// The highest weight of any node but the subject.
+pub fn Weighting.heaviest_other(self, subject: Int) -> Weight {
+  claim every node, weight in @given() { node == subject or weight <= result }
+  claim self is :unweighted
+    or result == 0
+    or any node, weight in @given() { node != subject and weight == result }
+
+  :by_node(weights) = self else return 1
+  var heaviest: Weight = 0
+  for node, weight in weights {
+    if node != subject { heaviest = max(heaviest, weight) }
+  }
+
+  heaviest
+}
+
+// The weights that the caller gave, if any. Claims speak of that list, and not of a Weighting.
+pub spec fn Weighting.given(self) -> [Weight] {
+  match self {
+    :unweighted => []
+    :by_node(weights) => weights
+  }
+}
+
+// A node that was given no weight weighs 1.
+pub spec fn weight_of(given: [Weight], node: Int) -> Weight {
+  if 0 <= node < given.size { given[node] } else { 1 }
 }

@@ -3,7 +3,7 @@
 part of rivals
 
 spec fn Rivals.lower_of(self, scores: [Bounds], node: u32) -> WeightedScore {
-  if node < scores.size { weighted_at(scores, @weights, node).lower } else { 0 }
+  if node < scores.size { weighted_at(scores, @weighting.given(), node).lower } else { 0 }
 }
 
 spec fn are_others(nodes: [u32], node_count: Int, subject: u32) -> Bool {
@@ -31,7 +31,7 @@ pub spec fn Rivals.accounts_for(self, scores: [Bounds]) -> Bool {
     if node < scores.size and node != @subject {
       @waiting.has(node)
         or @in_doubt.has(node)
-        or @is_settled(scores, weighted_at(scores, @weights, node))
+        or @is_settled(scores, weighted_at(scores, @weighting.given(), node))
     }
   }
 }
@@ -77,12 +77,16 @@ proof fn dropping_unsettles_none(
   require before.accounts_for(scores), before.settles_beaten(scores, to_beat)
   require identical(after.leaders, before.leaders), identical(after.admitted, before.admitted)
   require after.subject == before.subject,
-    identical(after.weights, before.weights),
+    identical(after.weighting, before.weighting),
     after.count == before.count,
     after.tolerance == before.tolerance
   require every node: u32 {
     if node < scores.size
-        and is_in_doubt(weighted_at(scores, before.weights, node), to_beat, before.tolerance) {
+        and is_in_doubt(
+          weighted_at(scores, before.weighting.given(), node),
+          to_beat,
+          before.tolerance,
+        ) {
       after.waiting.has(node) == before.waiting.has(node)
         and after.in_doubt.has(node) == before.in_doubt.has(node)
     }
@@ -96,10 +100,10 @@ pub proof fn narrowing_unsettles_none(rivals: Rivals, before: [Bounds], after: [
   claim rivals.accounts_for(after)
 
   prove every node in 0..after.size {
-    weighted_at(before, rivals.weights, node).lower
-        <= weighted_at(after, rivals.weights, node).lower
-      and weighted_at(after, rivals.weights, node).upper
-        <= weighted_at(before, rivals.weights, node).upper
+    weighted_at(before, rivals.weighting.given(), node).lower
+        <= weighted_at(after, rivals.weighting.given(), node).lower
+      and weighted_at(after, rivals.weighting.given(), node).upper
+        <= weighted_at(before, rivals.weighting.given(), node).upper
   }
 }
 
@@ -112,7 +116,7 @@ pub proof fn admitting_unsettles_none(
   require before.accounts_for(scores), before.waiting == after.waiting + batch
   require after.has_contenders_of(before), after.in_doubt == before.in_doubt + batch
   require after.subject == before.subject,
-    after.weights == before.weights,
+    after.weighting == before.weighting,
     after.count == before.count,
     after.tolerance == before.tolerance
   claim after.accounts_for(scores)
@@ -131,9 +135,9 @@ pub proof fn admitting_unsettles_none(
 // If `count` nodes reach a score, then either one was left out for better ones, or they are the
 // matches.
 proof fn matches_reach(rivals: Rivals, scores: [Bounds], ranking: WeightedRanking, units: Int) {
-  require ranking.reports(scores, rivals.weights, rivals.subject),
+  require ranking.reports(scores, rivals.weighting.given(), rivals.subject),
     ranking.matches.size <= rivals.count
-  require ranking.has_best_of(scores, rivals.weights, rivals.subject, rivals.count)
+  require ranking.has_best_of(scores, rivals.weighting.given(), rivals.subject, rivals.count)
   require units > 0, rivals.reaching(scores, units) >= rivals.count
   claim ranking.matches.size == rivals.count
   claim every found in ranking.matches { found.weighted.lower.units >= units }
@@ -146,9 +150,9 @@ proof fn matches_reach(rivals: Rivals, scores: [Bounds], ranking: WeightedRankin
 }
 
 pub proof fn settled_is_precise(rivals: Rivals, scores: [Bounds], ranking: WeightedRanking) {
-  require ranking.reports(scores, rivals.weights, rivals.subject),
+  require ranking.reports(scores, rivals.weighting.given(), rivals.subject),
     ranking.matches.size <= rivals.count
-  require ranking.has_best_of(scores, rivals.weights, rivals.subject, rivals.count),
+  require ranking.has_best_of(scores, rivals.weighting.given(), rivals.subject, rivals.count),
     scores.size < 1 << 32
   require rivals.accounts_for(scores), rivals.waiting.size == 0
   claim if rivals.in_doubt.size == 0 { ranking.is_precise(rivals.count, rivals.tolerance.units) }
@@ -156,9 +160,10 @@ pub proof fn settled_is_precise(rivals: Rivals, scores: [Bounds], ranking: Weigh
   if rivals.in_doubt.size > 0 { return }
   prove every node in 0..scores.size {
     if node != rivals.subject
-        and weighted_at(scores, rivals.weights, node).width() > rivals.tolerance {
+        and weighted_at(scores, rivals.weighting.given(), node).width() > rivals.tolerance {
       ranking.matches.size == rivals.count and every found in ranking.matches {
-        weighted_at(scores, rivals.weights, node).upper - found.weighted.lower <= rivals.tolerance
+        weighted_at(scores, rivals.weighting.given(), node).upper - found.weighted.lower
+          <= rivals.tolerance
       }
     }
   } by {
@@ -166,7 +171,7 @@ pub proof fn settled_is_precise(rivals: Rivals, scores: [Bounds], ranking: Weigh
       rivals,
       scores,
       ranking,
-      weighted_at(scores, rivals.weights, node).upper.units - rivals.tolerance.units,
+      weighted_at(scores, rivals.weighting.given(), node).upper.units - rivals.tolerance.units,
     )
   }
 }

@@ -1,65 +1,77 @@
-// Why a ranking has the best nodes, and says of the graph what its scores do.
+// Why a ranking has the best nodes, and is still right without weights that are all 1.
 
 part of selection
 
-spec fn lower_of(scores: [Bounds], weights: [Weight], node: Int) -> WeightedScore {
+spec fn candidate_at(scores: [Bounds], weighting: Weighting, node: Size) -> Candidate {
   opaque
-  if 0 <= node < scores.size { weighted_at(scores, weights, node).lower } else { 0 }
+
+  require node < scores.size
+  claim result.node == node
+
+  Candidate { node, lower: weighted_at(scores, weighting.given(), node).lower }
 }
 
-spec fn goes_before(scores: [Bounds], weights: [Weight], first: Int, second: Int) -> Bool {
-  lower_of(scores, weights, first) > lower_of(scores, weights, second)
-    or (lower_of(scores, weights, first) == lower_of(scores, weights, second) and first < second)
+// Whether each is a node other than the subject, with its own lower bound, which is above zero.
+spec fn are_candidates(
+  best: [Candidate],
+  scores: [Bounds],
+  weighting: Weighting,
+  subject: u32,
+) -> Bool {
+  every other in best {
+    other.node < scores.size
+      and other.node != subject
+      and other == candidate_at(scores, weighting, other.node)
+      and other.lower > 0
+  }
+}
+
+spec fn has_node(best: [Candidate], node: Int) -> Bool {
+  any other in best { other.node == node }
+}
+
+spec fn Candidate.goes_before(self, other: Candidate) -> Bool {
+  @lower > other.lower or (@lower == other.lower and @node < other.node)
+}
+
+spec fn are_best_first(best: [Candidate]) -> Bool {
+  every at, other in best {
+    every earlier in 0..at { best[earlier].goes_before(other) }
+  }
 }
 
 // The sort is stable, so it keeps this.
-spec fn has_ties_in_order(scores: [Bounds], weights: [Weight], nodes: [Int]) -> Bool {
-  every at, node in nodes {
+spec fn has_ties_in_order(best: [Candidate]) -> Bool {
+  every at, other in best {
     every earlier in 0..at {
-      lower_of(scores, weights, nodes[earlier]) != lower_of(scores, weights, node)
-        or nodes[earlier] < node
+      best[earlier].lower != other.lower or best[earlier].node < other.node
     }
   }
 }
 
-// Whether this node is among the best, or else doesn't belong there.
-spec fn was_considered(
-  scores: [Bounds],
-  weights: [Weight],
-  node: Int,
-  best: [Int],
-  count: Int,
-) -> Bool {
+// Whether it's among the best, or else doesn't belong there.
+spec fn Candidate.was_considered(self, best: [Candidate], count: Int) -> Bool {
   opaque
-  lower_of(scores, weights, node) == 0
-    or best.has(node)
-    or best.count(other => goes_before(scores, weights, other, node)) >= count
+  @lower == 0 or best.has(self) or best.count(other => other.goes_before(self)) >= count
 }
 
-// A node that's cut from a sorted list, or comes after one that is, comes after all that are kept.
+// One that's cut from a sorted list, or comes after one that is, comes after all that are kept.
 proof fn cutting_forgets_none(
-  scores: [Bounds],
-  weights: [Weight],
-  node: Int,
-  before: [Int],
-  sorted: [Int],
+  candidate: Candidate,
+  before: [Candidate],
+  sorted: [Candidate],
   count: Size,
 ) {
-  require is_permutation(sorted, before)
-  require every at, other in sorted {
-    every earlier in 0..at { goes_before(scores, weights, sorted[earlier], other) }
-  }
+  require is_permutation(sorted, before), are_best_first(sorted)
 
   spec kept = sorted[..min(count, sorted.size)]
-  claim if was_considered(scores, weights, node, before, count) {
-    was_considered(scores, weights, node, kept, count)
-  }
+  claim if candidate.was_considered(before, count) { candidate.was_considered(kept, count) }
 
-  prove sorted.count(other => goes_before(scores, weights, other, node))
-    == before.count(other => goes_before(scores, weights, other, node))
-  if sorted.size <= count or kept.has(node) { return }
-  if every other in kept { goes_before(scores, weights, other, node) } { return }
-  prove sorted[count..].count(other => goes_before(scores, weights, other, node)) == 0
+  prove sorted.count(other => other.goes_before(candidate))
+    == before.count(other => other.goes_before(candidate))
+  if sorted.size <= count or kept.has(candidate) { return }
+  if every other in kept { other.goes_before(candidate) } { return }
+  prove sorted[count..].count(other => other.goes_before(candidate)) == 0
 }
 
 pub proof fn unweighted_is_right(
@@ -69,7 +81,7 @@ pub proof fn unweighted_is_right(
   subject: Int,
 ) {
   require graph.has(subject), ranking.others_at_most <= 1
-  require ranking.is_right_about(graph, decay, no_weights, subject)
+  require ranking.is_right_about(graph, decay, Weighting.unweighted.given(), subject)
   claim unweighted(ranking).is_right_about(graph, decay, subject)
 
   spec rest = Bounds.at_most(ranking.others_at_most)
