@@ -138,7 +138,7 @@ pub fn closest_by_weight(
   }
 
   claim if succeeds {
-    (result.ending == :precise) == result.value.is_precise(count, effort.tolerance.units)
+    (result.ending == :precise) == result.value.is_precise(count, effort.tolerance)
   }
 
   claim if succeeds {

@@ -222,7 +222,7 @@ pub fn closest_by_weight(
   claim result.value.is_right_about(graph, decay, weighting.given(), subject)
   claim result.value.ignores_weightless(graph, weighting.given(), subject)
   claim result.value.covers_shared_sources(graph, decay, weighting.given(), subject, count)
-  claim (result.ending == :precise) == result.value.is_precise(count, effort.tolerance.units)
+  claim (result.ending == :precise) == result.value.is_precise(count, effort.tolerance)
   claim result.ending.has_weighted_cause(graph, decay, weighting.given(), subject, effort)
   claim result.pairs_expanded <= effort.max_pairs
 

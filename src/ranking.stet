@@ -1,6 +1,6 @@
 // A ranking of a node's closest matches, and the rules that it keeps. selection.stet builds one.
 
-import ./bounds { Bounds, Decay, Score }
+import ./bounds { Bounds, Decay, Fraction, Score }
 import ./digraph { Graph }
 import ./figures { shared_figure }
 import ./leads { withdraw_unsure_leads }
@@ -145,7 +145,7 @@ pub spec fn Ranking.has_best_of(self, scores: [Bounds], subject: Int, count: Int
 
 // What the ending `precise` promises: each match is narrow, and nothing that's left out can beat a
 // match, or zero if the list has room, by more than the tolerance.
-pub spec fn Ranking.is_precise(self, count: Int, tolerance: Score) -> Bool {
+pub spec fn Ranking.is_precise(self, count: Int, tolerance: Fraction) -> Bool {
   (@matches.size == count or @others_at_most <= tolerance) and every found in @matches {
     found.score.upper - found.score.lower <= tolerance
       and @others_at_most - found.score.lower <= tolerance

@@ -114,7 +114,7 @@ pub spec fn is_weighted_rounding(width: Score, decay: Decay, weight: Weight) -> 
   weight > 0 and (width.units - Int(weight != 1)) * (scale - decay.units) < 2 * weight.units
 }
 
-// The most units that weighing can make of this width: the product rounded up, and one more.
-pub spec fn weighted_width(width: Score, weight: Weight) -> Int {
-  (width.units * weight.units).ceil_div(scale) + 1
+// The most that weighing can make of this width: the product rounded up, and one unit more.
+pub spec fn weighted_width(width: Score, weight: Weight) -> Fraction {
+  Fraction.units((width.units * weight.units).ceil_div(scale) + 1)
 }

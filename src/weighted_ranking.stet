@@ -2,7 +2,7 @@
 
 part proofs/weighted_ranking
 
-import ./bounds { Bounds, Decay, Score, scale }
+import ./bounds { Bounds, Decay, Fraction, Score, scale }
 import ./digraph { Graph }
 import ./figures { shared_figure }
 import ./leads { withdraw_unsure_leads }
@@ -219,16 +219,15 @@ pub spec fn WeightedRanking.has_best_of(
     })
 }
 
-// The tolerance is in units.
-pub spec fn WeightedRanking.is_precise(self, count: Int, tolerance: Int) -> Bool {
-  (@matches.size == count or @others_at_most.units <= tolerance) and every found in @matches {
-    found.weighted.upper.units - found.weighted.lower.units <= tolerance
-      and @others_at_most.units - found.weighted.lower.units <= tolerance
+pub spec fn WeightedRanking.is_precise(self, count: Int, tolerance: Fraction) -> Bool {
+  (@matches.size == count or @others_at_most <= tolerance) and every found in @matches {
+    found.weighted.upper - found.weighted.lower <= tolerance
+      and @others_at_most - found.weighted.lower <= tolerance
   }
 }
 
 internal fn WeightedRanking.meets(self, count: Size, tolerance: Score) -> Bool {
-  claim result == @is_precise(count, tolerance.units)
+  claim result == @is_precise(count, tolerance)
 
   if @matches.size != count and @others_at_most > tolerance { return false }
   @matches.all(

@@ -155,7 +155,7 @@ pub proof fn settled_is_precise(rivals: Rivals, scores: [Bounds], ranking: Weigh
   require ranking.has_best_of(scores, rivals.weighting.given(), rivals.subject, rivals.count),
     scores.size < 1 << 32
   require rivals.accounts_for(scores), rivals.waiting.size == 0
-  claim if rivals.in_doubt.size == 0 { ranking.is_precise(rivals.count, rivals.tolerance.units) }
+  claim if rivals.in_doubt.size == 0 { ranking.is_precise(rivals.count, rivals.tolerance) }
 
   if rivals.in_doubt.size > 0 { return }
   prove every node in 0..scores.size {

@@ -53,5 +53,5 @@ pub proof fn weighing_magnifies_width(
   heaviest: Weight,
 ) {
   require score.width() <= width, weight <= heaviest
-  claim weigh(score, weight).width().units <= weighted_width(width, heaviest)
+  claim weigh(score, weight).width() <= weighted_width(width, heaviest)
 }

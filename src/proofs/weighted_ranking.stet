@@ -85,7 +85,7 @@ pub proof fn narrow_is_precise(
 
   prove every node in 0..scores.size {
     if node != subject {
-      weighted_at(scores, weights, node).width().units <= weighted_width(width, heaviest)
+      weighted_at(scores, weights, node).width() <= weighted_width(width, heaviest)
     }
   } by {
     weighing_magnifies_width(scores[node], weight_of(weights, node), width, heaviest)
