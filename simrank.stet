@@ -11,15 +11,17 @@ pub module
 must not panic
 must terminate
 
+import ./src/answers { default_tolerance }
 import ./src/bounds { is_rounding }
 import ./src/ceilings
 import ./src/digraph { Pair, checked_node }
 import ./src/explanation
 import ./src/figures { shared_figure }
 import ./src/matrix
+import ./src/pair_question
 import ./src/places
-import ./src/questions { default_tolerance }
 import ./src/ranking
+import ./src/ranking_question
 import ./src/selection
 import ./src/truth { is_right }
 import ./src/weighted_bounds { weighted_width }
@@ -47,9 +49,9 @@ pub type WeightedRanking = weighted_ranking.WeightedRanking
 pub type Contribution = explanation.Contribution
 pub type Explanation = explanation.Explanation
 pub type PairCount = bounds.PairCount
-pub type Effort = questions.Effort
-pub type Ending = questions.Ending
-pub type Answer<T: Owned> = questions.Answer<T>
+pub type Effort = answers.Effort
+pub type Ending = answers.Ending
+pub type Answer<T: Owned> = answers.Answer<T>
 
 // Scores one pair in a graph of any size.
 pub fn score(
@@ -76,7 +78,7 @@ pub fn score(
   claim ceilings.step_back.calls.size <= effort.max_depth
 
   pair = Pair.of(checked_node(a, graph.node_count()), checked_node(b, graph.node_count()))
-  questions.score(graph, decay, pair, effort)
+  pair_question.score(graph, decay, pair, effort)
 }
 
 // Lists up to `count` of the nodes that are most like this one, in a graph of any size. However
@@ -108,7 +110,7 @@ pub fn closest(
   claim if succeeds { result.pairs_expanded <= effort.max_pairs }
   claim ceilings.step_back.calls.size <= effort.max_depth
 
-  questions.closest(graph, decay, checked_node(node, graph.node_count()), count, effort)
+  ranking_question.closest(graph, decay, checked_node(node, graph.node_count()), count, effort)
 }
 
 // Like `closest`, but ranks each node by its score times its weight. The tolerance is then one for
@@ -149,7 +151,7 @@ pub fn closest_by_weight(
   claim ceilings.step_back.calls.size <= effort.max_depth
 
   subject = checked_node(node, graph.node_count())
-  questions.closest_by_weight(
+  ranking_question.closest_by_weight(
     graph,
     decay,
     subject,
@@ -188,7 +190,7 @@ pub fn explain(
 
   first = checked_node(a, graph.node_count())
   second = checked_node(b, graph.node_count())
-  questions.explain(graph, decay, first, second, count, effort)
+  pair_question.explain(graph, decay, first, second, count, effort)
 }
 
 // The scores of every pair in a graph.

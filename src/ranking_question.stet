@@ -1,185 +1,21 @@
-// Answers one question about a large graph, by searching until the answer is precise enough.
+// Ranks a node's matches in a large graph, by searching until no rival is in doubt.
 
 import parallel
-import ./bounds { Bounds, Decay, PairCount, Score, intersection, is_rounding }
+import ./answers { Answer, Effort, answer, is_too_fine }
+import ./bounds { Bounds, Decay, Score, intersection }
 import ./ceilings { score_ceilings }
 import ./digraph { Graph, Pair, are_below }
-import ./explanation { Explanation, best_miss_little }
-import ./figures { figure_is_mutual, raise_to_figures, shared_figure }
+import ./figures { raise_to_figures }
 import ./ranking { Ranking }
 import ./rivals {
   Rivals, admitting_unsettles_none, are_narrowed, narrowing_unsettles_none, settled_is_precise,
 }
-import ./search { Search, converged_is_narrow, evidence_supports }
+import ./search { Search, converged_is_narrow }
 import ./selection { rank_by_weight, unweighted, unweighted_is_right }
 import ./truth { encloses, is_right, right_bounds_overlap }
-import ./weighted_bounds { is_weighted_rounding, plain_tolerance, weighing_magnifies_rounding }
+import ./weighted_bounds { plain_tolerance, weighing_magnifies_rounding }
 import ./weighted_ranking { WeightedRanking, ranking_covers_shared_sources, ranking_is_right }
-import ./weighting { Weight, Weighting, weight_of }
-
-// How far apart a score's bounds may be, unless the caller says otherwise.
-pub const default_tolerance: Score = 0.0001
-
-// How hard a question is worked on.
-pub data Effort {
-  // The work stops once the bounds are at most this far apart.
-  tolerance: Score = default_tolerance,
-  // How many neighbor pairs may be taken in. That limits memory, and time for a given decay.
-  max_pairs: PairCount = 1_000_000,
-  // How many edges back to follow single nodes, for an upper bound on what wasn't expanded. Each
-  // step passes over the whole graph, and holds 8 bytes per node.
-  max_depth: Size = 100,
-}
-
-// Why the work stopped. The bounds are right in every case, but only `precise` meets the tolerance.
-pub type Ending =
-  | precise
-  | out_of_pairs   // Some pair didn't fit in max_pairs. A larger max_depth may help too.
-  | out_of_digits  // Rounding to nine places keeps the bounds apart.
-
-// Whether the limit that an ending blames is low enough to have stopped a question.
-pub spec fn Ending.has_cause(self, graph: Graph, decay: Decay, effort: Effort) -> Bool {
-  match self {
-    :precise => true
-    :out_of_pairs => effort.max_pairs < graph.edge_count() * graph.edge_count()
-    :out_of_digits => is_rounding(effort.tolerance, decay)
-  }
-}
-
-// The same for a ranking with weights, where a heavy node magnifies rounding.
-pub spec fn Ending.has_weighted_cause(
-  self,
-  graph: Graph,
-  decay: Decay,
-  weights: [Weight],
-  subject: Int,
-  effort: Effort,
-) -> Bool {
-  match self {
-    :out_of_digits => is_too_fine(effort.tolerance, graph, decay, weights, subject)
-    :precise | :out_of_pairs => @has_cause(graph, decay, effort)
-  }
-}
-
-// Whether rounding could keep the weighted bounds of some node but the subject wider than this.
-spec fn is_too_fine(
-  tolerance: Score,
-  graph: Graph,
-  decay: Decay,
-  weights: [Weight],
-  subject: Int,
-) -> Bool {
-  any node in 0..graph.sources.size {
-    node != subject and is_weighted_rounding(tolerance, decay, weight_of(weights, node))
-  }
-}
-
-pub data Answer<T: Owned> { value: T, ending: Ending, pairs_expanded: Size }
-
-pub fn score(graph: Graph, decay: Decay, pair: Pair, effort: Effort) -> Answer<Bounds> {
-  require graph.has(pair.high)
-
-  claim is_right(graph, decay, pair.low, pair.high, result.value)
-  claim is_right(graph, decay, pair.high, pair.low, result.value)
-  claim result.value.lower.units >= shared_figure(graph, decay, pair.low, pair.high)
-  claim result.value.lower.units >= shared_figure(graph, decay, pair.high, pair.low) by {
-    figure_is_mutual(graph, decay, pair.low, pair.high)
-  }
-
-  claim (result.ending == :precise) == (result.value.width() <= effort.tolerance)
-  claim result.ending.has_cause(graph, decay, effort)
-
-  search = search_pair(graph, decay, pair, effort)
-  bounds = search.known(pair.low, pair.high)
-  answer(bounds, bounds.width() <= effort.tolerance, search)
-}
-
-pub fn explain(
-  graph: Graph,
-  decay: Decay,
-  a: u32,
-  b: u32,
-  count: Size,
-  effort: Effort,
-) -> Answer<Explanation> {
-  require graph.has(a), graph.has(b)
-
-  claim result.value.is_right_about(graph, decay, a, b) and result.value.is_orderly(count)
-  claim result.value.covers_shared_sources(graph, decay, a, b) by {
-    figure_is_mutual(graph, decay, a, b)
-  }
-
-  claim result.value.has_right_shares(graph, decay, a, b)
-  claim result.value.invents_no_rest(graph, a, b)
-  claim result.value.misses_little(graph, decay, a, b, count)
-  claim (result.ending == :precise) == (result.value.score.width() <= effort.tolerance)
-  claim result.ending.has_cause(graph, decay, effort)
-
-  search = search_pair(graph, decay, Pair.of(a, b), effort)
-  bounds = search.known(a, b)
-  why = if graph.neighbor_pair_count(a, b) <= effort.max_pairs or a == b {
-    explanation.explain(graph, decay, a, b, count, bounds, (i, j) => search.get(i, j))
-  } else {
-    explanation.explain_by_shared_sources(graph, decay, a, b, count, bounds)
-  }
-
-  prove if graph.is_open(a, b) { why.misses_little(graph, decay, a, b, count) } by {
-    evidence_supports(search, a, b)
-    best_miss_little(why, graph, decay, a, b, count, (i, j) => search.evidence(Pair.of(a, b), i, j))
-  }
-
-  answer(why, why.score.width() <= effort.tolerance, search)
-}
-
-fn search_pair(graph: Graph, decay: Decay, pair: Pair, effort: Effort) -> Search {
-  require graph.has(pair.high)
-
-  claim identical(result.graph, graph) and result.decay == decay
-  claim result.frontier.budget == effort.max_pairs
-  claim result.lower_of(pair).units >= shared_figure(graph, decay, pair.low, pair.high)
-  claim result.known(pair.low, pair.high).width() <= effort.tolerance
-    or is_limited(result, effort.tolerance)
-
-  var search = Search.new(graph, decay, effort.max_pairs)
-  search.add_target(pair)
-  narrow_target(edit search, pair, effort.tolerance, pause_at: graph.size)
-
-  // Ceilings read the whole graph, so they wait until the search has had as much work. They often
-  // settle a score that would otherwise take far more pairs.
-  if search.known(pair.low, pair.high).width() > effort.tolerance
-      and search.frontier.has_loose_ends() {
-    ceilings = score_ceilings(graph, decay, pair.low, effort.tolerance, effort.max_depth)
-    _ = search.narrow(pair, ceilings[pair.high])
-  }
-
-  narrow_target(edit search, pair, effort.tolerance, pause_at: effort.max_pairs)
-  search
-}
-
-// Advances the search until the pair's bounds meet the tolerance, or it can do no more.
-fn narrow_target(edit search: Search, pair: Pair, tolerance: Score, pause_at: i128) {
-  proved require search.tracks(pair)
-  claim search.tracks(pair) and search.lower_of(pair) >= (old search).lower_of(pair)
-  claim search.known(pair.low, pair.high).width() <= tolerance
-    or pause_at < search.frontier.budget
-    or is_limited(search, tolerance)
-
-  while search.known(pair.low, pair.high).width() > tolerance {
-    decreases search.work_left()
-
-    is_within_reach = search.known(pair.low, pair.high).width() <= tolerance + search.reach
-    if search.advance([pair], pause_at, is_within_reach) { continue }
-
-    // With no pause or budget in the way, only rounding can have stopped it.
-    proof converged_is_narrow(search, pair.low, pair.high, tolerance)
-    return
-  }
-}
-
-// Whether the budget or rounding may have kept a search from meeting the tolerance.
-spec fn is_limited(search: Search, tolerance: Score) -> Bool {
-  search.frontier.is_cut_short or is_rounding(tolerance, search.decay)
-}
+import ./weighting { Weighting, weight_of }
 
 pub fn closest(
   graph: Graph,
@@ -349,7 +185,7 @@ fn update_scores(edit scores: List<Bounds>, search: Search, subject: u32, nodes:
   for node in nodes { scores[node] = combined(search, subject, node, scores[node]) }
 }
 
-// Like `is_limited`, for the rivals' weighted scores.
+// Whether the budget or rounding may have kept a search from settling the rivals.
 spec fn is_ranking_limited(search: Search, rivals: Rivals) -> Bool {
   search.frontier.is_cut_short
     or is_too_fine(
@@ -387,13 +223,4 @@ fn combined(search: Search, a: u32, b: u32, before: Bounds) -> Bounds {
   known = search.known(a, b)
   proof right_bounds_overlap(search.graph, search.decay, a, b, known, before)
   intersection(known, before)
-}
-
-fn answer<T: Owned>(take value: T, is_precise: Bool, search: Search) -> Answer<T> {
-  shortfall: Ending = if search.frontier.is_cut_short { :out_of_pairs } else { :out_of_digits }
-  Answer {
-    value,
-    ending: if is_precise { :precise } else { shortfall },
-    pairs_expanded: search.frontier.expanded.size,
-  }
 }
