@@ -100,8 +100,7 @@ fn narrow_target(edit search: Search, pair: Pair, tolerance: Score, pause_at: i1
   while search.known(pair.low, pair.high).width() > tolerance {
     decreases search.work_left()
 
-    is_within_reach = search.known(pair.low, pair.high).width() <= tolerance + search.reach
-    if search.advance([pair], pause_at, is_within_reach) { continue }
+    if search.advance([pair], pause_at, :narrow_pair(pair, tolerance)) { continue }
 
     // With no pause or budget in the way, only rounding can have stopped it.
     proof converged_is_narrow(search, pair.low, pair.high, tolerance)

@@ -171,8 +171,8 @@ fn search_batch(
     )
     if not has_progressed { return }
     targets = rivals.in_doubt.map(node => Pair.of(subject, node))
-    is_within_reach = rivals.could_settle(scores, search.reach)
-    has_progressed = search.advance(targets, pause_at: search.frontier.budget, is_within_reach)
+    has_progressed =
+      search.advance(targets, pause_at: search.frontier.budget, :settle_rivals(rivals, scores))
   }
 }
 

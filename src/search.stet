@@ -1,9 +1,9 @@
 // Narrows the scores of a few pairs in a large graph, by expanding only pairs that they depend on.
 //
 // A pair that hasn't been expanded counts with its initial bounds, so what's left unexplored shows
-// as width in the answer.
+// as width in the answer. pacing.stet decides when to expand, and frontier.stet which pairs.
 
-part proofs/search, proofs/support
+part pacing, proofs/search, proofs/support
 
 import ./bounds {
   Bounds, Decay, Fraction, PairCount, Score, Total, decayed_mean, intersection, is_rounding, scale,
@@ -14,9 +14,10 @@ import ./figures {
   shared_figure,
 }
 import ./frontier { Frontier, cost_of }
+import ./rivals { Rivals }
 import ./truth {
-  diagonal_sum, encloses, is_right, is_supported, scaled_le, support_grows, support_is_mutual,
-  has_shrunk, mean_encloses, mean_shrinks, right_bounds_overlap,
+  diagonal_sum, encloses, has_shrunk, is_right, is_supported, mean_encloses, mean_shrinks,
+  right_bounds_overlap, support_grows, support_is_mutual,
 }
 
 pub type Search {
@@ -25,7 +26,7 @@ pub type Search {
   narrowed: Map<Pair, Bounds>,
   pub readonly frontier: Frontier,
   // An estimate of how much narrower a target could get from more sweeps, with no more pairs.
-  pub readonly reach: Score = 0,
+  reach: Score = 0,
 }
   claim identical(@frontier.graph, @graph) and @frontier.is_thorough()
   claim every pair, bounds in @narrowed {
@@ -87,75 +88,6 @@ pub fn Search.add_target(edit self, pair: Pair) {
     floor,
   )
   _ = @narrow(pair, Bounds { lower: floor, upper: 1 })
-}
-
-// Expands more pairs and narrows the targets. Returns false once there's nothing more to learn from
-// `pause_at` neighbor pairs, or the budget if that's less.
-//
-// If the caller's goal is within `reach`, it tries sweeps alone first, since at a high decay it
-// takes many of them to show whether more pairs are needed. That's not worth it before the last
-// doubling.
-pub fn Search.advance(edit self, targets: [Pair], pause_at: i128, is_within_reach: Bool) -> Bool {
-  proved require @can_target(targets)
-  claim @work_left() + Int(result) <= (old self).work_left()
-  claim @tracks_all_of(old self) and @is_no_lower_than(old self)
-  claim result or @frontier.is_cut_short or pause_at < @frontier.budget or @has_converged()
-
-  if is_within_reach and 2 * @frontier.spent < pause_at and @refine(targets) { return true }
-
-  spec before = self
-  has_grown = @frontier.grow(@decay, pause_at)
-  proof growing_is_work(before, self)
-  @refine(targets) or has_grown
-}
-
-// Sweeps for as long as that does much for the targets, and returns whether any pair changed.
-fn Search.refine(edit self, targets: [Pair]) -> Bool {
-  proved require @can_target(targets)
-  claim @work_left() + Int(result) <= (old self).work_left()
-  claim @tracks_all_of(old self) and @is_no_lower_than(old self)
-  claim if not result and @frontier.is_exhausted() { @has_converged() }
-
-  var has_changed = false
-  loop {
-    decreases @total_width(targets).units
-    invariant @work_left() + Int(has_changed) <= (old self).work_left()
-    invariant @tracks_all_of(old self) and @is_no_lower_than(old self)
-
-    width_before = @total_width(targets)
-    largest_gain = @sweep()
-    if largest_gain > 0 { has_changed = true }
-    width = @total_width(targets)
-    if width_before - width <= width_before.div(64, :floor) {
-      @reach = @estimate_reach(width, width_before - width, largest_gain)
-      return has_changed
-    }
-  }
-}
-
-// Takes the targets' total width, what the last sweep took off it, and the most that it took off
-// any one pair. Each sweep gains at most the decay times the largest gain of the one before.
-//
-// The largest gain is often at a pair that hardly matters. So if the pairs that are waiting account
-// for most of the width, this goes by the targets' own gain. If they don't, evidence may be on its
-// way that hasn't moved the targets at all yet.
-fn Search.estimate_reach(self, width: Fraction, own_gain: Fraction, largest_gain: Score) -> Score {
-  proved require own_gain >= 0
-
-  is_accounted_for = @frontier.waiting_weight >= F64(width) / 2.0
-  gain = if is_accounted_for { min(own_gain.units, largest_gain.units) } else { largest_gain.units }
-  Fraction.units(min(gain * @decay.units / (scale - @decay.units), scale))
-}
-
-pub spec fn Search.can_target(self, pairs: [Pair]) -> Bool {
-  pairs.size <= @graph.sources.size and every pair in pairs { @graph.has(pair.high) }
-}
-
-fn Search.total_width(self, pairs: [Pair]) -> Fraction {
-  proved require @can_target(pairs)
-  claim 0 <= result.units <= pairs.size * scale
-
-  pairs.sum(pair => @known(pair.low, pair.high).width())
 }
 
 // Narrows each expanded pair once, and returns the largest gain. The newest go first, so that
