@@ -132,26 +132,38 @@ pub fn Rivals.drop_settled(edit self, scores: [Bounds]) {
     (old @in_doubt).has(node) and weighted_at(scores, @weighting.given(), node).width() > @tolerance
   }
 
-  to_beat = @score_to_beat(scores)
+  to_beat = @score_to_beat(scores, gain: 0)
   spec before = self
   @waiting.retain(node => is_in_doubt(@weighting.apply(node, scores[node]), to_beat, @tolerance))
   @in_doubt.retain(node => is_in_doubt(@weighting.apply(node, scores[node]), to_beat, @tolerance))
   proof dropping_unsettles_none(before, self, scores, to_beat)
 }
 
-fn Rivals.score_to_beat(self, scores: [Bounds]) -> WeightedScore {
+// Whether every rival in doubt might be settled if each plain score got narrower by up to `gain`.
+pub fn Rivals.could_settle(self, scores: [Bounds], gain: Score) -> Bool {
   proved require scores.size == @node_count
-  claim @settles_beaten(scores, result)
+
+  to_beat = @score_to_beat(scores, gain)
+  @in_doubt.all(node => not is_in_doubt(@at_best(scores, node, gain), to_beat, @tolerance))
+}
+
+// The lower bound that would take the last of `count` places if each plain score got narrower by up
+// to `gain`, or 0 if there's room for more.
+fn Rivals.score_to_beat(self, scores: [Bounds], gain: Score) -> WeightedScore {
+  proved require scores.size == @node_count
+  claim if gain == 0 { @settles_beaten(scores, result) }
 
   contenders = @leaders + @admitted
-  var lowers = contenders.map(node => @weighting.apply(node, scores[node]).lower)
+  var lowers = contenders.map(node => @at_best(scores, node, gain).lower)
 
   // Stating this keeps the proof short enough for an importer to find again.
-  prove lowers == @contenders().map(node => @lower_of(scores, node))
+  prove if gain == 0 { lowers == @contenders().map(node => @lower_of(scores, node)) }
   lowers.sort()
-  to_beat = last_place(lowers, @count)
+  to_beat: WeightedScore = if 0 < @count <= lowers.size { lowers[lowers.size - @count] } else { 0 }
   prove every score: WeightedBounds {
-    is_in_doubt(score, to_beat, @tolerance) or @is_settled(scores, score)
+    if gain == 0 {
+      is_in_doubt(score, to_beat, @tolerance) or @is_settled(scores, score)
+    }
   } by {
     beaten_is_settled(self, scores, lowers, to_beat, score)
   }
@@ -159,26 +171,14 @@ fn Rivals.score_to_beat(self, scores: [Bounds]) -> WeightedScore {
   to_beat
 }
 
-// Whether every rival in doubt might be settled if each plain score got narrower by up to `gain`.
-pub fn Rivals.could_settle(self, scores: [Bounds], gain: Score) -> Bool {
-  proved require scores.size == @node_count
-
-  lowers = (@leaders + @admitted).map(node => @at_best(scores, node, gain).lower).sorted()
-  to_beat = last_place(lowers, @count)
-  @in_doubt.all(node => not is_in_doubt(@at_best(scores, node, gain), to_beat, @tolerance))
-}
-
 // The gain could come at either end of a node's bounds, so this moves both.
 fn Rivals.at_best(self, scores: [Bounds], node: u32, gain: Score) -> WeightedBounds {
-  proved require node < scores.size, scores.size == @node_count
+  require node < scores.size, @weighting.covers(scores.size)
+
+  claim if gain == 0 { result == weighted_at(scores, @weighting.given(), node) }
 
   lower = min(scores[node].lower + gain, scores[node].upper)
   @weighting.apply(node, Bounds { lower, upper: max(scores[node].upper - gain, lower) })
-}
-
-// The score that takes the last of `count` places, or 0 if there's room for more.
-fn last_place(rising: [WeightedScore], count: Size) -> WeightedScore {
-  if 0 < count <= rising.size { rising[rising.size - count] } else { 0 }
 }
 
 fn is_in_doubt(score: WeightedBounds, to_beat: WeightedScore, tolerance: Score) -> Bool {
