@@ -6,6 +6,9 @@ import ./bounds { Bounds, Decay, Fraction, Score, Total, decayed_mean, is_decaye
 import ./digraph { Graph, by_identity }
 import ./figures { shared_figure }
 import ./places { Places, is_rounded_up }
+import ./shortlist {
+  NeighborPair, Shortlist, are_distinct, best_pairs, has_pair, left_out_is_no_better,
+}
 import ./truth {
   Truth, definition_at, encloses, initial_bounds_enclose, is_right, is_supported, scaled_le,
   total_gains, total_in_range, total_scaled, true_scores,
@@ -220,14 +223,6 @@ spec fn Explanation.makes_up_for(
   }
 }
 
-data NeighborPair { source_of_a: u32, source_of_b: u32, score: Bounds }
-
-spec fn NeighborPair.is_right_about(self, graph: Graph, decay: Decay, a: Int, b: Int) -> Bool {
-  graph.points_to(@source_of_a, a)
-    and graph.points_to(@source_of_b, b)
-    and is_right(graph, decay, @source_of_a, @source_of_b, @score)
-}
-
 // Lists up to `count` neighbor pairs of (a, b). `known` gives the bounds of any two nodes.
 pub fn explain(
   graph: Graph,
@@ -265,73 +260,10 @@ pub fn explain(
 
   to_a = graph.sources[a]
   to_b = graph.sources[b]
-  var best = List<NeighborPair>()
-
-  // How many pairs may score above zero.
-  var chance_count: i128 = 0
-  spec var chances: [(u32, u32)] = []
-  for row, source_of_a in to_a {
-    invariant every pair in best {
-      pair.is_right_about(graph, decay, a, b)
-        and pair.score.lower > 0
-        and known(pair.source_of_a, pair.source_of_b) == pair.score
-    }
-
-    invariant were_weighed(to_a[..row], to_b, known, best, count)
-    invariant chance_count == chances.size <= row * to_b.size
-    invariant are_chances(chances, known, (i, j) => to_a[..row].has(i) and to_b.has(j))
-
-    for column, source_of_b in to_b {
-      invariant are_distinct(best) and every pair in best {
-        to_a[..row].has(pair.source_of_a)
-          or (pair.source_of_a == source_of_a and to_b[..column].has(pair.source_of_b))
-      }
-
-      invariant were_weighed(to_a[..row], to_b, known, best, count)
-      invariant were_weighed([source_of_a], to_b[..column], known, best, count)
-      invariant chance_count == chances.size <= row * to_b.size + column
-      invariant are_chances(
-        chances,
-        known,
-        (i, j) => (to_a[..row].has(i) and to_b.has(j))
-          or (i == source_of_a and to_b[..column].has(j)),
-      )
-
-      bounds = known(source_of_a, source_of_b) else never
-      if bounds.upper > 0 {
-        chance_count += 1
-        spec chances += [(source_of_a, source_of_b)]
-      }
-
-      weigh(edit best, NeighborPair { source_of_a, source_of_b, score: bounds }, count, a < b)
-    }
-  }
-
-  keep_best(edit best, count, a < b)
-  proof all_chances_are_listed(best, chances)
-  why = apportion(graph, decay, a, b, score, best, has_rest: chance_count > best.size)
-  spec missed = chances.find_where(pair => not has_pair(best, pair.0, pair.1))
-  prove if missed is not none {
-    why.invents_no_rest(graph, a, b) and why.leaves_out_a_chance(to_a, to_b, known)
-  } by {
-    spec (i, j) = chances[missed else 0]
-    prove to_a.has(i) and to_b.has(j) and not lists(why.contributions, i, j)
-    prove known(i, j) is some(bounds) and bounds.upper > 0
-    prove i == j or graph.is_open(i, j)
-  }
-
-  prove every i in to_a {
-    every j in to_b {
-      if not lists(why.contributions, i, j) and known(i, j) is some(bounds) and bounds.lower > 0 {
-        best.size == count and every pair in best { pair.score.lower >= bounds.lower }
-      }
-    }
-  } by {
-    if known(i, j) is some(left) {
-      left_out(NeighborPair { source_of_a: i, source_of_b: j, score: left }, best, count)
-    }
-  }
-
+  list = best_pairs(to_a, to_b, count, is_a_lower: a < b, known)
+  why = apportion(graph, decay, a, b, score, list.best, list.has_rest)
+  proof shortlist_gives_best(why, list, to_a, to_b, count, known)
+  proof shortlist_gives_real_rest(why, list, to_a, to_b, count, known)
   why
 }
 
@@ -393,41 +325,6 @@ fn has_open_neighbors(graph: Graph, a: u32, b: u32) -> Bool {
   firsts.any(i => seconds.any(j => i != j))
 }
 
-// Adds a pair to the best so far, which are cut back now and then to save memory.
-fn weigh(edit best: List<NeighborPair>, added: NeighborPair, count: Size, is_a_lower: Bool) {
-  proved require are_distinct(best)
-  proved require every pair in best { pair.sources() != added.sources() }
-  claim are_distinct(best) and added.was_weighed(best, count)
-  claim every pair in best {
-    (old best).has(pair) or (pair == added and pair.score.lower > 0)
-  }
-
-  claim every pair: NeighborPair {
-    if pair.was_weighed(old best, count) { pair.was_weighed(best, count) }
-  }
-
-  if added.score.lower > 0 { best.push(added) }
-  if best.size > 2 * count { keep_best(edit best, count, is_a_lower) }
-}
-
-// Ties go by the sources of the lower node, so that (a, b) and (b, a) list the same pairs.
-fn keep_best(edit pairs: List<NeighborPair>, count: Size, is_a_lower: Bool) {
-  proved require are_distinct(pairs)
-  claim pairs.size <= count and are_distinct(pairs) and are_falling(pairs)
-  claim every pair in pairs { (old pairs).has(pair) }
-  claim every pair: NeighborPair {
-    if pair.was_weighed(old pairs, count) { pair.was_weighed(pairs, count) }
-  }
-
-  pairs.sort_by(pair => if is_a_lower {
-    (-pair.score.lower.units, pair.source_of_a, pair.source_of_b)
-  } else {
-    (-pair.score.lower.units, pair.source_of_b, pair.source_of_a)
-  })
-
-  pairs.truncate(count)
-}
-
 // Works out each listed pair's share of the score of (a, b). `has_rest` says whether any other pair
 // may score above zero.
 fn apportion(
@@ -440,8 +337,7 @@ fn apportion(
   has_rest: Bool,
 ) -> Explanation {
   proved require graph.has(a), graph.has(b), a != b, is_right(graph, decay, a, b, score)
-  proved require are_distinct(listed),
-    every pair in listed { pair.is_right_about(graph, decay, a, b) }
+  proved require are_distinct(listed), are_neighbor_pairs(listed, graph, decay, a, b)
   proved require has_rest or every i in graph.sources[a] {
     every j in graph.sources[b] {
       has_pair(listed, i, j) or encloses(graph, decay, i, j, Bounds.exactly(0))
@@ -450,12 +346,7 @@ fn apportion(
 
   claim has_rest or result.rest_at_most == 0
   claim result.is_right_about(graph, decay, a, b) and result.has_right_shares(graph, decay, a, b)
-  claim result.score == score and result.contributions.size == listed.size
-  claim every at, part in result.contributions {
-    part.source_of_a == listed[at].source_of_a
-      and part.source_of_b == listed[at].source_of_b
-      and part.score == listed[at].score
-  }
+  claim result.score == score and result.lists_just(listed)
 
   pair_count = graph.neighbor_pair_count(a, b)
   var contributions = listed.map(pair => Contribution {

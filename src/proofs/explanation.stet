@@ -1,73 +1,70 @@
-// Why an explanation has the best neighbor pairs.
+// Why an explanation that lists a shortlist's pairs has the best ones, and invents no rest.
 
 part of explanation
 
-spec fn NeighborPair.sources(self) -> (u32, u32) { (@source_of_a, @source_of_b) }
-
-spec fn are_distinct(pairs: [NeighborPair]) -> Bool { pairs.all_distinct(pair => pair.sources()) }
-
-spec fn are_falling(pairs: [NeighborPair]) -> Bool {
-  every at, pair in pairs {
-    every earlier in 0..at { pairs[earlier].score.lower >= pair.score.lower }
+// Whether each is a neighbor pair of (a, b), with right bounds.
+spec fn are_neighbor_pairs(
+  pairs: [NeighborPair],
+  graph: Graph,
+  decay: Decay,
+  a: Int,
+  b: Int,
+) -> Bool {
+  every pair in pairs {
+    graph.points_to(pair.source_of_a, a)
+      and graph.points_to(pair.source_of_b, b)
+      and is_right(graph, decay, pair.source_of_a, pair.source_of_b, pair.score)
   }
 }
 
-// Whether this pair is among the best, or else doesn't belong there.
-spec fn NeighborPair.was_weighed(self, best: [NeighborPair], count: Int) -> Bool {
-  opaque
-  @score.lower == 0
-    or best.has(self)
-    or best.count(pair => pair.score.lower >= @score.lower) >= count
+spec fn Explanation.lists_just(self, pairs: [NeighborPair]) -> Bool {
+  @contributions.size == pairs.size and every at, part in @contributions {
+    part.source_of_a == pairs[at].source_of_a
+      and part.source_of_b == pairs[at].source_of_b
+      and part.score == pairs[at].score
+  }
 }
 
-spec fn were_weighed(
-  firsts: [u32],
-  seconds: [u32],
-  known: fn(u32, u32) -> Bounds?,
-  best: [NeighborPair],
+proof fn shortlist_gives_best(
+  why: Explanation,
+  list: Shortlist,
+  to_a: [u32],
+  to_b: [u32],
   count: Int,
-) -> Bool {
-  every i in firsts {
-    every j in seconds {
-      if known(i, j) is some(score) {
-        NeighborPair { source_of_a: i, source_of_b: j, score }.was_weighed(best, count)
+  known: fn(u32, u32) -> Bounds?,
+) {
+  require list.is_best_of(to_a, to_b, count, known), why.lists_just(list.best)
+  claim why.has_best_of(to_a, to_b, count, known)
+
+  prove every i in to_a {
+    every j in to_b {
+      if not lists(why.contributions, i, j) and known(i, j) is some(bounds) and bounds.lower > 0 {
+        list.best.size == count and every pair in list.best { pair.score.lower >= bounds.lower }
       }
     }
-  }
-}
-
-proof fn left_out(weighed: NeighborPair, best: [NeighborPair], count: Int) {
-  require best.size <= count, weighed.was_weighed(best, count)
-  claim if weighed.score.lower > 0 and not best.has(weighed) {
-    best.size == count and every pair in best { pair.score.lower >= weighed.score.lower }
-  }
-}
-
-spec fn has_pair(pairs: [NeighborPair], i: u32, j: u32) -> Bool {
-  any pair in pairs { pair.source_of_a == i and pair.source_of_b == j }
-}
-
-// Whether these are the pairs so far that may score above zero, each once.
-spec fn are_chances(
-  chances: [(u32, u32)],
-  known: fn(u32, u32) -> Bounds?,
-  is_done: fn(u32, u32) -> Bool,
-) -> Bool {
-  chances.all_distinct(pair => pair) and every i: u32 {
-    every j: u32 {
-      chances.has((i, j)) == (is_done(i, j) and known(i, j) is some(score) and score.upper > 0)
+  } by {
+    if known(i, j) is some(score) {
+      left_out_is_no_better(
+        NeighborPair { source_of_a: i, source_of_b: j, score },
+        list.best,
+        count,
+      )
     }
   }
 }
 
-// Counting the pairs that may score above zero shows whether any of them is left out.
-proof fn all_chances_are_listed(listed: [NeighborPair], chances: [(u32, u32)]) {
-  require are_distinct(listed), chances.all_distinct(pair => pair)
-  require every pair in listed { chances.has(pair.sources()) }
-  claim (chances.size <= listed.size) == every pair in chances { has_pair(listed, pair.0, pair.1) }
+proof fn shortlist_gives_real_rest(
+  why: Explanation,
+  list: Shortlist,
+  to_a: [u32],
+  to_b: [u32],
+  count: Int,
+  known: fn(u32, u32) -> Bounds?,
+) {
+  require list.is_best_of(to_a, to_b, count, known), why.lists_just(list.best)
+  claim if list.has_rest { why.leaves_out_a_chance(to_a, to_b, known) }
 
-  pigeonhole(listed, pair => pair.sources(), chances)
-  if every pair in chances { has_pair(listed, pair.0, pair.1) } {
-    pigeonhole(chances, pair => pair, listed.map(pair => pair.sources()))
+  prove every pair in list.offered {
+    list.best.has(pair) or not lists(why.contributions, pair.source_of_a, pair.source_of_b)
   }
 }
