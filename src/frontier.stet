@@ -16,10 +16,10 @@ pub type Frontier {
   pub readonly expanded: List<Pair> = [],
   // Whether some pair was passed over for lack of budget.
   pub readonly is_cut_short: Bool = false,
-  // The total weight of the pairs that were offered and haven't been expanded.
-  pub readonly waiting_weight: F64 = 0.0,
+  // The total influence of the pairs that were offered and haven't been expanded.
+  pub readonly waiting_influence: F64 = 0.0,
   seen: Map<Pair, Status> = Map(),
-  // A pair is queued again each time that its weight grows.
+  // A pair is queued again each time that its influence grows.
   queue: Heap<Offer> = Heap(),
 }
   claim @spent == @expanded.sum(pair => cost_of(@graph, pair))
@@ -36,12 +36,12 @@ pub spec fn cost_of(graph: Graph, pair: Pair) -> Int {
   graph.sources[pair.low].size * graph.sources[pair.high].size
 }
 
-// A weight estimates how much the answer moves when this pair's score does.
+// A pair's influence estimates how much the answer moves when its score does.
 type Status = waiting(F64) | expanded
 
-data Offer { pair: Pair, weight_per_cost: F64 }
+data Offer { pair: Pair, influence_per_cost: F64 }
 
-fn is_better(a: Offer, b: Offer) -> Bool { a.weight_per_cost > b.weight_per_cost }
+fn is_better(a: Offer, b: Offer) -> Bool { a.influence_per_cost > b.influence_per_cost }
 
 pub fn Frontier.new(graph: Graph, budget: PairCount) -> Frontier {
   claim result.is_thorough()
@@ -49,7 +49,7 @@ pub fn Frontier.new(graph: Graph, budget: PairCount) -> Frontier {
   Frontier { graph, budget }
 }
 
-// Adds to a pair's weight, unless it's been expanded or its score needs no search.
+// Adds to a pair's influence, unless it's been expanded or its score needs no search.
 pub fn Frontier.offer(edit self, pair: Pair, added: F64) {
   require @graph.has(pair.high)
 
@@ -60,10 +60,10 @@ pub fn Frontier.offer(edit self, pair: Pair, added: F64) {
   cost = @graph.neighbor_pair_count(pair.low, pair.high)
   if pair.low == pair.high or cost == 0 { return }
 
-  if edit @seen.get_or_insert(pair, :waiting(0.0)) is :waiting(weight) {
-    weight += added
-    @waiting_weight += added
-    @queue.push(Offer { pair, weight_per_cost: weight / F64(cost) }, is_better)
+  if edit @seen.get_or_insert(pair, :waiting(0.0)) is :waiting(influence) {
+    influence += added
+    @waiting_influence += added
+    @queue.push(Offer { pair, influence_per_cost: influence / F64(cost) }, is_better)
   }
 }
 
@@ -84,7 +84,7 @@ pub fn Frontier.grow(edit self, decay: Decay, pause_at: i128) -> Bool {
     invariant (@spent > spent_before) == (@expanded.size > old @expanded.size)
 
     pair = offer.pair
-    :waiting(weight) = @seen[pair] else continue
+    :waiting(influence) = @seen[pair] else continue
     cost = @graph.neighbor_pair_count(pair.low, pair.high)
     if cost > @budget - @spent {
       proof costs_fit(@graph, @expanded + [pair])
@@ -101,10 +101,10 @@ pub fn Frontier.grow(edit self, decay: Decay, pause_at: i128) -> Bool {
     }
 
     @spent += Int(cost)
-    @waiting_weight -= weight
+    @waiting_influence -= influence
     @seen[pair] = :expanded
     @expanded.push(pair)
-    passed_on = weight * F64(decay) / F64(cost)
+    passed_on = influence * F64(decay) / F64(cost)
     @offer_neighbors(pair, passed_on)
   }
 
@@ -114,7 +114,7 @@ pub fn Frontier.grow(edit self, decay: Decay, pause_at: i128) -> Bool {
 // Whether some pair that was offered is still waiting, or was passed over.
 pub fn Frontier.has_loose_ends(self) -> Bool { @is_cut_short or not @queue.is_empty() }
 
-fn Frontier.offer_neighbors(edit self, pair: Pair, weight: F64) {
+fn Frontier.offer_neighbors(edit self, pair: Pair, influence: F64) {
   proved require @graph.has(pair.high), @has_queued_all()
   claim @has_seen_neighbors(pair) and @has_seen_all_of(old self) and @has_queued_all()
   claim every other: Pair { @is_marked(other) == (old self).is_marked(other) }
@@ -125,7 +125,7 @@ fn Frontier.offer_neighbors(edit self, pair: Pair, weight: F64) {
     for column, j in to_high {
       invariant @has_seen_pairs(to_low[..row], to_high) and @has_seen_pairs([i], to_high[..column])
 
-      @offer(Pair.of(i, j), weight)
+      @offer(Pair.of(i, j), influence)
     }
   }
 }

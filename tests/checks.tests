@@ -139,14 +139,14 @@ pub fn expect_best_listed(
   if a == b { return }
 
   (to_a, to_b) = (pointing_to(case, a), pointing_to(case, b))
-  weight = F64(case.decay) / F64(to_a.size * to_b.size)
+  per_pair = F64(case.decay) / F64(to_a.size * to_b.size)
   margin = F64(why.score.width()) + slack
   listed = why.contributions.map(part => (part.source_of_a, part.source_of_b))
   for i in to_a {
     for j in to_b {
       if listed.has((i, j)) { continue }
-      expect listed.size == count or scores[i][j] * weight <= margin
-      for (k, l) in listed { expect (scores[i][j] - scores[k][l]) * weight <= margin }
+      expect listed.size == count or scores[i][j] * per_pair <= margin
+      for (k, l) in listed { expect (scores[i][j] - scores[k][l]) * per_pair <= margin }
     }
   }
 }
