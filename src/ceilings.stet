@@ -10,7 +10,8 @@ part proofs/ceilings
 import parallel
 import ./bounds { Bounds, Decay, Fraction, Score, decayed, scale }
 import ./digraph { Graph, are_below }
-import ./truth { Truth, definition_at, encloses, one_way_encloses, own_total, scaled_le }
+import ./proofs/arithmetic { scaled_le }
+import ./truth { Truth, definition_at, encloses, one_way_encloses, own_total }
 
 // A chance is in units of a score. Rounding up lets a walk's total creep above 1, by up to a unit
 // for each edge and step. It's kept within this, so that adding two can't overflow.

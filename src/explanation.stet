@@ -6,13 +6,12 @@ import ./bounds { Bounds, Decay, Fraction, Score, Total, decayed_mean, is_decaye
 import ./digraph { Graph, by_identity }
 import ./figures { shared_figure }
 import ./places { Places, is_rounded_up }
+import ./proofs/arithmetic { scaled_le, total_gains, total_in_range, total_scaled }
+import ./proofs/support { is_supported }
 import ./shortlist {
   NeighborPair, Shortlist, are_distinct, best_pairs, has_pair, left_out_is_no_better,
 }
-import ./truth {
-  Truth, definition_at, encloses, initial_bounds_enclose, is_right, is_supported, scaled_le,
-  total_gains, total_in_range, total_scaled, true_scores,
-}
+import ./truth { Truth, definition_at, encloses, initial_bounds_enclose, is_right, true_scores }
 
 // A neighbor pair of (a, b): `source_of_a` points to a, and `source_of_b` points to b.
 pub data Contribution {

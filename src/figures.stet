@@ -6,9 +6,8 @@ part proofs/figures
 import parallel
 import ./bounds { Bounds, Decay, Fraction, Score, scale }
 import ./digraph { Graph, sharing_is_mutual }
-import ./truth {
-  diagonal_sum, encloses, is_right, right_bounds_overlap, scaled_le, shared_floor_encloses,
-}
+import ./proofs/arithmetic { diagonal_sum, scaled_le }
+import ./truth { Truth, definition_at, encloses, is_right, one_way_encloses, right_bounds_overlap }
 
 // Whether a lower bound that says anything says as much as the shared figure.
 pub spec fn is_zero_or_reaches_figure(

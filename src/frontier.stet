@@ -6,7 +6,7 @@ part proofs/frontier
 
 import ./bounds { Decay, PairCount }
 import ./digraph { Graph, Pair }
-import ./truth { total_gains, total_le }
+import ./proofs/arithmetic { total_gains, total_le }
 
 pub type Frontier {
   pub readonly graph: read Graph,

@@ -11,9 +11,10 @@ import ./bounds {
 }
 import ./digraph { Graph, are_below, are_positions, initial_bounds, positions_in }
 import ./ordering { sources_first }
+import ./proofs/shrinking { has_shrunk, mean_shrinks }
 import ./truth {
-  encloses, intersection_is_right, is_right, has_shrunk, mean_encloses, mean_shrinks,
-  renumbered_is_right, right_bounds_overlap,
+  encloses, intersection_is_right, is_right, mean_encloses, renumbered_is_right,
+  right_bounds_overlap,
 }
 
 // Whether the rows have right bounds for every pair, and the same ones both ways around.

@@ -3,7 +3,7 @@
 // A pair that hasn't been expanded counts with its initial bounds, so what's left unexplored shows
 // as width in the answer. pacing.stet decides when to expand, and frontier.stet which pairs.
 
-part pacing, proofs/search, proofs/support
+part pacing, proofs/evidence, proofs/search
 
 import ./bounds {
   Bounds, Decay, Fraction, PairCount, Score, Total, decayed_mean, intersection, is_rounding, scale,
@@ -14,11 +14,11 @@ import ./figures {
   shared_figure,
 }
 import ./frontier { Frontier, cost_of }
+import ./proofs/arithmetic { diagonal_sum }
+import ./proofs/shrinking { has_shrunk, mean_shrinks }
+import ./proofs/support { is_supported, support_grows, support_is_mutual }
 import ./rivals { Rivals }
-import ./truth {
-  diagonal_sum, encloses, has_shrunk, is_right, is_supported, mean_encloses, mean_shrinks,
-  right_bounds_overlap, support_grows, support_is_mutual,
-}
+import ./truth { encloses, is_right, mean_encloses, right_bounds_overlap }
 
 pub type Search {
   pub readonly graph: read Graph,

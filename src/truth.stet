@@ -1,9 +1,10 @@
 // What the true scores are, and what it means for bounds to be right. Only proofs use this.
 
-part proofs/renumbering, proofs/solution, proofs/truth
+part proofs/renumbering, proofs/solution, proofs/symmetry, proofs/truth
 
-import ./bounds { Bounds, Decay, Score, is_decayed_mean, is_tight_mean, scale }
+import ./bounds { Bounds, Decay, is_decayed_mean, scale }
 import ./digraph { Graph, are_below }
+import ./proofs/arithmetic { diagonal_sum, scaled_le, sum_of_blend, sum_within, total_in_range }
 
 // Scores with no rounding. SimRank's equations are linear, so their one solution is a table of
 // fractions. A pair's score is `numerators[a][b] / denominator` units, and a spec's numbers have

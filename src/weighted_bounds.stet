@@ -5,7 +5,8 @@ part proofs/weighted_bounds
 import ./bounds { Bounds, Decay, Fraction, Score, is_rounding, range_text, scale }
 import ./digraph { Graph }
 import ./places { Places, is_rounded_down, is_rounded_up }
-import ./truth { Truth, encloses, scaled_le }
+import ./proofs/arithmetic { scaled_le }
+import ./truth { Truth, encloses }
 import ./weighting { Weight, max_weight, weight_of }
 
 pub type WeightedScore = Fraction where 0 <= it <= max_weight

@@ -15,6 +15,56 @@ pub proof fn figure_is_mutual(graph: Graph, decay: Decay, a: Int, b: Int) {
   sharing_is_mutual(graph.sources[a], graph.sources[b])
 }
 
+proof fn shared_floor_within(
+  truth: Truth,
+  graph: Graph,
+  decay: Decay,
+  a: Int,
+  b: Int,
+  shared: Int,
+  floor: Score,
+) {
+  require truth.solves(graph, decay), graph.is_open(a, b)
+  require shared <= graph.sources[b].count(source => graph.sources[a].has(source)) * scale
+  require floor.units * (graph.sources[a].size * graph.sources[b].size) * scale
+    <= shared * decay.units
+  claim truth.is_within(a, b, Bounds { lower: floor, upper: 1 })
+
+  spec to_a = graph.sources[a]
+  spec to_b = graph.sources[b]
+  spec divisor = to_a.size * to_b.size * scale
+  definition_at(truth, graph, decay, a, b)
+  diagonal_sum(to_a, to_b, (i, j) => truth.at(i, j), scale * truth.denominator)
+  scaled_le(shared, to_b.count(source => to_a.has(source)) * scale, truth.denominator)
+  scaled_le(shared * truth.denominator, truth.total(to_a, to_b), decay.units)
+  scaled_le(floor.units * truth.denominator, truth.at(a, b), divisor)
+}
+
+// A pair scores at least what its shared sources add, which is `shared` units before the mean.
+proof fn shared_floor_encloses(
+  graph: Graph,
+  decay: Decay,
+  a: Int,
+  b: Int,
+  shared: Int,
+  floor: Score,
+) {
+  require graph.is_open(a, b)
+  require shared <= graph.sources[b].count(source => graph.sources[a].has(source)) * scale
+  require floor.units * (graph.sources[a].size * graph.sources[b].size) * scale
+    <= shared * decay.units
+  claim encloses(graph, decay, a, b, Bounds { lower: floor, upper: 1 })
+
+  spec bounds = Bounds { lower: floor, upper: 1 }
+  prove every truth: Truth {
+    if truth.solves(graph, decay) { truth.is_within(a, b, bounds) }
+  } by {
+    shared_floor_within(truth, graph, decay, a, b, shared, floor)
+  }
+
+  one_way_encloses(graph, decay, a, b, bounds)
+}
+
 // The true score is at least the shared figure, and so is any right upper bound.
 pub proof fn figure_fits(graph: Graph, decay: Decay, a: Int, b: Int, bounds: Bounds) {
   require graph.has(a), graph.has(b), is_right(graph, decay, a, b, bounds)

@@ -92,20 +92,6 @@ spec fn partial_solution(
   blend(graph.sources.size, high.excess(graph, decay, a, b), low, shortfall, high)
 }
 
-proof fn sum_of_blend(
-  nodes: [u32],
-  both: fn(u32) -> Int,
-  m: Int,
-  f: fn(u32) -> Int,
-  n: Int,
-  g: fn(u32) -> Int,
-) {
-  require every node in nodes { both(node) == m * f(node) + n * g(node) }
-  claim nodes.sum(both) == m * nodes.sum(f) + n * nodes.sum(g)
-
-  if nodes.size > 0 { sum_of_blend(nodes[..nodes.size - 1], both, m, f, n, g) }
-}
-
 proof fn excess_of_blend(
   graph: Graph,
   decay: Decay,
@@ -150,16 +136,6 @@ proof fn excess_at_ends(truth: Truth, graph: Graph, decay: Decay, a: Int, b: Int
   spec to_a = graph.sources[a]
   spec to_b = graph.sources[b]
   total_in_range(to_a, to_b, (i, j) => truth.at(i, j), scale * truth.denominator)
-}
-
-pub proof fn total_in_range(firsts: [u32], seconds: [u32], term: fn(u32, u32) -> Int, most: Int) {
-  require every i in firsts {
-    every j in seconds { 0 <= term(i, j) <= most }
-  }
-
-  claim 0 <= seconds.sum(j => firsts.sum(i => term(i, j))) <= most * (firsts.size * seconds.size)
-
-  sum_bounds(seconds, j => firsts.sum(i => term(i, j)), 0, most * firsts.size)
 }
 
 proof fn blend_is_in_range(size: Int, both: Truth, m: Int, low: Truth, n: Int, high: Truth) {

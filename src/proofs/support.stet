@@ -1,191 +1,73 @@
-// Why a search can explain each of its lower bounds, by those of the pair's neighbor pairs.
+// What it means for a lower bound to rest on those of the pair's neighbor pairs, and why it still
+// does when those rise, or the pair is swapped.
 
-part of search
+import ../bounds { Decay, scale }
+import ../digraph { Graph }
+import ./arithmetic { total_le }
 
-// The lower bound that a neighbor pair counts with. Only shared sources count toward a pair that
-// costs more than the whole budget.
-spec fn counted(narrowed: Map<Pair, Bounds>, is_affordable: Bool, i: u32, j: u32) -> Int {
-  if i == j { return scale }
-  if is_affordable { stored_lower(narrowed, Pair.of(i, j)) } else { 0 }
-}
-
-spec fn stored_lower(narrowed: Map<Pair, Bounds>, pair: Pair) -> Int {
-  if narrowed.get(pair) is some(bounds) { bounds.lower.units } else { 0 }
-}
-
-spec fn has_evidence(
+// Whether a pair's lower bound is no more than those of its neighbor pairs account for.
+pub spec fn is_supported(
   graph: Graph,
   decay: Decay,
-  budget: Int,
-  narrowed: Map<Pair, Bounds>,
-  pair: Pair,
-  lower: Score,
+  a: Int,
+  b: Int,
+  lower: Int,
+  lower_of: fn(u32, u32) -> Int,
 ) -> Bool {
   opaque
-  fits = cost_of(graph, pair) <= budget
-  is_supported(
-    graph,
-    decay,
-    pair.low,
-    pair.high,
-    lower.units,
-    (i, j) => counted(narrowed, fits, i, j),
-  )
+  if not graph.is_open(a, b) { return true }
+  (to_a, to_b) = (graph.sources[a], graph.sources[b])
+  lower * (to_a.size * to_b.size) * scale
+    <= to_b.sum(j => to_a.sum(i => lower_of(i, j))) * decay.units
 }
 
-spec fn Search.supports(self, pair: Pair, lower: Score) -> Bool {
-  has_evidence(@graph, @decay, @frontier.budget, @narrowed, pair, lower)
-}
-
-// The bounds of the neighbor pair (i, j) that an explanation of `pair` goes by.
-pub spec fn Search.evidence(self, pair: Pair, i: u32, j: u32) -> Bounds {
-  if cost_of(@graph, pair) <= @frontier.budget { @cell(i, j) } else { by_identity(i, j) }
-}
-
-proof fn shared_floor_has_evidence(
+pub proof fn support_grows(
   graph: Graph,
   decay: Decay,
-  budget: Int,
-  narrowed: Map<Pair, Bounds>,
-  pair: Pair,
-  shared: Int,
-  floor: Score,
+  a: Int,
+  b: Int,
+  lower: Int,
+  before: fn(u32, u32) -> Int,
+  after: fn(u32, u32) -> Int,
 ) {
-  require graph.is_open(pair.low, pair.high)
+  require is_supported(graph, decay, a, b, lower, before)
+  require every i: u32 {
+    every j: u32 {
+      if graph.has(i) and graph.has(j) { before(i, j) <= after(i, j) }
+    }
+  }
 
-  spec to_a = graph.sources[pair.low]
-  spec to_b = graph.sources[pair.high]
+  claim is_supported(graph, decay, a, b, lower, after)
 
-  require shared <= to_b.count(source => to_a.has(source)) * scale
-  require floor.units * (to_a.size * to_b.size) * scale <= shared * decay.units
-
-  claim has_evidence(graph, decay, budget, narrowed, pair, floor)
-
-  spec fits = cost_of(graph, pair) <= budget
-  diagonal_sum(to_a, to_b, (i, j) => counted(narrowed, fits, i, j), scale)
+  if not graph.is_open(a, b) { return }
+  spec to_a = graph.sources[a]
+  spec to_b = graph.sources[b]
+  total_le(to_a, to_b, before, after)
 }
 
-proof fn zero_has_evidence(
+pub proof fn support_is_mutual(
   graph: Graph,
   decay: Decay,
-  budget: Int,
-  narrowed: Map<Pair, Bounds>,
-  pair: Pair,
+  a: Int,
+  b: Int,
+  lower: Int,
+  lower_of: fn(u32, u32) -> Int,
 ) {
-  claim has_evidence(graph, decay, budget, narrowed, pair, 0)
-}
-
-proof fn mean_has_evidence(search: Search, pair: Pair, lower: Score) {
-  require cost_of(search.graph, pair) <= search.frontier.budget
-  require is_supported(
-    search.graph,
-    search.decay,
-    pair.low,
-    pair.high,
-    lower.units,
-    (i, j) => search.cell(i, j).lower.units,
-  )
-  claim search.supports(pair, lower)
-
-  spec fits = cost_of(search.graph, pair) <= search.frontier.budget
-  support_grows(
-    search.graph,
-    search.decay,
-    pair.low,
-    pair.high,
-    lower.units,
-    (i, j) => search.cell(i, j).lower.units,
-    (i, j) => counted(search.narrowed, fits, i, j),
-  )
-}
-
-proof fn narrowing_keeps_evidence(
-  graph: Graph,
-  decay: Decay,
-  budget: Int,
-  before: Map<Pair, Bounds>,
-  after: Map<Pair, Bounds>,
-  changed: Pair,
-  new: Bounds,
-) {
-  require every pair, bounds in before {
-    has_evidence(graph, decay, budget, before, pair, bounds.lower)
+  require every i: u32 {
+    every j: u32 { lower_of(i, j) == lower_of(j, i) }
   }
 
-  require every pair: Pair {
-    after.get(pair) == if pair == changed { new } else { before.get(pair) }
-  }
+  claim is_supported(graph, decay, a, b, lower, lower_of)
+    == is_supported(graph, decay, b, a, lower, lower_of)
 
-  require if before.get(changed) is some(bounds) { bounds.lower <= new.lower }
-  require new.lower == 0 or has_evidence(graph, decay, budget, before, changed, new.lower)
-  claim every pair, bounds in after {
-    has_evidence(graph, decay, budget, after, pair, bounds.lower)
-  }
-
-  zero_has_evidence(graph, decay, budget, before, changed)
-  prove every pair, bounds in after {
-    has_evidence(graph, decay, budget, after, pair, bounds.lower)
-  } by {
-    evidence_grows(graph, decay, budget, before, after, pair, bounds.lower)
-  }
-}
-
-proof fn evidence_grows(
-  graph: Graph,
-  decay: Decay,
-  budget: Int,
-  before: Map<Pair, Bounds>,
-  after: Map<Pair, Bounds>,
-  pair: Pair,
-  lower: Score,
-) {
-  require has_evidence(graph, decay, budget, before, pair, lower)
-  require every other: Pair { stored_lower(before, other) <= stored_lower(after, other) }
-  claim has_evidence(graph, decay, budget, after, pair, lower)
-
-  spec fits = cost_of(graph, pair) <= budget
-  support_grows(
-    graph,
-    decay,
-    pair.low,
-    pair.high,
-    lower.units,
-    (i, j) => counted(before, fits, i, j),
-    (i, j) => counted(after, fits, i, j),
-  )
-}
-
-pub proof fn evidence_supports(search: Search, a: u32, b: u32) {
-  require search.graph.is_open(a, b)
-  claim is_supported(
-    search.graph,
-    search.decay,
-    a,
-    b,
-    search.known(a, b).lower.units,
-    (i, j) => search.evidence(Pair.of(a, b), i, j).lower.units,
-  )
-
-  spec pair = Pair.of(a, b)
-  spec lower = search.known(a, b).lower
-  spec fits = cost_of(search.graph, pair) <= search.frontier.budget
-  zero_has_evidence(search.graph, search.decay, search.frontier.budget, search.narrowed, pair)
-  prove search.supports(pair, lower)
-  support_is_mutual(
-    search.graph,
-    search.decay,
-    pair.low,
-    pair.high,
-    lower.units,
-    (i, j) => counted(search.narrowed, fits, i, j),
-  )
-  support_grows(
-    search.graph,
-    search.decay,
-    a,
-    b,
-    lower.units,
-    (i, j) => counted(search.narrowed, fits, i, j),
-    (i, j) => search.evidence(pair, i, j).lower.units,
+  if not graph.is_open(a, b) { return }
+  spec to_a = graph.sources[a]
+  spec to_b = graph.sources[b]
+  sum_by_rows_or_columns(
+    to_a,
+    to_b,
+    lower_of,
+    i => to_b.sum(j => lower_of(j, i)),
+    j => to_a.sum(i => lower_of(i, j)),
   )
 }
