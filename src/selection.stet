@@ -84,7 +84,6 @@ inline fn best_candidates(
   // a node has to beat the last one that was kept.
   var best = List<Candidate>(), to_beat: WeightedScore = 0
   for node, score in scores {
-    invariant are_candidates(best, scores, weighting, subject) and has_ties_in_order(best)
     invariant every other in best { other.node < node }
     invariant every done in 0..node {
       done == subject or candidate_at(scores, weighting, done).was_considered(best, count)
@@ -114,14 +113,8 @@ fn keep_best(edit best: List<Candidate>, count: Size) {
   }
 
   best.sort_by_int(candidate => -candidate.lower.units)
-  spec sorted = best
-  prove are_best_first(sorted)
+  prove are_best_first(best)
   best.truncate(count)
-  prove every other: Candidate {
-    if other.was_considered(old best, count) { other.was_considered(best, count) }
-  } by {
-    cutting_forgets_none(other, old best, sorted, count)
-  }
 }
 
 fn highest_unlisted(

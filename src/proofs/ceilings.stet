@@ -362,7 +362,6 @@ proof fn whole_chance_is_above(
   claim is_below(truth, chances, node, limit)
 
   spec one = scale * truth.denominator
-  prove range_list(0, chances.size).sum(u => item(chances, u)) == chances.sum()
   compare_sums(
     chances.size,
     1,

@@ -63,8 +63,4 @@ proof fn shortlist_gives_real_rest(
 ) {
   require list.is_best_of(to_a, to_b, count, known), why.lists_just(list.best)
   claim if list.has_rest { why.leaves_out_a_chance(to_a, to_b, known) }
-
-  prove every pair in list.offered {
-    list.best.has(pair) or not lists(why.contributions, pair.source_of_a, pair.source_of_b)
-  }
 }

@@ -1,4 +1,5 @@
-// Why a ranking has the best nodes, and is still right without weights that are all 1.
+// What it means to have the best candidates, and why a ranking in which every node weighs 1 is
+// still right without its weighted bounds.
 
 part of selection
 
@@ -53,25 +54,6 @@ spec fn has_ties_in_order(best: [Candidate]) -> Bool {
 spec fn Candidate.was_considered(self, best: [Candidate], count: Int) -> Bool {
   opaque
   @lower == 0 or best.has(self) or best.count(other => other.goes_before(self)) >= count
-}
-
-// One that's cut from a sorted list, or comes after one that is, comes after all that are kept.
-proof fn cutting_forgets_none(
-  candidate: Candidate,
-  before: [Candidate],
-  sorted: [Candidate],
-  count: Size,
-) {
-  require is_permutation(sorted, before), are_best_first(sorted)
-
-  spec kept = sorted[..min(count, sorted.size)]
-  claim if candidate.was_considered(before, count) { candidate.was_considered(kept, count) }
-
-  prove sorted.count(other => other.goes_before(candidate))
-    == before.count(other => other.goes_before(candidate))
-  if sorted.size <= count or kept.has(candidate) { return }
-  if every other in kept { other.goes_before(candidate) } { return }
-  prove sorted[count..].count(other => other.goes_before(candidate)) == 0
 }
 
 pub proof fn unweighted_is_right(

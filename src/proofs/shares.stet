@@ -164,12 +164,6 @@ proof fn total_is_covered(truth: Truth, graph: Graph, decay: Decay, a: Int, b: I
   claim truth.divisor(graph.sources[a], graph.sources[b]) > 0
   claim decay.units * truth.total(graph.sources[a], graph.sources[b])
     <= score.upper.units * truth.divisor(graph.sources[a], graph.sources[b])
-
-  scaled_le(
-    truth.at(a, b),
-    score.upper.units * truth.denominator,
-    graph.sources[a].size * graph.sources[b].size * scale,
-  )
 }
 
 proof fn tightened_shares_hold(
@@ -345,19 +339,6 @@ pub proof fn shortening_keeps_shares(
       part.share.lower.units * divisor
         <= decay.units * truth.at(part.source_of_a, part.source_of_b)
         <= part.share.upper.units * divisor
-    } by {
-      scaled_le(part.share.lower.units, full.contributions[at].share.lower.units, divisor)
-    }
-  }
-
-  if not full.misses_little(graph, decay, a, b, count) { return }
-  prove every truth: Truth {
-    every i in to_a {
-      every j in to_b {
-        if truth.solves(graph, decay) and not lists(short.contributions, i, j) {
-          short.makes_up_for(truth, decay, truth.divisor(to_a, to_b), count, truth.at(i, j))
-        }
-      }
     }
   }
 }

@@ -184,6 +184,7 @@ proof fn partial_solution_solves(
   } by {
     excess_of_blend(graph, decay, both, m, low, n, high, i, j)
     if i == a and j == b {
+      // The blend was chosen so that this pair's two excesses cancel.
       prove low.excess(graph, decay, i, j) == -n and high.excess(graph, decay, i, j) == m
     } else {
       // Both tables fit an earlier pair, so any blend of them does.

@@ -83,6 +83,7 @@ pub proof fn narrow_is_precise(
   require every node, weight in weights { node == subject or weight <= heaviest }
   claim ranking.is_precise(count, weighted_width(width, heaviest))
 
+  // No node's weighted bounds are wider than the heaviest weight would make them.
   prove every node in 0..scores.size {
     if node != subject {
       weighted_at(scores, weights, node).width() <= weighted_width(width, heaviest)
