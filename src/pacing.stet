@@ -90,6 +90,7 @@ fn Search.sweep_until_stalled(edit self, targets: [Pair]) -> Sweeps {
 // way that hasn't moved the targets at all yet.
 fn Search.estimate_reach(self, width: Fraction, own_gain: Fraction, largest_gain: Score) -> Score {
   proved require own_gain >= 0
+  claim never panics  // An importer's proof can't find this by itself.
 
   is_accounted_for = @frontier.waiting_influence >= F64(width) / 2.0
   gain = if is_accounted_for { min(own_gain.units, largest_gain.units) } else { largest_gain.units }
