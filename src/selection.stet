@@ -33,7 +33,8 @@ pub fn unweighted(ranking: WeightedRanking) -> Ranking {
   }
 }
 
-pub fn rank_by_weight(
+// This and `best_candidates` are inline, so that `rank` gets loops that don't ask about weights.
+pub inline fn rank_by_weight(
   scores: [Bounds],
   weighting: Weighting,
   subject: u32,
@@ -47,6 +48,7 @@ pub fn rank_by_weight(
   listed = best_candidates(scores, weighting, subject, count)
   others_at_most = highest_unlisted(scores, weighting, subject, listed)
 
+  // Each match starts out ahead, and only stays so if its bounds settle that.
   var matches = listed.map(best => WeightedMatch {
     node: best.node,
     score: scores[best.node],
@@ -66,7 +68,6 @@ pub fn rank_by_weight(
 // A node, and the lower bound on its weighted score.
 data Candidate { node: Size, lower: WeightedScore }
 
-// This is inline so that a ranking without weights gets a loop that doesn't ask for them.
 inline fn best_candidates(
   scores: [Bounds],
   weighting: Weighting,
