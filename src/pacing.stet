@@ -38,9 +38,7 @@ pub fn Search.advance(edit self, targets: [Pair], pause_at: i128, goal: Goal) ->
     if alone.has_changed { return true }
   }
 
-  spec before = self
-  has_grown = @frontier.grow(@decay, pause_at)
-  proof growing_is_work(before, self)
+  has_grown = @expand(pause_at)
   sweeps = @sweep_until_stalled(targets)
   @reach = sweeps.reach
   has_grown or sweeps.has_changed
@@ -76,6 +74,7 @@ fn Search.sweep_until_stalled(edit self, targets: [Pair]) -> Sweeps {
     if largest_gain > 0 { has_changed = true }
     width = @total_width(targets)
     own_gain = width_before - width
+    prove own_gain >= 0  // No sweep widens a pair. An importer's proof needs this stated.
     if own_gain <= width_before.div(stall_divisor, :floor) {
       return Sweeps { has_changed, reach: @estimate_reach(width, own_gain, largest_gain) }
     }
@@ -90,7 +89,6 @@ fn Search.sweep_until_stalled(edit self, targets: [Pair]) -> Sweeps {
 // way that hasn't moved the targets at all yet.
 fn Search.estimate_reach(self, width: Fraction, own_gain: Fraction, largest_gain: Score) -> Score {
   proved require own_gain >= 0
-  claim never panics  // An importer's proof can't find this by itself.
 
   is_accounted_for = @frontier.waiting_influence >= F64(width) / 2.0
   gain = if is_accounted_for { min(own_gain.units, largest_gain.units) } else { largest_gain.units }

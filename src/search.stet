@@ -90,6 +90,17 @@ pub fn Search.add_target(edit self, pair: Pair) {
   _ = @narrow(pair, Bounds { lower: floor, upper: 1 })
 }
 
+// Doubles the frontier, and returns whether it took in any pair.
+fn Search.expand(edit self, pause_at: i128) -> Bool {
+  claim @work_left() + Int(result) <= (old self).work_left()
+  claim @tracks_all_of(old self) and @is_no_lower_than(old self)
+  claim result or @frontier.is_cut_short or pause_at < @frontier.budget or @frontier.is_exhausted()
+
+  has_grown = @frontier.grow(@decay, pause_at)
+  proof growing_is_work(old self, self)
+  has_grown
+}
+
 // Narrows each expanded pair once, and returns the largest gain. The newest go first, so that
 // what's learned far away reaches the targets in the same sweep.
 fn Search.sweep(edit self) -> Score {
