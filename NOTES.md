@@ -1,7 +1,9 @@
 # Notes
 
 ## Open questions
-None.
+- Are the spec functions on the public types, such as `is_precise`, part of the interface? README.md
+  doesn't offer them, so I've taken it that they aren't, but an importer's own claims can name them.
+  `WeightedRanking.is_precise` takes a `Fraction`, and a claim that passed it units has to change.
 
 ## Rules that must always hold
 These hold of a shortened answer too, unless they say otherwise. In a ranking by weight, rules 4, 7
